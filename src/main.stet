@@ -1,0 +1,36 @@
+// relay --listen HOST:PORT
+//
+// Streams callers' documents through chains of the converters that have dialed in.
+// CALLER_TOKENS and CONVERTER_TOKENS each hold `name:token` pairs, separated by commas.
+
+import cli
+import net
+import tasks
+import server/config
+import server/listener
+import ./relay { Hub }
+import ./talk
+
+data Options is cli.Cli {
+  listen: net.Address,  // where callers and converters connect
+}
+
+fn main() {
+  Options { listen: address } = cli.read<Options>("relay")
+  tokens = talk.Tokens {
+    callers: config.tokens_from_env("CALLER_TOKENS"),
+    converters: config.tokens_from_env("CONVERTER_TOKENS"),
+  }
+
+  with Hub = relay.new() {
+    has_listened = listener.serve(
+      address.host,
+      address.port,
+      talk.options,
+      port => Console.line("listening on {address.line_with_port(port)}"),
+      connection => talk.handle_connection(edit connection, tokens),
+      talk.send_goodbye,
+    )
+    if not has_listened { tasks.quit(1) }
+  }
+}

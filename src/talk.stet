@@ -1,0 +1,72 @@
+// A connection's session: it signs in, and then is served as a converter or as a caller.
+import net
+import shared_state
+import tasks
+import server/auth_throttle
+import server/config
+import server/listener { Connection, EndReason }
+import ./relay { Hub, WorkerId }
+import ./wire { Problem, max_line_size }
+
+pub const options: listener.Options = listener.Options {
+  shutdown_timeout: 30s,
+  files_per_connection: 0,
+  limits: tasks.Limits { cpu: :per_slice(10s), memory: 16 << 20 },
+}
+
+pub data Tokens { callers: config.Tokens, converters: config.Tokens }
+
+// However a session ends, even in a panic, dropping this takes it out of the relay.
+unique type Presence { id: WorkerId } cleanup leave(id)
+
+fn leave(id: WorkerId) { shared_state.change(Hub, (relay, _) => relay.leave(id)) }
+
+pub fn handle_connection(edit connection: Connection, tokens: Tokens) {
+  (role, token) = wire.parse_greeting(read_opening_line(edit connection))
+    else return refuse(edit connection, :bad_line)
+  known = match role {
+    :caller => tokens.callers
+    :converter => tokens.converters
+  }
+
+  :valid(name) = auth_throttle.verify_token_text(connection.socket, token, known)
+    else return refuse(edit connection, :denied)
+  connection.send("welcome\n")
+  if role is :converter { serve_converter(edit connection, name) }
+}
+
+fn serve_converter(edit connection: Connection, name: Str) {
+  converter = wire.parse_offer(name, read_opening_line(edit connection))
+    else return refuse(edit connection, :bad_line)
+  id = shared_state.change(Hub, (relay, _) => relay.add_worker(converter))
+    else return refuse(edit connection, :full)
+  _presence = Presence { id }
+
+  connection.send("ready\n")
+  connection.idle_timeout = forever
+  _ = read_opening_line(edit connection)
+  refuse(edit connection, :bad_line)
+}
+
+// A shutdown doesn't wait for a session that hasn't yet said what it wants.
+fn read_opening_line(edit connection: Connection) -> List<u8> {
+  connection.mark_idle()
+  connection.read_line(max_line_size)
+}
+
+fn refuse(edit connection: Connection, problem: Problem) {
+  connection.send(wire.error_line(problem))
+}
+
+// The listener calls this whenever a connection ends, unless handle_connection returned normally.
+pub fn send_goodbye(socket: net.Conn, reason: EndReason) {
+  problem: Problem = match reason {
+    :full => :full
+    :idle => :silent
+    :draining => :stopping
+    :too_long => :bad_line
+    :stopped(_) | :closed | :aborted => return
+  }
+
+  _ = Net.write(socket, wire.error_line(problem))
+}

@@ -1,0 +1,13 @@
+// What a converter offers, and what a caller asks for.
+
+pub type Format = Text
+pub type Feature = Text
+
+// A converter turns any format that it accepts into any that it produces. It loses every feature
+// that isn't in `preserves`.
+pub data Converter {
+  name: Text,
+  accepts: Set<Format>,
+  produces: Set<Format>,
+  preserves: Set<Feature>,
+}
