@@ -11,3 +11,7 @@ pub data Converter {
   produces: Set<Format>,
   preserves: Set<Feature>,
 }
+
+pub fn Converter.preserves_all(self, features: [Feature]) -> Bool {
+  features.all(feature => @preserves.has(feature))
+}

@@ -1,0 +1,146 @@
+// Finds a way from one format to another that keeps a given list of features.
+import ./terms { Converter, Feature, Format }
+
+pub data Step { converter: Frozen<Converter>, from: Format, to: Format }
+
+// A route's two ends, and the features that every step of it has to preserve.
+pub data Goal { from: Format, to: Format, features: List<Feature> }
+
+// The step's converter is one of `converters`, and has declared all that's asked of it.
+pub spec fn is_allowed(step: Step, converters: [Frozen<Converter>], features: [Feature]) -> Bool {
+  (any converter in converters { identical(converter, step.converter) })
+    and step.converter.accepts.has(step.from)
+    and step.converter.produces.has(step.to)
+    and every feature in features { step.converter.preserves.has(feature) }
+}
+
+// Each step begins with the format that the one before it ended with.
+pub spec fn leads(steps: [Step], from: Format, to: Format) -> Bool {
+  last = steps.last() else return from == to
+  last.to == to and leads(steps[..steps.size - 1], from, last.from)
+}
+
+pub spec fn is_route(steps: [Step], converters: [Frozen<Converter>], goal: Goal) -> Bool {
+  leads(steps, goal.from, goal.to)
+    and every step in steps { is_allowed(step, converters, goal.features) }
+}
+
+pub spec fn is_out_of_reach(converters: [Frozen<Converter>], goal: Goal) -> Bool {
+  every steps: List<Step> { not is_route(steps, converters, goal) }
+}
+
+// Returns a route with the fewest steps.
+pub fn shortest(converters: [Frozen<Converter>], goal: Goal) -> List<Step>? {
+  claim if result is some(steps) { is_route(steps, converters, goal) }
+  claim if result is none { is_out_of_reach(converters, goal) }
+
+  signposts = search(converters, goal)
+  if not signposts.has(goal.from) {
+    prove every steps: List<Step> { not is_route(steps, converters, goal) } by {
+      start_has_signpost(steps, goal.to, signposts, converters, goal)
+    }
+
+    return none
+  }
+
+  var steps = List<Step>(), format = goal.from
+  while signposts[format] is some(step) {
+    invariant leads(steps, goal.from, format)
+    invariant every taken in steps { is_allowed(taken, converters, goal.features) }
+
+    steps.push(step)
+    format = step.to
+  }
+
+  steps
+}
+
+// For each format from which the goal can be reached, the first step of a shortest way there. The
+// goal's own format has no step.
+type Signposts = Map<Format, Step?>
+
+// Searches breadth first, backward from the goal. The map's order of insertion is the queue.
+fn search(converters: [Frozen<Converter>], goal: Goal) -> Signposts {
+  claim are_sound(result, converters, goal)
+  claim are_complete(result, converters, goal)
+
+  safe = converters.filter(converter => converter.preserves_all(goal.features))
+  var signposts: Signposts = Map(), explored = 0
+  signposts[goal.to] = none
+  while explored < signposts.size {
+    invariant are_sound(signposts, converters, goal)
+    invariant every at in 0..explored { is_explored(signposts.key_at(at), signposts, safe) }
+
+    to = copy signposts.key_at(explored)
+    explore(edit signposts, safe, to)
+    explored += 1
+  }
+
+  signposts
+}
+
+// Adds a signpost for each new format that a converter turns into `to`.
+fn explore(edit signposts: Signposts, converters: [Frozen<Converter>], to: Format) {
+  claim signposts.size >= old signposts.size
+  claim every at in 0..old signposts.size { signposts.key_at(at) == (old signposts).key_at(at) }
+  claim every from: Format {
+    if (old signposts).has(from) { identical(signposts.get(from), (old signposts).get(from)) }
+  }
+
+  claim every from, signpost in signposts {
+    (old signposts).has(from)
+      or (signpost is some(step) and step.from == from and is_allowed(step, converters, []))
+  }
+
+  claim is_explored(to, signposts, converters)
+
+  for converter in converters {
+    if not converter.produces.has(to) { continue }
+    for from in converter.accepts {
+      if not signposts.has(from) { signposts[from] = Step { converter, from, to } }
+    }
+  }
+}
+
+spec fn is_explored(to: Format, signposts: Signposts, converters: [Frozen<Converter>]) -> Bool {
+  every converter in converters {
+    not converter.produces.has(to) or every from in converter.accepts { signposts.has(from) }
+  }
+}
+
+// The goal has a signpost, and every other signpost is an allowed step from its own format.
+spec fn are_sound(signposts: Signposts, converters: [Frozen<Converter>], goal: Goal) -> Bool {
+  signposts.has(goal.to) and every from, signpost in signposts {
+    if signpost is some(step) {
+      step.from == from and is_allowed(step, converters, goal.features)
+    } else {
+      from == goal.to
+    }
+  }
+}
+
+// No allowed step leads from a format without a signpost to a format with one.
+spec fn are_complete(signposts: Signposts, converters: [Frozen<Converter>], goal: Goal) -> Bool {
+  every step: Step {
+    if is_allowed(step, converters, goal.features) and signposts.has(step.to) {
+      signposts.has(step.from)
+    }
+  }
+}
+
+proof fn start_has_signpost(
+  steps: [Step],
+  end: Format,
+  signposts: Signposts,
+  converters: [Frozen<Converter>],
+  goal: Goal,
+) {
+  require are_complete(signposts, converters, goal)
+  claim if is_route(steps, converters, Goal { ..goal, to: end }) and signposts.has(end) {
+    signposts.has(goal.from)
+  }
+
+  if steps.last() is some(last) {
+    start_has_signpost(steps[..steps.size - 1], last.from, signposts, converters, goal)
+  }
+}
