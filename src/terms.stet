@@ -15,3 +15,6 @@ pub data Converter {
 pub fn Converter.preserves_all(self, features: [Feature]) -> Bool {
   features.all(feature => @preserves.has(feature))
 }
+
+// `optional` is a ranking, with the feature that the caller would miss most first.
+pub data Request { from: Format, to: Format, essential: List<Feature>, optional: List<Feature> }

@@ -1,0 +1,54 @@
+// Chooses the chain of converters for a request, and says what it loses.
+import ./route { Goal, Step, is_out_of_reach, is_route, leads }
+import ./terms { Converter, Feature, Request }
+
+pub type Chain { pub readonly request: Request, pub readonly steps: List<Step> }
+  claim leads(@steps, @request.from, @request.to)
+
+  // No chain exists, and so none can be used, with a step that loses an essential feature.
+  claim every step in @steps {
+    every feature in @request.essential { step.converter.preserves.has(feature) }
+  }
+
+// Starts from the essential features, and adds each optional one in turn if some route can keep it
+// too. So an optional feature is never given up for a later one, or for a shorter chain.
+pub fn choose(converters: [Frozen<Converter>], request: Request) -> Chain? {
+  claim if result is some(chain) {
+    chain.request == request and is_route(chain.steps, converters, essential_goal(request))
+  }
+
+  claim if result is none { is_out_of_reach(converters, essential_goal(request)) }
+
+  var goal = essential_goal(request)
+  var steps = try route.shortest(converters, goal)
+  for feature in request.optional {
+    invariant goal.features.first_items(request.essential.size) == request.essential
+    invariant is_route(steps, converters, essential_goal(request))
+
+    goal.features.push(feature)
+    match route.shortest(converters, goal) {
+      some(better) => steps = better
+      none => _ = goal.features.pop()
+    }
+  }
+
+  Chain { request, steps }
+}
+
+fn essential_goal(request: Request) -> Goal {
+  claim result.from == request.from and result.to == request.to
+  claim result.features == request.essential
+
+  Goal { from: request.from, to: request.to, features: request.essential }
+}
+
+// The optional features that the chain loses, in the caller's order.
+pub fn Chain.lost(self) -> List<Feature> {
+  claim every feature: Feature {
+    result.has(feature)
+      == (@request.optional.has(feature)
+        and any step in @steps { not step.converter.preserves.has(feature) })
+  }
+
+  @request.optional.filter(feature => not @steps.all(step => step.converter.preserves.has(feature)))
+}
