@@ -1,4 +1,5 @@
 // Values that several modules' tests share.
+import ./pipe { Chunk }
 import ./terms { Converter }
 
 // Each list is written as words, as in `converter("word", "docx rtf", "odt", "comments")`.
@@ -12,3 +13,5 @@ pub fn converter(name: Str, accepts: Str, produces: Str, preserves: Str = "") ->
 }
 
 pub fn names(words: Str) -> List<Text> { words.words().map(word => "{word}") }
+
+pub fn chunk(text: Str) -> Chunk { Frozen.of(copy text.bytes) }
