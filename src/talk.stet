@@ -5,8 +5,9 @@ import tasks
 import server/auth_throttle
 import server/config
 import server/listener { Connection, EndReason }
+import ./messages { Problem }
 import ./relay { Hub, WorkerId }
-import ./wire { Problem, max_line_size }
+import ./wire { max_line_size }
 
 pub const options: listener.Options = listener.Options {
   shutdown_timeout: 30s,
@@ -55,7 +56,7 @@ fn read_opening_line(edit connection: Connection) -> List<u8> {
 }
 
 fn refuse(edit connection: Connection, problem: Problem) {
-  connection.send(wire.error_line(problem))
+  connection.send(wire.farewell_line(:error(problem)))
 }
 
 // The listener calls this whenever a connection ends, unless handle_connection returned normally.
@@ -68,5 +69,5 @@ pub fn send_goodbye(socket: net.Conn, reason: EndReason) {
     :stopped(_) | :closed | :aborted => return
   }
 
-  _ = Net.write(socket, wire.error_line(problem))
+  _ = Net.write(socket, wire.farewell_line(:error(problem)))
 }

@@ -1,24 +1,11 @@
 // The text of the protocol, which README.md describes.
-import ./terms { Converter }
+import ./messages { Farewell, Frame, JobId, Message, Problem }
+import ./terms { Converter, Request }
 
 pub const max_line_size = 16 << 10
 const max_name_size = 64
 const max_names_in_list = 64
-
-// Why a connection ends without a finished document.
-pub type Problem = denied | bad_line | full | silent | stopping
-
-pub fn error_line(problem: Problem) -> Text {
-  explanation: Text = match problem {
-    :denied => "denied that token wasn't accepted"
-    :bad_line => "bad-line that line doesn't follow the protocol"
-    :full => "full the relay has no room, so try later"
-    :silent => "silent nothing arrived from you for too long"
-    :stopping => "stopping the relay is shutting down"
-  }
-
-  "error {explanation}\n"
-}
+const max_reason_size = 256
 
 pub type Role = caller | converter
 
@@ -35,6 +22,19 @@ pub fn parse_offer(name: Str, line: [u8]) -> Converter? {
   produces = Set.of(try fields.get("produces"))
   if accepts.is_empty() or produces.is_empty() { return none }
   Converter { name, accepts, produces, preserves: Set.of(fields.get("preserves") else []) }
+}
+
+// Reads a line such as `convert from=docx to=pdf essential=changes optional=links,fonts`.
+pub fn parse_request(line: [u8]) -> Request? {
+  fields = try parse_fields(line, "convert", ["from", "to", "essential", "optional"])
+  [from] = (try fields.get("from")) else return none
+  [to] = (try fields.get("to")) else return none
+  Request {
+    from,
+    to,
+    essential: fields.get("essential") else [],
+    optional: fields.get("optional") else [],
+  }
 }
 
 // Reads `VERB KEY=NAME,NAME KEY=NAME`. An unknown or repeated key is refused, since ignoring it
@@ -70,4 +70,76 @@ fn parse_names(text: Str) -> List<Text>? {
 fn is_name(text: Str) -> Bool {
   1 <= text.size <= max_name_size
     and text.bytes.all(byte => byte is 'a'..='z' | '0'..='9' | '-' | '_' | '.' | '+' | '/')
+}
+
+// Reads `data SIZE` or `end SIZE`.
+pub fn parse_frame(line: [u8]) -> Frame? {
+  match (try line.utf8()).words().list() {
+    ["data", size] => :data(try parse_number(size))
+    ["end", size] => :end(try parse_number(size))
+    else => none
+  }
+}
+
+// A converter begins each frame with its job's id, and may also send `JOB fail REASON`.
+pub fn parse_converter_frame(line: [u8]) -> (JobId, Frame)? {
+  (id, rest) = line.cut(' ')
+  job = JobId(try parse_number(id))
+  frame = try rest
+  (verb, reason) = frame.cut(' ')
+  if verb == "fail" {
+    return (job, :give_up(printable(reason else "no reason given".bytes)))
+  }
+
+  (job, try parse_frame(frame))
+}
+
+fn parse_number(digits: [u8]) -> Size? { Size.of(try digits.parse_digits(10)) }
+
+// A reason is shown to the caller, where a control character could pass for the start of a line.
+fn printable(reason: [u8]) -> Text {
+  var text = ""
+  for char in reason.utf8_lossy().first_bytes(max_reason_size).chars {
+    text.push_char(if char.is_unsafe_to_print() or char.is_space() { ' ' } else { char })
+  }
+
+  text
+}
+
+pub fn encode(message: Message) -> List<u8> {
+  match message {
+    :chosen(chain) => {
+      steps = chain.steps.map(step => " {step.converter.name} {step.to}")
+      "chain {chain.request.from}{steps.join("")}\n".into_bytes()
+    }
+    :output(chunk) => concat(["data {chunk.size}\n", chunk.value])
+    :convert(job, step) => "{Int(job)} convert {step.from} {step.to}\n".into_bytes()
+    :input(job, :chunk(chunk)) => concat(["{Int(job)} data {chunk.size}\n", chunk.value])
+    :input(job, :end(size)) => "{Int(job)} end {size}\n".into_bytes()
+    :cancel(job) => "{Int(job)} cancel\n".into_bytes()
+  }
+}
+
+pub fn farewell_line(farewell: Farewell) -> Text {
+  match farewell {
+    :done(size, lost) => "done {size} lost={lost.join(",")}\n"
+    :error(problem) => "error {explain(problem)}\n"
+  }
+}
+
+// The first word is a code for programs.
+fn explain(problem: Problem) -> Text {
+  match problem {
+    :denied => "denied that token wasn't accepted"
+    :bad_line => "bad-line that line doesn't follow the protocol"
+    :full => "full the relay has no room, so try later"
+    :silent => "silent nothing arrived from you for too long"
+    :stopping => "stopping the relay is shutting down"
+    :no_chain => "no-chain no converters reach that format with every essential feature"
+    :busy => "busy the converters are in use, so try later"
+    :wrong_size => "wrong-size your end line doesn't match the bytes that you sent"
+    :early_end => "early-end your output ended before your input did"
+    :dropped(converter) => "dropped {converter} left before it had finished"
+    :failed(converter, reason) => "failed {converter} {reason}"
+  }
 }

@@ -33,3 +33,45 @@ test "a list has up to 64 names of up to 64 bytes" {
   expect parse_names(names.join(",")) is none
   expect parse_names("a".repeat(65)) is none
 }
+
+test "a request keeps its optional features in order, each once" {
+  request = parse_request("convert from=docx to=pdf essential=changes optional=links,fonts,links")
+  expect request
+    == Request { from: "docx", to: "pdf", essential: ["changes"], optional: ["links", "fonts"] }
+}
+
+test "a slip in a request is refused, so that it can't drop an essential feature" {
+  slip = each(
+    "esential=changes",
+    "essential=changes clauses",
+    "essential=changes essential=clauses",
+    "essential=Changes",
+  )
+  expect parse_request("convert from=docx to=pdf {slip}") is none
+}
+
+test "a request names one format at each end" {
+  expect parse_request("convert from=docx {each("", "to=", "to=pdf,odt")}") is none
+}
+
+test "a frame's size is a plain number" {
+  expect parse_frame("data 5") == :data(5)
+  expect parse_frame("end 0") == :end(0)
+  expect parse_frame("data {each("", "-1", "+1", "1 1", "99999999999999999999")}") is none
+}
+
+test "a converter's frames name their job" {
+  expect parse_converter_frame("7 end 5") == (JobId(7), :end(5))
+  expect parse_converter_frame("7 fail bad zip") == (JobId(7), :give_up("bad zip"))
+  expect parse_converter_frame(each("end 5", "7", "fail bad zip")) is none
+}
+
+test "a converter's reason can't pass for another line" {
+  expect printable("oops{each("\r", "\x0b", "\u{85}", "\u{2028}")}done 0") == "oops done 0"
+}
+
+test "no line makes a parser panic" (rest: List<u8>) {
+  line = concat([each("", "offer accepts=", "convert from=", "7 data ", "7 fail "), rest])
+  _ = (parse_greeting(line), parse_offer("word", line), parse_request(line))
+  _ = (parse_frame(line), parse_converter_frame(line))
+}

@@ -1,0 +1,35 @@
+// What the relay and its peers say to each other. wire.stet turns these into bytes and back.
+import ./chain { Chain }
+import ./pipe { Chunk, Piece }
+import ./route { Step }
+import ./terms { Feature }
+
+// Names one caller's document. No two get the same id.
+pub type JobId = distinct Int
+
+// From a peer, about one job. The bytes of a `:data` frame follow its line.
+pub type Frame = data(size: Size) | end(size: Size) | give_up(reason: Text)
+
+// To a peer, while its connection goes on.
+pub type Message =
+  | chosen(Frozen<Chain>)  // to a caller
+  | output(Chunk)          // to a caller
+  | convert(JobId, Step)
+  | input(JobId, Piece)
+  | cancel(JobId)
+
+// The last thing that a peer is told. Only `:done` means that a document is finished.
+pub type Farewell = done(size: Int, lost: List<Feature>) | error(Problem)
+
+pub type Problem =
+  | denied
+  | bad_line
+  | full
+  | silent
+  | stopping
+  | no_chain
+  | busy
+  | wrong_size
+  | early_end
+  | dropped(converter: Text)
+  | failed(converter: Text, reason: Text)
