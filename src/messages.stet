@@ -3,6 +3,7 @@ import ./chain { Chain }
 import ./pipe { Chunk, Piece }
 import ./route { Step }
 import ./terms { Feature }
+import ./transfer { Fault }
 
 // Names one caller's document. No two get the same id.
 pub type JobId = distinct Int
@@ -29,7 +30,6 @@ pub type Problem =
   | stopping
   | no_chain
   | busy
-  | wrong_size
-  | early_end
+  | bad_end(Fault)
   | dropped(converter: Text)
   | failed(converter: Text, reason: Text)

@@ -1,29 +1,111 @@
 // The state that all connections share, and the rules for changing it. Nothing here waits.
-import shared_state { SharedState, Table, Visitor }
+part jobs
+
+import shared_state { SharedState, Table, Tx, Visitor }
+import tasks
+import ./chain { Chain }
+import ./messages { Farewell, JobId, Message, Problem }
+import ./pipe { Chunk }
 import ./terms { Converter }
+import ./transfer { Position, Transfer }
 
 const max_workers = 256
+const changed = tasks.Notify.new()
 
 pub shared port Hub = SharedState<Relay>
 
+// A worker is one connection from a converter, and does one job at a time.
 pub type WorkerId = distinct Int
+pub type Peer = caller(JobId) | worker(WorkerId)
 
-// One connection from a converter.
-data Worker { converter: Frozen<Converter> }
+// Is woken whenever this peer may have something new to do.
+pub fn Peer.notify(self) -> tasks.Notify {
+  match self {
+    :caller(id) => changed.derive(Int(id))
+    :worker(id) => changed.derive(Int(id))
+  }
+}
 
-pub type Relay { workers: Table<WorkerId, Worker> = Table(), workers_joined: Int = 0 }
+data Worker { converter: Frozen<Converter>, duty: Duty? = none }
 
-fn Relay.visit_tables(edit self, edit visitor: Visitor) { @workers.visit(edit visitor) }
+// A job that a worker has yet to answer. If the job is canceled, the worker still has to answer it
+// before it gets another.
+data Duty { job: JobId, at: Position }
+
+// What a peer has yet to be told, apart from the document itself.
+data Outbox { notices: Deque<Message> = Deque(), farewell: Farewell? = none }
+
+pub type Relay {
+  workers: Table<WorkerId, Worker> = Table(),
+  jobs: Table<JobId, Job> = Table(),
+  outboxes: Table<Peer, Outbox> = Table(),
+  last_id: Int = 0,
+}
+
+fn Relay.visit_tables(edit self, edit visitor: Visitor) {
+  @workers.visit(edit visitor)
+  @jobs.visit(edit visitor)
+  @outboxes.visit(edit visitor)
+}
 
 pub fn new() -> SharedState<Relay> { shared_state.new(Relay {}, Relay.visit_tables) }
 
 // Returns none if there's no room for another.
 pub fn Relay.add_worker(edit self, converter: Converter) -> WorkerId? {
   if @workers.size() >= max_workers { return none }
-  @workers_joined += 1
-  id = WorkerId(@workers_joined)
+  @last_id += 1
+  id = WorkerId(@last_id)
   @workers.put(id, Worker { converter: Frozen.of(converter) })
+  @outboxes.put(:worker(id), Outbox {})
   id
 }
 
-pub fn Relay.leave(edit self, id: WorkerId) { @workers.remove(id) }
+pub fn Relay.add_caller(edit self) -> JobId {
+  @last_id += 1
+  id = JobId(@last_id)
+  @outboxes.put(:caller(id), Outbox {})
+  id
+}
+
+// What each worker has offered, whether it's busy or not, in the order that they joined.
+pub fn Relay.converters(self) -> List<Frozen<Converter>> {
+  @workers.keys().sorted().map(id => @workers.at(id).converter)
+}
+
+pub fn Relay.farewell(self, peer: Peer) -> Farewell? { @outboxes.at(peer).farewell }
+
+// Ends a peer's part in everything, and has it told why. Only its first farewell counts.
+pub fn Relay.dismiss(edit self, edit tx: Tx, peer: Peer, problem: Problem) {
+  if @farewell(peer) is not none { return }
+  @say_farewell(edit tx, peer, :error(problem))
+  @withdraw(edit tx, peer)
+}
+
+// Forgets a peer whose connection has ended. It's safe to repeat.
+pub fn Relay.leave(edit self, edit tx: Tx, peer: Peer) {
+  @withdraw(edit tx, peer)
+  @outboxes.remove(peer)
+}
+
+fn Relay.withdraw(edit self, edit tx: Tx, peer: Peer) {
+  match peer {
+    :caller(job) => @cancel(edit tx, job)
+    :worker(id) => {
+      worker = copy @workers.get(id) else return
+      @workers.remove(id)
+      if worker.duty is some(duty) {
+        @fail_job(edit tx, duty.job, :dropped(worker.converter.name))
+      }
+    }
+  }
+}
+
+fn Relay.tell(edit self, edit tx: Tx, peer: Peer, notice: Message) {
+  @outboxes.at_to_edit(peer).notices.push_back(notice)
+  tx.wake_all(peer.notify())
+}
+
+fn Relay.say_farewell(edit self, edit tx: Tx, peer: Peer, farewell: Farewell) {
+  @outboxes.at_to_edit(peer).farewell = farewell
+  tx.wake_all(peer.notify())
+}

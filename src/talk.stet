@@ -6,7 +6,7 @@ import server/auth_throttle
 import server/config
 import server/listener { Connection, EndReason }
 import ./messages { Problem }
-import ./relay { Hub, WorkerId }
+import ./relay { Hub, Peer }
 import ./wire { max_line_size }
 
 pub const options: listener.Options = listener.Options {
@@ -18,9 +18,11 @@ pub const options: listener.Options = listener.Options {
 pub data Tokens { callers: config.Tokens, converters: config.Tokens }
 
 // However a session ends, even in a panic, dropping this takes it out of the relay.
-unique type Presence { id: WorkerId } cleanup leave(id)
+unique type Presence { peer: Peer } cleanup leave(peer)
 
-fn leave(id: WorkerId) { shared_state.change(Hub, (relay, _) => relay.leave(id)) }
+fn leave(peer: Peer) {
+  shared_state.change(Hub, (relay, tx) => relay.leave(edit tx, peer))
+}
 
 pub fn handle_connection(edit connection: Connection, tokens: Tokens) {
   (role, token) = wire.parse_greeting(read_opening_line(edit connection))
@@ -41,7 +43,7 @@ fn serve_converter(edit connection: Connection, name: Str) {
     else return refuse(edit connection, :bad_line)
   id = shared_state.change(Hub, (relay, _) => relay.add_worker(converter))
     else return refuse(edit connection, :full)
-  _presence = Presence { id }
+  _presence = Presence { peer: :worker(id) }
 
   connection.send("ready\n")
   connection.idle_timeout = forever

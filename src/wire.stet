@@ -137,8 +137,8 @@ fn explain(problem: Problem) -> Text {
     :stopping => "stopping the relay is shutting down"
     :no_chain => "no-chain no converters reach that format with every essential feature"
     :busy => "busy the converters are in use, so try later"
-    :wrong_size => "wrong-size your end line doesn't match the bytes that you sent"
-    :early_end => "early-end your output ended before your input did"
+    :bad_end(:wrong_size) => "wrong-size your end line doesn't match the bytes that you sent"
+    :bad_end(:early_end) => "early-end your output ended before your input did"
     :dropped(converter) => "dropped {converter} left before it had finished"
     :failed(converter, reason) => "failed {converter} {reason}"
   }

@@ -1,0 +1,130 @@
+// A running job: how it starts, moves its bytes, and ends.
+part of relay
+
+// `parties` has the caller and then the workers, by their positions in the transfer.
+data Job { transfer: Transfer, parties: List<Peer> }
+
+// Starts the job if each step has a free worker, and otherwise turns its caller away.
+pub fn Relay.submit(edit self, edit tx: Tx, id: JobId, chain: Frozen<Chain>) {
+  crew = chain.steps.filter_map(
+    step => @workers
+      .keys_where((_, worker) => worker.duty is none and worker.converter == step.converter)
+      .min()
+  )
+  if crew.size < chain.steps.size { return @dismiss(edit tx, :caller(id), :busy) }
+  @start(edit tx, id, chain, crew)
+}
+
+// `crew` has a free worker for each of the chain's steps.
+fn Relay.start(edit self, edit tx: Tx, id: JobId, chain: Frozen<Chain>, crew: [WorkerId]) {
+  var parties: List<Peer> = [:caller(id)]
+  @tell(edit tx, :caller(id), :chosen(chain))
+  for index, worker in crew {
+    @workers.at_to_edit(worker).duty = Duty { job: id, at: parties.size }
+    parties.push(:worker(worker))
+    @tell(edit tx, :worker(worker), :convert(id, chain.steps[index]))
+  }
+
+  @jobs.put(id, Job { transfer: Transfer(chain), parties })
+}
+
+// The job that a peer belongs to, which may not be running.
+fn Relay.place(self, peer: Peer) -> (JobId, Position)? {
+  match peer {
+    :caller(id) => (id, transfer.caller)
+    :worker(id) => (try @workers.get(id)).duty.map(duty => (duty.job, duty.at))
+  }
+}
+
+// Returns none unless the job is running and the peer has a part in it. Every write goes through
+// this, so a late frame for one job can't reach the next.
+fn Relay.position(self, peer: Peer, id: JobId) -> Position? {
+  (own_job, at) = try @place(peer)
+  if own_job == id and @jobs.has(id) { at } else { none }
+}
+
+pub fn Relay.must_wait_to_write(self, peer: Peer, id: JobId) -> Bool {
+  @position(peer, id) is some(at) and not @jobs.at(id).transfer.has_room(at)
+}
+
+pub fn Relay.write(edit self, edit tx: Tx, peer: Peer, id: JobId, chunk: Chunk) {
+  at = @position(peer, id) else return
+  edit job = @jobs.at_to_edit(id)
+  job.transfer.write(at, chunk)
+  tx.wake_all(job.parties[job.transfer.downstream(at)].notify())
+}
+
+// The peer says that its document is whole, and has `size` bytes.
+pub fn Relay.finish(edit self, edit tx: Tx, peer: Peer, id: JobId, size: Int) {
+  if @position(peer, id) is some(at) {
+    @jobs.at_to_edit(id).transfer.close(at, size) catch fault {
+      return @dismiss(edit tx, peer, :bad_end(fault))
+    }
+
+    job = @jobs.at(id)
+    tx.wake_all(job.parties[job.transfer.downstream(at)].notify())
+  }
+
+  @release(peer, id)
+}
+
+// The worker says that it can't convert the document, or has stopped as it was asked to.
+pub fn Relay.give_up(edit self, edit tx: Tx, peer: Peer, id: JobId, reason: Str) {
+  worker = @worker_on_duty(peer, id) else return
+  problem = Problem.failed(@workers.at(worker).converter.name, reason)
+  @release(peer, id)
+  @fail_job(edit tx, id, problem)
+}
+
+// Returns the peer's id if it's a worker that has yet to answer this job.
+fn Relay.worker_on_duty(self, peer: Peer, id: JobId) -> WorkerId? {
+  :worker(worker) = peer else return none
+  if (try @place(peer)).0 == id { worker } else { none }
+}
+
+fn Relay.release(edit self, peer: Peer, id: JobId) {
+  worker = @worker_on_duty(peer, id) else return
+  @workers.at_to_edit(worker).duty = none
+}
+
+fn Relay.fail_job(edit self, edit tx: Tx, id: JobId, problem: Problem) {
+  if @jobs.has(id) { @dismiss(edit tx, :caller(id), problem) }
+}
+
+// Discards what's in the job's pipes, and tells the workers that are still on it to stop.
+fn Relay.cancel(edit self, edit tx: Tx, id: JobId) {
+  job = copy @jobs.get(id) else return
+  @jobs.remove(id)
+  for peer in job.parties {
+    if @worker_on_duty(peer, id) is not none { @tell(edit tx, peer, :cancel(id)) }
+  }
+}
+
+// Whether the peer has a message or a farewell waiting.
+pub fn Relay.has_news(self, peer: Peer) -> Bool {
+  outbox = @outboxes.at(peer)
+  if not outbox.notices.is_empty() or outbox.farewell is not none { return true }
+  (id, at) = @place(peer) else return false
+  @jobs.get(id) is some(job) and job.transfer.has_piece(at)
+}
+
+// Takes the peer's next message. The end of a caller's document becomes its farewell instead.
+pub fn Relay.next_message(edit self, edit tx: Tx, peer: Peer) -> Message? {
+  if @outboxes.at_to_edit(peer).notices.pop_front() is some(notice) { return notice }
+
+  (id, at) = try @place(peer)
+  edit job = @jobs.get_to_edit(id) else return none
+  piece = try job.transfer.next_piece(at)
+  tx.wake_all(job.parties[job.transfer.upstream(at)].notify())
+  if at != transfer.caller { return :input(id, piece) }
+
+  match piece {
+    :chunk(chunk) => :output(chunk)
+    :end(size) => {
+      lost = job.transfer.chain.lost()
+      @jobs.remove(id)
+      @say_farewell(edit tx, peer, :done(size, lost))
+      none
+    }
+  }
+}

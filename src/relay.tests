@@ -1,0 +1,114 @@
+// Plays random days in a relay's life, in which peers take turns in any order and some drop out.
+// Each converter adds its name to the document, so a finished one shows where it has been.
+import random
+import ./samples { chunk, converter }
+import ./terms { Request }
+
+// A peer as it sees itself. `to_send` is the rest of its output, which it sends a byte at a time.
+data Actor {
+  peer: Peer,
+  name: Text,
+  job: JobId? = none,
+  received: Text = "",
+  to_send: Text = "",
+  sent: Int = 0,
+  has_whole_input: Bool = false,
+}
+
+fn join(edit relay: Relay, edit tx: Tx, name: Str) -> Actor {
+  match name {
+    "word" => Actor { peer: hire(edit relay, converter(name, "docx", "odt")), name }
+    "print" => Actor { peer: hire(edit relay, converter(name, "odt", "pdf")), name }
+    else => {
+      job = relay.add_caller()
+      request = Request { from: "docx", to: "pdf", essential: [], optional: [] }
+      chosen = chain.choose(relay.converters(), request) else panic("converters rejoin at once")
+      relay.submit(edit tx, job, Frozen.of(chosen))
+      Actor { peer: :caller(job), name, job, to_send: document(job), has_whole_input: true }
+    }
+  }
+}
+
+fn hire(edit relay: Relay, offered: Converter) -> Peer {
+  :worker(relay.add_worker(offered) else panic("there's room"))
+}
+
+fn document(job: JobId) -> Text { "#{Int(job)}" }
+
+fn Actor.expected_input(self, job: JobId) -> Text {
+  document(job) + match @name {
+    "word" => ""
+    "print" => " word"
+    else => " word print"
+  }
+}
+
+fn Actor.listen(edit self, edit relay: Relay, edit tx: Tx) {
+  had_news = relay.has_news(@peer)
+  message = relay.next_message(edit tx, @peer) else return
+  expect had_news
+
+  match message {
+    :chosen(_) => {}
+    :output(bytes) => @received.add(bytes.utf8_lossy())
+    :convert(job, _) => self = Actor { peer: @peer, name: @name, job }
+    :input(job, :chunk(bytes)) => {
+      @received.add(bytes.utf8_lossy())
+      @to_send.add(bytes.utf8_lossy())
+      expect @expected_input(job).starts_with(@received)
+    }
+    :input(job, :end(size)) => {
+      expect @received == @expected_input(job) and size == @received.size
+      @to_send.add(" {@name}")
+      @has_whole_input = true
+    }
+
+    // It carelessly goes on sending the canceled job's output, which must reach nobody.
+    :cancel(job) => relay.give_up(edit tx, @peer, job, "canceled")
+  }
+}
+
+fn Actor.speak(edit self, edit relay: Relay, edit tx: Tx) {
+  job = @job else return
+  if @to_send.is_empty() and @has_whole_input {
+    relay.finish(edit tx, @peer, job, @sent)
+    @job = none
+  } else if not @to_send.is_empty() and not relay.must_wait_to_write(@peer, job) {
+    relay.write(edit tx, @peer, job, chunk(@to_send[..1]))
+    @to_send = @to_send[1..]
+    @sent += 1
+  }
+}
+
+test "whoever drops out, a finished document is whole and is its caller's own" (seed: u64) {
+  var rng = random.new(seed), relay = Relay {}, tx = Tx.for_test(), finished = 0
+  var actors = ["word", "word", "print", "print", "ann", "bo", "cy"].map(
+    name => join(edit relay, edit tx, name)
+  )
+
+  for turn in 0..2000 {
+    is_stormy = turn < 1000
+    edit actor = actors[rng.below(actors.size)]
+    if rng.below(2) == 0 {
+      actor.listen(edit relay, edit tx)
+    } else {
+      actor.speak(edit relay, edit tx)
+    }
+
+    farewell = relay.farewell(actor.peer)
+    if farewell is some(:done(size, _)) and actor.peer is :caller(job) {
+      expect actor.received == actor.expected_input(job) and size == actor.received.size
+      if not is_stormy { finished += 1 }
+    }
+
+    if farewell is not none or (is_stormy and rng.below(80) == 0) {
+      relay.leave(edit tx, actor.peer)
+      actor = join(edit relay, edit tx, actor.name)
+    }
+  }
+
+  // The relay recovered from the storm, and keeps nothing once its peers have gone.
+  expect finished > 0
+  for actor in actors { relay.leave(edit tx, actor.peer) }
+  expect relay.workers.is_empty() and relay.jobs.is_empty() and relay.outboxes.is_empty()
+}
