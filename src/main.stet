@@ -5,6 +5,7 @@
 
 import cli
 import net
+import shared_state
 import tasks
 import server/config
 import server/listener
@@ -30,7 +31,16 @@ fn main() {
       port => Console.line("listening on {address.line_with_port(port)}"),
       connection => talk.handle_connection(edit connection, tokens),
       talk.send_goodbye,
+      background: keep_watch,
     )
     if not has_listened { tasks.quit(1) }
+  }
+}
+
+fn keep_watch() {
+  while tasks.sleep(1s) is :woke {
+    if listener.is_draining() {
+      shared_state.change(Hub, (state, tx) => state.wind_down(edit tx))
+    }
   }
 }

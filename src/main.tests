@@ -1,6 +1,6 @@
 // These tests run the real main on a simulated network and clock, and play its callers and
 // converters. A connection named "word" or "word#2" signs in with word's token.
-import server/scenarios { checkpoint, close, send_sigterm, write_bytes }
+import server/scenarios { checkpoint, close, send_sigterm, wait, write_bytes, write_bytes_until }
 
 with scenarios
 
@@ -26,9 +26,55 @@ fn offer(connection: Str, fields: Str) {
   expect send(connection, "converter {token(connection)}\noffer {fields}\n") == "welcome\nready\n"
 }
 
+// Connects the two converters that take a docx to a pdf with its tracked changes.
+fn open_office() {
+  offer("word", "accepts=docx produces=odt preserves=changes,clauses,links")
+  offer("print", "accepts=odt produces=pdf preserves=changes,links")
+}
+
+// Signs in and sends a request. Returns what follows the welcome.
+fn ask(
+  caller: Str,
+  fields: Str = "from=docx to=pdf essential=changes optional=clauses,links",
+) -> Text {
+  reply = send(caller, "caller {token(caller)}\nconvert {fields}\n")
+  reply.strip_prefix("welcome\n") else panic("the caller wasn't welcomed")
+}
+
+// Starts a job in an idle office, and returns its id.
+fn begin_job(caller: Str) -> Text {
+  expect ask(caller) == office_chain
+  expect_new_job()
+}
+
+fn expect_new_job() -> Text {
+  job = copy receive("word").strip_suffix(" convert docx odt\n") else panic("word has no new job")
+  expect receive("print") == "{job} convert odt pdf\n"
+  job
+}
+
+// Takes a job that has just begun through the office, and checks every byte along the way.
+fn complete_job(caller: Str, job: Str) {
+  expect send(caller, "data 4\ndocxend 4\n") == ""
+  expect receive("word") == "{job} data 4\ndocx{job} end 4\n"
+  expect send("word", "{job} data 3\nodt{job} end 3\n") == ""
+  expect receive("print") == "{job} data 3\nodt{job} end 3\n"
+  expect send("print", "{job} data 5\na pdf{job} end 5\n") == ""
+  expect receive(caller) == "data 5\na pdfdone 5 lost=clauses\n<closed>"
+}
+
+const office_chain = "chain docx word odt print pdf\n"
+
+const no_chain =
+  "error no-chain no converters reach that format with every essential feature\n<closed>"
+
+const wrong_size = "error wrong-size your end line doesn't match the bytes that you sent\n<closed>"
 const bad_line = "error bad-line that line doesn't follow the protocol\n<closed>"
 const full = "error full the relay has no room, so try later\n<closed>"
+const silent = "error silent nothing arrived from you for too long\n<closed>"
 const stopping = "error stopping the relay is shutting down\n<closed>"
+
+fn dropped(name: Str) -> Text { "error dropped {name} left before it had finished\n<closed>" }
 
 test "a token only signs in to the role that it was issued for" {
   with_server(() => {
@@ -70,5 +116,172 @@ test "a shutdown doesn't wait for an idle converter" {
     expect since.exit_codes() == [0]
     expect checkpoint().at - since.at < 2000
     expect receive("word") == stopping
+  })
+}
+
+test "a document goes around a lossy converter, and comes back with the list of what it lost" {
+  with_server(() => {
+    open_office()
+    offer("quick", "accepts=docx produces=pdf preserves=clauses,links")
+    for caller in ["ann", "bo"] { complete_job(caller, begin_job(caller)) }
+    expect receive("quick") == ""
+  })
+}
+
+test "with no safe chain, the document reaches no converter" {
+  with_server(() => {
+    open_office()
+    expect ask("ann", "from=docx to=pdf essential=clauses\ndata 4\ndocxend 4") == no_chain
+    expect receive("word") == "" and receive("print") == ""
+  })
+}
+
+test "a document that's already in the wanted format comes back as it is" {
+  with_server(() => {
+    expect ask("ann", "from=pdf to=pdf essential=changes optional=links") == "chain pdf\n"
+    expect send("ann", "data 3\npdfend 3\n") == "data 3\npdfdone 3 lost=\n<closed>"
+  })
+}
+
+test "a document may be empty" {
+  with_server(() => {
+    expect ask("ann", "from=pdf to=pdf\ndata 0\nend 0") == "chain pdf\ndone 0 lost=\n<closed>"
+  })
+}
+
+test "bytes of any value are passed on before their frame has ended" {
+  with_server(() => {
+    open_office()
+    job = begin_job("ann")
+    bytes = List.filled_by(256, i => u8(i))
+    _ = write_bytes("ann", concat(["data 1000\n", bytes]), 200ms)
+    expect write_bytes("word", "", 200ms).bytes() == concat(["{job} data 256\n", bytes])
+  })
+}
+
+test "when a converter drops out, the caller gets an error after the partial output" {
+  with_server(() => {
+    (leaver, other) = each(("word", "print"), ("print", "word"))
+    open_office()
+    job = begin_job("ann")
+    _ = send("print", "{job} data 9\npart")
+    close(leaver)
+    expect receive("ann") == "data 4\npart{dropped(leaver)}"
+    expect receive(other) == "{job} cancel\n"
+    expect ask("bo") == no_chain
+  })
+}
+
+test "a converter may leave once it has finished its step" {
+  with_server(() => {
+    open_office()
+    job = begin_job("ann")
+    _ = send("ann", "end 0\n")
+    _ = send("word", "{job} data 3\nodt{job} end 3\n")
+    close("word")
+    expect send("print", "{job} end 0\n") == "{job} data 3\nodt{job} end 3\n"
+    expect receive("ann") == "done 0 lost=clauses\n<closed>"
+  })
+}
+
+test "a converter that breaks the protocol is dropped, and its output isn't finished" {
+  with_server(() => {
+    (frame, answer) = each(("end 9", wrong_size), ("end", bad_line), ("x".repeat(20_000), bad_line))
+    open_office()
+    job = begin_job("ann")
+    _ = send("ann", "end 0\n")
+    expect send("word", "{job} data 4\npart") == "{job} end 0\n"
+    expect send("word", "{job} {frame}\n") == answer
+    expect receive("print") == "{job} data 4\npart{job} cancel\n"
+    expect receive("ann") == dropped("word")
+  })
+}
+
+test "the last converter can't finish a document that an earlier one is still producing" {
+  with_server(() => {
+    open_office()
+    job = begin_job("ann")
+    expect send("print", "{job} end 0\n")
+      == "error early-end your output ended before your input did\n<closed>"
+    expect receive("ann") == dropped("print")
+  })
+}
+
+test "a converter's failure reaches the caller, and the converters stay for the next job" {
+  with_server(() => {
+    open_office()
+    job = begin_job("ann")
+    expect send("word", "{job} fail not a zip file\n") == ""
+    expect receive("ann") == "error failed word not a zip file\n<closed>"
+    expect send("print", "{job} fail canceled\n") == "{job} cancel\n"
+    complete_job("bo", begin_job("bo"))
+  })
+}
+
+test "late frames for a canceled job don't reach the next document" {
+  with_server(() => {
+    open_office()
+    canceled = begin_job("ann")
+    close("ann")
+    for name in ["word", "print"] {
+      expect send(name, "{canceled} fail\n") == "{canceled} cancel\n"
+    }
+
+    job = begin_job("bo")
+    for name in ["word", "print"] {
+      expect send(name, "{canceled} data 5\nann's{canceled} end 5\n{canceled} fail\n") == ""
+    }
+
+    complete_job("bo", job)
+  })
+}
+
+test "a caller's broken upload is canceled, and never ended" {
+  with_server(() => {
+    (frames, answer) = each(
+      ("end 5\n", wrong_size),
+      ("fail\n", bad_line),
+      ("", silent),
+      ("data 5\n", silent),
+      ("end 0", silent),
+    )
+    open_office()
+    job = begin_job("ann")
+    at_once = send("ann", frames)
+    wait(61s)
+    expect (if at_once.is_empty() { receive("ann") } else { at_once }) == answer
+    expect receive("word") == "{job} cancel\n"
+  })
+}
+
+test "a shutdown lets a running job finish, and dismisses each converter after its step" {
+  with_server(() => {
+    open_office()
+    job = begin_job("ann")
+    _ = tasks.all(
+      () => send_sigterm(),
+      () => {
+        wait(5s)
+        expect send("ann", "end 0\n") == ""
+        for name in ["word", "print"] {
+          expect receive(name) == "{job} end 0\n"
+          reply = write_bytes_until(name, "{job} end 0\n", 2s, _ => false)
+          expect reply.bytes() == stopping.trim_suffix("<closed>")
+        }
+
+        expect receive("ann") == "done 0 lost=clauses\n<closed>"
+      },
+    )
+  })
+}
+
+test "a job that a shutdown cuts off is never called finished" {
+  with_server(() => {
+    open_office()
+    job = begin_job("ann")
+    _ = send("print", "{job} data 4\npart")
+    expect receive("ann") == "data 4\npart"
+    send_sigterm()
+    expect receive("ann") == "<closed>"
   })
 }

@@ -87,6 +87,14 @@ pub fn Relay.leave(edit self, edit tx: Tx, peer: Peer) {
   @outboxes.remove(peer)
 }
 
+// For a shutdown: dismisses each peer that has no part in a running job.
+pub fn Relay.wind_down(edit self, edit tx: Tx) {
+  for peer in @outboxes.keys() {
+    is_needed = @place(peer) is some((job, _)) and @jobs.has(job)
+    if not is_needed { @dismiss(edit tx, peer, :stopping) }
+  }
+}
+
 fn Relay.withdraw(edit self, edit tx: Tx, peer: Peer) {
   match peer {
     :caller(job) => @cancel(edit tx, job)

@@ -1,17 +1,22 @@
 // A connection's session: it signs in, and then is served as a converter or as a caller.
+import cores
 import net
 import shared_state
 import tasks
 import server/auth_throttle
 import server/config
 import server/listener { Connection, EndReason }
-import ./messages { Problem }
+import ./chain
+import ./messages { JobId, Problem }
 import ./relay { Hub, Peer }
+import ./stream
+import ./terms { Request }
 import ./wire { max_line_size }
 
 pub const options: listener.Options = listener.Options {
   shutdown_timeout: 30s,
   files_per_connection: 0,
+  memory_per_connection: 512 << 10,
   limits: tasks.Limits { cpu: :per_slice(10s), memory: 16 << 20 },
 }
 
@@ -35,7 +40,10 @@ pub fn handle_connection(edit connection: Connection, tokens: Tokens) {
   :valid(name) = auth_throttle.verify_token_text(connection.socket, token, known)
     else return refuse(edit connection, :denied)
   connection.send("welcome\n")
-  if role is :converter { serve_converter(edit connection, name) }
+  match role {
+    :caller => serve_caller(edit connection)
+    :converter => serve_converter(edit connection, name)
+  }
 }
 
 fn serve_converter(edit connection: Connection, name: Str) {
@@ -43,12 +51,31 @@ fn serve_converter(edit connection: Connection, name: Str) {
     else return refuse(edit connection, :bad_line)
   id = shared_state.change(Hub, (relay, _) => relay.add_worker(converter))
     else return refuse(edit connection, :full)
-  _presence = Presence { peer: :worker(id) }
+  presence = Presence { peer: :worker(id) }
 
   connection.send("ready\n")
-  connection.idle_timeout = forever
-  _ = read_opening_line(edit connection)
-  refuse(edit connection, :bad_line)
+  connection.idle_timeout = forever  // It may be silent between jobs, and while it works on one.
+  farewell = stream.exchange(edit connection, presence.peer)
+  connection.send(wire.farewell_line(farewell))
+}
+
+fn serve_caller(edit connection: Connection) {
+  request = wire.parse_request(read_opening_line(edit connection))
+    else return refuse(edit connection, :bad_line)
+  job = shared_state.change(Hub, (relay, _) => relay.add_caller())
+  presence = Presence { peer: :caller(job) }
+
+  plan(job, request)
+  farewell = stream.exchange(edit connection, presence.peer)
+  connection.send(wire.farewell_line(farewell))
+}
+
+// The search runs on a helper thread, so that a long one doesn't hold up other documents.
+fn plan(job: JobId, request: Request) {
+  converters = shared_state.read(Hub, relay => relay.converters())
+  found = cores.compute(() => chain.choose(converters, request)) else fail EndReason.aborted
+  chosen = Frozen.of(found else return stream.dismiss(:caller(job), :no_chain))
+  shared_state.change(Hub, (relay, tx) => relay.submit(edit tx, job, chosen))
 }
 
 // A shutdown doesn't wait for a session that hasn't yet said what it wants.
@@ -63,13 +90,6 @@ fn refuse(edit connection: Connection, problem: Problem) {
 
 // The listener calls this whenever a connection ends, unless handle_connection returned normally.
 pub fn send_goodbye(socket: net.Conn, reason: EndReason) {
-  problem: Problem = match reason {
-    :full => :full
-    :idle => :silent
-    :draining => :stopping
-    :too_long => :bad_line
-    :stopped(_) | :closed | :aborted => return
-  }
-
+  problem = stream.problem_for(reason) else return
   _ = Net.write(socket, wire.farewell_line(:error(problem)))
 }

@@ -1,0 +1,121 @@
+// Moves bytes between one peer's socket and the relay.
+import shared_state
+import tasks
+import server/listener { Connection, EndReason }
+import ./messages { Farewell, JobId, Problem }
+import ./relay { Hub, Peer }
+import ./wire { max_line_size }
+
+const max_chunk_size = 64 << 10
+const farewell_wait = 10s  // How long a peer that has stopped reading may hold up its farewell.
+
+// Serves a peer until the relay has a farewell for it, and returns that.
+//
+// Reading and writing need a task each. A peer may not read until its own write has gone through,
+// and if the relay did the same, each would wait for the other forever.
+pub fn exchange(edit connection: Connection, peer: Peer) -> Farewell {
+  socket = connection.socket
+  patience = connection.idle_timeout
+  connection.flush()
+
+  (_, farewell) = tasks.all(
+    () => read_frames(edit connection, peer) catch reason {
+      dismiss(peer, problem_for(reason) else fail reason)
+    },
+    () => {
+      var output = listener.wrap_outgoing(socket, patience)
+      tasks.cancel_when(() => write_messages(edit output, peer), () => wait_out_farewell(peer))
+    },
+  )
+  farewell
+}
+
+// Returns none if there's no point in telling the peer anything.
+pub fn problem_for(reason: EndReason) -> Problem? {
+  match reason {
+    :full => :full
+    :idle => :silent
+    :draining => :stopping
+    :too_long => :bad_line
+    :stopped(_) | :closed | :aborted => none
+  }
+}
+
+fn write_messages(edit output: Connection, peer: Peer) -> Farewell {
+  while peer.notify()
+      .wait_until(forever, () => shared_state.read(Hub, relay => relay.has_news(peer))) {
+    if shared_state.change(Hub, (relay, tx) => relay.next_message(edit tx, peer)) is some(message) {
+      output.send(wire.encode(message))
+    } else if farewell_of(peer) is some(farewell) {
+      return farewell
+    }
+  }
+
+  fail EndReason.aborted
+}
+
+fn wait_out_farewell(peer: Peer) {
+  if peer.notify().wait_until(forever, () => farewell_of(peer) is not none) {
+    _ = tasks.sleep(farewell_wait)
+  }
+}
+
+fn read_frames(edit connection: Connection, peer: Peer) {
+  while wait_for_input(edit connection, peer) {
+    line = connection.read_line(max_line_size)
+    parsed = match peer {
+      :caller(job) => wire.parse_frame(line).map(frame => (job, frame))
+      :worker(_) => wire.parse_converter_frame(line)
+    }
+
+    (job, frame) = parsed else return dismiss(peer, :bad_line)
+    match frame {
+      :data(size) => read_data(edit connection, peer, job, size)
+      :give_up(reason) =>
+        shared_state.change(Hub, (relay, tx) => relay.give_up(edit tx, peer, job, reason))
+      :end(size) => {
+        shared_state.change(Hub, (relay, tx) => relay.finish(edit tx, peer, job, size))
+        if peer is :caller(_) { return }
+      }
+    }
+  }
+}
+
+// Passes a frame's bytes on as they arrive, so a frame may be any size.
+fn read_data(edit connection: Connection, peer: Peer, job: JobId, size: Int) {
+  var left = size
+  while left > 0 and wait_for_input(edit connection, peer) {
+    chunk = Frozen.of(connection.read_some(min(left, max_chunk_size)))
+    left -= chunk.size
+    wait_for_room(edit connection, peer, job)
+    shared_state.change(Hub, (relay, tx) => relay.write(edit tx, peer, job, chunk))
+  }
+}
+
+// Returns false if the relay has finished with the peer.
+fn wait_for_input(edit connection: Connection, peer: Peer) -> Bool {
+  event = connection.wait_for_input_or(
+    peer.notify(),
+    connection.idle_timeout,
+    () => farewell_of(peer) is not none,
+  )
+  if event is :timed_out { fail EndReason.idle }
+  farewell_of(peer) is none
+}
+
+// A close doesn't end the wait, since the peer may have sent its whole document first.
+fn wait_for_room(edit connection: Connection, peer: Peer, job: JobId) {
+  while must_wait(peer, job) {
+    _ = connection.wait_for(peer.notify(), forever, () => not must_wait(peer, job))
+  }
+}
+
+fn must_wait(peer: Peer, job: JobId) -> Bool {
+  shared_state.read(Hub, relay => relay.must_wait_to_write(peer, job))
+}
+
+fn farewell_of(peer: Peer) -> Farewell? { shared_state.read(Hub, relay => relay.farewell(peer)) }
+
+pub fn dismiss(peer: Peer, problem: Problem) {
+  shared_state.change(Hub, (relay, tx) => relay.dismiss(edit tx, peer, problem))
+}
