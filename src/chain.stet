@@ -2,8 +2,17 @@
 import ./route { Goal, Step, is_out_of_reach, is_route, leads }
 import ./terms { Converter, Feature, Request }
 
-pub type Chain { pub readonly request: Request, pub readonly steps: List<Step> }
+// `kept` has the essential features, and the optional ones that the chain was chosen to keep.
+pub type Chain {
+  pub readonly request: Request,
+  pub readonly steps: List<Step>,
+  kept: List<Feature>,
+}
   claim leads(@steps, @request.from, @request.to)
+  claim every step in @steps {
+    step.converter.accepts.has(step.from) and step.converter.produces.has(step.to)
+  }
+  claim every feature in @request.essential { @kept.has(feature) }
 
   // No chain exists, and so none can be used, with a step that loses an essential feature.
   claim every step in @steps {
@@ -32,7 +41,7 @@ pub fn choose(converters: [Frozen<Converter>], request: Request) -> Chain? {
     }
   }
 
-  Chain { request, steps }
+  Chain { request, steps, kept: goal.features }
 }
 
 fn essential_goal(request: Request) -> Goal {
@@ -40,6 +49,21 @@ fn essential_goal(request: Request) -> Goal {
   claim result.features == request.essential
 
   Goal { from: request.from, to: request.to, features: request.essential }
+}
+
+// Whether `converter` could take the step at `index`, and lose nothing that the chain keeps.
+pub fn Chain.allows(self, index: Size, converter: Converter) -> Bool {
+  step = @steps[index]
+  converter.accepts.has(step.from)
+    and converter.produces.has(step.to)
+    and converter.preserves_all(@kept)
+}
+
+pub fn Chain.assign(edit self, index: Size, converter: Frozen<Converter>) {
+  require @allows(index, converter)
+
+  @steps[index].converter = converter
+  proof route.only_formats_lead(old @steps, @steps, @request.from, @request.to)
 }
 
 // The optional features that the chain loses, in the caller's order.

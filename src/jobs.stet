@@ -4,27 +4,19 @@ part of relay
 // `parties` has the caller and then the workers, by their positions in the transfer.
 data Job { transfer: Transfer, parties: List<Peer> }
 
-// Starts the job if each step has a free worker, and otherwise turns its caller away.
-pub fn Relay.submit(edit self, edit tx: Tx, id: JobId, chain: Frozen<Chain>) {
-  crew = chain.steps.filter_map(
-    step => @workers
-      .keys_where((_, worker) => worker.duty is none and worker.converter == step.converter)
-      .min()
-  )
-  if crew.size < chain.steps.size { return @dismiss(edit tx, :caller(id), :busy) }
-  @start(edit tx, id, chain, crew)
-}
-
-// `crew` has a free worker for each of the chain's steps.
-fn Relay.start(edit self, edit tx: Tx, id: JobId, chain: Frozen<Chain>, crew: [WorkerId]) {
+// `crew` has a free worker for each of the plan's steps. The job's chain names their converters,
+// which may be standing in for the ones in the plan.
+fn Relay.start(edit self, edit tx: Tx, id: JobId, take plan: Chain, crew: [WorkerId]) {
   var parties: List<Peer> = [:caller(id)]
-  @tell(edit tx, :caller(id), :chosen(chain))
   for index, worker in crew {
+    plan.assign(index, @workers.at(worker).converter)
     @workers.at_to_edit(worker).duty = Duty { job: id, at: parties.size }
     parties.push(:worker(worker))
-    @tell(edit tx, :worker(worker), :convert(id, chain.steps[index]))
+    @tell(edit tx, :worker(worker), :convert(id, plan.steps[index]))
   }
 
+  chain = Frozen.of(plan)
+  @tell(edit tx, :caller(id), :chosen(chain))
   @jobs.put(id, Job { transfer: Transfer(chain), parties })
 }
 
@@ -44,6 +36,7 @@ fn Relay.position(self, peer: Peer, id: JobId) -> Position? {
 }
 
 pub fn Relay.must_wait_to_write(self, peer: Peer, id: JobId) -> Bool {
+  if peer is :caller(_) and @standing(id) is not :served { return true }
   @position(peer, id) is some(at) and not @jobs.at(id).transfer.has_room(at)
 }
 
@@ -65,14 +58,14 @@ pub fn Relay.finish(edit self, edit tx: Tx, peer: Peer, id: JobId, size: Int) {
     tx.wake_all(job.parties[job.transfer.downstream(at)].notify())
   }
 
-  @release(peer, id)
+  @release(edit tx, peer, id)
 }
 
 // The worker says that it can't convert the document, or has stopped as it was asked to.
 pub fn Relay.give_up(edit self, edit tx: Tx, peer: Peer, id: JobId, reason: Str) {
   worker = @worker_on_duty(peer, id) else return
   problem = Problem.failed(@workers.at(worker).converter.name, reason)
-  @release(peer, id)
+  @release(edit tx, peer, id)
   @fail_job(edit tx, id, problem)
 }
 
@@ -82,13 +75,16 @@ fn Relay.worker_on_duty(self, peer: Peer, id: JobId) -> WorkerId? {
   if (try @place(peer)).0 == id { worker } else { none }
 }
 
-fn Relay.release(edit self, peer: Peer, id: JobId) {
+fn Relay.release(edit self, edit tx: Tx, peer: Peer, id: JobId) {
   worker = @worker_on_duty(peer, id) else return
   @workers.at_to_edit(worker).duty = none
+  @dispatch(edit tx)
 }
 
 fn Relay.fail_job(edit self, edit tx: Tx, id: JobId, problem: Problem) {
-  if @jobs.has(id) { @dismiss(edit tx, :caller(id), problem) }
+  if not @jobs.has(id) { return }
+  @say_farewell(edit tx, :caller(id), :error(problem))
+  @cancel(edit tx, id)
 }
 
 // Discards what's in the job's pipes, and tells the workers that are still on it to stop.

@@ -285,3 +285,111 @@ test "a job that a shutdown cuts off is never called finished" {
     expect receive("ann") == "<closed>"
   })
 }
+
+test "a caller waits for the best chain, even though a lossier one is free" {
+  with_server(() => {
+    open_office()
+    offer("quick", "accepts=docx produces=odt,pdf preserves=changes")
+    job = begin_job("ann")
+    expect ask("bo") == ""
+
+    _ = send("word", "{job} fail\n")
+    expect receive("bo") == ""
+    _ = send("print", "{job} fail\n")
+    expect receive("bo") == office_chain
+    expect receive("quick") == ""
+  })
+}
+
+test "a free converter that's as good stands in for a busy one" {
+  with_server(() => {
+    open_office()
+    offer("word#2", "accepts=docx produces=odt preserves=links")
+    offer("quick", "accepts=docx,rtf produces=odt preserves=changes,links")
+    offer("print#2", "accepts=odt produces=pdf preserves=changes,links")
+    _ = begin_job("ann")
+    expect ask("bo") == "chain docx quick odt print pdf\n"
+  })
+}
+
+test "a later caller can't take a converter that an earlier one is waiting to use" {
+  with_server(() => {
+    open_office()
+    expect ask("ann", "from=docx to=odt") == "chain docx word odt\n"
+    expect ask("bo") == ""
+    expect ask("cy", "from=odt to=pdf") == ""
+    close("bo")
+    expect receive("cy") == "chain odt print pdf\n"
+  })
+}
+
+test "a waiting caller's chain is chosen again when a converter leaves" {
+  with_server(() => {
+    has_other_way = each(true, false)
+    open_office()
+    if has_other_way {
+      offer("quick", "accepts=docx produces=pdf preserves=changes")
+    }
+
+    _ = begin_job("ann")
+    expect ask("bo") == ""
+    close("print")
+    expect receive("bo") == if has_other_way { "chain docx quick pdf\n" } else { no_chain }
+  })
+}
+
+test "a waiting caller's chain is chosen again when a converter joins" {
+  with_server(() => {
+    open_office()
+    _ = begin_job("ann")
+    expect ask("bo") == ""
+    _ = send(
+      "quick",
+      "converter {token("quick")}\noffer accepts=docx produces=pdf preserves=changes,links\n",
+    )
+    expect receive("bo") == "chain docx quick pdf\n"
+  })
+}
+
+test "a caller waits in line for a minute at most" {
+  with_server(() => {
+    open_office()
+    _ = begin_job("ann")
+    _ = send("ann", "end 0\n")
+    expect ask("bo") == ""
+    wait(59s)
+    expect receive("bo") == ""
+    wait(1s)
+    expect receive("bo") == "error busy the converters are in use, so try later\n<closed>"
+  })
+}
+
+test "callers that arrive at once take turns, and each gets its own document back" {
+  with_server(() => {
+    offer("word", "accepts=docx produces=odt")
+    replies = simulate(
+      only: [],
+      () => tasks.all(
+        () => tasks.map(["ann", "bo", "cy"], name => {
+          request = "caller {token(name)}\nconvert from=docx to=odt\ndata 1\n{name[..1]}end 1\n"
+          write_bytes_until(name, request, 30s, _ => false).bytes().utf8_lossy()
+        }),
+        () => echo_jobs("word", 3),
+      ).0,
+    )
+    expect replies == ["a", "b", "c"].map(
+      document => "welcome\nchain docx word odt\ndata 1\n{document}done 1 lost=\n"
+    )
+  })
+}
+
+// Plays a converter that answers each job with the job's own frames.
+fn echo_jobs(connection: Str, count: Int) {
+  var answer = ""
+  for _ in 0..count {
+    job = write_bytes_until(connection, answer, 10s, reply => reply.bytes().ends_with(" end 1\n"))
+    answer = (job.bytes().cut('\n').1 else panic("no job came")).utf8_lossy()
+  }
+
+  _ = send(connection, answer)
+}

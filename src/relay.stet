@@ -1,5 +1,5 @@
 // The state that all connections share, and the rules for changing it. Nothing here waits.
-part jobs
+part jobs, line
 
 import shared_state { SharedState, Table, Tx, Visitor }
 import tasks
@@ -37,13 +37,16 @@ data Outbox { notices: Deque<Message> = Deque(), farewell: Farewell? = none }
 
 pub type Relay {
   workers: Table<WorkerId, Worker> = Table(),
+  line: Table<JobId, Plan> = Table(),
   jobs: Table<JobId, Job> = Table(),
   outboxes: Table<Peer, Outbox> = Table(),
   last_id: Int = 0,
+  roster_version: Int = 0,  // Counts the times that a worker has joined or left.
 }
 
 fn Relay.visit_tables(edit self, edit visitor: Visitor) {
   @workers.visit(edit visitor)
+  @line.visit(edit visitor)
   @jobs.visit(edit visitor)
   @outboxes.visit(edit visitor)
 }
@@ -51,12 +54,14 @@ fn Relay.visit_tables(edit self, edit visitor: Visitor) {
 pub fn new() -> SharedState<Relay> { shared_state.new(Relay {}, Relay.visit_tables) }
 
 // Returns none if there's no room for another.
-pub fn Relay.add_worker(edit self, converter: Converter) -> WorkerId? {
+pub fn Relay.add_worker(edit self, edit tx: Tx, converter: Converter) -> WorkerId? {
   if @workers.size() >= max_workers { return none }
   @last_id += 1
   id = WorkerId(@last_id)
   @workers.put(id, Worker { converter: Frozen.of(converter) })
   @outboxes.put(:worker(id), Outbox {})
+  @announce_new_roster(edit tx)
+  @dispatch(edit tx)
   id
 }
 
@@ -68,8 +73,11 @@ pub fn Relay.add_caller(edit self) -> JobId {
 }
 
 // What each worker has offered, whether it's busy or not, in the order that they joined.
-pub fn Relay.converters(self) -> List<Frozen<Converter>> {
-  @workers.keys().sorted().map(id => @workers.at(id).converter)
+pub data Roster { converters: List<Frozen<Converter>>, version: Int }
+
+pub fn Relay.roster(self) -> Roster {
+  converters = @workers.keys().sorted().map(id => @workers.at(id).converter)
+  Roster { converters, version: @roster_version }
 }
 
 pub fn Relay.farewell(self, peer: Peer) -> Farewell? { @outboxes.at(peer).farewell }
@@ -89,6 +97,7 @@ pub fn Relay.leave(edit self, edit tx: Tx, peer: Peer) {
 
 // For a shutdown: dismisses each peer that has no part in a running job.
 pub fn Relay.wind_down(edit self, edit tx: Tx) {
+  @line.retain((_, _) => false)  // Otherwise dismissing one caller could start the next.
   for peer in @outboxes.keys() {
     is_needed = @place(peer) is some((job, _)) and @jobs.has(job)
     if not is_needed { @dismiss(edit tx, peer, :stopping) }
@@ -97,15 +106,21 @@ pub fn Relay.wind_down(edit self, edit tx: Tx) {
 
 fn Relay.withdraw(edit self, edit tx: Tx, peer: Peer) {
   match peer {
-    :caller(job) => @cancel(edit tx, job)
+    :caller(job) => {
+      @line.remove(job)
+      @cancel(edit tx, job)
+    }
     :worker(id) => {
       worker = copy @workers.get(id) else return
       @workers.remove(id)
+      @announce_new_roster(edit tx)
       if worker.duty is some(duty) {
         @fail_job(edit tx, duty.job, :dropped(worker.converter.name))
       }
     }
   }
+
+  @dispatch(edit tx)
 }
 
 fn Relay.tell(edit self, edit tx: Tx, peer: Peer, notice: Message) {

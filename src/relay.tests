@@ -17,20 +17,21 @@ data Actor {
 
 fn join(edit relay: Relay, edit tx: Tx, name: Str) -> Actor {
   match name {
-    "word" => Actor { peer: hire(edit relay, converter(name, "docx", "odt")), name }
-    "print" => Actor { peer: hire(edit relay, converter(name, "odt", "pdf")), name }
+    "word" => Actor { peer: hire(edit relay, edit tx, converter(name, "docx", "odt")), name }
+    "print" => Actor { peer: hire(edit relay, edit tx, converter(name, "odt", "pdf")), name }
     else => {
       job = relay.add_caller()
       request = Request { from: "docx", to: "pdf", essential: [], optional: [] }
-      chosen = chain.choose(relay.converters(), request) else panic("converters rejoin at once")
-      relay.submit(edit tx, job, Frozen.of(chosen))
+      roster = relay.roster()
+      chosen = chain.choose(roster.converters, request) else panic("converters rejoin at once")
+      relay.submit(edit tx, job, Frozen.of(chosen), roster.version)
       Actor { peer: :caller(job), name, job, to_send: document(job), has_whole_input: true }
     }
   }
 }
 
-fn hire(edit relay: Relay, offered: Converter) -> Peer {
-  :worker(relay.add_worker(offered) else panic("there's room"))
+fn hire(edit relay: Relay, edit tx: Tx, offered: Converter) -> Peer {
+  :worker(relay.add_worker(edit tx, offered) else panic("there's room"))
 }
 
 fn document(job: JobId) -> Text { "#{Int(job)}" }
@@ -110,5 +111,26 @@ test "whoever drops out, a finished document is whole and is its caller's own" (
   // The relay recovered from the storm, and keeps nothing once its peers have gone.
   expect finished > 0
   for actor in actors { relay.leave(edit tx, actor.peer) }
-  expect relay.workers.is_empty() and relay.jobs.is_empty() and relay.outboxes.is_empty()
+  expect relay.workers.is_empty() and relay.outboxes.is_empty()
+  expect relay.line.is_empty() and relay.jobs.is_empty()
+}
+
+test "a full line turns away only callers that would have to wait" {
+  var relay = Relay {}, tx = Tx.for_test()
+  for format in ["odt", "pdf"] {
+    _ = hire(edit relay, edit tx, converter("word", "docx", format))
+  }
+
+  var farewells = List<Farewell?>()
+  for to in List.filled(1002, "odt") + ["pdf"] {
+    job = relay.add_caller()
+    roster = relay.roster()
+    chosen =
+      chain.choose(roster.converters, Request { from: "docx", to, essential: [], optional: [] })
+    relay.submit(edit tx, job, Frozen.of(chosen else panic("there's a chain")), roster.version)
+    farewells.push(relay.farewell(:caller(job)))
+  }
+
+  expect farewells[..1001].all(farewell => farewell is none)
+  expect farewells[1001] is some(:error(:full)) and farewells[1002] is none
 }

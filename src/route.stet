@@ -144,3 +144,13 @@ proof fn start_has_signpost(
     start_has_signpost(steps[..steps.size - 1], last.from, signposts, converters, goal)
   }
 }
+
+pub proof fn only_formats_lead(a: [Step], b: [Step], from: Format, to: Format) {
+  require a.size == b.size
+    and every at in 0..a.size { a[at].from == b[at].from and a[at].to == b[at].to }
+  claim leads(a, from, to) == leads(b, from, to)
+
+  if a.last() is some(last) {
+    only_formats_lead(a[..a.size - 1], b[..b.size - 1], from, last.from)
+  }
+}

@@ -116,6 +116,6 @@ fn must_wait(peer: Peer, job: JobId) -> Bool {
 
 fn farewell_of(peer: Peer) -> Farewell? { shared_state.read(Hub, relay => relay.farewell(peer)) }
 
-pub fn dismiss(peer: Peer, problem: Problem) {
+fn dismiss(peer: Peer, problem: Problem) {
   shared_state.change(Hub, (relay, tx) => relay.dismiss(edit tx, peer, problem))
 }

@@ -8,10 +8,12 @@ import server/config
 import server/listener { Connection, EndReason }
 import ./chain
 import ./messages { JobId, Problem }
-import ./relay { Hub, Peer }
+import ./relay { Hub, Peer, Standing }
 import ./stream
 import ./terms { Request }
 import ./wire { max_line_size }
+
+const max_wait_in_line = 60s
 
 pub const options: listener.Options = listener.Options {
   shutdown_timeout: 30s,
@@ -49,7 +51,7 @@ pub fn handle_connection(edit connection: Connection, tokens: Tokens) {
 fn serve_converter(edit connection: Connection, name: Str) {
   converter = wire.parse_offer(name, read_opening_line(edit connection))
     else return refuse(edit connection, :bad_line)
-  id = shared_state.change(Hub, (relay, _) => relay.add_worker(converter))
+  id = shared_state.change(Hub, (relay, tx) => relay.add_worker(edit tx, converter))
     else return refuse(edit connection, :full)
   presence = Presence { peer: :worker(id) }
 
@@ -65,17 +67,44 @@ fn serve_caller(edit connection: Connection) {
   job = shared_state.change(Hub, (relay, _) => relay.add_caller())
   presence = Presence { peer: :caller(job) }
 
-  plan(job, request)
+  wait_for_turn(edit connection, job, request)
   farewell = stream.exchange(edit connection, presence.peer)
   connection.send(wire.farewell_line(farewell))
 }
 
+// Returns once the job has started, or its caller has been turned away.
+fn wait_for_turn(edit connection: Connection, job: JobId, request: Request) {
+  deadline = Clock.monotonic() + max_wait_in_line
+  while standing(job) is not :served {
+    if Clock.monotonic() >= deadline { return turn_away(job, :busy) }
+    if standing(job) is :needs_plan {
+      plan(job, request)
+      continue
+    }
+
+    event = connection.wait_for(
+      Peer.caller(job).notify(),
+      deadline - Clock.monotonic(),
+      () => standing(job) is not :waiting,
+    )
+
+    // A caller that has sent its document ahead may have closed only its sending side.
+    if event is :peer_closed and connection.buffered_size() == 0 { fail EndReason.closed }
+  }
+}
+
 // The search runs on a helper thread, so that a long one doesn't hold up other documents.
 fn plan(job: JobId, request: Request) {
-  converters = shared_state.read(Hub, relay => relay.converters())
-  found = cores.compute(() => chain.choose(converters, request)) else fail EndReason.aborted
-  chosen = Frozen.of(found else return stream.dismiss(:caller(job), :no_chain))
-  shared_state.change(Hub, (relay, tx) => relay.submit(edit tx, job, chosen))
+  roster = shared_state.read(Hub, relay => relay.roster())
+  found = cores.compute(() => chain.choose(roster.converters, request)) else fail EndReason.aborted
+  chosen = Frozen.of(found else return turn_away(job, :no_chain))
+  shared_state.change(Hub, (relay, tx) => relay.submit(edit tx, job, chosen, roster.version))
+}
+
+fn standing(job: JobId) -> Standing { shared_state.read(Hub, relay => relay.standing(job)) }
+
+fn turn_away(job: JobId, problem: Problem) {
+  shared_state.change(Hub, (relay, tx) => relay.turn_away(edit tx, job, problem))
 }
 
 // A shutdown doesn't wait for a session that hasn't yet said what it wants.

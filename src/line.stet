@@ -1,0 +1,53 @@
+// The line of callers who are waiting for workers.
+part of relay
+
+const max_callers_in_line = 1000
+
+data Plan { chain: Frozen<Chain>, roster_version: Int }
+
+// A caller needs a plan at first, and again if the roster changes while it waits. It's `:served`
+// once its job has started or it has been turned away.
+pub type Standing = needs_plan | waiting | served
+
+pub fn Relay.standing(self, id: JobId) -> Standing {
+  if @jobs.has(id) or @farewell(:caller(id)) is not none { return :served }
+  if @line.get(id)?.roster_version == @roster_version { :waiting } else { :needs_plan }
+}
+
+// Puts a caller in line with the chain that it chose from that version of the roster. A caller that
+// was in line already keeps its place.
+pub fn Relay.submit(edit self, edit tx: Tx, id: JobId, chain: Frozen<Chain>, roster_version: Int) {
+  if @standing(id) is :served { return }
+  @line.put(id, Plan { chain, roster_version })
+  @dispatch(edit tx)
+  if @line.size() > max_callers_in_line { @turn_away(edit tx, id, :full) }
+}
+
+// Does nothing if the caller's job has started in the meantime.
+pub fn Relay.turn_away(edit self, edit tx: Tx, id: JobId, problem: Problem) {
+  if @standing(id) is not :served { @dismiss(edit tx, :caller(id), problem) }
+}
+
+fn Relay.announce_new_roster(edit self, edit tx: Tx) {
+  @roster_version += 1
+  for id in @line.keys() { tx.wake_all(Peer.caller(id).notify()) }
+}
+
+// Starts every job that can have all its workers at once, oldest first. A job that can't still sets
+// aside the free ones that it needs, or a stream of short chains could starve a long one.
+fn Relay.dispatch(edit self, edit tx: Tx) {
+  var free = @workers.keys_where((_, worker) => worker.duty is none).sorted()
+  for id in @line.keys().sorted() {
+    chain = copy @line.at(id).chain
+    var crew = List<WorkerId>()
+    for index in 0..chain.steps.size {
+      found = free.find_where(worker => chain.allows(index, @workers.at(worker).converter))
+      if found is some(at) { crew.push(free.remove(at)) }
+    }
+
+    if crew.size == chain.steps.size {
+      @line.remove(id)
+      @start(edit tx, id, chain.value, crew)
+    }
+  }
+}
