@@ -1,23 +1,26 @@
 // A running job: how it starts, moves its bytes, and ends.
 part of relay
 
+const answer_grace = 30s  // How long after a job's deadline its workers have to answer it.
+
 // `parties` has the caller and then the workers, by their positions in the transfer.
-data Job { transfer: Transfer, parties: List<Peer> }
+data Job { transfer: Transfer, parties: List<Peer>, deadline: MonotonicTime }
 
 // `crew` has a free worker for each of the plan's steps. The job's chain names their converters,
 // which may be standing in for the ones in the plan.
 fn Relay.start(edit self, edit tx: Tx, id: JobId, take plan: Chain, crew: [WorkerId]) {
+  deadline = Clock.monotonic() + @time_limit
   var parties: List<Peer> = [:caller(id)]
   for index, worker in crew {
     plan.assign(index, @workers.at(worker).converter)
-    @workers.at_to_edit(worker).duty = Duty { job: id, at: parties.size }
+    @workers.at_to_edit(worker).duty = Duty { job: id, at: parties.size, deadline }
     parties.push(:worker(worker))
     @tell(edit tx, :worker(worker), :convert(id, plan.steps[index]))
   }
 
   chain = Frozen.of(plan)
   @tell(edit tx, :caller(id), :chosen(chain))
-  @jobs.put(id, Job { transfer: Transfer(chain), parties })
+  @jobs.put(id, Job { transfer: Transfer(chain), parties, deadline })
 }
 
 // The job that a peer belongs to, which may not be running.
@@ -79,6 +82,16 @@ fn Relay.release(edit self, edit tx: Tx, peer: Peer, id: JobId) {
   worker = @worker_on_duty(peer, id) else return
   @workers.at_to_edit(worker).duty = none
   @dispatch(edit tx)
+}
+
+// Ends the jobs that have run out of time, and dismisses the workers that seem to have hung.
+pub fn Relay.expire(edit self, edit tx: Tx, now: MonotonicTime) {
+  for id in @jobs.keys_where((_, job) => now >= job.deadline) { @fail_job(edit tx, id, :too_slow) }
+
+  hung = @workers.keys_where(
+    (_, worker) => worker.duty is some(duty) and now >= duty.deadline + answer_grace
+  )
+  for id in hung { @dismiss(edit tx, :worker(id), :too_slow) }
 }
 
 fn Relay.fail_job(edit self, edit tx: Tx, id: JobId, problem: Problem) {

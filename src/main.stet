@@ -1,4 +1,4 @@
-// relay --listen HOST:PORT
+// relay --listen HOST:PORT [--time-limit DURATION]
 //
 // Streams callers' documents through chains of the converters that have dialed in.
 // CALLER_TOKENS and CONVERTER_TOKENS each hold `name:token` pairs, separated by commas.
@@ -12,18 +12,21 @@ import server/listener
 import ./relay { Hub }
 import ./talk
 
+type TimeLimit = Duration where it > 0s
+
 data Options is cli.Cli {
-  listen: net.Address,  // where callers and converters connect
+  listen: net.Address,          // where callers and converters connect
+  time_limit: TimeLimit = 10m,  // how long one document may take, once it has its converters
 }
 
 fn main() {
-  Options { listen: address } = cli.read<Options>("relay")
+  Options { listen: address, time_limit } = cli.read<Options>("relay")
   tokens = talk.Tokens {
     callers: config.tokens_from_env("CALLER_TOKENS"),
     converters: config.tokens_from_env("CONVERTER_TOKENS"),
   }
 
-  with Hub = relay.new() {
+  with Hub = relay.new(time_limit) {
     has_listened = listener.serve(
       address.host,
       address.port,
@@ -39,6 +42,8 @@ fn main() {
 
 fn keep_watch() {
   while tasks.sleep(1s) is :woke {
+    now = Clock.monotonic()
+    shared_state.change(Hub, (state, tx) => state.expire(edit tx, now))
     if listener.is_draining() {
       shared_state.change(Hub, (state, tx) => state.wind_down(edit tx))
     }

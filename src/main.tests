@@ -11,7 +11,11 @@ fn token_list(names: [Str]) -> Text { names.map(name => "{name}:{token(name)}").
 fn with_server(scenario: fn()) {
   callers = "CALLER_TOKENS={token_list(["ann", "bo", "cy"])}"
   converters = "CONVERTER_TOKENS={token_list(["word", "print", "quick"])}"
-  scenarios.run(main, settings: ["--listen", "127.0.0.1:8090", callers, converters], scenario)
+  scenarios.run(
+    main,
+    settings: ["--listen", "127.0.0.1:8090", "--time-limit", "2m", callers, converters],
+    scenario,
+  )
 }
 
 // Sends text on the named connection, and returns what arrives. "<closed>" marks the stream's end.
@@ -72,6 +76,7 @@ const wrong_size = "error wrong-size your end line doesn't match the bytes that 
 const bad_line = "error bad-line that line doesn't follow the protocol\n<closed>"
 const full = "error full the relay has no room, so try later\n<closed>"
 const silent = "error silent nothing arrived from you for too long\n<closed>"
+const too_slow = "error too-slow the job ran out of time\n<closed>"
 const stopping = "error stopping the relay is shutting down\n<closed>"
 
 fn dropped(name: Str) -> Text { "error dropped {name} left before it had finished\n<closed>" }
@@ -392,4 +397,57 @@ fn echo_jobs(connection: Str, count: Int) {
   }
 
   _ = send(connection, answer)
+}
+
+test "a converter may be idle for a day, and then think for most of the time limit" {
+  with_server(() => {
+    open_office()
+    wait(24h)
+    job = begin_job("ann")
+    _ = send("ann", "end 0\n")
+    wait(110s)
+    for name in ["word", "print"] { expect send(name, "{job} end 0\n") == "{job} end 0\n" }
+    expect receive("ann") == "done 0 lost=clauses\n<closed>"
+  })
+}
+
+test "a job ends at the time limit, and only a converter that never answers is dismissed" {
+  with_server(() => {
+    open_office()
+    job = begin_job("ann")
+    _ = send("ann", "end 0\n")
+    wait(121s)
+    expect receive("ann") == too_slow
+    expect send("print", "{job} fail canceled\n") == "{job} cancel\n"
+    expect receive("word") == "{job} end 0\n{job} cancel\n"
+
+    wait(30s)
+    expect receive("word") == too_slow
+    expect receive("print") == ""
+  })
+}
+
+// More than a simulated socket holds for a peer that isn't reading.
+fn flood() -> Text { "data 100000\n{"x".repeat(100_000)}" }
+
+test "a converter that has stopped reading is disconnected too" {
+  with_server(() => {
+    offer("word", "accepts=docx produces=odt")
+    _ = ask("ann", "from=docx to=odt\n{flood()}end 100000")
+    wait(165s)
+    expect receive("ann") == too_slow
+    expect receive("word").ends_with("<closed>")
+    expect ask("bo", "from=docx to=odt") == no_chain
+  })
+}
+
+test "a caller that has stopped reading loses its job after a minute" {
+  with_server(() => {
+    open_office()
+    job = begin_job("ann")
+    _ = send("ann", "end 0\n")
+    _ = send("print", "{job} {flood()}")
+    wait(62s)
+    expect receive("print") == "{job} cancel\n"
+  })
 }

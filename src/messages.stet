@@ -30,6 +30,7 @@ pub type Problem =
   | stopping
   | no_chain
   | busy
+  | too_slow
   | bad_end(Fault)
   | dropped(converter: Text)
   | failed(converter: Text, reason: Text)

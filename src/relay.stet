@@ -30,12 +30,13 @@ data Worker { converter: Frozen<Converter>, duty: Duty? = none }
 
 // A job that a worker has yet to answer. If the job is canceled, the worker still has to answer it
 // before it gets another.
-data Duty { job: JobId, at: Position }
+data Duty { job: JobId, at: Position, deadline: MonotonicTime }
 
 // What a peer has yet to be told, apart from the document itself.
 data Outbox { notices: Deque<Message> = Deque(), farewell: Farewell? = none }
 
 pub type Relay {
+  time_limit: Duration,  // How long a job may run.
   workers: Table<WorkerId, Worker> = Table(),
   line: Table<JobId, Plan> = Table(),
   jobs: Table<JobId, Job> = Table(),
@@ -51,7 +52,9 @@ fn Relay.visit_tables(edit self, edit visitor: Visitor) {
   @outboxes.visit(edit visitor)
 }
 
-pub fn new() -> SharedState<Relay> { shared_state.new(Relay {}, Relay.visit_tables) }
+pub fn new(time_limit: Duration) -> SharedState<Relay> {
+  shared_state.new(Relay { time_limit }, Relay.visit_tables)
+}
 
 // Returns none if there's no room for another.
 pub fn Relay.add_worker(edit self, edit tx: Tx, converter: Converter) -> WorkerId? {

@@ -82,7 +82,10 @@ fn Actor.speak(edit self, edit relay: Relay, edit tx: Tx) {
 }
 
 test "whoever drops out, a finished document is whole and is its caller's own" (seed: u64) {
-  var rng = random.new(seed), relay = Relay {}, tx = Tx.for_test(), finished = 0
+  var rng = random.new(seed)
+  var relay = Relay { time_limit: forever }
+  var tx = Tx.for_test()
+  var finished = 0
   var actors = ["word", "word", "print", "print", "ann", "bo", "cy"].map(
     name => join(edit relay, edit tx, name)
   )
@@ -116,7 +119,7 @@ test "whoever drops out, a finished document is whole and is its caller's own" (
 }
 
 test "a full line turns away only callers that would have to wait" {
-  var relay = Relay {}, tx = Tx.for_test()
+  var relay = Relay { time_limit: forever }, tx = Tx.for_test()
   for format in ["odt", "pdf"] {
     _ = hire(edit relay, edit tx, converter("word", "docx", format))
   }

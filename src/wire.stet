@@ -137,6 +137,7 @@ fn explain(problem: Problem) -> Text {
     :stopping => "stopping the relay is shutting down"
     :no_chain => "no-chain no converters reach that format with every essential feature"
     :busy => "busy the converters are in use, so try later"
+    :too_slow => "too-slow the job ran out of time"
     :bad_end(:wrong_size) => "wrong-size your end line doesn't match the bytes that you sent"
     :bad_end(:early_end) => "early-end your output ended before your input did"
     :dropped(converter) => "dropped {converter} left before it had finished"
