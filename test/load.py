@@ -1,0 +1,160 @@
+#!/usr/bin/env python3
+"""Tries the built relay on real sockets, with large documents and at its limits."""
+import contextlib
+import hashlib
+import os
+import random
+import resource
+import socket
+import subprocess
+import threading
+import time
+from concurrent.futures import ThreadPoolExecutor
+
+PORT = int(os.environ["PORT"])
+TOKENS = {role: os.urandom(16).hex() for role in ["caller", "converter"]}
+MEGABYTE = random.Random(1).randbytes(1 << 20)
+
+
+def connect(role, opening):
+    relay = socket.create_connection(("127.0.0.1", PORT), timeout=120)
+    relay.setsockopt(socket.IPPROTO_TCP, socket.TCP_NODELAY, 1)
+    relay.sendall(f"{role} {TOKENS[role]}\n{opening}\n".encode())
+    incoming = relay.makefile("rb")
+    assert incoming.readline() == b"welcome\n"
+    return relay, incoming
+
+
+def offer(fields, change=lambda chunk: chunk, quit_after=None):
+    """Starts a converter that answers each chunk at once, and doesn't read while it writes."""
+    relay, incoming = connect("converter", f"offer {fields}")
+    assert incoming.readline() == b"ready\n"
+
+    def serve():
+        with relay, incoming:
+            while line := incoming.readline():
+                match line.split():
+                    case [_, b"convert", _, _]:
+                        sent = 0
+                    case [job, b"data", size]:
+                        chunk = change(incoming.read(int(size)))
+                        relay.sendall(b"%b data %d\n%b" % (job, len(chunk), chunk))
+                        sent += len(chunk)
+                        if quit_after and sent >= quit_after:
+                            return
+                    case [job, b"end", _]:
+                        relay.sendall(b"%b end %d\n" % (job, sent))
+                    case [job, b"cancel"]:
+                        relay.sendall(b"%b fail canceled\n" % job)
+
+    threading.Thread(target=serve, daemon=True).start()
+
+
+def convert(fields, chunks):
+    """Sends the chunks as one frame. Returns the output's digest and the relay's last line."""
+    relay, incoming = connect("caller", f"convert {fields}")
+
+    def upload():
+        size = sum(map(len, chunks))
+        with contextlib.suppress(OSError):  # The last line says what went wrong.
+            for chunk in [b"data %d\n" % size, *chunks, b"end %d\n" % size]:
+                relay.sendall(chunk)
+            relay.shutdown(socket.SHUT_WR)
+
+    with relay, incoming, ThreadPoolExecutor(1) as uploader:
+        uploader.submit(upload)
+        output = hashlib.sha256()
+        while (line := incoming.readline()).startswith((b"chain ", b"data ")):
+            if line.startswith(b"data "):
+                output.update(incoming.read(int(line.split()[1])))
+    return output.hexdigest(), line.decode()
+
+
+def expect_done(reply, chunks, lost=""):
+    digest = hashlib.sha256()
+    for chunk in chunks:
+        digest.update(chunk)
+    assert reply == (digest.hexdigest(), f"done {sum(map(len, chunks))} lost={lost}\n"), reply
+
+
+def a_document_larger_than_the_relays_memory():
+    offer("accepts=a produces=b", bytes.upper)
+    offer("accepts=b produces=c", lambda chunk: chunk.hex().encode())
+    reply = convert("from=a to=c", [MEGABYTE] * 600)
+    expect_done(reply, [MEGABYTE.upper().hex().encode()] * 600)
+
+
+def a_converter_that_writes_far_more_than_it_reads():
+    offer("accepts=a produces=b", lambda chunk: chunk * 20)
+    zeros = bytes(1 << 20)
+    expect_done(convert("from=a to=b", [zeros] * 20), [zeros] * 400)
+
+
+def a_dropout_in_mid_stream():
+    offer("accepts=a produces=b")
+    offer("accepts=b produces=c", quit_after=5 << 20)
+    offer("accepts=c produces=d")
+    _, line = convert("from=a to=d", [MEGABYTE] * 100)
+    assert line == "error dropped converter left before it had finished\n", line
+
+    offer("accepts=b produces=c")
+    expect_done(convert("from=a to=d", [MEGABYTE]), [MEGABYTE])
+
+
+def a_thousand_callers_at_once():
+    all_have_started = threading.Event()
+    for fields in ["accepts=a produces=b", "accepts=b produces=c"] * 4:
+        offer(fields, lambda chunk: all_have_started.wait() and chunk)
+
+    documents = [[b"%d " % number * 10_000] for number in range(1000)]
+    with ThreadPoolExecutor(len(documents)) as callers:
+        replies = callers.map(lambda document: convert("from=a to=c", document), documents)
+        all_have_started.set()
+    for reply, document in zip(replies, documents):
+        expect_done(reply, document)
+
+
+def names(prefix):
+    return [f"{prefix}-{number}-".ljust(64, "x") for number in range(64)]
+
+
+def the_longest_chain_with_the_longest_lists():
+    essential = ",".join(names("feature"))
+    for step in range(256):
+        accepts, produces = ",".join(names(step)), ",".join(names(step + 1))
+        offer(f"accepts={accepts} produces={produces} preserves={essential}")
+
+    lost = names("lost")[0]
+    optional = ",".join(names("feature")[1:] + [lost])
+    fields = f"from={names(0)[0]} to={names(256)[0]} essential={essential} optional={optional}"
+    expect_done(convert(fields, [MEGABYTE]), [MEGABYTE], lost)
+
+
+def run_against_new_relay(check):
+    variables = {f"{role.upper()}_TOKENS": f"{role}:{token}" for role, token in TOKENS.items()}
+    relay = subprocess.Popen(
+        [os.environ["PROGRAM"], "--listen", f"127.0.0.1:{PORT}"],
+        env={**os.environ, **variables, "STET_MEMORY": str(1 << 30)},
+        stdout=subprocess.PIPE,
+    )
+    try:
+        assert relay.stdout.readline().startswith(b"listening")
+        start = time.monotonic()
+        check()
+        print(f"{check.__name__}: {time.monotonic() - start:.1f} s", flush=True)
+        relay.terminate()
+        assert relay.wait(10) == 0
+    finally:
+        relay.kill()
+
+
+_, most_files = resource.getrlimit(resource.RLIMIT_NOFILE)
+resource.setrlimit(resource.RLIMIT_NOFILE, (most_files, most_files))
+for check in [
+    a_document_larger_than_the_relays_memory,
+    a_converter_that_writes_far_more_than_it_reads,
+    a_dropout_in_mid_stream,
+    a_thousand_callers_at_once,
+    the_longest_chain_with_the_longest_lists,
+]:
+    run_against_new_relay(check)
