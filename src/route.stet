@@ -6,9 +6,13 @@ pub data Step { converter: Frozen<Converter>, from: Format, to: Format }
 // A route's two ends, and the features that every step of it has to preserve.
 pub data Goal { from: Format, to: Format, features: List<Feature> }
 
+spec fn is_among(converter: Frozen<Converter>, converters: [Frozen<Converter>]) -> Bool {
+  any other in converters { identical(other, converter) }
+}
+
 // The step's converter is one of `converters`, and has declared all that's asked of it.
 pub spec fn is_allowed(step: Step, converters: [Frozen<Converter>], features: [Feature]) -> Bool {
-  (any converter in converters { identical(converter, step.converter) })
+  is_among(step.converter, converters)
     and step.converter.accepts.has(step.from)
     and step.converter.produces.has(step.to)
     and every feature in features { step.converter.preserves.has(feature) }
@@ -65,6 +69,7 @@ fn search(converters: [Frozen<Converter>], goal: Goal) -> Signposts {
   claim are_complete(result, converters, goal)
 
   safe = converters.filter(converter => converter.preserves_all(goal.features))
+  producers = by_product(safe)
   var signposts: Signposts = Map(), explored = 0
   signposts[goal.to] = none
   while explored < signposts.size {
@@ -72,11 +77,31 @@ fn search(converters: [Frozen<Converter>], goal: Goal) -> Signposts {
     invariant every at in 0..explored { is_explored(signposts.key_at(at), signposts, safe) }
 
     to = copy signposts.key_at(explored)
-    explore(edit signposts, safe, to)
+    if producers.get(to) is some(found) { explore(edit signposts, found, to) }
     explored += 1
   }
 
   signposts
+}
+
+// Lists the converters under each format that they produce.
+fn by_product(converters: [Frozen<Converter>]) -> Map<Format, List<Frozen<Converter>>> {
+  claim every _, listed in result {
+    every converter in listed { is_among(converter, converters) }
+  }
+
+  claim every converter in converters {
+    every format in converter.produces {
+      result.get(format) is some(listed) and is_among(converter, listed)
+    }
+  }
+
+  var producers = Map<Format, List<Frozen<Converter>>>()
+  for converter in converters {
+    for format in converter.produces { producers.get_or_insert(format, []).push(converter) }
+  }
+
+  producers
 }
 
 // Adds a signpost for each new format that a converter turns into `to`.
