@@ -78,7 +78,7 @@ fn wait_for_turn(edit connection: Connection, job: JobId, request: Request) {
   while standing(job) is not :served {
     if Clock.monotonic() >= deadline { return turn_away(job, :busy) }
     if standing(job) is :needs_plan {
-      plan(job, request)
+      plan(job, request, deadline)
       continue
     }
 
@@ -94,9 +94,12 @@ fn wait_for_turn(edit connection: Connection, job: JobId, request: Request) {
 }
 
 // The search runs on a helper thread, so that a long one doesn't hold up other documents.
-fn plan(job: JobId, request: Request) {
+fn plan(job: JobId, request: Request, deadline: MonotonicTime) {
   roster = shared_state.read(Hub, relay => relay.roster())
-  found = cores.compute(() => chain.choose(roster.converters, request)) else fail EndReason.aborted
+  found = tasks.limit_waits(
+    deadline - Clock.monotonic(),
+    () => cores.compute(() => chain.choose(roster.converters, request)),
+  ) else return turn_away(job, :busy)
   chosen = Frozen.of(found else return turn_away(job, :no_chain))
   shared_state.change(Hub, (relay, tx) => relay.submit(edit tx, job, chosen, roster.version))
 }
