@@ -451,3 +451,20 @@ test "a caller that has stopped reading loses its job after a minute" {
     expect receive("print") == "{job} cancel\n"
   })
 }
+
+test "the log says what happened, and has no token or text from a document" {
+  with_server(() => {
+    since = checkpoint()
+    open_office()
+    job = begin_job("ann")
+    _ = send("ann", "data 6\nmerger")
+    _ = send("word", "{job} fail can't read merger\n")
+    close("word")
+    wait(1s)
+    for text in ["converter word joined", "error failed word", "converter word left"] {
+      expect since.was_logged(text)
+    }
+
+    expect not since.was_logged("merger") and not since.was_logged(token(""))
+  })
+}

@@ -7,7 +7,7 @@ import server/auth_throttle
 import server/config
 import server/listener { Connection, EndReason }
 import ./chain
-import ./messages { JobId, Problem }
+import ./messages { Farewell, JobId, Problem }
 import ./relay { Hub, Peer, Standing }
 import ./stream
 import ./terms { Request }
@@ -25,10 +25,11 @@ pub const options: listener.Options = listener.Options {
 pub data Tokens { callers: config.Tokens, converters: config.Tokens }
 
 // However a session ends, even in a panic, dropping this takes it out of the relay.
-unique type Presence { peer: Peer } cleanup leave(peer)
+unique type Presence { peer: Peer, name: Text } cleanup leave(peer, name)
 
-fn leave(peer: Peer) {
+fn leave(peer: Peer, name: Str) {
   shared_state.change(Hub, (relay, tx) => relay.leave(edit tx, peer))
+  if peer is :worker(_) { Log.line("converter {name} left") }
 }
 
 pub fn handle_connection(edit connection: Connection, tokens: Tokens) {
@@ -43,7 +44,7 @@ pub fn handle_connection(edit connection: Connection, tokens: Tokens) {
     else return refuse(edit connection, :denied)
   connection.send("welcome\n")
   match role {
-    :caller => serve_caller(edit connection)
+    :caller => serve_caller(edit connection, name)
     :converter => serve_converter(edit connection, name)
   }
 }
@@ -53,7 +54,8 @@ fn serve_converter(edit connection: Connection, name: Str) {
     else return refuse(edit connection, :bad_line)
   id = shared_state.change(Hub, (relay, tx) => relay.add_worker(edit tx, converter))
     else return refuse(edit connection, :full)
-  presence = Presence { peer: :worker(id) }
+  presence = Presence { peer: :worker(id), name }
+  Log.line("converter {name} joined")
 
   connection.send("ready\n")
   connection.idle_timeout = forever  // It may be silent between jobs, and while it works on one.
@@ -61,15 +63,22 @@ fn serve_converter(edit connection: Connection, name: Str) {
   connection.send(wire.farewell_line(farewell))
 }
 
-fn serve_caller(edit connection: Connection) {
+fn serve_caller(edit connection: Connection, name: Str) {
   request = wire.parse_request(read_opening_line(edit connection))
     else return refuse(edit connection, :bad_line)
   job = shared_state.change(Hub, (relay, _) => relay.add_caller())
-  presence = Presence { peer: :caller(job) }
+  presence = Presence { peer: :caller(job), name }
 
   wait_for_turn(edit connection, job, request)
   farewell = stream.exchange(edit connection, presence.peer)
+  Log.line("job {Int(job)} for {name}: {summary(farewell)}")
   connection.send(wire.farewell_line(farewell))
+}
+
+// The log leaves out a converter's reason for failing, which may quote the document.
+fn summary(farewell: Farewell) -> Text {
+  if farewell is :error(:failed(converter, _)) { return "error failed {converter}" }
+  wire.farewell_line(farewell).trim()
 }
 
 // Returns once the job has started, or its caller has been turned away.
