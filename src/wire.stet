@@ -21,7 +21,10 @@ pub fn parse_offer(name: Str, line: [u8]) -> Converter? {
   accepts = Set.of(try fields.get("accepts"))
   produces = Set.of(try fields.get("produces"))
   if accepts.is_empty() or produces.is_empty() { return none }
-  Converter { name, accepts, produces, preserves: Set.of(fields.get("preserves") else []) }
+  preserves = Set.of(fields.get("preserves") else [])
+
+  // The operator may have put a space in the name, and callers read it as one word.
+  Converter { name: name.percent_encode(), accepts, produces, preserves }
 }
 
 // Reads a line such as `convert from=docx to=pdf essential=changes optional=links,fonts`.

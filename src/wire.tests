@@ -13,6 +13,10 @@ test "a converter may preserve nothing" {
   expect parse_offer("strip", line) is some(converter) and converter.preserves.is_empty()
 }
 
+test "a converter's name is always one word" {
+  expect parse_offer("word-2 east", "offer accepts=docx produces=odt")?.name == "word-2%20east"
+}
+
 test "a malformed offer is refused" {
   line = each(
     "",
