@@ -12,6 +12,7 @@ fn Relay.start(edit self, edit tx: Tx, id: JobId, take plan: Chain, crew: [Worke
   deadline = Clock.monotonic() + @time_limit
   var parties: List<Peer> = [:caller(id)]
   for index, worker in crew {
+    // allow(slow-guard): It checks a stand-in once for each job, before it sees the document.
     plan.assign(index, @workers.at(worker).converter)
     @workers.at_to_edit(worker).duty = Duty { job: id, at: parties.size, deadline }
     parties.push(:worker(worker))
