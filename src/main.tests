@@ -177,6 +177,20 @@ test "when a converter drops out, the caller gets an error after the partial out
   })
 }
 
+test "wherever the last converter's answer is cut off, the document isn't finished" {
+  with_server(() => {
+    offer("word", "accepts=docx produces=odt")
+    _ = ask("ann", "from=docx to=odt\nend 0")
+    expect receive("word") == "2 convert docx odt\n2 end 0\n"
+
+    answer = "2 data 3\nodt2 end 3\n"
+    _ = send("word", answer[..each(0..answer.size)])
+    _ = receive("ann")
+    close("word")
+    expect receive("ann") == dropped("word")
+  })
+}
+
 test "a converter may leave once it has finished its step" {
   with_server(() => {
     open_office()
