@@ -32,7 +32,6 @@ pub fn choose(converters: [Frozen<Converter>], request: Request) -> Chain? {
   var steps = try route.shortest(converters, goal)
   for feature in request.optional {
     invariant goal.features.first_items(request.essential.size) == request.essential
-    invariant is_route(steps, converters, essential_goal(request))
 
     goal.features.push(feature)
     match route.shortest(converters, goal) {

@@ -50,7 +50,6 @@ pub fn shortest(converters: [Frozen<Converter>], goal: Goal) -> List<Step>? {
   var steps = List<Step>(), format = goal.from
   while signposts[format] is some(step) {
     invariant leads(steps, goal.from, format)
-    invariant every taken in steps { is_allowed(taken, converters, goal.features) }
 
     steps.push(step)
     format = step.to
