@@ -12,3 +12,16 @@
 4. Each converter gets exactly the bytes that the one before it produced, and I get exactly the last one's. Nobody else's bytes are mixed in.
 5. If a converter drops out, I'm never told that a partial document is finished.
 6. A converter or a caller that hangs or vanishes doesn't hold up the others forever.
+
+## Other rules
+- The list of losses covers only the features that the caller named as optional, since the relay can't tell what a document has.
+- A caller waits for the best chain, and is never given a lossier one because that's free. A free converter stands in for a busy one if it can do the same step and keep the same features.
+- Callers are served in order of arrival. A later one goes ahead only on converters that no earlier one has set aside. There's no quota for each caller.
+- A waiting caller's chain is chosen again whenever a converter joins or leaves. A running job is never retried, since the relay keeps no copy of the document.
+- A converter that leaves after its own `end` doesn't affect the job.
+- A converter may be silent for as long as it likes between jobs. One that hasn't answered a job 30 seconds after its time limit is dismissed with `too-slow`.
+- A caller that reads none of its output for a minute is disconnected. One that hangs up after its `end` is only noticed when there's output to send it.
+- There's room for 256 converter connections and 1,000 waiting callers. A line has up to 16 KiB, and a converter's reason is cut to its first 256 bytes. A document may be any size.
+- After SIGTERM, running jobs have about 30 seconds to finish, and everyone else is told `stopping` within a second.
+- A converter's name comes from its token, and is percent-encoded in replies.
+- The log has names and outcomes, and never a token, a document or a converter's reason.
