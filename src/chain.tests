@@ -1,5 +1,6 @@
 import random
-import ./samples { converter, names }
+import ./model { best_score, score }
+import ./samples { converter, draw_converter, draw_request, names }
 
 // Returns the converters from docx to pdf, and the features that they lose.
 fn to_pdf(essential: Str, optional: Str) -> (Text, Text)? {
@@ -39,29 +40,6 @@ test "essential features have to be kept by the same chain" {
   expect to_pdf("changes links", "") is none
 }
 
-// Lists every route that visits no format twice, as the converters along it.
-fn all_routes(
-  converters: [Frozen<Converter>],
-  visited: [Text],
-  to: Str,
-) -> List<List<Frozen<Converter>>> {
-  from = visited[visited.size - 1]
-  if from == to { return [[]] }
-
-  var routes = List<List<Frozen<Converter>>>()
-  for first in converters.filter(candidate => candidate.accepts.has(from)) {
-    for next in first.produces.filter(format => not visited.has(format)) {
-      for rest in all_routes(converters, visited + [next], to) { routes.push([first] + rest) }
-    }
-  }
-
-  routes
-}
-
-fn losses(route: [Frozen<Converter>], features: [Feature]) -> List<Bool> {
-  features.map(feature => route.any(step => not step.preserves.has(feature)))
-}
-
 test "the choice is as good as the best found by trying every route" (seed: u64) {
   var rng = random.new(seed)
   converters = List.filled_by(9, i => {
@@ -71,11 +49,22 @@ test "the choice is as good as the best found by trying every route" (seed: u64)
   })
 
   request = Request { from: "f0", to: "f5", essential: ["a"], optional: ["b", "c", "d"] }
-  best = all_routes(converters, ["f0"], "f5")
-    .filter(route => not losses(route, request.essential).has(true))
-    .map(route => (losses(route, request.optional), route.size))
-    .min()
-
   chosen = choose(converters, request).map(chain => chain.steps.map(step => step.converter))
-  expect chosen.map(route => (losses(route, request.optional), route.size)) == best
+  expect chosen.map(route => score(route, request)) == best_score(converters, request)
+}
+
+test "for any request, the choice is as good as the best found by trying every route" (seed: u64) {
+  var rng = random.new(seed)
+  converters = List.filled_by(rng.below(9), i => draw_converter(edit rng, "c{i}"))
+  for _ in 0..10 {
+    request = draw_request(edit rng)
+    chosen = choose(converters, request)
+    route = chosen.map(chain => chain.steps.map(step => step.converter))
+    expect route.map(steps => score(steps, request)) == best_score(converters, request)
+    if chosen is some(chain) {
+      expect chain.lost() == request.optional.filter(
+        feature => chain.steps.any(step => not step.converter.preserves.has(feature))
+      )
+    }
+  }
 }
