@@ -13,11 +13,26 @@ pub type Chain {
     step.converter.accepts.has(step.from) and step.converter.produces.has(step.to)
   }
   claim every feature in @request.essential { @kept.has(feature) }
+  claim every feature in @kept { keeps(@steps, feature) }
 
   // No chain exists, and so none can be used, with a step that loses an essential feature.
   claim every step in @steps {
     every feature in @request.essential { step.converter.preserves.has(feature) }
   }
+
+pub spec fn keeps(steps: [Step], feature: Feature) -> Bool {
+  every step in steps { step.converter.preserves.has(feature) }
+}
+
+// `rival` keeps the feature at `rank`, which `steps` loses, and gives up no earlier one for it.
+spec fn is_better_at(rank: Int, rival: [Step], steps: [Step], ranking: [Feature]) -> Bool {
+  0 <= rank < ranking.size
+    and keeps(rival, ranking[rank])
+    and not keeps(steps, ranking[rank])
+    and every earlier in 0..rank {
+      if keeps(steps, ranking[earlier]) { keeps(rival, ranking[earlier]) }
+    }
+}
 
 // Starts from the essential features, and adds each optional one in turn if some route can keep it
 // too. So an optional feature is never given up for a later one, or for a shorter chain.
@@ -28,10 +43,38 @@ pub fn choose(converters: [Frozen<Converter>], request: Request) -> Chain? {
 
   claim if result is none { is_out_of_reach(converters, essential_goal(request)) }
 
+  // No optional feature is given up needlessly.
+  claim if result is some(chain) {
+    every rival: List<Step> {
+      if is_route(rival, converters, essential_goal(request)) {
+        every rank in 0..request.optional.size {
+          not is_better_at(rank, rival, chain.steps, request.optional)
+        }
+      }
+    }
+  }
+
+  // Each optional feature that the chain keeps is in `kept`, so a stand-in has to keep it too.
+  claim if result is some(chain) {
+    every feature in request.optional {
+      if keeps(chain.steps, feature) { chain.kept.has(feature) }
+    }
+  }
+
   var goal = essential_goal(request)
   var steps = try route.shortest(converters, goal)
-  for feature in request.optional {
+  for done, feature in request.optional {
     invariant goal.features.first_items(request.essential.size) == request.essential
+    invariant goal.from == request.from and goal.to == request.to
+    invariant is_route(steps, converters, goal)
+    invariant every kept in goal.features {
+      request.essential.has(kept) or request.optional[..done].has(kept)
+    }
+
+    invariant every rank in 0..done {
+      goal.features.has(request.optional[rank])
+        or is_unaffordable(rank, goal.features, converters, request)
+    }
 
     goal.features.push(feature)
     match route.shortest(converters, goal) {
@@ -41,6 +84,23 @@ pub fn choose(converters: [Frozen<Converter>], request: Request) -> Chain? {
   }
 
   Chain { request, steps, kept: goal.features }
+}
+
+// Any safe route that keeps the optional feature at `rank` loses an earlier one that's in `kept`.
+spec fn is_unaffordable(
+  rank: Int,
+  kept: [Feature],
+  converters: [Frozen<Converter>],
+  request: Request,
+) -> Bool {
+  0 <= rank < request.optional.size and every rival: List<Step> {
+    if is_route(rival, converters, essential_goal(request))
+        and keeps(rival, request.optional[rank]) {
+      any earlier in 0..rank {
+        kept.has(request.optional[earlier]) and not keeps(rival, request.optional[earlier])
+      }
+    }
+  }
 }
 
 fn essential_goal(request: Request) -> Goal {
