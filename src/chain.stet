@@ -1,5 +1,5 @@
 // Chooses the chain of converters for a request, and says what it loses.
-import ./route { Goal, Step, is_out_of_reach, is_route, leads }
+import ./route { Goal, Step, is_out_of_reach, is_route, is_shortest, leads }
 import ./terms { Converter, Feature, Request }
 
 // `kept` has the essential features, and the optional ones that the chain was chosen to keep.
@@ -54,6 +54,18 @@ pub fn choose(converters: [Frozen<Converter>], request: Request) -> Chain? {
     }
   }
 
+  // No safe route that keeps as much has fewer steps.
+  claim if result is some(chain) {
+    every rival: List<Step> {
+      if is_route(rival, converters, essential_goal(request))
+          and every feature in request.optional {
+            if keeps(chain.steps, feature) { keeps(rival, feature) }
+          } {
+        chain.steps.size <= rival.size
+      }
+    }
+  }
+
   // Each optional feature that the chain keeps is in `kept`, so a stand-in has to keep it too.
   claim if result is some(chain) {
     every feature in request.optional {
@@ -66,7 +78,7 @@ pub fn choose(converters: [Frozen<Converter>], request: Request) -> Chain? {
   for done, feature in request.optional {
     invariant goal.features.first_items(request.essential.size) == request.essential
     invariant goal.from == request.from and goal.to == request.to
-    invariant is_route(steps, converters, goal)
+    invariant is_shortest(steps, converters, goal)
     invariant every kept in goal.features {
       request.essential.has(kept) or request.optional[..done].has(kept)
     }

@@ -33,23 +33,30 @@ pub spec fn is_out_of_reach(converters: [Frozen<Converter>], goal: Goal) -> Bool
   every steps: List<Step> { not is_route(steps, converters, goal) }
 }
 
-// Returns a route with the fewest steps.
+pub spec fn is_shortest(steps: [Step], converters: [Frozen<Converter>], goal: Goal) -> Bool {
+  is_route(steps, converters, goal) and every rival: List<Step> {
+    if is_route(rival, converters, goal) { steps.size <= rival.size }
+  }
+}
+
 pub fn shortest(converters: [Frozen<Converter>], goal: Goal) -> List<Step>? {
-  claim if result is some(steps) { is_route(steps, converters, goal) }
+  claim if result is some(steps) { is_shortest(steps, converters, goal) }
   claim if result is none { is_out_of_reach(converters, goal) }
 
   signposts = search(converters, goal)
-  if not signposts.has(goal.from) {
-    prove every steps: List<Step> { not is_route(steps, converters, goal) } by {
-      start_has_signpost(steps, goal.to, signposts, converters, goal)
-    }
-
-    return none
+  prove every rival: List<Step> {
+    if is_route(rival, converters, goal) { is_within(signposts, goal.from, rival.size) }
+  } by {
+    start_has_signpost(rival, goal.to, signposts, converters, goal)
   }
 
+  if not signposts.has(goal.from) { return none }
+
   var steps = List<Step>(), format = goal.from
-  while signposts[format] is some(step) {
+  while signposts[format].step is some(step) {
     invariant leads(steps, goal.from, format)
+    invariant signposts.has(format)
+      and steps.size + signposts[format].distance == signposts[goal.from].distance
 
     steps.push(step)
     format = step.to
@@ -58,9 +65,10 @@ pub fn shortest(converters: [Frozen<Converter>], goal: Goal) -> List<Step>? {
   steps
 }
 
-// For each format from which the goal can be reached, the first step of a shortest way there. The
-// goal's own format has no step.
-type Signposts = Map<Format, Step?>
+// For each format from which the goal can be reached, the first step of a shortest way there, and
+// the number of steps. The goal's own format has no step.
+type Signposts = Map<Format, Signpost>
+data Signpost { step: Step?, distance: Size }
 
 // Searches breadth first, backward from the goal. The map's order of insertion is the queue.
 fn search(converters: [Frozen<Converter>], goal: Goal) -> Signposts {
@@ -70,10 +78,21 @@ fn search(converters: [Frozen<Converter>], goal: Goal) -> Signposts {
   safe = converters.filter(converter => converter.preserves_all(goal.features))
   producers = by_product(safe)
   var signposts: Signposts = Map(), explored = 0
-  signposts[goal.to] = none
+  signposts[goal.to] = Signpost { step: none, distance: 0 }
   while explored < signposts.size {
     invariant are_sound(signposts, converters, goal)
     invariant every at in 0..explored { is_explored(signposts.key_at(at), signposts, safe) }
+    invariant every later in 0..signposts.size {
+      every earlier in 0..later {
+        distance_at(signposts, earlier) <= distance_at(signposts, later)
+      }
+    }
+
+    invariant if explored < signposts.size {
+      every at in 0..signposts.size {
+        distance_at(signposts, at) <= distance_at(signposts, explored) + 1
+      }
+    }
 
     to = copy signposts.key_at(explored)
     if producers.get(to) is some(found) { explore(edit signposts, found, to) }
@@ -105,6 +124,8 @@ fn by_product(converters: [Frozen<Converter>]) -> Map<Format, List<Frozen<Conver
 
 // Adds a signpost for each new format that a converter turns into `to`.
 fn explore(edit signposts: Signposts, converters: [Frozen<Converter>], to: Format) {
+  spec distance_from_here = (old signposts)[to].distance + 1
+  proved require signposts.has(to)
   claim signposts.size >= old signposts.size
   claim every at in 0..old signposts.size { signposts.key_at(at) == (old signposts).key_at(at) }
   claim every from: Format {
@@ -113,41 +134,65 @@ fn explore(edit signposts: Signposts, converters: [Frozen<Converter>], to: Forma
 
   claim every from, signpost in signposts {
     (old signposts).has(from)
-      or (signpost is some(step) and step.from == from and is_allowed(step, converters, []))
+      or (signpost.step is some(step)
+        and step.from == from
+        and step.to == to
+        and is_allowed(step, converters, [])
+        and signpost.distance == distance_from_here)
   }
 
-  claim is_explored(to, signposts, converters)
+  claim every converter in converters {
+    not converter.produces.has(to) or every from in converter.accepts { signposts.has(from) }
+  }
 
+  distance = signposts[to].distance + 1
   for converter in converters {
     if not converter.produces.has(to) { continue }
     for from in converter.accepts {
-      if not signposts.has(from) { signposts[from] = Step { converter, from, to } }
+      if not signposts.has(from) {
+        signposts[from] = Signpost { step: Step { converter, from, to }, distance }
+      }
     }
   }
 }
 
 spec fn is_explored(to: Format, signposts: Signposts, converters: [Frozen<Converter>]) -> Bool {
-  every converter in converters {
-    not converter.produces.has(to) or every from in converter.accepts { signposts.has(from) }
+  signposts.get(to) is some(next) and every converter in converters {
+    not converter.produces.has(to)
+      or every from in converter.accepts { is_within(signposts, from, next.distance + 1) }
   }
 }
 
-// The goal has a signpost, and every other signpost is an allowed step from its own format.
+spec fn is_within(signposts: Signposts, format: Format, distance: Int) -> Bool {
+  signposts.get(format) is some(signpost) and signpost.distance <= distance
+}
+
+spec fn distance_at(signposts: Signposts, at: Int) -> Int {
+  require 0 <= at < signposts.size
+
+  signposts[signposts.key_at(at)].distance
+}
+
+// The goal has a signpost, and every other signpost is an allowed step to a nearer format.
 spec fn are_sound(signposts: Signposts, converters: [Frozen<Converter>], goal: Goal) -> Bool {
-  signposts.has(goal.to) and every from, signpost in signposts {
-    if signpost is some(step) {
-      step.from == from and is_allowed(step, converters, goal.features)
+  is_within(signposts, goal.to, 0) and every from, signpost in signposts {
+    if signpost.step is some(step) {
+      step.from == from
+        and is_allowed(step, converters, goal.features)
+        and signposts.get(step.to) is some(next)
+        and signpost.distance == next.distance + 1
     } else {
       from == goal.to
     }
   }
 }
 
-// No allowed step leads from a format without a signpost to a format with one.
+// An allowed step to a format with a signpost is from a format that's at most one step further
+// away.
 spec fn are_complete(signposts: Signposts, converters: [Frozen<Converter>], goal: Goal) -> Bool {
   every step: Step {
-    if is_allowed(step, converters, goal.features) and signposts.has(step.to) {
-      signposts.has(step.from)
+    if is_allowed(step, converters, goal.features) and signposts.get(step.to) is some(next) {
+      is_within(signposts, step.from, next.distance + 1)
     }
   }
 }
@@ -160,8 +205,9 @@ proof fn start_has_signpost(
   goal: Goal,
 ) {
   require are_complete(signposts, converters, goal)
-  claim if is_route(steps, converters, Goal { ..goal, to: end }) and signposts.has(end) {
-    signposts.has(goal.from)
+  claim if is_route(steps, converters, Goal { ..goal, to: end })
+      and signposts.get(end) is some(signpost) {
+    is_within(signposts, goal.from, signpost.distance + steps.size)
   }
 
   if steps.last() is some(last) {
