@@ -17,7 +17,7 @@
 - The list of losses covers only the features that the caller named as optional, since the relay can't tell what a document has.
 - A caller waits for the best chain, and is never given a lossier one because that's free. A free converter stands in for a busy one if it can do the same step and keep the same features.
 - Callers are served in order of arrival. A later one goes ahead only on converters that no earlier one has set aside. There's no quota for each caller.
-- A waiting caller's chain is chosen again whenever a converter joins or leaves. A running job is never retried, since the relay keeps no copy of the document.
+- A waiting caller's chain is chosen again whenever a converter joins or leaves, and its job doesn't start until then. One that joins during the search itself may be passed over. A running job is never retried, since the relay keeps no copy of the document.
 - A converter that leaves after its own `end` doesn't affect the job.
 - A converter may be silent for as long as it likes between jobs. One that hasn't answered a job 30 seconds after its time limit is dismissed with `too-slow`.
 - A caller that reads none of its output for a minute is disconnected. One that hangs up after its `end` is only noticed when there's output to send it.

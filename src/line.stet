@@ -19,7 +19,7 @@ pub fn Relay.standing(self, id: JobId) -> Standing {
 pub fn Relay.submit(edit self, edit tx: Tx, id: JobId, chain: Frozen<Chain>, roster_version: Int) {
   if @standing(id) is :served { return }
   @line.put(id, Plan { chain, roster_version })
-  @dispatch(edit tx)
+  @dispatch(edit tx, just_planned: id)
   if @line.size() > max_callers_in_line { @turn_away(edit tx, id, :full) }
 }
 
@@ -35,7 +35,11 @@ fn Relay.announce_new_roster(edit self, edit tx: Tx) {
 
 // Starts every job that can have all its workers at once, oldest first. A job that can't still sets
 // aside the free ones that it needs, or a stream of short chains could starve a long one.
-fn Relay.dispatch(edit self, edit tx: Tx) {
+//
+// A plan from an older roster waits for its caller to choose again, since there may be a better
+// chain by now. One that has only just been made may start anyway, or a converter that reconnects
+// faster than a search takes would hold everyone up.
+fn Relay.dispatch(edit self, edit tx: Tx, just_planned: JobId? = none) {
   var free = @workers.keys_where((_, worker) => worker.duty is none).sorted()
   for id in @line.keys().sorted() {
     chain = copy @line.at(id).chain
@@ -45,7 +49,8 @@ fn Relay.dispatch(edit self, edit tx: Tx) {
       if found is some(at) { crew.push(free.remove(at)) }
     }
 
-    if crew.size == chain.steps.size {
+    is_current = @standing(id) is :waiting or just_planned == id
+    if is_current and crew.size == chain.steps.size {
       @line.remove(id)
       @start(edit tx, id, chain.value, crew)
     }

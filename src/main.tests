@@ -370,6 +370,21 @@ test "a waiting caller's chain is chosen again when a converter joins" {
   })
 }
 
+test "a converter that joins with a better chain isn't used to start the old one" {
+  with_server(() => {
+    offer("word", "accepts=docx produces=odt preserves=changes,clauses")
+    offer("print", "accepts=odt produces=pdf preserves=changes")
+    expect ask("ann", "from=docx to=odt") == "chain docx word odt\n"
+    expect ask("bo", "from=docx to=pdf optional=clauses") == ""
+
+    // It could stand in for word, but print would then lose the clauses.
+    fields = "accepts=docx produces=odt,pdf preserves=clauses"
+    _ = send("quick", "converter {token("quick")}\noffer {fields}\n")
+    expect receive("bo") == "chain docx quick pdf\n"
+    expect receive("print") == ""
+  })
+}
+
 test "a caller waits in line for a minute at most" {
   with_server(() => {
     open_office()

@@ -64,7 +64,6 @@ pub fn Relay.add_worker(edit self, edit tx: Tx, converter: Converter) -> WorkerI
   @workers.put(id, Worker { converter: Frozen.of(converter) })
   @outboxes.put(:worker(id), Outbox {})
   @announce_new_roster(edit tx)
-  @dispatch(edit tx)
   id
 }
 

@@ -21,13 +21,16 @@ fn join(edit relay: Relay, edit tx: Tx, name: Str) -> Actor {
     "print" => Actor { peer: hire(edit relay, edit tx, converter(name, "odt", "pdf")), name }
     else => {
       job = relay.add_caller()
-      request = Request { from: "docx", to: "pdf", essential: [], optional: [] }
-      roster = relay.roster()
-      chosen = chain.choose(roster.converters, request) else panic("converters rejoin at once")
-      relay.submit(edit tx, job, Frozen.of(chosen), roster.version)
+      plan(edit relay, edit tx, job, relay.roster())
       Actor { peer: :caller(job), name, job, to_send: document(job), has_whole_input: true }
     }
   }
+}
+
+fn plan(edit relay: Relay, edit tx: Tx, job: JobId, roster: Roster) {
+  request = Request { from: "docx", to: "pdf", essential: [], optional: [] }
+  chosen = chain.choose(roster.converters, request) else panic("converters rejoin at once")
+  relay.submit(edit tx, job, Frozen.of(chosen), roster.version)
 }
 
 fn hire(edit relay: Relay, edit tx: Tx, offered: Converter) -> Peer {
@@ -93,7 +96,9 @@ test "whoever drops out, a finished document is whole and is its caller's own" (
   for turn in 0..2000 {
     is_stormy = turn < 1000
     edit actor = actors[rng.below(actors.size)]
-    if rng.below(2) == 0 {
+    if actor.peer is :caller(job) and relay.standing(job) is :needs_plan {
+      plan(edit relay, edit tx, job, relay.roster())
+    } else if rng.below(2) == 0 {
       actor.listen(edit relay, edit tx)
     } else {
       actor.speak(edit relay, edit tx)
@@ -136,4 +141,14 @@ test "a full line turns away only callers that would have to wait" {
 
   expect farewells[..1001].all(farewell => farewell is none)
   expect farewells[1001] is some(:error(:full)) and farewells[1002] is none
+}
+
+test "a converter that comes and goes during a caller's search doesn't hold up its job" {
+  var relay = Relay { time_limit: forever }, tx = Tx.for_test()
+  _ = hire(edit relay, edit tx, converter("quick", "docx", "pdf"))
+  job = relay.add_caller()
+  roster = relay.roster()
+  relay.leave(edit tx, hire(edit relay, edit tx, converter("word", "docx", "odt")))
+  plan(edit relay, edit tx, job, roster)
+  expect relay.next_message(edit tx, :caller(job)) is some(:chosen(_))
 }
