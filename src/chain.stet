@@ -6,7 +6,7 @@ import ./terms { Converter, Feature, Request }
 pub type Chain {
   pub readonly request: Request,
   pub readonly steps: List<Step>,
-  kept: List<Feature>,
+  pub readonly kept: List<Feature>,
 }
   claim leads(@steps, @request.from, @request.to)
   claim every step in @steps {
@@ -122,8 +122,27 @@ fn essential_goal(request: Request) -> Goal {
   Goal { from: request.from, to: request.to, features: request.essential }
 }
 
-// Whether `converter` could take the step at `index`, and lose nothing that the chain keeps.
+// `converter` could take the step at `index`, and lose nothing that the chain keeps.
+pub spec fn can_stand_in(chain: Chain, index: Int, converter: Converter) -> Bool {
+  chain.steps.get(index) is some(step)
+    and converter.accepts.has(step.from)
+    and converter.produces.has(step.to)
+    and every feature in chain.kept { converter.preserves.has(feature) }
+}
+
+// The two chains differ at most in their converters. So each keeps all that the other promised to.
+pub spec fn follows_plan(chain: Chain, plan: Chain) -> Bool {
+  chain.request == plan.request
+    and chain.kept == plan.kept
+    and chain.steps.size == plan.steps.size
+    and every at, step in chain.steps {
+      step.from == plan.steps[at].from and step.to == plan.steps[at].to
+    }
+}
+
 pub fn Chain.allows(self, index: Size, converter: Converter) -> Bool {
+  claim result == can_stand_in(self, index, converter)
+
   step = @steps[index]
   converter.accepts.has(step.from)
     and converter.produces.has(step.to)
@@ -131,7 +150,11 @@ pub fn Chain.allows(self, index: Size, converter: Converter) -> Bool {
 }
 
 pub fn Chain.assign(edit self, index: Size, converter: Frozen<Converter>) {
-  require @allows(index, converter)
+  proved require can_stand_in(self, index, converter)
+  claim follows_plan(self, old self)
+  claim every at, step in @steps {
+    identical(step.converter, if at == index { converter } else { (old @steps)[at].converter })
+  }
 
   @steps[index].converter = converter
   proof route.only_formats_lead(old @steps, @steps, @request.from, @request.to)

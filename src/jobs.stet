@@ -8,20 +8,48 @@ data Job { transfer: Transfer, parties: List<Peer>, deadline: MonotonicTime }
 
 // `crew` has a free worker for each of the plan's steps. The job's chain names their converters,
 // which may be standing in for the ones in the plan.
-fn Relay.start(edit self, edit tx: Tx, id: JobId, take plan: Chain, crew: [WorkerId]) {
+fn Relay.start(edit self, edit tx: Tx, id: JobId, plan: Chain, crew: [WorkerId]) {
+  proved require crew.size == plan.steps.size and @can_serve(crew, plan)
+
+  chain = Frozen.of(@staffed(plan, crew))
   deadline = Clock.monotonic() + @time_limit
   var parties: List<Peer> = [:caller(id)]
   for index, worker in crew {
-    // allow(slow-guard): It checks a stand-in once for each job, before it sees the document.
-    plan.assign(index, @workers.at(worker).converter)
     @workers.at_to_edit(worker).duty = Duty { job: id, at: parties.size, deadline }
     parties.push(:worker(worker))
-    @tell(edit tx, :worker(worker), :convert(id, plan.steps[index]))
+    @tell(edit tx, :worker(worker), :convert(id, chain.steps[index]))
   }
 
-  chain = Frozen.of(plan)
   @tell(edit tx, :caller(id), :chosen(chain))
   @jobs.put(id, Job { transfer: Transfer(chain), parties, deadline })
+}
+
+// Each worker in `crew` can take the step that has its index.
+spec fn Relay.can_serve(self, crew: [WorkerId], plan: Chain) -> Bool {
+  every index, id in crew {
+    @workers.get(id) is some(worker) and can_stand_in(plan, index, worker.converter)
+  }
+}
+
+// Puts each worker's own converter in its step.
+fn Relay.staffed(self, plan: Chain, crew: [WorkerId]) -> Chain {
+  proved require crew.size == plan.steps.size and @can_serve(crew, plan)
+  claim follows_plan(result, plan)
+  claim every index, id in crew {
+    identical(result.steps[index].converter, @workers.at(id).converter)
+  }
+
+  var chain = plan
+  for index, id in crew {
+    invariant follows_plan(chain, plan)
+    invariant every done in 0..index {
+      identical(chain.steps[done].converter, @workers.at(crew[done]).converter)
+    }
+
+    chain.assign(index, @workers.at(id).converter)
+  }
+
+  chain
 }
 
 // The job that a peer belongs to, which may not be running.

@@ -43,16 +43,27 @@ fn Relay.dispatch(edit self, edit tx: Tx, just_planned: JobId? = none) {
   var free = @workers.keys_where((_, worker) => worker.duty is none).sorted()
   for id in @line.keys().sorted() {
     chain = copy @line.at(id).chain
-    var crew = List<WorkerId>()
-    for index in 0..chain.steps.size {
-      found = free.find_where(worker => chain.allows(index, @workers.at(worker).converter))
-      if found is some(at) { crew.push(free.remove(at)) }
-    }
-
+    crew = @set_aside(chain, edit free)
     is_current = @standing(id) is :waiting or just_planned == id
     if is_current and crew.size == chain.steps.size {
       @line.remove(id)
       @start(edit tx, id, chain.value, crew)
     }
   }
+}
+
+// Takes a worker out of `free` for each step that one of them can do.
+fn Relay.set_aside(self, chain: Chain, edit free: List<WorkerId>) -> List<WorkerId> {
+  claim if result.size == chain.steps.size { @can_serve(result, chain) }
+
+  var crew = List<WorkerId>()
+  for index in 0..chain.steps.size {
+    invariant crew.size <= index
+    invariant if crew.size == index { @can_serve(crew, chain) }
+
+    found = free.find_where(worker => chain.allows(index, @workers.at(worker).converter))
+    if found is some(at) { crew.push(free.remove(at)) }
+  }
+
+  crew
 }

@@ -3,7 +3,7 @@ part jobs, line
 
 import shared_state { SharedState, Table, Tx, Visitor }
 import tasks
-import ./chain { Chain }
+import ./chain { Chain, can_stand_in, follows_plan }
 import ./messages { Farewell, JobId, Message, Problem }
 import ./pipe { Chunk }
 import ./terms { Converter }
