@@ -8,7 +8,7 @@ pub type Position = Size
 
 pub const caller: Position = 0
 
-pub type Transfer { pub readonly chain: Frozen<Chain>, pipes: List<Pipe> }
+pub type Transfer { pub readonly chain: Frozen<Chain>, pub readonly pipes: List<Pipe> }
   claim @pipes.size == @chain.steps.size + 1
 
   // A converter's output can't be finished until it has been given the whole of its input.
@@ -20,6 +20,8 @@ pub type Transfer { pub readonly chain: Frozen<Chain>, pipes: List<Pipe> }
 pub type Fault = early_end | wrong_size
 
 pub fn Transfer.new(chain: Frozen<Chain>) -> Transfer {
+  claim identical(result.chain, chain) and result.is_unused()
+
   Transfer { chain, pipes: List.filled(chain.steps.size + 1, Pipe.new()) }
 }
 
@@ -37,18 +39,100 @@ pub fn Transfer.has_room(self, at: Position) -> Bool { @pipes[at].has_room() }
 
 pub fn Transfer.has_piece(self, at: Position) -> Bool { @pipes[@upstream(at)].has_piece() }
 
-pub fn Transfer.write(edit self, at: Position, chunk: Chunk) { @pipes[at].write(chunk) }
+pub fn Transfer.write(edit self, at: Position, chunk: Chunk) {
+  claim is_write(old self, self, at, chunk)
+
+  @pipes[at].write(chunk)
+}
 
 pub fn Transfer.close(edit self, at: Position, size: Int) fails Fault {
+  claim succeeds == (old self).may_close(at, size)
+  claim if succeeds { is_close(old self, self, at) } else { identical(self, old self) }
+
   if at != caller and @pipes[at - 1].stage is not :drained { fail :early_end }
   if not @pipes[at].close(size) { fail :wrong_size }
 }
 
 pub fn Transfer.next_piece(edit self, at: Position) -> Piece? {
+  claim if (old self).is_readable(at) { result is not none }
+  claim if result is some(piece) {
+    is_read(old self, self, at, piece)
+  } else {
+    identical(self, old self)
+  }
+
   // The caller sees the end only if every party finished, and all that each wrote was passed on.
   claim if at == caller and result is some(:end(_)) {
     every pipe in @pipes { pipe.stage is :drained and pipe.delivered == pipe.written }
   }
 
   @pipes[@upstream(at)].next_piece()
+}
+
+// The rest of this file says what each move does to the pipes, for the claims here and in the
+// relay.
+
+// The pipe that the party at `at` should read. This doesn't call `upstream`, since it checks that.
+pub spec fn Transfer.source(self, at: Int) -> Int {
+  if at == caller { @pipes.size - 1 } else { at - 1 }
+}
+
+pub spec fn Transfer.is_unused(self) -> Bool {
+  every pipe in @pipes {
+    pipe.stage is :open and pipe.written.is_empty() and pipe.delivered.is_empty()
+  }
+}
+
+// The party has bytes to read, or an end that it hasn't been told of.
+pub spec fn Transfer.is_readable(self, at: Int) -> Bool {
+  @pipes.get(@source(at)) is some(pipe)
+    and (pipe.delivered != pipe.written or pipe.stage is :closed)
+}
+
+// The party has had all of its input, and `size` is the true size of its output.
+pub spec fn Transfer.may_close(self, at: Int, size: Int) -> Bool {
+  0 <= at < @pipes.size
+    and size == @pipes[at].written.size
+    and (at == caller or @pipes[at - 1].stage is :drained)
+}
+
+// The chunk is added to the end of the party's own pipe.
+pub spec fn is_write(before: Transfer, after: Transfer, at: Int, chunk: Chunk) -> Bool {
+  changes_one_pipe(before, after, at)
+    and before.pipes[at].stage is :open
+    and after.pipes[at].stage is :open
+    and after.pipes[at].written == before.pipes[at].written + chunk.value
+    and after.pipes[at].delivered == before.pipes[at].delivered
+}
+
+// The party's own pipe is closed, with its bytes as they were.
+pub spec fn is_close(before: Transfer, after: Transfer, at: Int) -> Bool {
+  changes_one_pipe(before, after, at)
+    and after.pipes[at].stage is :closed
+    and after.pipes[at].written == before.pipes[at].written
+    and after.pipes[at].delivered == before.pipes[at].delivered
+}
+
+// The piece is what comes next of all that the party before this one has written.
+pub spec fn is_read(before: Transfer, after: Transfer, at: Int, piece: Piece) -> Bool {
+  source = before.source(at)
+  if not changes_one_pipe(before, after, source) { return false }
+  (was, now) = (before.pipes[source], after.pipes[source])
+  now.written == was.written and match piece {
+    :chunk(chunk) => now.delivered == was.delivered + chunk.value and now.stage == was.stage
+    :end(size) => was.stage is :closed
+      and now.stage is :drained
+      and now.delivered == was.delivered
+      and was.delivered == was.written
+      and size == was.written.size
+  }
+}
+
+spec fn changes_one_pipe(before: Transfer, after: Transfer, at: Int) -> Bool {
+  identical(after.chain, before.chain)
+    and 0 <= at < before.pipes.size
+    and after.pipes.size == before.pipes.size
+    and every other in 0..before.pipes.size {
+      other == at or identical(after.pipes[other], before.pipes[other])
+    }
 }
