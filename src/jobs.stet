@@ -4,24 +4,33 @@ part of relay
 const answer_grace = 30s  // How long after a job's deadline its workers have to answer it.
 
 // `parties` has the caller and then the workers, by their positions in the transfer.
-data Job { transfer: Transfer, parties: List<Peer>, deadline: MonotonicTime }
+type Job { transfer: Transfer, parties: List<Peer>, deadline: MonotonicTime }
+  claim @parties.size == @transfer.pipes.size
 
 // `crew` has a free worker for each of the plan's steps. The job's chain names their converters,
 // which may be standing in for the ones in the plan.
-fn Relay.start(edit self, edit tx: Tx, id: JobId, plan: Chain, crew: [WorkerId]) {
-  proved require crew.size == plan.steps.size and @can_serve(crew, plan)
+fn Relay.start(edit self, edit tx: Tx, id: JobId, crew: [WorkerId]) {
+  proved require @line.get(id) is some(plan)
+    and crew.size == plan.chain.steps.size
+    and @can_serve(crew, plan.chain)
 
-  chain = Frozen.of(@staffed(plan, crew))
+  chain = Frozen.of(@staffed(@line.at(id).chain, crew))
   deadline = Clock.monotonic() + @time_limit
-  var parties: List<Peer> = [:caller(id)]
+  parties = [Peer.caller(id)] + crew.map(worker => Peer.worker(worker))
+  @line.remove(id)
+  @jobs.put(id, Job { transfer: Transfer(chain), parties, deadline })
+  spec job = @jobs.at(id)
+  @tell(edit tx, :caller(id), :chosen(chain))
+
   for index, worker in crew {
-    @workers.at_to_edit(worker).duty = Duty { job: id, at: parties.size, deadline }
-    parties.push(:worker(worker))
+    invariant identical(@jobs.get(id), some(job))
+    invariant every at, member in crew {
+      @workers.get(member) is some(row) and identical(row.converter, chain.steps[at].converter)
+    }
+
+    @workers.at_to_edit(worker).duty = Duty { job: id, at: index + 1, deadline }
     @tell(edit tx, :worker(worker), :convert(id, chain.steps[index]))
   }
-
-  @tell(edit tx, :caller(id), :chosen(chain))
-  @jobs.put(id, Job { transfer: Transfer(chain), parties, deadline })
 }
 
 // Each worker in `crew` can take the step that has its index.
@@ -124,16 +133,29 @@ pub fn Relay.expire(edit self, edit tx: Tx, now: MonotonicTime) {
 }
 
 fn Relay.fail_job(edit self, edit tx: Tx, id: JobId, problem: Problem) {
-  if not @jobs.has(id) { return }
-  @say_farewell(edit tx, :caller(id), :error(problem))
-  @cancel(edit tx, id)
+  if @jobs.has(id) { @end_job(edit tx, id, :error(problem)) }
 }
 
-// Discards what's in the job's pipes, and tells the workers that are still on it to stop.
-fn Relay.cancel(edit self, edit tx: Tx, id: JobId) {
-  job = copy @jobs.get(id) else return
+// Every caller gets its farewell here. Whatever is still in the job's pipes is discarded.
+fn Relay.end_job(edit self, edit tx: Tx, id: JobId, farewell: Farewell) {
+  proved require @phase(id) is :waiting | :running
+  claim @phase(id) is :ended and @farewell_to(id) == farewell
+
+  parties = copy @jobs.get(id)?.parties else []
+  @line.remove(id)
   @jobs.remove(id)
-  for peer in job.parties {
+  @outboxes.at_to_edit(:caller(id)).farewell = farewell
+  tx.wake_all(Peer.caller(id).notify())
+  @cancel(edit tx, id, parties)
+}
+
+// Tells the workers that are still on the job to stop.
+fn Relay.cancel(edit self, edit tx: Tx, id: JobId, parties: [Peer]) {
+  claim changes_only_notices(old self, self)
+
+  for peer in parties {
+    invariant changes_only_notices(old self, self)
+
     if @worker_on_duty(peer, id) is not none { @tell(edit tx, peer, :cancel(id)) }
   }
 }
@@ -160,8 +182,7 @@ pub fn Relay.next_message(edit self, edit tx: Tx, peer: Peer) -> Message? {
     :chunk(chunk) => :output(chunk)
     :end(size) => {
       lost = job.transfer.chain.lost()
-      @jobs.remove(id)
-      @say_farewell(edit tx, peer, :done(size, lost))
+      @end_job(edit tx, id, :done(size, lost))
       none
     }
   }

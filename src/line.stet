@@ -17,6 +17,8 @@ pub fn Relay.standing(self, id: JobId) -> Standing {
 // Puts a caller in line with the chain that it chose from that version of the roster. A caller that
 // was in line already keeps its place.
 pub fn Relay.submit(edit self, edit tx: Tx, id: JobId, chain: Frozen<Chain>, roster_version: Int) {
+  require @requests.at(id).value == chain.request
+
   if @standing(id) is :served { return }
   @line.put(id, Plan { chain, roster_version })
   @dispatch(edit tx, just_planned: id)
@@ -45,10 +47,7 @@ fn Relay.dispatch(edit self, edit tx: Tx, just_planned: JobId? = none) {
     chain = copy @line.at(id).chain
     crew = @set_aside(chain, edit free)
     is_current = @standing(id) is :waiting or just_planned == id
-    if is_current and crew.size == chain.steps.size {
-      @line.remove(id)
-      @start(edit tx, id, chain.value, crew)
-    }
+    if is_current and crew.size == chain.steps.size { @start(edit tx, id, crew) }
   }
 }
 

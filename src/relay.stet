@@ -1,12 +1,12 @@
 // The state that all connections share, and the rules for changing it. Nothing here waits.
-part jobs, line
+part jobs, line, rules
 
 import shared_state { SharedState, Table, Tx, Visitor }
 import tasks
 import ./chain { Chain, can_stand_in, follows_plan }
 import ./messages { Farewell, JobId, Message, Problem }
 import ./pipe { Chunk }
-import ./terms { Converter }
+import ./terms { Converter, Request }
 import ./transfer { Position, Transfer }
 
 const max_workers = 256
@@ -38,15 +38,42 @@ data Outbox { notices: Deque<Message> = Deque(), farewell: Farewell? = none }
 pub type Relay {
   time_limit: Duration,  // How long a job may run.
   workers: Table<WorkerId, Worker> = Table(),
+  requests: Table<JobId, Frozen<Request>> = Table(),
   line: Table<JobId, Plan> = Table(),
   jobs: Table<JobId, Job> = Table(),
   outboxes: Table<Peer, Outbox> = Table(),
   last_id: Int = 0,
   roster_version: Int = 0,  // Counts the times that a worker has joined or left.
 }
+  claim every peer: Peer {
+    if @outboxes.has(peer) { peer.number() <= @last_id }
+  }
+
+  // A job waits in line or runs only while its caller has no farewell, and only with a chain for
+  // that caller's own request.
+  claim every id: JobId {
+    if @line.get(id) is some(plan) { @phase(id) is :waiting and @has_asked_for(id, plan.chain) }
+  }
+  claim every id: JobId {
+    if @jobs.get(id) is some(job) {
+      @phase(id) is :running and @has_asked_for(id, job.transfer.chain)
+    }
+  }
+
+  // A worker that's on duty for a running job is the converter that the job's chain names there.
+  claim every id: WorkerId {
+    if @workers.get(id)?.duty is some(duty) {
+      @has_reached(duty.job, :running)
+        and if @jobs.has(duty.job) { @plays(:worker(id), duty.job, duty.at) } else { true }
+    }
+  }
+
+  // No job runs twice, and a caller's farewell is final.
+  claim every method { only_advances(old self, self) }
 
 fn Relay.visit_tables(edit self, edit visitor: Visitor) {
   @workers.visit(edit visitor)
+  @requests.visit(edit visitor)
   @line.visit(edit visitor)
   @jobs.visit(edit visitor)
   @outboxes.visit(edit visitor)
@@ -67,9 +94,10 @@ pub fn Relay.add_worker(edit self, edit tx: Tx, converter: Converter) -> WorkerI
   id
 }
 
-pub fn Relay.add_caller(edit self) -> JobId {
+pub fn Relay.add_caller(edit self, request: Request) -> JobId {
   @last_id += 1
   id = JobId(@last_id)
+  @requests.put(id, Frozen.of(request))
   @outboxes.put(:caller(id), Outbox {})
   id
 }
@@ -86,51 +114,50 @@ pub fn Relay.farewell(self, peer: Peer) -> Farewell? { @outboxes.at(peer).farewe
 
 // Ends a peer's part in everything, and has it told why. Only its first farewell counts.
 pub fn Relay.dismiss(edit self, edit tx: Tx, peer: Peer, problem: Problem) {
+  claim if peer is :caller(id) { @has_reached(id, :ended) }
+
   if @farewell(peer) is not none { return }
-  @say_farewell(edit tx, peer, :error(problem))
-  @withdraw(edit tx, peer)
-}
-
-// Forgets a peer whose connection has ended. It's safe to repeat.
-pub fn Relay.leave(edit self, edit tx: Tx, peer: Peer) {
-  @withdraw(edit tx, peer)
-  @outboxes.remove(peer)
-}
-
-// For a shutdown: dismisses each peer that has no part in a running job.
-pub fn Relay.wind_down(edit self, edit tx: Tx) {
-  @line.retain((_, _) => false)  // Otherwise dismissing one caller could start the next.
-  for peer in @outboxes.keys() {
-    is_needed = @place(peer) is some((job, _)) and @jobs.has(job)
-    if not is_needed { @dismiss(edit tx, peer, :stopping) }
-  }
-}
-
-fn Relay.withdraw(edit self, edit tx: Tx, peer: Peer) {
   match peer {
-    :caller(job) => {
-      @line.remove(job)
-      @cancel(edit tx, job)
-    }
+    :caller(id) => @end_job(edit tx, id, :error(problem))
     :worker(id) => {
-      worker = copy @workers.get(id) else return
-      @workers.remove(id)
-      @announce_new_roster(edit tx)
-      if worker.duty is some(duty) {
-        @fail_job(edit tx, duty.job, :dropped(worker.converter.name))
-      }
+      @outboxes.at_to_edit(peer).farewell = :error(problem)
+      tx.wake_all(peer.notify())
+      @remove_worker(edit tx, id)
     }
   }
 
   @dispatch(edit tx)
 }
 
-fn Relay.tell(edit self, edit tx: Tx, peer: Peer, notice: Message) {
-  @outboxes.at_to_edit(peer).notices.push_back(notice)
-  tx.wake_all(peer.notify())
+// Forgets a peer whose connection has ended. It's safe to repeat.
+pub fn Relay.leave(edit self, edit tx: Tx, peer: Peer) {
+  if not @outboxes.has(peer) { return }
+  @dismiss(edit tx, peer, :silent)  // Nobody is left to read the reason.
+  @outboxes.remove(peer)
+  if peer is :caller(id) { @requests.remove(id) }
 }
 
-fn Relay.say_farewell(edit self, edit tx: Tx, peer: Peer, farewell: Farewell) {
-  @outboxes.at_to_edit(peer).farewell = farewell
+// For a shutdown: dismisses each peer that has no part in a running job.
+pub fn Relay.wind_down(edit self, edit tx: Tx) {
+  @line = Table()  // Otherwise dismissing one caller could start the next.
+  for peer in @outboxes.keys() {
+    is_needed = @place(peer) is some((job, _)) and @jobs.has(job)
+    if not is_needed { @dismiss(edit tx, peer, :stopping) }
+  }
+}
+
+fn Relay.remove_worker(edit self, edit tx: Tx, id: WorkerId) {
+  worker = copy @workers.at(id)
+  @workers.remove(id)
+  @announce_new_roster(edit tx)
+  if worker.duty is some(duty) {
+    @fail_job(edit tx, duty.job, :dropped(worker.converter.name))
+  }
+}
+
+fn Relay.tell(edit self, edit tx: Tx, peer: Peer, notice: Message) {
+  claim changes_only_notices(old self, self)
+
+  @outboxes.at_to_edit(peer).notices.push_back(notice)
   tx.wake_all(peer.notify())
 }

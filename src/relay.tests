@@ -4,6 +4,8 @@ import random
 import ./samples { chunk, converter }
 import ./terms { Request }
 
+const to_pdf: Request = Request { from: "docx", to: "pdf", essential: [], optional: [] }
+
 // A peer as it sees itself. `to_send` is the rest of its output, which it sends a byte at a time.
 data Actor {
   peer: Peer,
@@ -20,7 +22,7 @@ fn join(edit relay: Relay, edit tx: Tx, name: Str) -> Actor {
     "word" => Actor { peer: hire(edit relay, edit tx, converter(name, "docx", "odt")), name }
     "print" => Actor { peer: hire(edit relay, edit tx, converter(name, "odt", "pdf")), name }
     else => {
-      job = relay.add_caller()
+      job = relay.add_caller(to_pdf)
       plan(edit relay, edit tx, job, relay.roster())
       Actor { peer: :caller(job), name, job, to_send: document(job), has_whole_input: true }
     }
@@ -28,8 +30,7 @@ fn join(edit relay: Relay, edit tx: Tx, name: Str) -> Actor {
 }
 
 fn plan(edit relay: Relay, edit tx: Tx, job: JobId, roster: Roster) {
-  request = Request { from: "docx", to: "pdf", essential: [], optional: [] }
-  chosen = chain.choose(roster.converters, request) else panic("converters rejoin at once")
+  chosen = chain.choose(roster.converters, to_pdf) else panic("converters rejoin at once")
   relay.submit(edit tx, job, Frozen.of(chosen), roster.version)
 }
 
@@ -120,7 +121,7 @@ test "whoever drops out, a finished document is whole and is its caller's own" (
   expect finished > 0
   for actor in actors { relay.leave(edit tx, actor.peer) }
   expect relay.workers.is_empty() and relay.outboxes.is_empty()
-  expect relay.line.is_empty() and relay.jobs.is_empty()
+  expect relay.line.is_empty() and relay.jobs.is_empty() and relay.requests.is_empty()
 }
 
 test "a full line turns away only callers that would have to wait" {
@@ -131,10 +132,10 @@ test "a full line turns away only callers that would have to wait" {
 
   var farewells = List<Farewell?>()
   for to in List.filled(1002, "odt") + ["pdf"] {
-    job = relay.add_caller()
+    request = Request { ..to_pdf, to }
+    job = relay.add_caller(request)
     roster = relay.roster()
-    chosen =
-      chain.choose(roster.converters, Request { from: "docx", to, essential: [], optional: [] })
+    chosen = chain.choose(roster.converters, request)
     relay.submit(edit tx, job, Frozen.of(chosen else panic("there's a chain")), roster.version)
     farewells.push(relay.farewell(:caller(job)))
   }
@@ -146,7 +147,7 @@ test "a full line turns away only callers that would have to wait" {
 test "a converter that comes and goes during a caller's search doesn't hold up its job" {
   var relay = Relay { time_limit: forever }, tx = Tx.for_test()
   _ = hire(edit relay, edit tx, converter("quick", "docx", "pdf"))
-  job = relay.add_caller()
+  job = relay.add_caller(to_pdf)
   roster = relay.roster()
   relay.leave(edit tx, hire(edit relay, edit tx, converter("word", "docx", "odt")))
   plan(edit relay, edit tx, job, roster)

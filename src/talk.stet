@@ -66,7 +66,7 @@ fn serve_converter(edit connection: Connection, name: Str) {
 fn serve_caller(edit connection: Connection, name: Str) {
   request = wire.parse_request(read_opening_line(edit connection))
     else return refuse(edit connection, :bad_line)
-  job = shared_state.change(Hub, (relay, _) => relay.add_caller())
+  job = shared_state.change(Hub, (relay, _) => relay.add_caller(request))
   presence = Presence { peer: :caller(job), name }
 
   wait_for_turn(edit connection, job, request)

@@ -1,0 +1,63 @@
+// The words that the relay's claims are written in. None of this runs.
+part of relay
+
+spec fn Peer.number(self) -> Int {
+  match self {
+    :caller(id) => Int(id)
+    :worker(id) => Int(id)
+  }
+}
+
+// A job's life, in order. It's `:ended` once its caller has a farewell.
+type Phase = unborn | waiting | running | ended | forgotten
+
+spec fn Relay.phase(self, id: JobId) -> Phase {
+  if Int(id) > @last_id { return :unborn }
+  outbox = @outboxes.get(:caller(id)) else return :forgotten
+  if outbox.farewell is not none { :ended } else if @jobs.has(id) { :running } else { :waiting }
+}
+
+spec fn Relay.has_reached(self, id: JobId, phase: Phase) -> Bool { Int(@phase(id)) >= Int(phase) }
+
+spec fn Relay.farewell_to(self, id: JobId) -> Farewell? { @outboxes.get(:caller(id))?.farewell }
+
+spec fn only_advances(before: Relay, after: Relay) -> Bool {
+  before.last_id <= after.last_id and every id: JobId {
+    after.has_reached(id, before.phase(id))
+      and (before.phase(id) is not :ended
+        or after.phase(id) is :forgotten
+        or after.farewell_to(id) == before.farewell_to(id))
+  }
+}
+
+spec fn changes_only_notices(before: Relay, after: Relay) -> Bool {
+  after.last_id == before.last_id
+    and identical(after.workers, before.workers)
+    and identical(after.requests, before.requests)
+    and identical(after.line, before.line)
+    and identical(after.jobs, before.jobs)
+    and every peer: Peer {
+      after.outboxes.has(peer) == before.outboxes.has(peer)
+        and after.outboxes.get(peer)?.farewell == before.outboxes.get(peer)?.farewell
+    }
+}
+
+spec fn Relay.has_asked_for(self, id: JobId, chain: Chain) -> Bool {
+  @requests.get(id) is some(request) and request.value == chain.request
+}
+
+// The peer has position `at` in a running job. It's either the job's own caller, or a connected
+// worker that has yet to answer, and whose converter is the one in that step of the chain.
+spec fn Relay.plays(self, peer: Peer, id: JobId, at: Int) -> Bool {
+  job = @jobs.get(id) else return false
+  match peer {
+    :caller(own) => own == id and at == 0
+    :worker(worker) => job.parties.get(at) == peer
+      and @workers.get(worker) is some(row)
+      and row.duty is some(duty)
+      and duty.job == id
+      and duty.at == at
+      and job.transfer.chain.steps.get(at - 1) is some(step)
+      and identical(step.converter, row.converter)
+  }
+}
