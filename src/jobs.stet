@@ -13,6 +13,7 @@ fn Relay.start(edit self, edit tx: Tx, id: JobId, crew: [WorkerId]) {
   proved require @line.get(id) is some(plan)
     and crew.size == plan.chain.steps.size
     and @can_serve(crew, plan.chain)
+  claim ends_no_job(old self, self)
 
   chain = Frozen.of(@staffed(@line.at(id).chain, crew))
   deadline = Clock.monotonic() + @time_limit
@@ -72,6 +73,8 @@ fn Relay.place(self, peer: Peer) -> (JobId, Position)? {
 // Returns none unless the job is running and the peer has a part in it. Every write goes through
 // this, so a late frame for one job can't reach the next.
 fn Relay.position(self, peer: Peer, id: JobId) -> Position? {
+  claim every at: Position { (result == at) == @plays(peer, id, at) }
+
   (own_job, at) = try @place(peer)
   if own_job == id and @jobs.has(id) { at } else { none }
 }
@@ -82,6 +85,12 @@ pub fn Relay.must_wait_to_write(self, peer: Peer, id: JobId) -> Bool {
 }
 
 pub fn Relay.write(edit self, edit tx: Tx, peer: Peer, id: JobId, chunk: Chunk) {
+  claim match (old self).position(peer, id) {
+    some(at) => moves_one_document(old self, self, id)
+      and is_write((old @jobs).at(id).transfer, @jobs.at(id).transfer, at, chunk)
+    none => identical(self, old self)
+  }
+
   at = @position(peer, id) else return
   edit job = @jobs.at_to_edit(id)
   job.transfer.write(at, chunk)
@@ -90,6 +99,14 @@ pub fn Relay.write(edit self, edit tx: Tx, peer: Peer, id: JobId, chunk: Chunk) 
 
 // The peer says that its document is whole, and has `size` bytes.
 pub fn Relay.finish(edit self, edit tx: Tx, peer: Peer, id: JobId, size: Int) {
+  claim if (old self).position(peer, id) is some(at)
+      and (old @jobs).at(id).transfer.may_close(at, size) {
+    moves_one_document(old self, self, id)
+      and is_close((old @jobs).at(id).transfer, @jobs.at(id).transfer, at)
+  } else {
+    leaves_documents_alone(old self, self)
+  }
+
   if @position(peer, id) is some(at) {
     @jobs.at_to_edit(id).transfer.close(at, size) catch fault {
       return @dismiss(edit tx, peer, :bad_end(fault))
@@ -117,6 +134,8 @@ fn Relay.worker_on_duty(self, peer: Peer, id: JobId) -> WorkerId? {
 }
 
 fn Relay.release(edit self, edit tx: Tx, peer: Peer, id: JobId) {
+  claim ends_no_job(old self, self)
+
   worker = @worker_on_duty(peer, id) else return
   @workers.at_to_edit(worker).duty = none
   @dispatch(edit tx)
@@ -170,6 +189,13 @@ pub fn Relay.has_news(self, peer: Peer) -> Bool {
 
 // Takes the peer's next message. The end of a caller's document becomes its farewell instead.
 pub fn Relay.next_message(edit self, edit tx: Tx, peer: Peer) -> Message? {
+  claim match result {
+    some(:input(id, piece)) => peer is :worker(_) and hands_over(old self, self, peer, id, piece)
+    some(:output(chunk)) =>
+      peer is :caller(id) and hands_over(old self, self, peer, id, :chunk(chunk))
+    else => leaves_documents_alone(old self, self)
+  }
+
   if @outboxes.at_to_edit(peer).notices.pop_front() is some(notice) { return notice }
 
   (id, at) = try @place(peer)

@@ -42,6 +42,8 @@ fn Relay.announce_new_roster(edit self, edit tx: Tx) {
 // chain by now. One that has only just been made may start anyway, or a converter that reconnects
 // faster than a search takes would hold everyone up.
 fn Relay.dispatch(edit self, edit tx: Tx, just_planned: JobId? = none) {
+  claim ends_no_job(old self, self)
+
   var free = @workers.keys_where((_, worker) => worker.duty is none).sorted()
   for id in @line.keys().sorted() {
     chain = copy @line.at(id).chain

@@ -5,9 +5,9 @@ import shared_state { SharedState, Table, Tx, Visitor }
 import tasks
 import ./chain { Chain, can_stand_in, follows_plan }
 import ./messages { Farewell, JobId, Message, Problem }
-import ./pipe { Chunk }
+import ./pipe { Chunk, Piece }
 import ./terms { Converter, Request }
-import ./transfer { Position, Transfer }
+import ./transfer { Position, Transfer, is_close, is_read, is_write }
 
 const max_workers = 256
 const changed = tasks.Notify.new()
@@ -33,7 +33,8 @@ data Worker { converter: Frozen<Converter>, duty: Duty? = none }
 data Duty { job: JobId, at: Position, deadline: MonotonicTime }
 
 // What a peer has yet to be told, apart from the document itself.
-data Outbox { notices: Deque<Message> = Deque(), farewell: Farewell? = none }
+type Notice = Message where it is :chosen(_) | :convert(_, _) | :cancel(_)
+data Outbox { notices: Deque<Notice> = Deque(), farewell: Farewell? = none }
 
 pub type Relay {
   time_limit: Duration,  // How long a job may run.
@@ -70,6 +71,9 @@ pub type Relay {
 
   // No job runs twice, and a caller's farewell is final.
   claim every method { only_advances(old self, self) }
+
+  // Only these three touch a document, and each has claims that say how.
+  claim every method except [write, finish, next_message] { leaves_documents_alone(old self, self) }
 
 fn Relay.visit_tables(edit self, edit visitor: Visitor) {
   @workers.visit(edit visitor)
@@ -155,7 +159,7 @@ fn Relay.remove_worker(edit self, edit tx: Tx, id: WorkerId) {
   }
 }
 
-fn Relay.tell(edit self, edit tx: Tx, peer: Peer, notice: Message) {
+fn Relay.tell(edit self, edit tx: Tx, peer: Peer, notice: Notice) {
   claim changes_only_notices(old self, self)
 
   @outboxes.at_to_edit(peer).notices.push_back(notice)

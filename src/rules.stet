@@ -61,3 +61,37 @@ spec fn Relay.plays(self, peer: Peer, id: JobId, at: Int) -> Bool {
       and identical(step.converter, row.converter)
   }
 }
+
+// If the job is running, it's either just as it was, or has only now started, with empty pipes.
+spec fn is_untouched(before: Relay, after: Relay, id: JobId) -> Bool {
+  job = after.jobs.get(id) else return true
+  match before.jobs.get(id) {
+    some(was) => identical(job, was)
+    none => not before.has_reached(id, :running) and job.transfer.is_unused()
+  }
+}
+
+spec fn leaves_documents_alone(before: Relay, after: Relay) -> Bool {
+  every id: JobId { is_untouched(before, after, id) }
+}
+
+spec fn ends_no_job(before: Relay, after: Relay) -> Bool {
+  every id: JobId {
+    if before.jobs.has(id) { after.jobs.has(id) }
+  }
+}
+
+// The job goes on with the same parties, and no other job is touched.
+spec fn moves_one_document(before: Relay, after: Relay, id: JobId) -> Bool {
+  before.jobs.get(id) is some(was)
+    and after.jobs.get(id) is some(job)
+    and job.parties == was.parties
+    and every other: JobId { other == id or is_untouched(before, after, other) }
+}
+
+// The peer has a part in the job, and the piece comes from the party before it.
+spec fn hands_over(before: Relay, after: Relay, peer: Peer, id: JobId, piece: Piece) -> Bool {
+  before.position(peer, id) is some(at)
+    and moves_one_document(before, after, id)
+    and is_read(before.jobs.at(id).transfer, after.jobs.at(id).transfer, at, piece)
+}
