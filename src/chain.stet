@@ -160,13 +160,15 @@ pub fn Chain.assign(edit self, index: Size, converter: Frozen<Converter>) {
   proof route.only_formats_lead(old @steps, @steps, @request.from, @request.to)
 }
 
+pub spec fn Chain.loses_exactly(self, lost: [Feature]) -> Bool {
+  every feature: Feature {
+    lost.has(feature) == (@request.optional.has(feature) and not keeps(@steps, feature))
+  }
+}
+
 // The optional features that the chain loses, in the caller's order.
 pub fn Chain.lost(self) -> List<Feature> {
-  claim every feature: Feature {
-    result.has(feature)
-      == (@request.optional.has(feature)
-        and any step in @steps { not step.converter.preserves.has(feature) })
-  }
+  claim @loses_exactly(result)
 
   @request.optional.filter(feature => not @steps.all(step => step.converter.preserves.has(feature)))
 }

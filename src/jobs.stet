@@ -121,6 +121,10 @@ pub fn Relay.finish(edit self, edit tx: Tx, peer: Peer, id: JobId, size: Int) {
 
 // The worker says that it can't convert the document, or has stopped as it was asked to.
 pub fn Relay.give_up(edit self, edit tx: Tx, peer: Peer, id: JobId, reason: Str) {
+  claim if peer is :worker(_) and (old self).position(peer, id) is not none {
+    @farewell_to(id) is some(:error(_))
+  }
+
   worker = @worker_on_duty(peer, id) else return
   problem = Problem.failed(@workers.at(worker).converter.name, reason)
   @release(edit tx, peer, id)
@@ -159,6 +163,9 @@ fn Relay.fail_job(edit self, edit tx: Tx, id: JobId, problem: Problem) {
 fn Relay.end_job(edit self, edit tx: Tx, id: JobId, farewell: Farewell) {
   proved require @phase(id) is :waiting | :running
   claim @phase(id) is :ended and @farewell_to(id) == farewell
+  claim every other: JobId {
+    other == id or @farewell_to(other) == (old self).farewell_to(other)
+  }
 
   parties = copy @jobs.get(id)?.parties else []
   @line.remove(id)
@@ -194,6 +201,24 @@ pub fn Relay.next_message(edit self, edit tx: Tx, peer: Peer) -> Message? {
     some(:output(chunk)) =>
       peer is :caller(id) and hands_over(old self, self, peer, id, :chunk(chunk))
     else => leaves_documents_alone(old self, self)
+  }
+
+  // `done` is only for this caller's own running job, once the whole chain has finished. It has the
+  // true size, and the losses of the chain that the job ran on.
+  claim every id: JobId {
+    if @farewell_to(id) is some(:done(size, lost)) and (old self).farewell_to(id) is none {
+      peer == :caller(id)
+        and (old @jobs).get(id) is some(job)
+        and job.transfer.is_finished(size)
+        and job.transfer.chain.loses_exactly(lost)
+    }
+  }
+
+  // Nothing is held back from a party: it gets a message, or its `done`.
+  claim every id: JobId {
+    if (old self).position(peer, id) is some(at) and (old @jobs).at(id).transfer.is_readable(at) {
+      result is not none or @farewell_to(id) is some(:done(_, _))
+    }
   }
 
   if @outboxes.at_to_edit(peer).notices.pop_front() is some(notice) { return notice }

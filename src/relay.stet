@@ -61,6 +61,12 @@ pub type Relay {
     }
   }
 
+  claim every id: WorkerId {
+    if @workers.has(id) {
+      @outboxes.get(:worker(id)) is some(outbox) and outbox.farewell is none
+    }
+  }
+
   // A worker that's on duty for a running job is the converter that the job's chain names there.
   claim every id: WorkerId {
     if @workers.get(id)?.duty is some(duty) {
@@ -74,6 +80,12 @@ pub type Relay {
 
   // Only these three touch a document, and each has claims that say how.
   claim every method except [write, finish, next_message] { leaves_documents_alone(old self, self) }
+
+  // Only next_message calls a document finished. end_job stores whatever farewell it's given.
+  claim every method except [next_message, end_job] { finishes_nothing(old self, self) }
+
+  // A converter's offer and a caller's request stay as they were made.
+  claim every method { keeps_terms(old self, self) }
 
 fn Relay.visit_tables(edit self, edit visitor: Visitor) {
   @workers.visit(edit visitor)
@@ -89,6 +101,12 @@ pub fn new(time_limit: Duration) -> SharedState<Relay> {
 
 // Returns none if there's no room for another.
 pub fn Relay.add_worker(edit self, edit tx: Tx, converter: Converter) -> WorkerId? {
+  claim if result is some(id) {
+    Int(id) > old @last_id
+      and @workers.get(id) is some(worker)
+      and identical(worker.converter.value, converter)
+  }
+
   if @workers.size() >= max_workers { return none }
   @last_id += 1
   id = WorkerId(@last_id)
@@ -99,6 +117,9 @@ pub fn Relay.add_worker(edit self, edit tx: Tx, converter: Converter) -> WorkerI
 }
 
 pub fn Relay.add_caller(edit self, request: Request) -> JobId {
+  claim (old self).phase(result) is :unborn and @phase(result) is :waiting
+  claim @requests.get(result) is some(saved) and saved.value == request
+
   @last_id += 1
   id = JobId(@last_id)
   @requests.put(id, Frozen.of(request))
@@ -119,15 +140,12 @@ pub fn Relay.farewell(self, peer: Peer) -> Farewell? { @outboxes.at(peer).farewe
 // Ends a peer's part in everything, and has it told why. Only its first farewell counts.
 pub fn Relay.dismiss(edit self, edit tx: Tx, peer: Peer, problem: Problem) {
   claim if peer is :caller(id) { @has_reached(id, :ended) }
+  claim drops_out(old self, self, peer)
 
   if @farewell(peer) is not none { return }
   match peer {
     :caller(id) => @end_job(edit tx, id, :error(problem))
-    :worker(id) => {
-      @outboxes.at_to_edit(peer).farewell = :error(problem)
-      tx.wake_all(peer.notify())
-      @remove_worker(edit tx, id)
-    }
+    :worker(id) => @dismiss_worker(edit tx, id, problem)
   }
 
   @dispatch(edit tx)
@@ -135,6 +153,9 @@ pub fn Relay.dismiss(edit self, edit tx: Tx, peer: Peer, problem: Problem) {
 
 // Forgets a peer whose connection has ended. It's safe to repeat.
 pub fn Relay.leave(edit self, edit tx: Tx, peer: Peer) {
+  claim if peer is :caller(id) { not @jobs.has(id) and not @line.has(id) }
+  claim drops_out(old self, self, peer)
+
   if not @outboxes.has(peer) { return }
   @dismiss(edit tx, peer, :silent)  // Nobody is left to read the reason.
   @outboxes.remove(peer)
@@ -150,9 +171,13 @@ pub fn Relay.wind_down(edit self, edit tx: Tx) {
   }
 }
 
-fn Relay.remove_worker(edit self, edit tx: Tx, id: WorkerId) {
+fn Relay.dismiss_worker(edit self, edit tx: Tx, id: WorkerId, problem: Problem) {
+  claim drops_out(old self, self, :worker(id))
+
   worker = copy @workers.at(id)
   @workers.remove(id)
+  @outboxes.at_to_edit(:worker(id)).farewell = :error(problem)
+  tx.wake_all(Peer.worker(id).notify())
   @announce_new_roster(edit tx)
   if worker.duty is some(duty) {
     @fail_job(edit tx, duty.job, :dropped(worker.converter.name))

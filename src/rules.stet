@@ -77,7 +77,8 @@ spec fn leaves_documents_alone(before: Relay, after: Relay) -> Bool {
 
 spec fn ends_no_job(before: Relay, after: Relay) -> Bool {
   every id: JobId {
-    if before.jobs.has(id) { after.jobs.has(id) }
+    after.farewell_to(id) == before.farewell_to(id)
+      and (after.jobs.has(id) or not before.jobs.has(id))
   }
 }
 
@@ -94,4 +95,35 @@ spec fn hands_over(before: Relay, after: Relay, peer: Peer, id: JobId, piece: Pi
   before.position(peer, id) is some(at)
     and moves_one_document(before, after, id)
     and is_read(before.jobs.at(id).transfer, after.jobs.at(id).transfer, at, piece)
+}
+
+spec fn finishes_nothing(before: Relay, after: Relay) -> Bool {
+  every id: JobId {
+    if after.farewell_to(id) is some(:done(_, _)) { before.farewell_to(id) is some(:done(_, _)) }
+  }
+}
+
+// If the peer is a worker, it's gone. If it had yet to answer a running job, that job's caller has
+// an error that names it.
+spec fn drops_out(before: Relay, after: Relay, peer: Peer) -> Bool {
+  :worker(id) = peer else return true
+  if after.workers.has(id) { return false }
+  worker = before.workers.get(id) else return true
+  duty = worker.duty else return true
+  not before.jobs.has(duty.job)
+    or (after.farewell_to(duty.job) is some(:error(:dropped(name)))
+      and name == worker.converter.name)
+}
+
+spec fn keeps_terms(before: Relay, after: Relay) -> Bool {
+  (every id: WorkerId {
+    if Int(id) <= before.last_id and after.workers.get(id) is some(worker) {
+      before.workers.get(id) is some(was) and identical(worker.converter, was.converter)
+    }
+  })
+    and every id: JobId {
+      if Int(id) <= before.last_id and after.requests.has(id) {
+        after.requests.get(id) == before.requests.get(id)
+      }
+    }
 }

@@ -89,6 +89,17 @@ pub spec fn Transfer.is_readable(self, at: Int) -> Bool {
     and (pipe.delivered != pipe.written or pipe.stage is :closed)
 }
 
+// Every converter has been given all of its input and the end, and has closed its own output. The
+// caller has been given all `size` bytes of the last one's, and is only waiting for the end.
+pub spec fn Transfer.is_finished(self, size: Int) -> Bool {
+  @pipes.last() is some(last)
+    and last.stage is :closed
+    and last.delivered.size == size
+    and every at, pipe in @pipes {
+      pipe.delivered == pipe.written and (at == @pipes.size - 1 or pipe.stage is :drained)
+    }
+}
+
 // The party has had all of its input, and `size` is the true size of its output.
 pub spec fn Transfer.may_close(self, at: Int, size: Int) -> Bool {
   0 <= at < @pipes.size
