@@ -9,8 +9,14 @@ import shared_state
 import tasks
 import server/config
 import server/listener
-import ./relay { Hub }
+import ./relay { Hub, Relay }
+import ./stream
 import ./talk
+
+// These are the only ways into and out of a document, so their claims cover every byte.
+claim never uses Relay.write except [stream.read_data]
+claim never uses Relay.finish except [stream.read_frames]
+claim never uses Relay.next_message except [stream.write_messages]
 
 type TimeLimit = Duration where it > 0s
 

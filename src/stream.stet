@@ -2,8 +2,9 @@
 import shared_state
 import tasks
 import server/listener { Connection, EndReason }
-import ./messages { Farewell, JobId, Problem }
-import ./relay { Hub, Peer }
+import ./messages { Farewell, JobId, Message, Problem }
+import ./pipe { Chunk }
+import ./relay { Hub, Peer, Relay }
 import ./wire { max_line_size }
 
 const max_chunk_size = 64 << 10
@@ -14,6 +15,10 @@ const farewell_wait = 10s  // How long a peer that has stopped reading may hold 
 // Reading and writing need a task each. A peer may not read until its own write has gone through,
 // and if the relay did the same, each would wait for the other forever.
 pub fn exchange(edit connection: Connection, peer: Peer) -> Farewell {
+  claim if succeeds { farewell_of(peer) returned some(result) }
+  claim before read_frames(_, writer) { writer == peer }
+  claim before write_messages(_, reader) { reader == peer }
+
   socket = connection.socket
   patience = connection.idle_timeout
   connection.flush()
@@ -42,9 +47,22 @@ pub fn problem_for(reason: EndReason) -> Problem? {
 }
 
 fn write_messages(edit output: Connection, peer: Peer) -> Farewell {
+  claim if succeeds { farewell_of(peer) returned some(result) }
+
+  // Only this peer's messages are sent to it, and each is sent before the next is taken.
+  claim before Connection.send(_, bytes) {
+    last next_message_for(peer) returned some(message) and bytes == wire.encode(message)
+  }
+
+  claim before next_message_for(reader) {
+    reader == peer
+      and Connection.send.calls.size
+        == next_message_for.calls.count(call => call.result is some(some(_)))
+  }
+
   while peer.notify()
       .wait_until(forever, () => shared_state.read(Hub, relay => relay.has_news(peer))) {
-    if shared_state.change(Hub, (relay, tx) => relay.next_message(edit tx, peer)) is some(message) {
+    if next_message_for(peer) is some(message) {
       output.send(wire.encode(message))
     } else if farewell_of(peer) is some(farewell) {
       return farewell
@@ -61,6 +79,12 @@ fn wait_out_farewell(peer: Peer) {
 }
 
 fn read_frames(edit connection: Connection, peer: Peer) {
+  // A peer speaks only for itself, and its document ends only if it has sent an `end` line.
+  claim before read_data(_, writer, _, _) { writer == peer }
+  claim before Relay.finish(_, _, writer, _, size) {
+    writer == peer and last wire.parse_frame returned some(:end(size))
+  }
+
   while wait_for_input(edit connection, peer) {
     line = connection.read_line(max_line_size)
     parsed = match peer {
@@ -83,12 +107,23 @@ fn read_frames(edit connection: Connection, peer: Peer) {
 
 // Passes a frame's bytes on as they arrive, so a frame may be any size.
 fn read_data(edit connection: Connection, peer: Peer, job: JobId, size: Int) {
+  // Each chunk that's read is passed on once, unchanged, before the next is read.
+  claim before pass_on(writer, id, chunk) {
+    writer == peer
+      and id == job
+      and pass_on.calls.size + 1 == Connection.read_some.calls.size
+      and last Connection.read_some returned bytes
+      and chunk.value == bytes
+  }
+
+  claim if succeeds { pass_on.calls.size == Connection.read_some.calls.size }
+
   var left = size
   while left > 0 and wait_for_input(edit connection, peer) {
     chunk = Frozen.of(connection.read_some(min(left, max_chunk_size)))
     left -= chunk.size
     wait_for_room(edit connection, peer, job)
-    shared_state.change(Hub, (relay, tx) => relay.write(edit tx, peer, job, chunk))
+    pass_on(peer, job, chunk)
   }
 }
 
@@ -114,7 +149,29 @@ fn must_wait(peer: Peer, job: JobId) -> Bool {
   shared_state.read(Hub, relay => relay.must_wait_to_write(peer, job))
 }
 
-fn farewell_of(peer: Peer) -> Farewell? { shared_state.read(Hub, relay => relay.farewell(peer)) }
+fn pass_on(peer: Peer, job: JobId, chunk: Chunk) {
+  claim before Relay.write(_, _, writer, id, bytes) {
+    writer == peer and id == job and bytes == chunk
+  }
+
+  claim Relay.write called
+
+  shared_state.change(Hub, (relay, tx) => relay.write(edit tx, peer, job, chunk))
+}
+
+fn next_message_for(peer: Peer) -> Message? {
+  claim any Relay.next_message(_, _, reader) returned message {
+    reader == peer and identical(message, result)
+  }
+
+  shared_state.change(Hub, (relay, tx) => relay.next_message(edit tx, peer))
+}
+
+fn farewell_of(peer: Peer) -> Farewell? {
+  claim Relay.farewell(_, peer) returned result
+
+  shared_state.read(Hub, relay => relay.farewell(peer))
+}
 
 fn dismiss(peer: Peer, problem: Problem) {
   shared_state.change(Hub, (relay, tx) => relay.dismiss(edit tx, peer, problem))

@@ -8,7 +8,7 @@ import server/config
 import server/listener { Connection, EndReason }
 import ./chain
 import ./messages { Farewell, JobId, Problem }
-import ./relay { Hub, Peer, Standing }
+import ./relay { Hub, Peer, Relay, Standing }
 import ./stream
 import ./terms { Request }
 import ./wire { max_line_size }
@@ -33,6 +33,11 @@ fn leave(peer: Peer, name: Str) {
 }
 
 pub fn handle_connection(edit connection: Connection, tokens: Tokens) {
+  // A `done` line is only written from the farewell that the relay has for this connection's peer.
+  claim before wire.farewell_line(farewell) {
+    farewell is :error(_) or stream.exchange returned farewell
+  }
+
   (role, token) = wire.parse_greeting(read_opening_line(edit connection))
     else return refuse(edit connection, :bad_line)
   known = match role {
@@ -50,6 +55,15 @@ pub fn handle_connection(edit connection: Connection, tokens: Tokens) {
 }
 
 fn serve_converter(edit connection: Connection, name: Str) {
+  // The worker that's served is the one that was made for this converter's offer.
+  claim before Relay.add_worker(_, _, converter) {
+    any wire.parse_offer returned some(offer) { identical(offer, converter) }
+  }
+
+  claim before stream.exchange(_, peer) {
+    peer is :worker(id) and Relay.add_worker returned some(id)
+  }
+
   converter = wire.parse_offer(name, read_opening_line(edit connection))
     else return refuse(edit connection, :bad_line)
   id = shared_state.change(Hub, (relay, tx) => relay.add_worker(edit tx, converter))
@@ -64,6 +78,14 @@ fn serve_converter(edit connection: Connection, name: Str) {
 }
 
 fn serve_caller(edit connection: Connection, name: Str) {
+  // The job that's planned and served is the one that was made for this caller's request.
+  claim before Relay.add_caller(_, request) { wire.parse_request returned some(request) }
+  claim before plan(job, request, _) {
+    wire.parse_request returned some(request) and Relay.add_caller returned job
+  }
+
+  claim before stream.exchange(_, peer) { peer is :caller(job) and Relay.add_caller returned job }
+
   request = wire.parse_request(read_opening_line(edit connection))
     else return refuse(edit connection, :bad_line)
   job = shared_state.change(Hub, (relay, _) => relay.add_caller(request))
@@ -104,6 +126,8 @@ fn wait_for_turn(edit connection: Connection, job: JobId, request: Request) {
 
 // The search runs on a helper thread, so that a long one doesn't hold up other documents.
 fn plan(job: JobId, request: Request, deadline: MonotonicTime) {
+  claim before Relay.submit(_, _, id, chosen, _) { id == job and chosen.request == request }
+
   roster = shared_state.read(Hub, relay => relay.roster())
   found = tasks.limit_waits(
     deadline - Clock.monotonic(),

@@ -124,6 +124,11 @@ pub fn encode(message: Message) -> List<u8> {
 }
 
 pub fn farewell_line(farewell: Farewell) -> Text {
+  claim match farewell {
+    :done(size, _) => result.starts_with("done {size} lost=")
+    :error(_) => result.starts_with("error ")
+  }
+
   match farewell {
     :done(size, lost) => "done {size} lost={lost.join(",")}\n"
     :error(problem) => "error {explain(problem)}\n"
