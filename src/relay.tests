@@ -1,7 +1,8 @@
 // Plays random days in a relay's life, in which peers take turns in any order and some drop out.
 // Each converter adds its name to the document, so a finished one shows where it has been.
 import random
-import ./samples { chunk, converter }
+import ./model { best_score, score }
+import ./samples { chunk, converter, draw_converter, draw_request }
 import ./terms { Request }
 
 const to_pdf: Request = Request { from: "docx", to: "pdf", essential: [], optional: [] }
@@ -152,4 +153,113 @@ test "a converter that comes and goes during a caller's search doesn't hold up i
   relay.leave(edit tx, hire(edit relay, edit tx, converter("word", "docx", "odt")))
   plan(edit relay, edit tx, job, roster)
   expect relay.next_message(edit tx, :caller(job)) is some(:chosen(_))
+}
+
+// The test's own record of who is connected. `running` has each job's workers, in its chain's
+// order.
+data Office {
+  relay: Relay = Relay { time_limit: forever },
+  offers: Map<Peer, Frozen<Converter>> = Map(),
+  requests: Map<JobId, Request> = Map(),
+  running: Map<JobId, List<Peer>> = Map(),
+}
+
+// Has a waiting caller choose its chain, as its session would.
+fn Office.plan(edit self, edit tx: Tx, job: JobId) {
+  if @relay.standing(job) is not :needs_plan { return }
+  roster = @relay.roster()
+  if chain.choose(roster.converters, @requests[job]) is some(chosen) {
+    @relay.submit(edit tx, job, Frozen.of(chosen), roster.version)
+  } else {
+    expect best_score(@offers.values(), @requests[job]) is none
+    @hang_up(edit tx, :caller(job))
+  }
+
+  @check_new_jobs(edit tx)
+}
+
+fn Office.hang_up(edit self, edit tx: Tx, peer: Peer) {
+  @relay.leave(edit tx, peer)
+  match peer {
+    :caller(job) => _ = (@requests.swap_remove(job), @running.swap_remove(job))
+    :worker(_) => _ = @offers.swap_remove(peer)
+  }
+
+  @check_new_jobs(edit tx)
+}
+
+// Each job that has just started has the best chain among the converters that are connected now.
+fn Office.check_new_jobs(edit self, edit tx: Tx) {
+  for job in @requests.keys() {
+    if @running.has(job) { continue }
+    some(:chosen(chosen)) = @relay.next_message(edit tx, :caller(job)) else continue
+    var crew = List<Peer>()
+    for step in chosen.steps {
+      worker = @offers.keys().first_where(peer => @offers[peer].name == step.converter.name)
+        else panic("the chain names a converter that isn't connected")
+      expect @relay.next_message(edit tx, worker) == :convert(job, step)
+      expect @running.all((_, others) => not others.has(worker))
+      crew.push(worker)
+    }
+
+    request = copy @requests[job]
+    expect score(crew.map(peer => @offers[peer]), request) == best_score(@offers.values(), request)
+    @running[job] = crew
+  }
+}
+
+// Takes a document through its chain. Each converter adds its name, and drops what it would lose.
+fn Office.complete(edit self, edit tx: Tx, job: JobId) {
+  request = copy @requests[job]
+  var text = document(job), features = request.essential + request.optional
+  var writer = Peer.caller(job)
+  for reader in copy @running[job] + [Peer.caller(job)] {
+    @relay.write(edit tx, writer, job, chunk(text))
+    @relay.finish(edit tx, writer, job, text.size)
+    @running[job].retain(peer => peer != writer)
+    @check_new_jobs(edit tx)
+    expect @relay.farewell(:caller(job)) is none
+    if reader is :caller(_) { break }
+
+    expect @relay.next_message(edit tx, reader) == :input(job, :chunk(chunk(text)))
+    expect @relay.next_message(edit tx, reader) == :input(job, :end(text.size))
+    text.add(" {@offers[reader].name}")
+    features.retain(feature => @offers[reader].preserves.has(feature))
+    writer = reader
+  }
+
+  expect @relay.next_message(edit tx, :caller(job)) == :output(chunk(text))
+  expect @relay.next_message(edit tx, :caller(job)) is none
+  expect request.essential.all(feature => features.has(feature))
+  lost = request.optional.filter(feature => not features.has(feature))
+  expect @relay.farewell(:caller(job)) == :done(text.size, lost)
+  @hang_up(edit tx, :caller(job))
+}
+
+test "as converters come and go, each job gets the best chain and its true losses" (seed: u64) {
+  var rng = random.new(seed), office = Office {}, tx = Tx.for_test()
+  for turn in 0..300 {
+    match rng.below(8) {
+      0 if office.offers.size < 7 => {
+        offered = draw_converter(edit rng, "c{turn}")
+        office.offers[hire(edit office.relay, edit tx, offered)] = offered
+        office.check_new_jobs(edit tx)
+      }
+      1 => if rng.choice(office.offers.keys()) is some(peer)
+          and office.running.all((_, crew) => not crew.has(peer)) {
+        office.hang_up(edit tx, peer)
+      }
+      2 | 3 => {
+        request = draw_request(edit rng)
+        office.requests[office.relay.add_caller(request)] = request
+      }
+      4 => if rng.choice(office.running.keys()) is some(job) { office.complete(edit tx, job) }
+      else => if rng.choice(office.requests.keys()) is some(job) { office.plan(edit tx, job) }
+    }
+  }
+
+  // Nobody is left waiting while every converter is idle.
+  for job in office.requests.keys() { office.plan(edit tx, job) }
+  while office.running.keys().first() is some(job) { office.complete(edit tx, job) }
+  expect office.requests.is_empty()
 }
