@@ -1,5 +1,6 @@
 // These tests run the real main on a simulated network and clock, and play its callers and
 // converters. A connection named "word" or "word#2" signs in with word's token.
+import random
 import server/scenarios { checkpoint, close, send_sigterm, wait, write_bytes, write_bytes_until }
 
 with scenarios
@@ -102,6 +103,12 @@ test "a converter with a malformed offer is turned away" {
   })
 }
 
+test "a caller with a malformed request is turned away" {
+  with_server(() => {
+    expect ask("ann", "from=pdf to=pdf esential=changes") == bad_line
+  })
+}
+
 test "there's room for 256 converters, and one that leaves makes room" {
   with_server(() => {
     for i in 0..256 { offer("word#{i}", "accepts=docx produces=odt") }
@@ -141,6 +148,20 @@ test "with no safe chain, the document reaches no converter" {
   })
 }
 
+test "every essential feature counts, and every loss is listed" {
+  with_server(() => {
+    open_office()
+    expect ask("bo", "from=docx to=pdf essential=changes,links,clauses") == no_chain
+    expect ask("ann", "from=docx to=pdf optional=fonts,links,clauses\nend 0") == office_chain
+    for name in ["word", "print"] {
+      job = copy receive(name).cut(' ').0
+      _ = send(name, "{job} end 0\n")
+    }
+
+    expect receive("ann") == "done 0 lost=fonts,clauses\n<closed>"
+  })
+}
+
 test "a document that's already in the wanted format comes back as it is" {
   with_server(() => {
     expect ask("ann", "from=pdf to=pdf essential=changes optional=links") == "chain pdf\n"
@@ -161,6 +182,49 @@ test "bytes of any value are passed on before their frame has ended" {
     bytes = List.filled_by(256, i => u8(i))
     _ = write_bytes("ann", concat(["data 1000\n", bytes]), 200ms)
     expect write_bytes("word", "", 200ms).bytes() == concat(["{job} data 256\n", bytes])
+  })
+}
+
+// Pieces of a document that could be taken for the protocol's own lines.
+const lookalikes: List<Text> = ["\n", "\r\n", "end 0\n", "3 end 0\n", "done 0 lost=\n", "data 1\n"]
+
+// Sends a drawn document in drawn frames, split anywhere between two writes, and returns it.
+fn send_drawn_document(edit rng: random.Rng, connection: Str, prefix: Str) -> Text {
+  parts = List.filled_by(rng.below(6), _ => lookalikes[rng.below(lookalikes.size)])
+  document = parts.join("")
+  frames =
+    parts.map(part => "{prefix}data {part.size}\n{part}").join("") + "{prefix}end {document.size}\n"
+  split = rng.below(frames.size)
+  expect send(connection, frames[..split]) == "" and send(connection, frames[split..]) == ""
+  document
+}
+
+// Returns the bytes of the data frames that `received` begins with, and the text after them.
+fn unframe(received: Str, prefix: Str) -> (Text, Text) {
+  var document = "", rest = received
+  while rest.strip_prefix("{prefix}data ") is some(frame) {
+    (digits, body) = frame.cut('\n')
+    size = digits.to_int() else panic("a frame has no size")
+    bytes = body else panic("a frame's line has no end")
+    document.add(bytes[..size])
+    rest = bytes[size..]
+  }
+
+  (document, rest)
+}
+
+test "however a document is framed, each party gets the bytes of the one before it" (seed: u64) {
+  with_server(() => {
+    var rng = random.new(seed)
+    open_office()
+    prefix = "{begin_job("ann")} "
+    var document = send_drawn_document(edit rng, "ann", "")
+    for name in ["word", "print"] {
+      expect unframe(receive(name), prefix) == (document, "{prefix}end {document.size}\n")
+      document = send_drawn_document(edit rng, name, prefix)
+    }
+
+    expect unframe(receive("ann"), "") == (document, "done {document.size} lost=clauses\n<closed>")
   })
 }
 
@@ -458,6 +522,21 @@ test "a job ends at the time limit, and only a converter that never answers is d
 
 // More than a simulated socket holds for a peer that isn't reading.
 fn flood() -> Text { "data 100000\n{"x".repeat(100_000)}" }
+
+test "a document that a slow converter held up goes on when it reads again" {
+  with_server(() => {
+    open_office()
+    job = begin_job("ann")
+    _ = tasks.all(
+      () => write_bytes("ann", "{flood().repeat(3)}end 300000\n", 20s),
+      () => {
+        wait(5s)
+        received = write_bytes_until("word", "", 10s, _ => false).bytes().utf8_lossy()
+        expect unframe(received, "{job} ") == ("x".repeat(300_000), "{job} end 300000\n")
+      },
+    )
+  })
+}
 
 test "a converter that has stopped reading is disconnected too" {
   with_server(() => {

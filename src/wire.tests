@@ -1,3 +1,6 @@
+import random
+import ./samples { draw_converter, draw_request }
+
 test "an offer lists what a converter accepts, produces and preserves" {
   expect parse_offer("word", "offer produces=odt accepts=docx,rtf preserves=comments")
     == Converter {
@@ -42,6 +45,36 @@ test "a request keeps its optional features in order, each once" {
   request = parse_request("convert from=docx to=pdf essential=changes optional=links,fonts,links")
   expect request
     == Request { from: "docx", to: "pdf", essential: ["changes"], optional: ["links", "fonts"] }
+}
+
+test "any request or offer reads back whole, with its fields in any order" (seed: u64) {
+  var rng = random.new(seed)
+  request = draw_request(edit rng)
+  var fields: List<Text> = [
+    "from={request.from}",
+    "to={request.to}",
+    "essential={request.essential.join(",")}",
+    "optional={request.optional.join(",")}",
+  ]
+  rng.shuffle(edit fields)
+  expect parse_request("convert {fields.join(" ")}") == request
+
+  offer = draw_converter(edit rng, "word").value
+  fields = [
+    "accepts={offer.accepts.keys().join(",")}",
+    "produces={offer.produces.keys().join(",")}",
+    "preserves={offer.preserves.keys().join(",")}",
+  ]
+  rng.shuffle(edit fields)
+  expect parse_offer("word", "offer {fields.join(" ")}") == offer
+}
+
+test "the longest lists of features are read and written whole" {
+  features = List.filled_by(64, i => i.zero_pad(64))
+  list = features.join(",")
+  expect parse_request("convert from=a to=b essential={list} optional={list}")
+    == Request { from: "a", to: "b", essential: features, optional: features }
+  expect farewell_line(:done(5, features)) == "done 5 lost={list}\n"
 }
 
 test "a slip in a request is refused, so that it can't drop an essential feature" {
