@@ -31,7 +31,8 @@ fn join(edit relay: Relay, edit tx: Tx, name: Str) -> Actor {
 }
 
 fn plan(edit relay: Relay, edit tx: Tx, job: JobId, roster: Roster) {
-  chosen = chain.choose(roster.converters, to_pdf) else panic("converters rejoin at once")
+  chosen =
+    chain.choose(roster.converters, relay.requests.at(job)) else panic("converters rejoin at once")
   relay.submit(edit tx, job, Frozen.of(chosen), roster.version)
 }
 
@@ -153,6 +154,42 @@ test "a converter that comes and goes during a caller's search doesn't hold up i
   relay.leave(edit tx, hire(edit relay, edit tx, converter("word", "docx", "odt")))
   plan(edit relay, edit tx, job, roster)
   expect relay.next_message(edit tx, :caller(job)) is some(:chosen(_))
+}
+
+test "a caller whose job starts just as its wait runs out isn't turned away" {
+  var relay = Relay { time_limit: forever }, tx = Tx.for_test()
+  _ = hire(edit relay, edit tx, converter("quick", "docx", "pdf"))
+  job = relay.add_caller(to_pdf)
+  plan(edit relay, edit tx, job, relay.roster())
+  relay.turn_away(edit tx, job, :busy)
+  expect relay.farewell(:caller(job)) is none and relay.jobs.has(job)
+}
+
+test "callers are served in order of arrival, whichever of them chose its chain first" {
+  var relay = Relay { time_limit: forever }, tx = Tx.for_test()
+  quick = hire(edit relay, edit tx, converter("quick", "docx", "pdf"))
+  jobs = List.filled_by(20, _ => relay.add_caller(to_pdf))
+  for job in [jobs[0]] + jobs[1..].reversed() { plan(edit relay, edit tx, job, relay.roster()) }
+
+  for job in jobs {
+    expect relay.next_message(edit tx, quick) is some(:convert(next, _)) and next == job
+    relay.give_up(edit tx, quick, job, "not today")
+  }
+}
+
+test "a shutdown starts no job, even on a converter that a dismissed caller had set aside" {
+  var relay = Relay { time_limit: forever }, tx = Tx.for_test()
+  requests = [Request { ..to_pdf, to: "odt" }, to_pdf, Request { ..to_pdf, from: "odt" }]
+  jobs = requests.map(request => relay.add_caller(request))
+  for (from, to) in [("docx", "odt"), ("odt", "pdf")] {
+    _ = hire(edit relay, edit tx, converter(to, from, to))
+  }
+
+  for job in jobs { plan(edit relay, edit tx, job, relay.roster()) }
+
+  relay.wind_down(edit tx)
+  expect jobs.map(job => relay.farewell(:caller(job)))
+    == [none, :error(:stopping), :error(:stopping)]
 }
 
 // The test's own record of who is connected. `running` has each job's workers, in its chain's
