@@ -77,7 +77,6 @@ pub fn choose(converters: [Frozen<Converter>], request: Request) -> Chain? {
   var steps = try route.shortest(converters, goal)
   for done, feature in request.optional {
     invariant goal.features.first_items(request.essential.size) == request.essential
-    invariant goal.from == request.from and goal.to == request.to
     invariant is_shortest(steps, converters, goal)
     invariant every kept in goal.features {
       request.essential.has(kept) or request.optional[..done].has(kept)

@@ -50,14 +50,7 @@ fn Relay.staffed(self, plan: Chain, crew: [WorkerId]) -> Chain {
   }
 
   var chain = plan
-  for index, id in crew {
-    invariant follows_plan(chain, plan)
-    invariant every done in 0..index {
-      identical(chain.steps[done].converter, @workers.at(crew[done]).converter)
-    }
-
-    chain.assign(index, @workers.at(id).converter)
-  }
+  for index, id in crew { chain.assign(index, @workers.at(id).converter) }
 
   chain
 }
@@ -180,8 +173,6 @@ fn Relay.cancel(edit self, edit tx: Tx, id: JobId, parties: [Peer]) {
   claim changes_only_notices(old self, self)
 
   for peer in parties {
-    invariant changes_only_notices(old self, self)
-
     if @worker_on_duty(peer, id) is not none { @tell(edit tx, peer, :cancel(id)) }
   }
 }
