@@ -14,6 +14,19 @@ fn Relay.start(edit self, edit tx: Tx, id: JobId, crew: [WorkerId]) {
     and crew.size == plan.chain.steps.size
     and @can_serve(crew, plan.chain)
   claim ends_no_job(old self, self)
+  claim @jobs.get(id) is some(started)
+    and follows_plan(started.transfer.chain, (old @line).at(id).chain)
+
+  // The caller is told the chain that really runs, and each worker its own step of it.
+  claim before Relay.tell(relay, _, peer, notice) {
+    relay.jobs.get(id) is some(started) and match notice {
+      :chosen(told) => peer == :caller(id) and identical(told, started.transfer.chain)
+      :convert(told, step) => told == id
+        and relay.position(peer, id) is some(at)
+        and identical(started.transfer.chain.steps.get(at - 1), some(step))
+      else => false
+    }
+  }
 
   chain = Frozen.of(@staffed(@line.at(id).chain, crew))
   deadline = Clock.monotonic() + @time_limit

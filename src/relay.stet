@@ -46,6 +46,7 @@ pub type Relay {
   last_id: Int = 0,
   roster_version: Int = 0,  // Counts the times that a worker has joined or left.
 }
+  // The next id is never one that's in use.
   claim every peer: Peer {
     if @outboxes.has(peer) { peer.number() <= @last_id }
   }
@@ -61,6 +62,7 @@ pub type Relay {
     }
   }
 
+  // A worker that has been dismissed can't be given a job.
   claim every id: WorkerId {
     if @workers.has(id) {
       @outboxes.get(:worker(id)) is some(outbox) and outbox.farewell is none
@@ -135,7 +137,11 @@ pub fn Relay.roster(self) -> Roster {
   Roster { converters, version: @roster_version }
 }
 
-pub fn Relay.farewell(self, peer: Peer) -> Farewell? { @outboxes.at(peer).farewell }
+pub fn Relay.farewell(self, peer: Peer) -> Farewell? {
+  claim if peer is :caller(id) { result == @farewell_to(id) }
+
+  @outboxes.at(peer).farewell
+}
 
 // Ends a peer's part in everything, and has it told why. Only its first farewell counts.
 pub fn Relay.dismiss(edit self, edit tx: Tx, peer: Peer, problem: Problem) {

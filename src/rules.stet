@@ -21,6 +21,7 @@ spec fn Relay.has_reached(self, id: JobId, phase: Phase) -> Bool { Int(@phase(id
 
 spec fn Relay.farewell_to(self, id: JobId) -> Farewell? { @outboxes.get(:caller(id))?.farewell }
 
+// No job goes back to an earlier phase, and no farewell is replaced.
 spec fn only_advances(before: Relay, after: Relay) -> Bool {
   before.last_id <= after.last_id and every id: JobId {
     after.has_reached(id, before.phase(id))
@@ -75,6 +76,7 @@ spec fn leaves_documents_alone(before: Relay, after: Relay) -> Bool {
   every id: JobId { is_untouched(before, after, id) }
 }
 
+// Jobs may have started, but none has stopped, and no caller has a new farewell.
 spec fn ends_no_job(before: Relay, after: Relay) -> Bool {
   every id: JobId {
     after.farewell_to(id) == before.farewell_to(id)
@@ -115,6 +117,7 @@ spec fn drops_out(before: Relay, after: Relay, peer: Peer) -> Bool {
       and name == worker.converter.name)
 }
 
+// The workers and callers that had already joined have the same offers and requests.
 spec fn keeps_terms(before: Relay, after: Relay) -> Bool {
   (every id: WorkerId {
     if Int(id) <= before.last_id and after.workers.get(id) is some(worker) {

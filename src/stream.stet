@@ -106,7 +106,7 @@ fn read_frames(edit connection: Connection, peer: Peer) {
 }
 
 // Passes a frame's bytes on as they arrive, so a frame may be any size.
-fn read_data(edit connection: Connection, peer: Peer, job: JobId, size: Int) {
+fn read_data(edit connection: Connection, peer: Peer, job: JobId, size: Size) {
   // Each chunk that's read is passed on once, unchanged, before the next is read.
   claim before pass_on(writer, id, chunk) {
     writer == peer
@@ -118,8 +118,16 @@ fn read_data(edit connection: Connection, peer: Peer, job: JobId, size: Int) {
 
   claim if succeeds { pass_on.calls.size == Connection.read_some.calls.size }
 
+  // It reads the whole frame and no more, unless the relay has finished with the peer.
+  claim if succeeds {
+    connection.consumed.size == (old connection.consumed).size + size
+      or wait_for_input returned false
+  }
+
   var left = size
   while left > 0 and wait_for_input(edit connection, peer) {
+    invariant connection.consumed.size + left == (old connection.consumed).size + size
+
     chunk = Frozen.of(connection.read_some(min(left, max_chunk_size)))
     left -= chunk.size
     wait_for_room(edit connection, peer, job)
