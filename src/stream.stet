@@ -18,6 +18,7 @@ pub fn exchange(edit connection: Connection, peer: Peer) -> Farewell {
   claim if succeeds { farewell_of(peer) returned some(result) }
   claim before read_frames(_, writer) { writer == peer }
   claim before write_messages(_, reader) { reader == peer }
+  claim before listener.wrap_outgoing(target, _) { target == old connection.socket }
 
   socket = connection.socket
   patience = connection.idle_timeout
@@ -80,7 +81,10 @@ fn wait_out_farewell(peer: Peer) {
 
 fn read_frames(edit connection: Connection, peer: Peer) {
   // A peer speaks only for itself, and its document ends only if it has sent an `end` line.
-  claim before read_data(_, writer, _, _) { writer == peer }
+  claim before read_data(_, writer, _, size) {
+    writer == peer and last wire.parse_frame returned some(:data(size))
+  }
+
   claim before Relay.finish(_, _, writer, _, size) {
     writer == peer and last wire.parse_frame returned some(:end(size))
   }
