@@ -8,7 +8,7 @@
 ## Rules that always hold
 1. My document never goes through a converter that would lose a feature I called essential.
 2. If the connected converters can convert my document safely, I'm never told that there's no chain.
-3. I'm told of every optional feature that was lost, and of no other.
+3. I'm told of every optional feature that was lost, and of no other. None is given up needlessly.
 4. Each converter gets exactly the bytes that the one before it produced, and I get exactly the last one's. Nobody else's bytes are mixed in.
 5. If a converter drops out, I'm never told that a partial document is finished.
 6. A converter or a caller that hangs or vanishes doesn't hold up the others forever.

@@ -89,17 +89,41 @@ The relay sends `error CODE …` and closes the connection.
 
 ## What's proved and what's tested
 
-The relay takes converters at their word. It never looks inside a document.
+The relay takes converters at their word. It never looks inside a document. The proofs assume the claims of Stet's own libraries.
 
-Proved:
-- Every chain leads from its request's format to the wanted one, and each converter in it has declared its step's formats and every essential feature. When a free converter stands in for a busy one, that's checked at run time on every call.
-- The search answers that there's no chain only if none exists among the converters that it was given.
-- A chain's list of losses is exactly the optional features that one of its steps doesn't preserve.
-- The pipe between two parties gives out exactly the bytes that went in, in order, and announces the end only after all of them.
-- The caller's pipe announces the end only if every pipe in the chain was closed by its writer and read to its end.
+### Proved
 
-Only tested:
-- That the chain is the best and the shortest, against trying every route.
-- Everything between the sockets and those parts: reading and writing lines, joining each connection to the right pipe, and sending `done` only at the pipe's end. The tests include random dropouts among concurrent jobs, and a dropout at every byte of an answer.
-- Sign-in, the waiting line, time limits and shutdown.
+The choice of chain (src/chain.stet and src/route.stet), among the converters that the search was given:
+- Every chain leads from its request's format to the wanted one, and each converter in it has declared its step's formats and every essential feature.
+- The search answers that there's no chain only if none exists.
+- An optional feature is given up only if every safe chain that keeps it would lose an earlier one that this chain keeps. No safe chain that keeps as much is shorter.
+- A stand-in changes only its own step's converter, and keeps every requested feature that the chosen chain kept.
+
+Who gets the document (src/relay.stet and src/jobs.stet, with their terms in src/rules.stet):
+- A job runs at most once, on a chain for its own caller's request.
+- Only that caller and the converters in the chain can read or write the job's document, each at its own step. Each of those is a connection that made the very offer that the chain names.
+- What a party writes is added to its own pipe. What it's given comes from the pipe of the party before it, with no byte lost, added or reordered. A pipe starts empty, and nothing else changes it while its job runs.
+
+When a document is finished:
+- A caller gets `done` only after it and every converter have sent `end` with the true total, and every byte has been passed on. Its size is the number of bytes that the caller was given, and its losses are exactly the optional features that one of the job's converters doesn't preserve.
+- If a converter is removed or gives up before it has answered a running job, the caller gets an error. An error is never replaced by `done`.
+
+At each connection (src/stream.stet and src/talk.stet):
+- The bytes of a `data` frame are handed to the relay once, unchanged and in order, as that connection's own. A document ends only on a line that was parsed as `end`.
+- The relay's messages for a peer are encoded and sent on its connection, each before the next is taken. `wire.farewell_line` makes a `done` line only from that peer's own farewell, and an error's line always begins with `error`.
+
+### Checked at run time
+
+- The relay refuses a chain that wasn't chosen for its caller's request. Today's sessions are also proved never to submit one.
+- A pipe refuses a write when it's full or closed. That a session always waits for room first is only tested.
+
+Either would end just that connection.
+
+### Only tested
+
+The proofs stop at the text of the protocol, and don't say that a job ever starts or ends.
+- Parsing requests, offers and frames, and the text that `wire.encode` and a `done` line's list of losses become. The tests draw requests and offers, and documents that look like the protocol in any framing.
+- That the search is given the converters that are connected, and runs again when they change. Drawn comings and goings are checked against trying every route.
+- That a closed connection is noticed and its peer removed, and that waiting tasks are woken. The tests include random dropouts among concurrent jobs, and a dropout at every byte of an answer.
+- Sign-in, the waiting line, one job at a time for each converter, time limits and shutdown.
 - On the built program: a 600 MB document, 1,000 callers at once, and a chain of 256 converters.
