@@ -520,6 +520,17 @@ test "a job ends at the time limit, and only a converter that never answers is d
   })
 }
 
+test "a converter that hangs partway through a line is dismissed too" {
+  with_server(() => {
+    open_office()
+    job = begin_job("ann")
+    _ = send("ann", "end 0\n")
+    _ = send("word", "{job} da")
+    wait(151s)
+    expect receive("word") == "{job} cancel\n{too_slow}"
+  })
+}
+
 // More than a simulated socket holds for a peer that isn't reading.
 fn flood() -> Text { "data 100000\n{"x".repeat(100_000)}" }
 
