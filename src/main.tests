@@ -531,6 +531,32 @@ test "a converter that hangs partway through a line is dismissed too" {
   })
 }
 
+test "wherever a caller pauses, it hears of a dropout at once" {
+  with_server(() => {
+    open_office()
+    _ = begin_job("ann")
+    upload = "data 2\nabend 2\n"
+    expect send("ann", upload[..each(0..=upload.size)]) == ""
+    close("print")
+    expect receive("ann") == dropped("print")
+  })
+}
+
+test "wherever a converter pauses in a canceled job, it doesn't hold up a shutdown" {
+  with_server(() => {
+    offer("word", "accepts=docx produces=odt")
+    _ = ask("ann", "from=docx to=odt")
+    close("ann")
+    answer = "2 data 2\nab2 end 2\n"
+    _ = send("word", answer[..each(0..=answer.size)])
+
+    since = checkpoint()
+    send_sigterm()
+    expect checkpoint().at - since.at < 2000
+    expect receive("word") == stopping
+  })
+}
+
 // More than a simulated socket holds for a peer that isn't reading.
 fn flood() -> Text { "data 100000\n{"x".repeat(100_000)}" }
 
