@@ -90,7 +90,11 @@ fn read_frames(edit connection: Connection, peer: Peer) {
   }
 
   while wait_for_input(edit connection, peer) {
-    line = connection.read_line(max_line_size)
+    line = connection.read_line_or(
+      max_line_size,
+      peer.notify(),
+      () => farewell_of(peer) is not none,
+    ) else return
     parsed = match peer {
       :caller(job) => wire.parse_frame(line).map(frame => (job, frame))
       :worker(_) => wire.parse_converter_frame(line)
