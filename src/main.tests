@@ -575,6 +575,18 @@ test "a document that a slow converter held up goes on when it reads again" {
   })
 }
 
+test "a converter that crashes while its output is held up has dropped out" {
+  with_server(() => {
+    open_office()
+    job = begin_job("ann")
+    _ = send("word", "{job} {flood()}".repeat(3))
+    _ = send("ann", "data 1\na")
+    close("word")  // It has unread input, so this resets the connection.
+    expect receive("ann") == dropped("word")
+    expect ask("bo") == no_chain
+  })
+}
+
 test "a converter that has stopped reading is disconnected too" {
   with_server(() => {
     offer("word", "accepts=docx produces=odt")
