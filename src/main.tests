@@ -587,6 +587,49 @@ test "a converter that crashes while its output is held up has dropped out" {
   })
 }
 
+// What a peer may have sent of an unfinished document, up to more than the relay will take in.
+fn each_beginning(prefix: Str) -> Text {
+  match each(0..6) {
+    0 => "{prefix}da"
+    1 => "{prefix}data 2\na"
+    floods => "{prefix}{flood()}".repeat(floods - 2)
+  }
+}
+
+test "however much a converter has sent, a reset takes it out of the relay at once" {
+  with_server(() => {
+    open_office()
+    job = begin_job("ann")
+    _ = send("word", each_beginning("{job} "))
+    _ = send("ann", "end 0\n")
+    close("word")
+    expect receive("ann") == dropped("word")
+  })
+}
+
+test "however much a caller has sent, a reset cancels its job at once" {
+  with_server(() => {
+    open_office()
+    job = begin_job("ann")
+    _ = send("ann", if each(true, false) { "end 0\n" } else { each_beginning("") })
+    _ = send("print", "{job} data 6\nunread")
+    close("ann")
+    expect receive("print") == "{job} cancel\n"
+  })
+}
+
+test "however much a waiting caller has sent, a reset gives up its place at once" {
+  with_server(() => {
+    open_office()
+    _ = ask("ann", "from=docx to=odt\nend 0")
+    ahead = if each(true, false) { "end 0\n" } else { each_beginning("") }
+    _ = write_bytes("bo", "caller {token("bo")}\nconvert from=docx to=pdf\n{ahead}", 0s)
+    expect ask("cy", "from=odt to=pdf") == ""
+    close("bo")  // It hasn't read its welcome.
+    expect receive("cy") == "chain odt print pdf\n"
+  })
+}
+
 test "a converter that has stopped reading is disconnected too" {
   with_server(() => {
     offer("word", "accepts=docx produces=odt")
