@@ -18,9 +18,10 @@
 - A caller waits for the best chain, and is never given a lossier one because that's free. A free converter stands in for a busy one if it can do the same step and keep the same features.
 - Callers are served in order of arrival. A later one goes ahead only on converters that no earlier one has set aside. There's no quota for each caller.
 - A waiting caller's chain is chosen again whenever a converter joins or leaves, and its job doesn't start until then. One that joins during the search itself may be passed over. A running job is never retried, since the relay keeps no copy of the document.
-- A converter that leaves after its own `end` doesn't affect the job.
+- A converter that closes its connection after its own `end` doesn't affect the job. A reset is a dropout, unless the relay had already read that `end`.
+- While a peer's bytes are held up, its reset is noticed at once, but a plain close only once they've been read.
 - A converter may be silent for as long as it likes between jobs. One that hasn't answered a job 30 seconds after its time limit is dismissed with `too-slow`.
-- A caller that reads none of its output for a minute is disconnected. One that hangs up after its `end` is only noticed when there's output to send it.
+- A caller that reads none of its output for a minute is disconnected. One that closes its connection after its `end` is only noticed when there's output to send it, since it may have closed just its sending side. A reset cancels its job at once.
 - There's room for 256 converter connections and 1,000 waiting callers. A line has up to 16 KiB, and a converter's reason is cut to its first 256 bytes. A document may be any size.
 - After SIGTERM, running jobs have about 30 seconds to finish, and everyone else is told `stopping` within a second.
 - A converter's name comes from its token, and is percent-encoded in replies.

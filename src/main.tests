@@ -575,6 +575,17 @@ test "a document that a slow converter held up goes on when it reads again" {
   })
 }
 
+test "a converter may close after its end, even while its output is held up" {
+  with_server(() => {
+    offer("word", "accepts=docx produces=odt")
+    _ = ask("ann", "from=docx to=odt\nend 0")
+    _ = send("word", "2 {flood()}2 {flood()}2 end 200000\n")
+    close("word")
+    wait(5s)
+    expect unframe(receive("ann"), "") == ("x".repeat(200_000), "done 200000 lost=\n<closed>")
+  })
+}
+
 test "a converter that crashes while its output is held up has dropped out" {
   with_server(() => {
     open_office()

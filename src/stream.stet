@@ -107,7 +107,7 @@ fn read_frames(edit connection: Connection, peer: Peer) {
         shared_state.change(Hub, (relay, tx) => relay.give_up(edit tx, peer, job, reason))
       :end(size) => {
         shared_state.change(Hub, (relay, tx) => relay.finish(edit tx, peer, job, size))
-        if peer is :caller(_) { return }
+        if peer is :caller(_) { return wait_for_farewell(edit connection, peer) }
       }
     }
   }
@@ -157,8 +157,26 @@ fn wait_for_input(edit connection: Connection, peer: Peer) -> Bool {
 // A close doesn't end the wait, since the peer may have sent its whole document first.
 fn wait_for_room(edit connection: Connection, peer: Peer, job: JobId) {
   while must_wait(peer, job) {
-    _ = connection.wait_for(peer.notify(), forever, () => not must_wait(peer, job))
+    _ = wait_unless_reset(edit connection, peer, forever, () => not must_wait(peer, job))
   }
+}
+
+fn wait_for_farewell(edit connection: Connection, peer: Peer) {
+  while farewell_of(peer) is none {
+    _ = wait_unless_reset(edit connection, peer, forever, () => farewell_of(peer) is not none)
+  }
+}
+
+// Like `Connection.wait_for`, which takes a reset for a close once it has 64 KB of input waiting.
+pub fn wait_unless_reset(
+  edit connection: Connection,
+  peer: Peer,
+  timeout: Duration,
+  is_over: concurrent nonblocking fn() -> Bool,
+) -> listener.WaitResult {
+  event = connection.wait_for(peer.notify(), timeout, is_over)
+  if event is :peer_closed and Net.peek(connection.socket) is :broken { fail EndReason.aborted }
+  event
 }
 
 fn must_wait(peer: Peer, job: JobId) -> Bool {

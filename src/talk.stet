@@ -113,8 +113,9 @@ fn wait_for_turn(edit connection: Connection, job: JobId, request: Request) {
       continue
     }
 
-    event = connection.wait_for(
-      Peer.caller(job).notify(),
+    event = stream.wait_unless_reset(
+      edit connection,
+      :caller(job),
       deadline - Clock.monotonic(),
       () => standing(job) is not :waiting,
     )
