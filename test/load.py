@@ -2,6 +2,7 @@
 """Tries the built relay on real sockets, with large documents and at its limits."""
 import contextlib
 import hashlib
+import math
 import os
 import random
 import resource
@@ -130,7 +131,23 @@ def the_longest_chain_with_the_longest_lists():
     expect_done(convert(fields, [MEGABYTE]), [MEGABYTE], lost)
 
 
-def run_against_new_relay(check):
+def a_pool_of_converters_that_know_many_formats():
+    formats, features = ",".join(names("format")), ",".join(names("feature")[:20])
+    for _ in range(100):
+        offer(f"accepts={formats} produces={formats} preserves={features}")
+
+    fields = f"from={names('format')[0]} to={names('format')[1]} optional={features}"
+    for _ in range(300):
+        expect_done(convert(fields, [b"lease"]), [b"lease"])
+
+
+def cpu_of_ended_relays():
+    times = os.times()
+    return times.children_user + times.children_system
+
+
+def run_against_new_relay(check, max_cpu_seconds=math.inf):
+    cpu_before = cpu_of_ended_relays()
     variables = {f"{role.upper()}_TOKENS": f"{role}:{token}" for role, token in TOKENS.items()}
     relay = subprocess.Popen(
         [os.environ["PROGRAM"], "--listen", f"127.0.0.1:{PORT}"],
@@ -147,6 +164,9 @@ def run_against_new_relay(check):
     finally:
         relay.kill()
 
+    cpu = cpu_of_ended_relays() - cpu_before
+    assert cpu <= max_cpu_seconds, f"{check.__name__} took {cpu:.1f} s of the relay's CPU"
+
 
 _, most_files = resource.getrlimit(resource.RLIMIT_NOFILE)
 resource.setrlimit(resource.RLIMIT_NOFILE, (most_files, most_files))
@@ -158,3 +178,5 @@ for check in [
     the_longest_chain_with_the_longest_lists,
 ]:
     run_against_new_relay(check)
+
+run_against_new_relay(a_pool_of_converters_that_know_many_formats, max_cpu_seconds=10)
