@@ -2,6 +2,7 @@
 """Tries the built relay on real sockets, with large documents and at its limits."""
 import contextlib
 import hashlib
+import itertools
 import math
 import os
 import random
@@ -141,12 +142,28 @@ def a_pool_of_converters_that_know_many_formats():
         expect_done(convert(fields, [b"lease"]), [b"lease"])
 
 
+def searches_of_the_largest_roster(kinds, keeps_features):
+    """255 converters of so many kinds form a ring, and one more leads into it."""
+    features = ",".join(names("feature"))
+    for number in range(255):
+        accepts, produces = ",".join(names((number + 1) % kinds)), ",".join(names(number % kinds))
+        offer(f"accepts={accepts} produces={produces} preserves={features}")
+    way_in = names(1 % kinds)[1]
+    offer(f"accepts=docx produces={way_in} preserves={features if keeps_features else ''}")
+
+    # Only a feature that's lost should cost a search of its own.
+    for _ in range(100 if keeps_features else 10):
+        reply = convert(f"from=docx to={names(0)[0]} optional={features}", [b"lease"])
+        expect_done(reply, [b"lease"], "" if keeps_features else features)
+
+
 def cpu_of_ended_relays():
     times = os.times()
     return times.children_user + times.children_system
 
 
-def run_against_new_relay(check, max_cpu_seconds=math.inf):
+def run_against_new_relay(check, *args, max_cpu_seconds=math.inf):
+    name = " ".join([check.__name__, *map(str, args)])
     cpu_before = cpu_of_ended_relays()
     variables = {f"{role.upper()}_TOKENS": f"{role}:{token}" for role, token in TOKENS.items()}
     relay = subprocess.Popen(
@@ -157,15 +174,15 @@ def run_against_new_relay(check, max_cpu_seconds=math.inf):
     try:
         assert relay.stdout.readline().startswith(b"listening")
         start = time.monotonic()
-        check()
-        print(f"{check.__name__}: {time.monotonic() - start:.1f} s", flush=True)
+        check(*args)
+        print(f"{name}: {time.monotonic() - start:.1f} s", flush=True)
         relay.terminate()
         assert relay.wait(10) == 0
     finally:
         relay.kill()
 
     cpu = cpu_of_ended_relays() - cpu_before
-    assert cpu <= max_cpu_seconds, f"{check.__name__} took {cpu:.1f} s of the relay's CPU"
+    assert cpu <= max_cpu_seconds, f"{name} took {cpu:.1f} s of the relay's CPU"
 
 
 _, most_files = resource.getrlimit(resource.RLIMIT_NOFILE)
@@ -180,3 +197,5 @@ for check in [
     run_against_new_relay(check)
 
 run_against_new_relay(a_pool_of_converters_that_know_many_formats, max_cpu_seconds=10)
+for shape in itertools.product([1, 16, 255], [True, False]):
+    run_against_new_relay(searches_of_the_largest_roster, *shape, max_cpu_seconds=10)
