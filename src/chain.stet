@@ -88,6 +88,7 @@ pub fn choose(converters: [Frozen<Converter>], request: Request) -> Chain? {
     }
 
     goal.features.push(feature)
+    if steps.all(step => step.converter.preserves.has(feature)) { continue }
     match route.shortest(converters, goal) {
       some(better) => steps = better
       none => _ = goal.features.pop()

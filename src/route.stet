@@ -77,7 +77,7 @@ fn search(converters: [Frozen<Converter>], goal: Goal) -> Signposts {
 
   safe = converters.filter(converter => converter.preserves_all(goal.features))
   producers = by_product(safe)
-  var signposts: Signposts = Map(), explored = 0
+  var signposts: Signposts = Map(), used = Set<Int>(), explored = 0
   signposts[goal.to] = Signpost { step: none, distance: 0 }
   while explored < signposts.size {
     invariant are_sound(signposts, converters, goal)
@@ -94,38 +94,52 @@ fn search(converters: [Frozen<Converter>], goal: Goal) -> Signposts {
       }
     }
 
+    invariant have_signposts(used, safe, signposts)
+
     to = copy signposts.key_at(explored)
-    if producers.get(to) is some(found) { explore(edit signposts, found, to) }
+    if producers.get(to) is some(found) { explore(edit signposts, edit used, safe, found, to) }
     explored += 1
   }
 
   signposts
 }
 
-// Lists the converters under each format that they produce.
-fn by_product(converters: [Frozen<Converter>]) -> Map<Format, List<Frozen<Converter>>> {
-  claim every _, listed in result {
-    every converter in listed { is_among(converter, converters) }
-  }
-
-  claim every converter in converters {
-    every format in converter.produces {
-      result.get(format) is some(listed) and is_among(converter, listed)
+// Lists each converter's index under each format that it produces.
+fn by_product(converters: [Frozen<Converter>]) -> Map<Format, List<Int>> {
+  claim every format, listed in result {
+    every index in listed {
+      converters.get(index) is some(converter) and converter.produces.has(format)
     }
   }
 
-  var producers = Map<Format, List<Frozen<Converter>>>()
-  for converter in converters {
-    for format in converter.produces { producers.get_or_insert(format, []).push(converter) }
+  claim every index, converter in converters {
+    every format in converter.produces { result.get(format) is some(listed) and listed.has(index) }
+  }
+
+  var producers = Map<Format, List<Int>>()
+  for index, converter in converters {
+    for format in converter.produces { producers.get_or_insert(format, []).push(index) }
   }
 
   producers
 }
 
-// Adds a signpost for each new format that a converter turns into `to`.
-fn explore(edit signposts: Signposts, converters: [Frozen<Converter>], to: Format) {
+// Adds a signpost for each new format that one of `producers` turns into `to`. Those and `used` are
+// indexes in `converters`. One that was used for an earlier product has no new format to add.
+fn explore(
+  edit signposts: Signposts,
+  edit used: Set<Int>,
+  converters: [Frozen<Converter>],
+  producers: [Int],
+  to: Format,
+) {
   spec distance_from_here = (old signposts)[to].distance + 1
-  proved require signposts.has(to)
+  proved require signposts.has(to) and have_signposts(used, converters, signposts)
+  proved require every index in producers {
+    converters.get(index) is some(converter) and converter.produces.has(to)
+  }
+
+  claim have_signposts(used, converters, signposts)
   claim signposts.size >= old signposts.size
   claim every at in 0..old signposts.size { signposts.key_at(at) == (old signposts).key_at(at) }
   claim every from: Format {
@@ -141,18 +155,30 @@ fn explore(edit signposts: Signposts, converters: [Frozen<Converter>], to: Forma
         and signpost.distance == distance_from_here)
   }
 
-  claim every converter in converters {
-    not converter.produces.has(to) or every from in converter.accepts { signposts.has(from) }
+  claim every index in producers {
+    every from in converters[index].accepts { signposts.has(from) }
   }
 
   distance = signposts[to].distance + 1
-  for converter in converters {
-    if not converter.produces.has(to) { continue }
+  for index in producers {
+    if not used.add(index) { continue }
+    converter = converters[index]
     for from in converter.accepts {
       if not signposts.has(from) {
         signposts[from] = Signpost { step: Step { converter, from, to }, distance }
       }
     }
+  }
+}
+
+// Each format that one of the `used` converters accepts has a signpost.
+spec fn have_signposts(
+  used: Set<Int>,
+  converters: [Frozen<Converter>],
+  signposts: Signposts,
+) -> Bool {
+  every index, converter in converters {
+    not used.has(index) or every from in converter.accepts { signposts.has(from) }
   }
 }
 
