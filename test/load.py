@@ -120,6 +120,9 @@ def names(prefix):
     return [f"{prefix}-{number}-".ljust(64, "x") for number in range(64)]
 
 
+FEATURES = ",".join(names("feature"))
+
+
 def the_longest_chain_with_the_longest_lists():
     essential = ",".join(names("feature"))
     for step in range(256):
@@ -144,17 +147,41 @@ def a_pool_of_converters_that_know_many_formats():
 
 def searches_of_the_largest_roster(kinds, keeps_features):
     """255 converters of so many kinds form a ring, and one more leads into it."""
-    features = ",".join(names("feature"))
     for number in range(255):
         accepts, produces = ",".join(names((number + 1) % kinds)), ",".join(names(number % kinds))
-        offer(f"accepts={accepts} produces={produces} preserves={features}")
+        offer(f"accepts={accepts} produces={produces} preserves={FEATURES}")
     way_in = names(1 % kinds)[1]
-    offer(f"accepts=docx produces={way_in} preserves={features if keeps_features else ''}")
+    offer(f"accepts=docx produces={way_in} preserves={FEATURES if keeps_features else ''}")
 
     # Only a feature that's lost should cost a search of its own.
     for _ in range(100 if keeps_features else 10):
-        reply = convert(f"from=docx to={names(0)[0]} optional={features}", [b"lease"])
-        expect_done(reply, [b"lease"], "" if keeps_features else features)
+        reply = convert(f"from=docx to={names(0)[0]} optional={FEATURES}", [b"lease"])
+        expect_done(reply, [b"lease"], "" if keeps_features else FEATURES)
+
+
+def form_a_line(fields):
+    """700 callers wait for a converter that's in use, until it leaves."""
+    with contextlib.ExitStack() as connections:
+        def join(role, opening):
+            return [connections.enter_context(end) for end in connect(role, opening)]
+
+        bottleneck, incoming = join(
+            "converter", f"offer accepts=docx produces=0 preserves={FEATURES}")
+        assert incoming.readline() == b"ready\n"
+        request = f"convert from=docx {fields}"
+        assert join("caller", request)[1].readline().startswith(b"chain ")
+        waiting = [join("caller", request)[1] for _ in range(700)]
+        expect_done(convert("from=pdf to=pdf", [b"lease"]), [b"lease"])
+
+        bottleneck.shutdown(socket.SHUT_RDWR)
+        for incoming in waiting:
+            assert incoming.readline().startswith(b"error no-chain ")
+
+
+def a_line_for_a_long_chain():
+    for step in range(255):
+        offer(f"accepts={step} produces={step + 1}")
+    form_a_line("to=128")
 
 
 def cpu_of_ended_relays():
@@ -199,3 +226,4 @@ for check in [
 run_against_new_relay(a_pool_of_converters_that_know_many_formats, max_cpu_seconds=10)
 for shape in itertools.product([1, 16, 255], [True, False]):
     run_against_new_relay(searches_of_the_largest_roster, *shape, max_cpu_seconds=10)
+run_against_new_relay(a_line_for_a_long_chain, max_cpu_seconds=10)
