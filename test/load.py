@@ -184,6 +184,19 @@ def a_line_for_a_long_chain():
     form_a_line("to=128")
 
 
+def a_line_beside_converters_that_almost_fit():
+    offer(f"accepts=0 produces=1 preserves={FEATURES}")
+    for _ in range(254):
+        offer(f"accepts=0 produces=1 preserves={FEATURES.rpartition(',')[0]}")
+    form_a_line(f"to=1 essential={FEATURES}")
+
+
+def a_line_beside_two_idle_pools():
+    for number in range(255):
+        offer(f"accepts=0 produces={1 + number % 2} preserves={FEATURES}")
+    form_a_line(f"to=1 essential={FEATURES}")
+
+
 def cpu_of_ended_relays():
     times = os.times()
     return times.children_user + times.children_system
@@ -226,4 +239,9 @@ for check in [
 run_against_new_relay(a_pool_of_converters_that_know_many_formats, max_cpu_seconds=10)
 for shape in itertools.product([1, 16, 255], [True, False]):
     run_against_new_relay(searches_of_the_largest_roster, *shape, max_cpu_seconds=10)
-run_against_new_relay(a_line_for_a_long_chain, max_cpu_seconds=10)
+for check in [
+    a_line_for_a_long_chain,
+    a_line_beside_converters_that_almost_fit,
+    a_line_beside_two_idle_pools,
+]:
+    run_against_new_relay(check, max_cpu_seconds=10)
