@@ -14,6 +14,7 @@ fn Relay.start(edit self, edit tx: Tx, id: JobId, crew: [WorkerId]) {
     and crew.size == plan.chain.steps.size
     and @can_serve(crew, plan.chain)
   claim ends_no_job(old self, self)
+  claim every worker: WorkerId { @workers.has(worker) == (old @workers).has(worker) }
   claim @jobs.get(id) is some(started)
     and follows_plan(started.transfer.chain, (old @line).at(id).chain)
 

@@ -3,7 +3,24 @@ part of relay
 
 const max_callers_in_line = 1000
 
-data Plan { chain: Frozen<Chain>, roster_version: Int }
+// `candidates` has the workers that could take each step, whether they're free or not. It's kept
+// because the whole line is gone through whenever a caller comes or goes, or a worker is freed.
+data Plan { chain: Frozen<Chain>, roster_version: Int, candidates: List<Set<WorkerId>> }
+
+// Makes the worker a candidate for each step that it could take.
+fn Plan.consider(edit self, id: WorkerId, converter: Converter) {
+  claim identical(@chain, old @chain) and @candidates.size == old @candidates.size
+  claim every index, able in @candidates {
+    every other in able {
+      (old @candidates)[index].has(other)
+        or (other == id and can_stand_in(@chain, index, converter))
+    }
+  }
+
+  for index in 0..@candidates.size {
+    if @chain.allows(index, converter) { @candidates[index].add(id) }
+  }
+}
 
 // A caller needs a plan at first, and again if the roster changes while it waits. It's `:served`
 // once its job has started or it has been turned away.
@@ -20,9 +37,27 @@ pub fn Relay.submit(edit self, edit tx: Tx, id: JobId, chain: Frozen<Chain>, ros
   require @requests.at(id).value == chain.request
 
   if @standing(id) is :served { return }
-  @line.put(id, Plan { chain, roster_version })
+  @line.put(id, @new_plan(chain, roster_version))
   @dispatch(edit tx, just_planned: id)
   if @line.size() > max_callers_in_line { @turn_away(edit tx, id, :full) }
+}
+
+fn Relay.new_plan(self, chain: Frozen<Chain>, roster_version: Int) -> Plan {
+  claim identical(result.chain, chain) and @has_fit_candidates(result)
+
+  var plan = Plan {
+    chain,
+    roster_version,
+    candidates: List.filled(chain.steps.size, Set<WorkerId>()),
+  }
+
+  for id in @workers.keys() {
+    invariant @has_fit_candidates(plan)
+
+    plan.consider(id, @workers.at(id).converter)
+  }
+
+  plan
 }
 
 // Does nothing if the caller's job has started in the meantime.
@@ -44,26 +79,35 @@ fn Relay.announce_new_roster(edit self, edit tx: Tx) {
 fn Relay.dispatch(edit self, edit tx: Tx, just_planned: JobId? = none) {
   claim ends_no_job(old self, self)
 
-  var free = @workers.keys_where((_, worker) => worker.duty is none).sorted()
+  var free = Set.of(@workers.keys().filter(id => @workers.at(id).duty is none))
   for id in @line.keys().sorted() {
-    chain = copy @line.at(id).chain
-    crew = @set_aside(chain, edit free)
+    invariant every worker in free { @workers.has(worker) }
+
+    plan = @line.at(id)
+    crew = plan.set_aside(edit free)
     is_current = @standing(id) is :waiting or just_planned == id
-    if is_current and crew.size == chain.steps.size { @start(edit tx, id, crew) }
+    if is_current and crew.size == plan.chain.steps.size { @start(edit tx, id, crew) }
   }
 }
 
 // Takes a worker out of `free` for each step that one of them can do.
-fn Relay.set_aside(self, chain: Chain, edit free: List<WorkerId>) -> List<WorkerId> {
-  claim if result.size == chain.steps.size { @can_serve(result, chain) }
+fn Plan.set_aside(self, edit free: Set<WorkerId>) -> List<WorkerId> {
+  claim every id in free { (old free).has(id) }
+  claim every id in result { (old free).has(id) }
+  claim if result.size == @candidates.size {
+    every index, id in result { @candidates[index].has(id) }
+  }
 
   var crew = List<WorkerId>()
-  for index in 0..chain.steps.size {
-    invariant crew.size <= index
-    invariant if crew.size == index { @can_serve(crew, chain) }
+  for done, able in @candidates {
+    invariant crew.size <= done
+    invariant if crew.size == done {
+      every index, id in crew { @candidates[index].has(id) }
+    }
 
-    found = free.find_where(worker => chain.allows(index, @workers.at(worker).converter))
-    if found is some(at) { crew.push(free.remove(at)) }
+    id = able.intersection(free).keys().min() else continue
+    free.swap_remove(id)
+    crew.push(id)
   }
 
   crew

@@ -62,6 +62,11 @@ pub type Relay {
     }
   }
 
+  // A worker is only ever a candidate for a step that it could take.
+  claim every id: JobId {
+    if @line.get(id) is some(plan) { @has_fit_candidates(plan) }
+  }
+
   // A worker that has been dismissed can't be given a job.
   claim every id: WorkerId {
     if @workers.has(id) {
@@ -114,6 +119,7 @@ pub fn Relay.add_worker(edit self, edit tx: Tx, converter: Converter) -> WorkerI
   id = WorkerId(@last_id)
   @workers.put(id, Worker { converter: Frozen.of(converter) })
   @outboxes.put(:worker(id), Outbox {})
+  for job in @line.keys() { @line.at_to_edit(job).consider(id, converter) }
   @announce_new_roster(edit tx)
   id
 }

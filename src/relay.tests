@@ -177,6 +177,17 @@ test "callers are served in order of arrival, whichever of them chose its chain 
   }
 }
 
+test "a converter that joins is set aside for a waiting caller, even before that has chosen again" {
+  var relay = Relay { time_limit: forever }, tx = Tx.for_test()
+  _ = hire(edit relay, edit tx, converter("quick", "docx", "pdf"))
+  jobs = List.filled_by(3, _ => relay.add_caller(to_pdf))
+  for job in jobs[..2] { plan(edit relay, edit tx, job, relay.roster()) }
+
+  newcomer = hire(edit relay, edit tx, converter("quick", "docx", "pdf"))
+  for job in [jobs[2], jobs[1]] { plan(edit relay, edit tx, job, relay.roster()) }
+  expect relay.next_message(edit tx, newcomer) is some(:convert(job, _)) and job == jobs[1]
+}
+
 test "a shutdown starts no job, even on a converter that a dismissed caller had set aside" {
   var relay = Relay { time_limit: forever }, tx = Tx.for_test()
   requests = [Request { ..to_pdf, to: "odt" }, to_pdf, Request { ..to_pdf, from: "odt" }]

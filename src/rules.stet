@@ -47,6 +47,18 @@ spec fn Relay.has_asked_for(self, id: JobId, chain: Chain) -> Bool {
   @requests.get(id) is some(request) and request.value == chain.request
 }
 
+// Each candidate could take its step, unless it has left for good.
+spec fn Relay.has_fit_candidates(self, plan: Plan) -> Bool {
+  plan.candidates.size == plan.chain.steps.size and every index, able in plan.candidates {
+    every id in able {
+      match @workers.get(id) {
+        some(worker) => can_stand_in(plan.chain, index, worker.converter)
+        none => Int(id) <= @last_id
+      }
+    }
+  }
+}
+
 // The peer has position `at` in a running job. It's either the job's own caller, or a connected
 // worker that has yet to answer, and whose converter is the one in that step of the chain.
 spec fn Relay.plays(self, peer: Peer, id: JobId, at: Int) -> Bool {
