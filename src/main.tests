@@ -434,6 +434,19 @@ test "a waiting caller's chain is chosen again when a converter joins" {
   })
 }
 
+test "a converter that joins with a better chain goes to the caller who has waited longest" {
+  with_server(() => {
+    open_office()
+    _ = begin_job("ann")
+    for caller in ["ann#2", "bo", "cy"] { expect ask(caller) == "" }
+    close("ann#2")
+
+    fields = "accepts=docx produces=pdf preserves=changes,links"
+    _ = send("quick", "converter {token("quick")}\noffer {fields}\n")
+    expect (receive("bo"), receive("cy")) == ("chain docx quick pdf\n", "")
+  })
+}
+
 test "a converter that joins with a better chain isn't used to start the old one" {
   with_server(() => {
     offer("word", "accepts=docx produces=odt preserves=changes,clauses")
