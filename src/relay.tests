@@ -226,6 +226,15 @@ fn Office.plan(edit self, edit tx: Tx, job: JobId) {
   @check_new_jobs(edit tx)
 }
 
+fn Office.hire(edit self, edit tx: Tx, offered: Frozen<Converter>) {
+  @offers[hire(edit @relay, edit tx, offered)] = offered
+  @check_new_jobs(edit tx)
+}
+
+fn Office.idle_workers(self) -> List<Peer> {
+  @offers.keys().filter(peer => @running.all((_, crew) => not crew.has(peer)))
+}
+
 fn Office.hang_up(edit self, edit tx: Tx, peer: Peer) {
   @relay.leave(edit tx, peer)
   match peer {
@@ -288,15 +297,8 @@ test "as converters come and go, each job gets the best chain and its true losse
   var rng = random.new(seed), office = Office {}, tx = Tx.for_test()
   for turn in 0..300 {
     match rng.below(8) {
-      0 if office.offers.size < 7 => {
-        offered = draw_converter(edit rng, "c{turn}")
-        office.offers[hire(edit office.relay, edit tx, offered)] = offered
-        office.check_new_jobs(edit tx)
-      }
-      1 => if rng.choice(office.offers.keys()) is some(peer)
-          and office.running.all((_, crew) => not crew.has(peer)) {
-        office.hang_up(edit tx, peer)
-      }
+      0 if office.offers.size < 7 => office.hire(edit tx, draw_converter(edit rng, "c{turn}"))
+      1 => if rng.choice(office.idle_workers()) is some(peer) { office.hang_up(edit tx, peer) }
       2 | 3 => {
         request = draw_request(edit rng)
         office.requests[office.relay.add_caller(request)] = request
@@ -310,4 +312,29 @@ test "as converters come and go, each job gets the best chain and its true losse
   for job in office.requests.keys() { office.plan(edit tx, job) }
   while office.running.keys().first() is some(job) { office.complete(edit tx, job) }
   expect office.requests.is_empty()
+}
+
+// Has each waiting caller choose its chain, in a drawn order, until none needs to.
+fn Office.settle(edit self, edit tx: Tx, edit rng: random.Rng) {
+  while rng.choice(@requests.keys().filter(job => @relay.standing(job) is :needs_plan))
+      is some(job) {
+    @plan(edit tx, job)
+  }
+}
+
+test "whichever converter comes or goes, callers who ask the same keep their order" (seed: u64) {
+  var rng = random.new(seed), office = Office {}, tx = Tx.for_test()
+  request = draw_request(edit rng)
+  for turn in 0..100 {
+    match rng.below(6) {
+      0 if office.offers.size < 7 => office.hire(edit tx, draw_converter(edit rng, "c{turn}"))
+      1 => if rng.choice(office.idle_workers()) is some(peer) { office.hang_up(edit tx, peer) }
+      2 => if rng.choice(office.running.keys()) is some(job) { office.complete(edit tx, job) }
+      else => office.requests[office.relay.add_caller(request)] = request
+    }
+
+    office.settle(edit tx, edit rng)
+    is_waiting = office.requests.keys().sorted().map(job => not office.running.has(job))
+    expect is_waiting.is_sorted()
+  }
 }
