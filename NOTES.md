@@ -17,7 +17,8 @@
 - The list of losses covers only the features that the caller named as optional, since the relay can't tell what a document has.
 - A caller waits for the best chain, and is never given a lossier one because that's free. A free converter stands in for a busy one if it can do the same step and keep the same features.
 - Callers are served in order of arrival. A later one goes ahead only on converters that no earlier one has set aside. There's no quota for each caller.
-- A waiting caller's chain is chosen again whenever a converter joins or leaves, and its job doesn't start until then. One that joins during the search itself may be passed over. A running job is never retried, since the relay keeps no copy of the document.
+- A waiting caller's chain is chosen again whenever a converter joins or leaves, and its job doesn't start until then. The callers take turns at this, in order of arrival. If there's another change meanwhile, those who have yet to choose go first. Until its turn, a caller sets aside converters only for its old chain.
+- A running job is never retried, since the relay keeps no copy of the document.
 - A converter that closes its connection after its own `end` doesn't affect the job. A reset is a dropout, unless the relay had already read that `end`.
 - While a peer's bytes are held up, its reset is noticed at once, but a plain close only once they've been read.
 - A converter may be silent for as long as it likes between jobs. One that hasn't answered a job 30 seconds after its time limit is dismissed with `too-slow`.

@@ -22,13 +22,26 @@ fn Plan.consider(edit self, id: WorkerId, converter: Converter) {
   }
 }
 
-// A caller needs a plan at first, and again if the roster changes while it waits. It's `:served`
-// once its job has started or it has been turned away.
+// A caller needs a plan at first, and again, in its turn, if the roster changes while it waits.
+// It's `:served` once its job has started or it has been turned away.
 pub type Standing = needs_plan | waiting | served
 
 pub fn Relay.standing(self, id: JobId) -> Standing {
   if @jobs.has(id) or @farewell(:caller(id)) is not none { return :served }
-  if @line.get(id)?.roster_version == @roster_version { :waiting } else { :needs_plan }
+  if not @line.has(id) or @next_to_plan() == id { :needs_plan } else { :waiting }
+}
+
+// Waiting callers choose again one at a time, so that they keep their order and leave helper
+// threads for new callers. The oldest plan goes first, so that frequent changes can't starve the
+// line's end.
+fn Relay.next_to_plan(self) -> JobId? {
+  @line
+    .keys_where((_, plan) => plan.roster_version != @roster_version)
+    .min_by(id => (@line.at(id).roster_version, id))
+}
+
+fn Relay.wake_next_to_plan(self, edit tx: Tx) {
+  if @next_to_plan() is some(id) { tx.wake_all(Peer.caller(id).notify()) }
 }
 
 // Puts a caller in line with the chain that it chose from that version of the roster. A caller that
@@ -67,7 +80,7 @@ pub fn Relay.turn_away(edit self, edit tx: Tx, id: JobId, problem: Problem) {
 
 fn Relay.announce_new_roster(edit self, edit tx: Tx) {
   @roster_version += 1
-  for id in @line.keys() { tx.wake_all(Peer.caller(id).notify()) }
+  @wake_next_to_plan(edit tx)
 }
 
 // Starts every job that can have all its workers at once, oldest first. A job that can't still sets
@@ -85,9 +98,11 @@ fn Relay.dispatch(edit self, edit tx: Tx, just_planned: JobId? = none) {
 
     plan = @line.at(id)
     crew = plan.set_aside(edit free)
-    is_current = @standing(id) is :waiting or just_planned == id
+    is_current = plan.roster_version == @roster_version or just_planned == id
     if is_current and crew.size == plan.chain.steps.size { @start(edit tx, id, crew) }
   }
+
+  @wake_next_to_plan(edit tx)
 }
 
 // Takes a worker out of `free` for each step that one of them can do.

@@ -421,6 +421,20 @@ test "a waiting caller's chain is chosen again when a converter leaves" {
   })
 }
 
+test "every waiting caller chooses again, even if one hangs up as the converter leaves" {
+  with_server(() => {
+    open_office()
+    _ = begin_job("ann")
+    callers = List.filled_by(4, i => "bo#{i}")
+    for caller in callers { expect ask(caller) == "" }
+
+    leaver = callers[each(0..3)]
+    _ = simulate(only: [], () => tasks.all(() => close("print"), () => close(leaver)))
+    wait(2s)
+    for caller in callers.filter(name => name != leaver) { expect receive(caller) == no_chain }
+  })
+}
+
 test "a waiting caller's chain is chosen again when a converter joins" {
   with_server(() => {
     open_office()

@@ -156,6 +156,19 @@ test "a converter that comes and goes during a caller's search doesn't hold up i
   expect relay.next_message(edit tx, :caller(job)) is some(:chosen(_))
 }
 
+test "however often the roster changes, the end of the line gets its turn to choose" {
+  var relay = Relay { time_limit: forever }, tx = Tx.for_test()
+  _ = hire(edit relay, edit tx, converter("quick", "docx", "pdf"))
+  jobs = List.filled_by(5, _ => relay.add_caller(to_pdf))
+  for job in jobs { plan(edit relay, edit tx, job, relay.roster()) }
+
+  for job in jobs[1..] {
+    relay.leave(edit tx, hire(edit relay, edit tx, converter("word", "docx", "odt")))
+    expect relay.standing(job) is :needs_plan
+    plan(edit relay, edit tx, job, relay.roster())
+  }
+}
+
 test "a caller whose job starts just as its wait runs out isn't turned away" {
   var relay = Relay { time_limit: forever }, tx = Tx.for_test()
   _ = hire(edit relay, edit tx, converter("quick", "docx", "pdf"))
@@ -309,7 +322,7 @@ test "as converters come and go, each job gets the best chain and its true losse
   }
 
   // Nobody is left waiting while every converter is idle.
-  for job in office.requests.keys() { office.plan(edit tx, job) }
+  office.settle(edit tx, edit rng)
   while office.running.keys().first() is some(job) { office.complete(edit tx, job) }
   expect office.requests.is_empty()
 }
