@@ -13,8 +13,12 @@ fn Relay.start(edit self, edit tx: Tx, id: JobId, crew: [WorkerId]) {
   proved require @line.get(id) is some(plan)
     and crew.size == plan.chain.steps.size
     and @can_serve(crew, plan.chain)
+  proved require are_distinct(crew) and every worker in crew { @is_free(worker) }
   claim ends_no_job(old self, self)
-  claim every worker: WorkerId { @workers.has(worker) == (old @workers).has(worker) }
+  claim every worker: WorkerId {
+    crew.has(worker) or @is_free(worker) == (old self).is_free(worker)
+  }
+
   claim @jobs.get(id) is some(started)
     and follows_plan(started.transfer.chain, (old @line).at(id).chain)
 

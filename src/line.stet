@@ -94,7 +94,7 @@ fn Relay.dispatch(edit self, edit tx: Tx, just_planned: JobId? = none) {
 
   var free = Set.of(@workers.keys().filter(id => @workers.at(id).duty is none))
   for id in @line.keys().sorted() {
-    invariant every worker in free { @workers.has(worker) }
+    invariant every worker in free { @is_free(worker) }
 
     plan = @line.at(id)
     crew = plan.set_aside(edit free)
@@ -108,7 +108,7 @@ fn Relay.dispatch(edit self, edit tx: Tx, just_planned: JobId? = none) {
 // Takes a worker out of `free` for each step that one of them can do.
 fn Plan.set_aside(self, edit free: Set<WorkerId>) -> List<WorkerId> {
   claim every id in free { (old free).has(id) }
-  claim every id in result { (old free).has(id) }
+  claim are_distinct(result) and every id in result { (old free).has(id) and not free.has(id) }
   claim if result.size == @candidates.size {
     every index, id in result { @candidates[index].has(id) }
   }

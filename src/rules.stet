@@ -47,6 +47,17 @@ spec fn Relay.has_asked_for(self, id: JobId, chain: Chain) -> Bool {
   @requests.get(id) is some(request) and request.value == chain.request
 }
 
+// The worker is connected, and has answered its last job.
+spec fn Relay.is_free(self, id: WorkerId) -> Bool {
+  @workers.get(id) is some(worker) and worker.duty is none
+}
+
+spec fn are_distinct(crew: [WorkerId]) -> Bool {
+  every later in 0..crew.size {
+    every earlier in 0..later { crew[earlier] != crew[later] }
+  }
+}
+
 // Each candidate could take its step, unless it has left for good.
 spec fn Relay.has_fit_candidates(self, plan: Plan) -> Bool {
   plan.candidates.size == plan.chain.steps.size and every index, able in plan.candidates {

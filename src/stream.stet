@@ -2,7 +2,7 @@
 import shared_state
 import tasks
 import server/listener { Connection, EndReason }
-import ./messages { Farewell, JobId, Message, Problem }
+import ./messages { Farewell, Frame, JobId, Message, Problem }
 import ./pipe { Chunk }
 import ./relay { Hub, Peer, Relay }
 import ./wire { max_line_size }
@@ -55,11 +55,8 @@ fn write_messages(edit output: Connection, peer: Peer) -> Farewell {
     last next_message_for(peer) returned some(message) and bytes == wire.encode(message)
   }
 
-  claim before next_message_for(reader) {
-    reader == peer
-      and Connection.send.calls.size
-        == next_message_for.calls.count(call => call.result is some(some(_)))
-  }
+  claim before next_message_for(reader) { reader == peer and has_sent_each_message() }
+  claim if succeeds { has_sent_each_message() }
 
   while peer.notify()
       .wait_until(forever, () => shared_state.read(Hub, relay => relay.has_news(peer))) {
@@ -73,6 +70,10 @@ fn write_messages(edit output: Connection, peer: Peer) -> Farewell {
   fail EndReason.aborted
 }
 
+spec fn has_sent_each_message() -> Bool {
+  Connection.send.calls.size == next_message_for.calls.count(call => call.result is some(some(_)))
+}
+
 fn wait_out_farewell(peer: Peer) {
   if peer.notify().wait_until(forever, () => farewell_of(peer) is not none) {
     _ = tasks.sleep(farewell_wait)
@@ -81,12 +82,18 @@ fn wait_out_farewell(peer: Peer) {
 
 fn read_frames(edit connection: Connection, peer: Peer) {
   // A peer speaks only for itself, and its document ends only if it has sent an `end` line.
-  claim before read_data(_, writer, _, size) {
-    writer == peer and last wire.parse_frame returned some(:data(size))
+  claim before read_data(_, writer, id, size) {
+    writer == peer and has_just_sent(peer, id, :data(size))
   }
 
-  claim before Relay.finish(_, _, writer, _, size) {
-    writer == peer and last wire.parse_frame returned some(:end(size))
+  claim before Relay.finish(_, _, writer, id, size) {
+    writer == peer and has_just_sent(peer, id, :end(size))
+  }
+
+  // Each frame's bytes are read before the next line is, so they can't be taken for one.
+  claim before Connection.read_line_or(_, _, _, _) {
+    read_data.calls.size
+      == wire.parse_frame.calls.count(call => call.result is some(some(:data(_))))
   }
 
   while wait_for_input(edit connection, peer) {
@@ -110,6 +117,14 @@ fn read_frames(edit connection: Connection, peer: Peer) {
         if peer is :caller(_) { return wait_for_farewell(edit connection, peer) }
       }
     }
+  }
+}
+
+// The line that was last parsed was this frame, for this job.
+spec fn has_just_sent(peer: Peer, job: JobId, frame: Frame) -> Bool {
+  last wire.parse_frame returned some(frame) and match peer {
+    :caller(own) => job == own
+    :worker(_) => last wire.parse_converter_frame returned some((job, frame))
   }
 }
 
@@ -188,9 +203,13 @@ fn pass_on(peer: Peer, job: JobId, chunk: Chunk) {
     writer == peer and id == job and bytes == chunk
   }
 
-  claim Relay.write called
+  claim Relay.write called and shared_state.change.calls.size == 1
 
-  shared_state.change(Hub, (relay, tx) => relay.write(edit tx, peer, job, chunk))
+  shared_state.change(Hub, (relay, tx) => {
+    claim Relay.write.calls.size == 1  // A change may be tried again, but only one try is kept.
+
+    relay.write(edit tx, peer, job, chunk)
+  })
 }
 
 fn next_message_for(peer: Peer) -> Message? {

@@ -129,6 +129,13 @@ fn wait_for_turn(edit connection: Connection, job: JobId, request: Request) {
 fn plan(job: JobId, request: Request, deadline: MonotonicTime) {
   claim before Relay.submit(_, _, id, chosen, _) { id == job and chosen.request == request }
 
+  // A caller is told that there's no chain only after a search of the whole roster has found none.
+  claim before turn_away(_, problem) { problem is not :no_chain or chain.choose returned none }
+  claim before chain.choose(converters, asked) {
+    asked == request
+      and any Relay.roster returned whole { identical(converters, whole.converters[..]) }
+  }
+
   roster = shared_state.read(Hub, relay => relay.roster())
   found = tasks.limit_waits(
     deadline - Clock.monotonic(),
