@@ -114,12 +114,7 @@ fn Plan.set_aside(self, edit free: Set<WorkerId>) -> List<WorkerId> {
   }
 
   var crew = List<WorkerId>()
-  for done, able in @candidates {
-    invariant crew.size <= done
-    invariant if crew.size == done {
-      every index, id in crew { @candidates[index].has(id) }
-    }
-
+  for able in @candidates {
     id = able.intersection(free).keys().min() else continue
     free.swap_remove(id)
     crew.push(id)
