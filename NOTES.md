@@ -1,29 +1,32 @@
 # Notes
 
 ## Open questions
+- **What's lost, if the caller names no optional features?** The spec's caller sends only essential ones. The relay can't tell what a document has, so it lists only losses among those named as optional, and that caller always gets an empty list. It could instead list every feature that some converter has declared and the chain loses.
 - **Is a feature that a converter doesn't mention lost?** Converters declare what they preserve, but the rule speaks of what they're "declared to lose". The relay takes the safe reading: whatever isn't declared preserved is lost.
 - **Which chain is best, when several keep the essential features?** The relay treats the caller's optional features as a ranking, so one that's listed earlier outweighs all those after it. Only then does it prefer fewer steps.
 - **Who may connect?** The spec doesn't say, but any converter gets to read contracts. So converters and callers each need a token from the operator. Traffic isn't encrypted.
+- **Should a converter that joins during a caller's search count?** Today it may be passed over, so that caller can get a lossier chain, or `no-chain`. Searching again would let a converter that keeps reconnecting hold up every caller.
+- **How should a converter retire?** It has no way to say that a job is its last. If it leaves just after its `end`, the next caller in line may already have been given to it, and gets `dropped`. A new line in the protocol would avoid that.
+- **Should callers have a quota?** One caller's token can fill the line, or keep every converter until the time limit, again and again. With too little memory, callers can also take every connection, so that no converter can dial in.
 
 ## Rules that always hold
 1. My document never goes through a converter that would lose a feature I called essential.
-2. If the connected converters can convert my document safely, I'm never told that there's no chain.
-3. I'm told of every optional feature that was lost, and of no other. None is given up needlessly.
+2. If the converters that are connected as my search begins can convert my document safely, I'm never told that there's no chain.
+3. I'm told of every optional feature that was lost, and of no other. None is given up needlessly, among those converters.
 4. Each converter gets exactly the bytes that the one before it produced, and I get exactly the last one's. Nobody else's bytes are mixed in.
 5. If a converter drops out, I'm never told that a partial document is finished.
 6. A converter or a caller that hangs or vanishes doesn't hold up the others forever.
 
 ## Other rules
-- The list of losses covers only the features that the caller named as optional, since the relay can't tell what a document has.
 - A caller waits for the best chain, and is never given a lossier one because that's free. A free converter stands in for a busy one if it can do the same step and keep the same features.
-- Callers are served in order of arrival. A later one goes ahead only on converters that no earlier one has set aside. There's no quota for each caller.
+- Callers are served in order of arrival. A later one goes ahead only on converters that no earlier one has set aside.
 - A waiting caller's chain is chosen again whenever a converter joins or leaves, and its job doesn't start until then. The callers take turns at this, in order of arrival. If there's another change meanwhile, those who have yet to choose go first. Until its turn, a caller sets aside converters only for its old chain.
 - A running job is never retried, since the relay keeps no copy of the document.
 - A converter that closes its connection after its own `end` doesn't affect the job. A reset is a dropout, unless the relay had already read that `end`.
 - While a peer's bytes are held up, its reset is noticed at once, but a plain close only once they've been read.
 - A converter may be silent for as long as it likes between jobs. One that hasn't answered a job 30 seconds after its time limit is dismissed with `too-slow`.
 - A caller that reads none of its output for a minute is disconnected. One that closes its connection after its `end` is only noticed when there's output to send it, since it may have closed just its sending side. A reset cancels its job at once.
-- There's room for 256 converter connections and 1,000 waiting callers. A line has up to 16 KiB, and a converter's reason is cut to its first 256 bytes. A document may be any size.
+- There's room for 256 converter connections and 1,000 waiting callers, if memory allows: the relay takes one connection for each MB of its limit. A line has up to 16 KiB, and a converter's reason is cut to its first 256 bytes. A document may be any size.
 - After SIGTERM, running jobs have about 30 seconds to finish, and everyone else is told `stopping` within a second.
 - A converter's name comes from its token, and is percent-encoded in replies.
 - The log has names and outcomes, and never a token, a document or a converter's reason.

@@ -95,12 +95,12 @@ The relay takes converters at their word. It never looks inside a document. The 
 
 The choice of chain (src/chain.stet and src/route.stet), among the converters that the search was given:
 - Every chain leads from its request's format to the wanted one, and each converter in it has declared its step's formats and every essential feature.
-- The search answers that there's no chain only if none exists.
+- The search answers that there's no chain only if none exists, and a caller whose search was cut short isn't given that answer.
 - An optional feature is given up only if every safe chain that keeps it would lose an earlier one that this chain keeps. No safe chain that keeps as much is shorter.
 - A stand-in changes only its own step's converter, and keeps every requested feature that the chosen chain kept.
 
-Who gets the document (src/relay.stet and src/jobs.stet, with their terms in src/rules.stet):
-- A job runs at most once, on a chain for its own caller's request.
+Who gets the document (src/relay.stet, src/line.stet and src/jobs.stet, with their terms in src/rules.stet):
+- A job runs at most once, on a chain for its own caller's request. It starts only on converters that have no other job, with a different connection for each step.
 - Only that caller and the converters in the chain can read or write the job's document, each at its own step. Each of those is a connection that made the very offer that the chain names.
 - What a party writes is added to its own pipe. What it's given comes from the pipe of the party before it, with no byte lost, added or reordered. A pipe starts empty, and nothing else changes it while its job runs.
 
@@ -109,8 +109,8 @@ When a document is finished:
 - If a converter is removed or gives up before it has answered a running job, the caller gets an error. An error is never replaced by `done`.
 
 At each connection (src/stream.stet and src/talk.stet):
-- The bytes of a `data` frame are handed to the relay once, unchanged and in order, as that connection's own. A document ends only on a line that was parsed as `end`.
-- The relay's messages for a peer are encoded and sent on its connection, each before the next is taken. `wire.farewell_line` makes a `done` line only from that peer's own farewell, and an error's line always begins with `error`.
+- The bytes of a `data` frame are handed to the relay once, unchanged and in order, as that connection's own and for the job that the frame was parsed as naming. A document ends only on a line that was parsed as `end`.
+- The relay's messages for a peer are encoded and sent on its connection, each before the next is taken, and all that were taken before its farewell. `wire.farewell_line` makes a `done` line only from that peer's own farewell, and an error's line always begins with `error`.
 
 ### Checked at run time
 
@@ -123,7 +123,7 @@ Either would end just that connection.
 
 The proofs stop at the text of the protocol, and don't say that a job ever starts or ends.
 - Parsing requests, offers and frames, and the text that `wire.encode` and a `done` line's list of losses become. The tests draw requests and offers, and documents that look like the protocol in any framing.
-- That the search is given the converters that are connected, and runs again when they change. Drawn comings and goings are checked against trying every route.
-- That a closed connection is noticed and its peer removed, and that waiting tasks are woken. The tests include random dropouts among concurrent jobs, and a dropout at every byte of an answer.
-- Sign-in, the waiting line, one job at a time for each converter, time limits and shutdown.
-- On the built program: a 600 MB document, 1,000 callers at once, and a chain of 256 converters.
+- That the relay's list of converters has all those that are connected, that the search runs again when they change, and that no free stand-in is missed. Drawn comings and goings are checked against trying every route.
+- That a closed connection is noticed and its peer removed, and that waiting tasks are woken. The tests include random dropouts among concurrent jobs, a dropout or a pause at every byte of an answer, and resets while a peer's bytes are held up.
+- Sign-in, the waiting line's order, that a converter counts as busy until it has answered, time limits and shutdown.
+- On the built program: a 600 MB document, 1,000 callers at once, a chain of 256 converters, and the CPU time of searches and of a long line among that many.
