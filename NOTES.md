@@ -2,12 +2,7 @@
 
 ## Open questions
 - **What's lost, if the caller names no optional features?** The spec's caller sends only essential ones. The relay can't tell what a document has, so it lists only losses among those named as optional, and that caller always gets an empty list. It could instead list every feature that some converter has declared and the chain loses.
-- **Is a feature that a converter doesn't mention lost?** Converters declare what they preserve, but the rule speaks of what they're "declared to lose". The relay takes the safe reading: whatever isn't declared preserved is lost.
-- **Which chain is best, when several keep the essential features?** The relay treats the caller's optional features as a ranking, so one that's listed earlier outweighs all those after it. Only then does it prefer fewer steps.
-- **Who may connect?** The spec doesn't say, but any converter gets to read contracts. So converters and callers each need a token from the operator. Traffic isn't encrypted.
-- **Should a converter that joins during a caller's search count?** Today it may be passed over, so that caller can get a lossier chain, or `no-chain`. Searching again would let a converter that keeps reconnecting hold up every caller.
 - **How should a converter retire?** It has no way to say that a job is its last. If it leaves just after its `end`, the next caller in line may already have been given to it, and gets `dropped`. A new line in the protocol would avoid that.
-- **Should callers have a quota?** One caller's token can fill the line, or keep every converter until the time limit, again and again. With too little memory, callers can also take every connection, so that no converter can dial in.
 
 ## Rules that always hold
 1. My document never goes through a converter that would lose a feature I called essential.
@@ -18,6 +13,11 @@
 6. A converter or a caller that hangs or vanishes doesn't hold up the others forever.
 
 ## Other rules
+- A feature that a converter doesn't declare preserved is lost.
+- The optional features that a caller names are a ranking: one that's listed earlier outweighs all those after it. Only then are fewer steps preferred.
+- Callers and converters each need a token from the operator. Traffic isn't encrypted.
+- A converter that joins during a caller's search may be passed over, so that caller can get a lossier chain, or `no-chain`.
+- Callers have no quota, since they're all the firm's own.
 - A caller waits for the best chain, and is never given a lossier one because that's free. A free converter stands in for a busy one if it can do the same step and keep the same features.
 - Callers are served in order of arrival. A later one goes ahead only on converters that no earlier one has set aside.
 - A waiting caller's chain is chosen again whenever a converter joins or leaves, and its job doesn't start until then. The callers take turns at this, in order of arrival. If there's another change meanwhile, those who have yet to choose go first. Until its turn, a caller sets aside converters only for its old chain.
