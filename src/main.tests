@@ -11,7 +11,7 @@ fn token_list(names: [Str]) -> Text { names.map(name => "{name}:{token(name)}").
 
 fn with_server(scenario: fn()) {
   callers = "CALLER_TOKENS={token_list(["ann", "bo", "cy"])}"
-  converters = "CONVERTER_TOKENS={token_list(["word", "print", "quick"])}"
+  converters = "CONVERTER_TOKENS={token_list(["word", "print", "quick", "scan", "plain"])}"
   scenarios.run(
     main,
     settings: ["--listen", "127.0.0.1:8090", "--time-limit", "2m", callers, converters],
@@ -159,6 +159,54 @@ test "every essential feature counts, and every loss is listed" {
     }
 
     expect receive("ann") == "done 0 lost=fonts,clauses\n<closed>"
+  })
+}
+
+// Takes an empty document through a job that has just begun, and returns what its caller is told.
+fn complete_empty_job(caller: Str, converters: [Str]) -> Text {
+  expect send(caller, "end 0\n") == ""
+  for name in converters {
+    job = copy receive(name).cut(' ').0
+    expect send(name, "{job} end 0\n") == ""
+  }
+
+  receive(caller)
+}
+
+test "a caller who names no optional features is told of every declared one that's lost" {
+  with_server(() => {
+    (optional, lost) =
+      each(("", "clauses,links"), ("optional=", "clauses,links"), ("optional=links", "links"))
+    offer("word", "accepts=docx produces=odt preserves=changes,clauses,links")
+    offer("print", "accepts=odt produces=pdf preserves=changes")
+    expect ask("ann", "from=docx to=pdf essential=changes {optional}") == office_chain
+    expect complete_empty_job("ann", ["word", "print"]) == "done 0 lost={lost}\n<closed>"
+    expect ask("bo", "from=docx to=docx\nend 0") == "chain docx\ndone 0 lost=\n<closed>"
+  })
+}
+
+test "a converter outside the chain declares features too, if it's there as the job starts" {
+  with_server(() => {
+    (is_there_at_start, is_there_at_end) = each((true, true), (true, false), (false, true))
+    scan = "accepts=tiff produces=txt preserves=stamps,annotations"
+    open_office()
+    if is_there_at_start { offer("scan", scan) }
+    expect ask("ann", "from=docx to=odt") == "chain docx word odt\n"
+    if not is_there_at_start { offer("scan", scan) }
+    if not is_there_at_end { close("scan") }
+
+    lost = if is_there_at_start { "annotations,stamps" } else { "" }
+    expect complete_empty_job("ann", ["word"]) == "done 0 lost={lost}\n<closed>"
+  })
+}
+
+test "the losses are a stand-in's, and not those of the converter that it stood in for" {
+  with_server(() => {
+    open_office()
+    offer("plain", "accepts=docx produces=odt preserves=changes")
+    expect ask("ann", "from=docx to=odt") == "chain docx word odt\n"
+    expect ask("bo", "from=docx to=odt essential=changes") == "chain docx plain odt\n"
+    expect complete_empty_job("bo", ["plain"]) == "done 0 lost=clauses,links\n<closed>"
   })
 }
 
