@@ -217,12 +217,13 @@ test "a shutdown starts no job, even on a converter that a dismissed caller had 
 }
 
 // The test's own record of who is connected. `running` has each job's workers, in its chain's
-// order.
+// order, and `watched` the features that its caller has to be told of if they're lost.
 data Office {
   relay: Relay = Relay { time_limit: forever },
   offers: Map<Peer, Frozen<Converter>> = Map(),
   requests: Map<JobId, Request> = Map(),
   running: Map<JobId, List<Peer>> = Map(),
+  watched: Map<JobId, List<Text>> = Map(),
 }
 
 // Has a waiting caller choose its chain, as its session would.
@@ -275,13 +276,20 @@ fn Office.check_new_jobs(edit self, edit tx: Tx) {
     request = copy @requests[job]
     expect score(crew.map(peer => @offers[peer]), request) == best_score(@offers.values(), request)
     @running[job] = crew
+    @watched[job] = if request.optional.is_empty() { @declared() } else { request.optional }
   }
+}
+
+fn Office.declared(self) -> List<Text> {
+  var features = @offers.values().flat_map(offered => offered.preserves.keys()).sorted()
+  features.dedup()
+  features
 }
 
 // Takes a document through its chain. Each converter adds its name, and drops what it would lose.
 fn Office.complete(edit self, edit tx: Tx, job: JobId) {
   request = copy @requests[job]
-  var text = document(job), features = request.essential + request.optional
+  var text = document(job), features = request.essential + @watched[job]
   var writer = Peer.caller(job)
   for reader in copy @running[job] + [Peer.caller(job)] {
     @relay.write(edit tx, writer, job, chunk(text))
@@ -301,7 +309,7 @@ fn Office.complete(edit self, edit tx: Tx, job: JobId) {
   expect @relay.next_message(edit tx, :caller(job)) == :output(chunk(text))
   expect @relay.next_message(edit tx, :caller(job)) is none
   expect request.essential.all(feature => features.has(feature))
-  lost = request.optional.filter(feature => not features.has(feature))
+  lost = @watched[job].filter(feature => not features.has(feature))
   expect @relay.farewell(:caller(job)) == :done(text.size, lost)
   @hang_up(edit tx, :caller(job))
 }

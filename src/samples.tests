@@ -29,12 +29,13 @@ fn draw(edit rng: Rng, choices: [Text], low: Int, high: Int) -> List<Text> {
   drawn
 }
 
+// It also preserves a feature of its own, so a list of losses shows who was counted as connected.
 pub fn draw_converter(edit rng: Rng, name: Str) -> Frozen<Converter> {
   Frozen.of(Converter {
     name,
     accepts: Set.of(draw(edit rng, formats, 1, 2)),
     produces: Set.of(draw(edit rng, formats, 1, 3)),
-    preserves: Set.of(draw(edit rng, features, 1, 4)),
+    preserves: Set.of(draw(edit rng, features, 1, 4) + ["{name}-marks"]),
   })
 }
 
