@@ -1,16 +1,16 @@
 # Notes
 
 ## Open questions
-- **What's lost, if the caller names no optional features?** The spec's caller sends only essential ones. The relay can't tell what a document has, so it lists only losses among those named as optional, and that caller always gets an empty list. It could instead list every feature that some converter has declared and the chain loses.
 - **How should a converter retire?** It has no way to say that a job is its last. If it leaves just after its `end`, the next caller in line may already have been given to it, and gets `dropped`. A new line in the protocol would avoid that.
 
 ## Rules that always hold
 1. My document never goes through a converter that would lose a feature I called essential.
 2. If the converters that are connected as my search begins can convert my document safely, I'm never told that there's no chain.
-3. I'm told of every optional feature that was lost, and of no other. None is given up needlessly, among those converters.
+3. If I name optional features, I'm told of every one that was lost, and of no other. None is given up needlessly, among those converters.
 4. Each converter gets exactly the bytes that the one before it produced, and I get exactly the last one's. Nobody else's bytes are mixed in.
 5. If a converter drops out, I'm never told that a partial document is finished.
 6. A converter or a caller that hangs or vanishes doesn't hold up the others forever.
+7. If I name no optional features, I'm told of every feature that was declared when my job started and that my job's converters lost, and of no other.
 
 ## Other rules
 - A feature that a converter doesn't declare preserved is lost.

@@ -51,6 +51,9 @@ Formats and features are names of your choosing: up to 64 of `a-z 0-9 - _ . + /`
 - **The output is a finished document only once the whole `done` line has arrived.** Discard it after an `error`, or if the connection ends first.
 - **Read while you send.** The relay holds little, so a large upload stalls if its output isn't read.
 - List the optional features with the most valued first. The relay keeps the first if it can, then the second, and so on. Of the chains that keep those, it takes a shortest.
+- If you name optional features, `lost` lists those of them that were lost, in your order.
+- If `optional` is left out or empty, `lost` lists each feature that one of your job's converters doesn't preserve, of all that were declared by the converters connected as it started. Each comes once, in byte order. The list is never cut short, so the line can be over 1 MB.
+- **A feature that no connected converter declares is reported only if you name it, and only the features that you name steer the choice of chain.**
 - A connection carries one document. You may send it without waiting for the replies.
 
 ### A converter
@@ -105,7 +108,7 @@ Who gets the document (src/relay.stet, src/line.stet and src/jobs.stet, with the
 - What a party writes is added to its own pipe. What it's given comes from the pipe of the party before it, with no byte lost, added or reordered. A pipe starts empty, and nothing else changes it while its job runs.
 
 When a document is finished:
-- A caller gets `done` only after it and every converter have sent `end` with the true total, and every byte has been passed on. Its size is the number of bytes that the caller was given, and its losses are exactly the optional features that one of the job's converters doesn't preserve.
+- A caller gets `done` only after it and every converter have sent `end` with the true total, and every byte has been passed on. Its size is the number of bytes that the caller was given, and its losses are exactly the optional features that one of the job's converters doesn't preserve. If it named none, they're exactly such features of all that were declared in the relay's list of converters as the job started, once each and in byte order.
 - If a converter is removed or gives up before it has answered a running job, the caller gets an error. An error is never replaced by `done`.
 
 At each connection (src/stream.stet and src/talk.stet):
@@ -126,4 +129,4 @@ The proofs stop at the text of the protocol, and don't say that a job ever start
 - That the relay's list of converters has all those that are connected, that the search runs again when they change, and that no free stand-in is missed. Drawn comings and goings are checked against trying every route.
 - That a closed connection is noticed and its peer removed, and that waiting tasks are woken. The tests include random dropouts among concurrent jobs, a dropout or a pause at every byte of an answer, and resets while a peer's bytes are held up.
 - Sign-in, the waiting line's order, that a converter counts as busy until it has answered, time limits and shutdown.
-- On the built program: a 600 MB document, 1,000 callers at once, a chain of 256 converters, and the CPU time of searches and of a long line among that many.
+- On the built program: a 600 MB document, 1,000 callers at once, a chain of 256 converters, a list of 16,384 losses, and the CPU time of searches and of a long line among 256 converters.

@@ -160,15 +160,53 @@ pub fn Chain.assign(edit self, index: Size, converter: Frozen<Converter>) {
   proof route.only_formats_lead(old @steps, @steps, @request.from, @request.to)
 }
 
-pub spec fn Chain.loses_exactly(self, lost: [Feature]) -> Bool {
-  every feature: Feature {
-    lost.has(feature) == (@request.optional.has(feature) and not keeps(@steps, feature))
+// A caller has to hear of a feature's loss if it named the feature as optional. If it named none,
+// it has to hear of any that one of `converters` declares.
+spec fn is_watched(feature: Feature, request: Request, converters: [Frozen<Converter>]) -> Bool {
+  if request.optional.is_empty() {
+    any converter in converters { converter.preserves.has(feature) }
+  } else {
+    request.optional.has(feature)
   }
 }
 
-// The optional features that the chain loses, in the caller's order.
-pub fn Chain.lost(self) -> List<Feature> {
-  claim @loses_exactly(result)
+spec fn is_in_byte_order(features: [Feature]) -> Bool {
+  every later in 0..features.size {
+    every earlier in 0..later { features[earlier] < features[later] }
+  }
+}
 
-  @request.optional.filter(feature => not @steps.all(step => step.converter.preserves.has(feature)))
+pub spec fn Chain.loses_exactly(self, lost: [Feature], converters: [Frozen<Converter>]) -> Bool {
+  (not @request.optional.is_empty() or is_in_byte_order(lost)) and every feature: Feature {
+    lost.has(feature) == (is_watched(feature, @request, converters) and not keeps(@steps, feature))
+  }
+}
+
+// The optional features that the chain loses, in the caller's order. If the caller named none, it's
+// those that it loses of all that `converters` declare.
+pub fn Chain.lost(self, converters: [Frozen<Converter>]) -> List<Feature> {
+  claim @loses_exactly(result, converters)
+
+  if @steps.is_empty() { return [] }
+  var lost = if @request.optional.is_empty() { declared_by(converters) } else { @request.optional }
+  lost.retain(feature => not @steps.all(step => step.converter.preserves.has(feature)))
+  lost
+}
+
+fn declared_by(converters: [Frozen<Converter>]) -> List<Feature> {
+  claim is_in_byte_order(result)
+  claim every feature: Feature {
+    result.has(feature) == any converter in converters { converter.preserves.has(feature) }
+  }
+
+  var declared = Set<Feature>()
+  for done, converter in converters {
+    invariant every feature: Feature {
+      declared.has(feature) == any earlier in converters[..done] { earlier.preserves.has(feature) }
+    }
+
+    declared.add_all(converter.preserves)
+  }
+
+  declared.keys().sorted()
 }

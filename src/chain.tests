@@ -1,5 +1,5 @@
 import random
-import ./model { best_score, score }
+import ./model { best_score, score, watched }
 import ./samples { converter, draw_converter, draw_request, names }
 
 // Returns the converters from docx to pdf, and the features that they lose.
@@ -17,7 +17,7 @@ fn to_pdf(essential: Str, optional: Str) -> (Text, Text)? {
   }
 
   chain = try choose(converters, request)
-  (chain.steps.map(step => step.converter.name).join(" "), chain.lost().join(" "))
+  (chain.steps.map(step => step.converter.name).join(" "), chain.lost(converters).join(" "))
 }
 
 test "an essential feature outweighs every optional one" {
@@ -32,6 +32,17 @@ test "an earlier optional feature outweighs all the later ones" {
 test "an optional feature that no chain keeps doesn't affect the choice" {
   expect to_pdf("", "clauses") == ("quick", "clauses")
   expect to_pdf("", "clauses changes") == ("word print", "clauses")
+}
+
+test "unnamed losses are listed once each, in byte order" {
+  converters = [
+    converter("quick", "docx", "pdf", "links"),
+    converter("word", "docx", "odt", "h2 h_1 links h10 ha"),
+    converter("scan", "tiff", "txt", "h/1 h2 h h.1 h-1 h+1"),
+  ]
+  request = Request { from: "docx", to: "pdf", essential: [], optional: [] }
+  expect choose(converters, request).map(chain => chain.lost(converters))
+    == names("h h+1 h-1 h.1 h/1 h10 h2 h_1 ha")
 }
 
 test "a feature that's listed as both is essential" { expect to_pdf("clauses", "clauses") is none }
@@ -62,9 +73,8 @@ test "for any request, the choice is as good as the best found by trying every r
     route = chosen.map(chain => chain.steps.map(step => step.converter))
     expect route.map(steps => score(steps, request)) == best_score(converters, request)
     if chosen is some(chain) {
-      expect chain.lost() == request.optional.filter(
-        feature => chain.steps.any(step => not step.converter.preserves.has(feature))
-      )
+      expect chain.lost(converters) == watched(converters, request)
+        .filter(feature => chain.steps.any(step => not step.converter.preserves.has(feature)))
     }
   }
 }

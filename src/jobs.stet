@@ -3,8 +3,14 @@ part of relay
 
 const answer_grace = 30s  // How long after a job's deadline its workers have to answer it.
 
-// `parties` has the caller and then the workers, by their positions in the transfer.
-type Job { transfer: Transfer, parties: List<Peer>, deadline: MonotonicTime }
+// `parties` has the caller and then the workers, by their positions in the transfer. `roster` is
+// the one that the job started under.
+type Job {
+  transfer: Transfer,
+  parties: List<Peer>,
+  roster: Frozen<Roster>,
+  deadline: MonotonicTime,
+}
   claim @parties.size == @transfer.pipes.size
 
 // `crew` has a free worker for each of the plan's steps. The job's chain names their converters,
@@ -21,6 +27,7 @@ fn Relay.start(edit self, edit tx: Tx, id: JobId, crew: [WorkerId]) {
 
   claim @jobs.get(id) is some(started)
     and follows_plan(started.transfer.chain, (old @line).at(id).chain)
+    and identical(started.roster.value, (old self).roster())
 
   // The caller is told the chain that really runs, and each worker its own step of it.
   claim before Relay.tell(relay, _, peer, notice) {
@@ -34,10 +41,11 @@ fn Relay.start(edit self, edit tx: Tx, id: JobId, crew: [WorkerId]) {
   }
 
   chain = Frozen.of(@staffed(@line.at(id).chain, crew))
+  roster = Frozen.of(@roster())
   deadline = Clock.monotonic() + @time_limit
   parties = [Peer.caller(id)] + crew.map(worker => Peer.worker(worker))
   @line.remove(id)
-  @jobs.put(id, Job { transfer: Transfer(chain), parties, deadline })
+  @jobs.put(id, Job { transfer: Transfer(chain), parties, roster, deadline })
   spec job = @jobs.at(id)
   @tell(edit tx, :caller(id), :chosen(chain))
 
@@ -219,7 +227,7 @@ pub fn Relay.next_message(edit self, edit tx: Tx, peer: Peer) -> Message? {
       peer == :caller(id)
         and (old @jobs).get(id) is some(job)
         and job.transfer.is_finished(size)
-        and job.transfer.chain.loses_exactly(lost)
+        and job.transfer.chain.loses_exactly(lost, job.roster.converters)
     }
   }
 
@@ -241,7 +249,7 @@ pub fn Relay.next_message(edit self, edit tx: Tx, peer: Peer) -> Message? {
   match piece {
     :chunk(chunk) => :output(chunk)
     :end(size) => {
-      lost = job.transfer.chain.lost()
+      lost = job.transfer.chain.lost(job.roster.converters)
       @end_job(edit tx, id, :done(size, lost))
       none
     }

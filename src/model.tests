@@ -16,6 +16,14 @@ pub fn best_score(converters: [Frozen<Converter>], request: Request) -> Score? {
     .min()
 }
 
+// The features whose loss the caller has to be told of, in the order that it's told.
+pub fn watched(converters: [Frozen<Converter>], request: Request) -> List<Feature> {
+  if not request.optional.is_empty() { return request.optional }
+  var features = converters.flat_map(offered => offered.preserves.keys()).sorted()
+  features.dedup()
+  features
+}
+
 // Lists every route that visits no format twice, as the converters along it.
 fn all_routes(
   converters: [Frozen<Converter>],

@@ -1,7 +1,7 @@
 // Plays random days in a relay's life, in which peers take turns in any order and some drop out.
 // Each converter adds its name to the document, so a finished one shows where it has been.
 import random
-import ./model { best_score, score }
+import ./model { best_score, score, watched }
 import ./samples { chunk, converter, draw_converter, draw_request }
 import ./terms { Request }
 
@@ -276,14 +276,8 @@ fn Office.check_new_jobs(edit self, edit tx: Tx) {
     request = copy @requests[job]
     expect score(crew.map(peer => @offers[peer]), request) == best_score(@offers.values(), request)
     @running[job] = crew
-    @watched[job] = if request.optional.is_empty() { @declared() } else { request.optional }
+    @watched[job] = watched(@offers.values(), request)
   }
-}
-
-fn Office.declared(self) -> List<Text> {
-  var features = @offers.values().flat_map(offered => offered.preserves.keys()).sorted()
-  features.dedup()
-  features
 }
 
 // Takes a document through its chain. Each converter adds its name, and drops what it would lose.

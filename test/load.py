@@ -135,6 +135,14 @@ def the_longest_chain_with_the_longest_lists():
     expect_done(convert(fields, [MEGABYTE]), [MEGABYTE], lost)
 
 
+def the_longest_list_of_losses():
+    for step in range(256):
+        offer(f"accepts={step} produces={step + 1} preserves={','.join(names(step))}")
+
+    lost = ",".join(sorted(name for step in range(256) for name in names(step)))
+    expect_done(convert("from=0 to=256", [MEGABYTE]), [MEGABYTE], lost)
+
+
 def a_pool_of_converters_that_know_many_formats():
     formats, features = ",".join(names("format")), ",".join(names("feature")[:20])
     for _ in range(100):
@@ -233,6 +241,7 @@ for check in [
     a_dropout_in_mid_stream,
     a_thousand_callers_at_once,
     the_longest_chain_with_the_longest_lists,
+    the_longest_list_of_losses,
 ]:
     run_against_new_relay(check)
 
