@@ -129,4 +129,4 @@ The proofs stop at the text of the protocol, and don't say that a job ever start
 - That the relay's list of converters has all those that are connected, that the search runs again when they change, and that no free stand-in is missed. Drawn comings and goings are checked against trying every route.
 - That a closed connection is noticed and its peer removed, and that waiting tasks are woken. The tests include random dropouts among concurrent jobs, a dropout or a pause at every byte of an answer, and resets while a peer's bytes are held up.
 - Sign-in, the waiting line's order, that a converter counts as busy until it has answered, time limits and shutdown.
-- On the built program: a 600 MB document, 1,000 callers at once, a chain of 256 converters, a list of 16,384 losses, and the CPU time of searches and of a long line among 256 converters.
+- On the built program: a 600 MB document, 1,000 callers at once, a chain of 256 converters, 240 lists of over 16,000 losses at once, and the CPU time of searches and of a long line among 256 converters.

@@ -249,7 +249,7 @@ pub fn Relay.next_message(edit self, edit tx: Tx, peer: Peer) -> Message? {
   match piece {
     :chunk(chunk) => :output(chunk)
     :end(size) => {
-      lost = job.transfer.chain.lost(job.roster.converters)
+      lost = Frozen.of(job.transfer.chain.lost(job.roster.converters))
       @end_job(edit tx, id, :done(size, lost))
       none
     }

@@ -304,7 +304,7 @@ fn Office.complete(edit self, edit tx: Tx, job: JobId) {
   expect @relay.next_message(edit tx, :caller(job)) is none
   expect request.essential.all(feature => features.has(feature))
   lost = @watched[job].filter(feature => not features.has(feature))
-  expect @relay.farewell(:caller(job)) == :done(text.size, lost)
+  expect @relay.farewell(:caller(job)) == :done(text.size, Frozen.of(lost))
   @hang_up(edit tx, :caller(job))
 }
 

@@ -48,13 +48,17 @@ pub fn handle_connection(edit connection: Connection, tokens: Tokens) {
   :valid(name) = auth_throttle.verify_token_text(connection.socket, token, known)
     else return refuse(edit connection, :denied)
   connection.send("welcome\n")
-  match role {
+
+  // A list of losses can be over 1 MB, so only its line is kept while the peer reads it.
+  last_line = wire.farewell_line(match role {
     :caller => serve_caller(edit connection, name)
     :converter => serve_converter(edit connection, name)
-  }
+  })
+
+  connection.send(last_line)
 }
 
-fn serve_converter(edit connection: Connection, name: Str) {
+fn serve_converter(edit connection: Connection, name: Str) -> Farewell {
   // The worker that's served is the one that was made for this converter's offer.
   claim before Relay.add_worker(_, _, converter) {
     any wire.parse_offer returned some(offer) { identical(offer, converter) }
@@ -64,20 +68,19 @@ fn serve_converter(edit connection: Connection, name: Str) {
     peer is :worker(id) and Relay.add_worker returned some(id)
   }
 
-  converter = wire.parse_offer(name, read_opening_line(edit connection))
-    else return refuse(edit connection, :bad_line)
+  converter =
+    wire.parse_offer(name, read_opening_line(edit connection)) else return :error(:bad_line)
   id = shared_state.change(Hub, (relay, tx) => relay.add_worker(edit tx, converter))
-    else return refuse(edit connection, :full)
+    else return :error(:full)
   presence = Presence { peer: :worker(id), name }
   Log.line("converter {name} joined")
 
   connection.send("ready\n")
   connection.idle_timeout = forever  // It may be silent between jobs, and while it works on one.
-  farewell = stream.exchange(edit connection, presence.peer)
-  connection.send(wire.farewell_line(farewell))
+  stream.exchange(edit connection, presence.peer)
 }
 
-fn serve_caller(edit connection: Connection, name: Str) {
+fn serve_caller(edit connection: Connection, name: Str) -> Farewell {
   // The job that's planned and served is the one that was made for this caller's request.
   claim before Relay.add_caller(_, request) { wire.parse_request returned some(request) }
   claim before plan(job, request, _) {
@@ -86,15 +89,14 @@ fn serve_caller(edit connection: Connection, name: Str) {
 
   claim before stream.exchange(_, peer) { peer is :caller(job) and Relay.add_caller returned job }
 
-  request = wire.parse_request(read_opening_line(edit connection))
-    else return refuse(edit connection, :bad_line)
+  request = wire.parse_request(read_opening_line(edit connection)) else return :error(:bad_line)
   job = shared_state.change(Hub, (relay, _) => relay.add_caller(request))
   presence = Presence { peer: :caller(job), name }
 
   wait_for_turn(edit connection, job, request)
   farewell = stream.exchange(edit connection, presence.peer)
   Log.line("job {Int(job)} for {name}: {summary(farewell)}")
-  connection.send(wire.farewell_line(farewell))
+  farewell
 }
 
 // The log leaves out a converter's reason for failing, which may quote the document.

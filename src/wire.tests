@@ -74,7 +74,7 @@ test "the longest lists of features are read and written whole" {
   list = features.join(",")
   expect parse_request("convert from=a to=b essential={list} optional={list}")
     == Request { from: "a", to: "b", essential: features, optional: features }
-  expect farewell_line(:done(5, features)) == "done 5 lost={list}\n"
+  expect farewell_line(:done(5, Frozen.of(features))) == "done 5 lost={list}\n"
 }
 
 test "a slip in a request is refused, so that it can't drop an essential feature" {

@@ -135,12 +135,32 @@ def the_longest_chain_with_the_longest_lists():
     expect_done(convert(fields, [MEGABYTE]), [MEGABYTE], lost)
 
 
+def features_of(numbers):
+    return ",".join(sorted(name for number in numbers for name in names(number)))
+
+
 def the_longest_list_of_losses():
     for step in range(256):
         offer(f"accepts={step} produces={step + 1} preserves={','.join(names(step))}")
 
-    lost = ",".join(sorted(name for step in range(256) for name in names(step)))
-    expect_done(convert("from=0 to=256", [MEGABYTE]), [MEGABYTE], lost)
+    expect_done(convert("from=0 to=256", [b"lease"]), [b"lease"], features_of(range(256)))
+
+
+def the_longest_lists_of_losses_all_at_once():
+    """240 converters answer together. Each loses all that the other 255 preserve."""
+    all_have_started = threading.Barrier(240)
+
+    def in_step(chunk):
+        all_have_started.wait()
+        return chunk
+
+    for number in range(256):
+        offer(f"accepts={number} produces=pdf preserves={','.join(names(number))}", in_step)
+
+    with ThreadPoolExecutor(240) as callers:
+        replies = callers.map(lambda own: convert(f"from={own} to=pdf", [b"a"]), range(240))
+    for own, reply in enumerate(replies):
+        expect_done(reply, [b"a"], features_of(set(range(256)) - {own}))
 
 
 def a_pool_of_converters_that_know_many_formats():
@@ -210,13 +230,13 @@ def cpu_of_ended_relays():
     return times.children_user + times.children_system
 
 
-def run_against_new_relay(check, *args, max_cpu_seconds=math.inf):
+def run_against_new_relay(check, *args, megabytes=1024, max_cpu_seconds=math.inf):
     name = " ".join([check.__name__, *map(str, args)])
     cpu_before = cpu_of_ended_relays()
     variables = {f"{role.upper()}_TOKENS": f"{role}:{token}" for role, token in TOKENS.items()}
     relay = subprocess.Popen(
         [os.environ["PROGRAM"], "--listen", f"127.0.0.1:{PORT}"],
-        env={**os.environ, **variables, "STET_MEMORY": str(1 << 30)},
+        env={**os.environ, **variables, "STET_MEMORY": str(megabytes << 20)},
         stdout=subprocess.PIPE,
     )
     try:
@@ -245,6 +265,7 @@ for check in [
 ]:
     run_against_new_relay(check)
 
+run_against_new_relay(the_longest_lists_of_losses_all_at_once, megabytes=512)
 run_against_new_relay(a_pool_of_converters_that_know_many_formats, max_cpu_seconds=10)
 for shape in itertools.product([1, 16, 255], [True, False]):
     run_against_new_relay(searches_of_the_largest_roster, *shape, max_cpu_seconds=10)
