@@ -11,7 +11,7 @@ fn token_list(names: [Str]) -> Text { names.map(name => "{name}:{token(name)}").
 
 fn with_server(scenario: fn()) {
   callers = "CALLER_TOKENS={token_list(["ann", "bo", "cy"])}"
-  converters = "CONVERTER_TOKENS={token_list(["word", "print", "quick", "scan", "plain"])}"
+  converters = "CONVERTER_TOKENS={token_list(["word", "print", "quick", "scan", "plain", "twin"])}"
   scenarios.run(
     main,
     settings: ["--listen", "127.0.0.1:8090", "--time-limit", "2m", callers, converters],
@@ -79,6 +79,7 @@ const full = "error full the relay has no room, so try later\n<closed>"
 const silent = "error silent nothing arrived from you for too long\n<closed>"
 const too_slow = "error too-slow the job ran out of time\n<closed>"
 const stopping = "error stopping the relay is shutting down\n<closed>"
+const retired = "retired\n<closed>"
 
 fn dropped(name: Str) -> Text { "error dropped {name} left before it had finished\n<closed>" }
 
@@ -735,6 +736,59 @@ test "a caller that has stopped reading loses its job after a minute" {
     _ = send("print", "{job} {flood()}")
     wait(62s)
     expect receive("print") == "{job} cancel\n"
+  })
+}
+
+test "an idle converter retires at once, and others with its token stay" {
+  with_server(() => {
+    for name in ["word", "word#2"] { offer(name, "accepts=docx produces=odt") }
+    expect send("word", "retire\n") == retired
+    expect ask("ann", "from=docx to=odt") == "chain docx word odt\n"
+    expect complete_empty_job("ann", ["word#2"]) == "done 0 lost=\n<closed>"
+
+    expect send("word#2", "retire\nretire\n") == retired
+    expect ask("bo", "from=docx to=odt") == no_chain
+  })
+}
+
+test "a retiring converter finishes its job, and the next caller waits for another" {
+  with_server(() => {
+    for name in ["word", "twin"] { offer(name, "accepts=docx produces=odt") }
+    expect ask("ann", "from=docx to=odt\nend 0") == "chain docx word odt\n"
+    expect ask("bo", "from=docx to=odt") == "chain docx twin odt\n"
+    expect ask("cy", "from=docx to=odt") == ""
+
+    expect receive("word") == "3 convert docx odt\n3 end 0\n"
+    expect send("word", "3 data 3\nan retire\nretire\n") == ""
+    expect send("word", "3 data 3\nodt3 end 6\n") == retired
+    expect receive("ann") == "data 3\nan data 3\nodtdone 6 lost=\n<closed>"
+    expect receive("cy") == ""
+
+    expect send("twin", "4 fail\n") == "4 convert docx odt\n5 convert docx odt\n"
+    expect receive("cy") == "chain docx twin odt\n"
+  })
+}
+
+test "a retiring converter that leaves before its end has dropped out" {
+  with_server(() => {
+    open_office()
+    job = begin_job("ann")
+    expect send("word", "retire\n") == ""
+    close("word")
+    expect receive("ann") == dropped("word")
+    expect receive("print") == "{job} cancel\n"
+  })
+}
+
+test "a retiring converter may give up, and has to answer even a canceled job" {
+  with_server(() => {
+    open_office()
+    job = begin_job("ann")
+    expect send("word", "retire\n{job} fail bad zip\n") == retired
+    expect receive("ann") == "error failed word bad zip\n<closed>"
+    expect send("print", "retire\n") == "{job} cancel\n"
+    expect send("print", "1 fail\n") == ""
+    expect send("print", "{job} {each("fail", "end 0")}\n") == retired
   })
 }
 
