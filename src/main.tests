@@ -544,10 +544,7 @@ test "callers that arrive at once take turns, and each gets its own document bac
     replies = simulate(
       only: [],
       () => tasks.all(
-        () => tasks.map(["ann", "bo", "cy"], name => {
-          request = "caller {token(name)}\nconvert from=docx to=odt\ndata 1\n{name[..1]}end 1\n"
-          write_bytes_until(name, request, 30s, _ => false).bytes().utf8_lossy()
-        }),
+        () => tasks.map(["ann", "bo", "cy"], name => convert_initial(name)),
         () => echo_jobs("word", 3),
       ).0,
     )
@@ -555,6 +552,12 @@ test "callers that arrive at once take turns, and each gets its own document bac
       document => "welcome\nchain docx word odt\ndata 1\n{document}done 1 lost=\n"
     )
   })
+}
+
+// Plays a caller whose document is its name's first letter, and returns all that it's told.
+fn convert_initial(name: Str) -> Text {
+  request = "caller {token(name)}\nconvert from=docx to=odt\ndata 1\n{name[..1]}end 1\n"
+  write_bytes_until(name, request, 30s, _ => false).bytes().utf8_lossy()
 }
 
 // Plays a converter that answers each job with the job's own frames.
@@ -790,6 +793,69 @@ test "a retiring converter may give up, and has to answer even a canceled job" {
     expect send("print", "1 fail\n") == ""
     expect send("print", "{job} {each("fail", "end 0")}\n") == retired
   })
+}
+
+test "wherever a converter retires in a job, that job is finished and no other counts on it" {
+  with_server(() => {
+    (leaver, at, has_other_way) = (each("word", "print"), each(0..3), each(true, false))
+    open_office()
+    if has_other_way {
+      offer("quick", "accepts=docx produces=pdf preserves=changes")
+    }
+
+    job = begin_job("ann")
+    expect ask("bo") == ""
+
+    _ = send("ann", "end 0\n")
+    for name in ["word", "print"] {
+      _ = receive(name)
+      for index, frame in ["data 7\nretire\n", "data 1\n.", "end 8\n"] {
+        if name == leaver and index == at {
+          expect send(name, "retire\n") == ""
+          expect receive("bo") == if has_other_way { "chain docx quick pdf\n" } else { no_chain }
+        }
+
+        expect send(name, "{job} {frame}")
+          == if name == leaver and index == 2 { retired } else { "" }
+      }
+    }
+
+    expect receive("ann") == "data 7\nretire\ndata 1\n.done 8 lost=clauses\n<closed>"
+  })
+}
+
+test "callers that arrive just as a converter retires all get their documents" {
+  with_server(() => {
+    for name in ["word", "twin"] { offer(name, "accepts=docx produces=odt") }
+    delay = each(0s, 1ms, 20ms)
+    (replies, jobs, _) = simulate(
+      only: [],
+      () => tasks.all(
+        () => tasks.map(["ann", "bo", "cy"], name => convert_initial(name)),
+        () => {
+          wait(delay)
+          echo_until_quiet("word", "retire\n")
+        },
+        () => echo_until_quiet("twin", ""),
+      ),
+    )
+    for index, document in ["a", "b", "c"] {
+      expect replies[index].ends_with(" odt\ndata 1\n{document}done 1 lost=\n")
+    }
+
+    expect jobs is (0 | 1, "retired\n")
+  })
+}
+
+// Like echo_jobs, after it has sent `opening`. Returns the number of jobs, and what followed them.
+fn echo_until_quiet(connection: Str, opening: Str) -> (Int, Text) {
+  var answer: Text = opening, jobs = 0
+  loop {
+    reply = write_bytes_until(connection, answer, 10s, job => job.bytes().ends_with(" end 1\n"))
+    text = reply.bytes().utf8_lossy()
+    answer = text.cut_text(" convert docx odt\n").1 else return (jobs, text)
+    jobs += 1
+  }
 }
 
 test "the log says what happened, and has no token or text from a document" {
