@@ -1,7 +1,7 @@
 # Notes
 
 ## Open questions
-- **How should a converter retire?** It has no way to say that a job is its last. If it leaves just after its `end`, the next caller in line may already have been given to it, and gets `dropped`. A new line in the protocol would avoid that.
+None.
 
 ## Rules that always hold
 1. My document never goes through a converter that would lose a feature I called essential.
@@ -11,6 +11,7 @@
 5. If a converter drops out, I'm never told that a partial document is finished.
 6. A converter or a caller that hangs or vanishes doesn't hold up the others forever.
 7. If I name no optional features, I'm told of every feature that was declared when my job started and that my job's converters lost, and of no other.
+8. Once the relay has read a converter's `retire`, it gives it no new job, and retiring never spoils the job that it has.
 
 ## Other rules
 - A feature that a converter doesn't declare preserved is lost.
@@ -20,9 +21,10 @@
 - Callers have no quota, since they're all the firm's own.
 - A caller waits for the best chain, and is never given a lossier one because that's free. A free converter stands in for a busy one if it can do the same step and keep the same features.
 - Callers are served in order of arrival. A later one goes ahead only on converters that no earlier one has set aside.
-- A waiting caller's chain is chosen again whenever a converter joins or leaves, and its job doesn't start until then. The callers take turns at this, in order of arrival. If there's another change meanwhile, those who have yet to choose go first. Until its turn, a caller sets aside converters only for its old chain.
+- A waiting caller's chain is chosen again whenever a converter joins, leaves or sends `retire`, and its job doesn't start until then. The callers take turns at this, in order of arrival. If there's another change meanwhile, those who have yet to choose go first. Until its turn, a caller sets aside converters only for its old chain.
 - A running job is never retried, since the relay keeps no copy of the document.
 - A converter that closes its connection after its own `end` doesn't affect the job. A reset is a dropout, unless the relay had already read that `end`.
+- A converter that's retiring declares no features for the jobs that start meanwhile, but still counts toward the limits on connections.
 - While a peer's bytes are held up, its reset is noticed at once, but a plain close only once they've been read.
 - A converter may be silent for as long as it likes between jobs. One that hasn't answered a job 30 seconds after its time limit is dismissed with `too-slow`.
 - A caller that reads none of its output for a minute is disconnected. While memory is low, it may pause for only 2 seconds in a very long `done` line. One that closes its connection after its `end` is only noticed when there's output to send it, since it may have closed just its sending side. A reset cancels its job at once.

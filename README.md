@@ -74,6 +74,8 @@ Formats and features are names of your choosing: up to 64 of `a-z 0-9 - _ . + /`
 - A connection does one job at a time, and each line begins with the job's number. Connect again to do more at once, or to make another offer.
 - Output may begin at any time, but its `end` has to follow the input's.
 - Answer every job with `7 end TOTAL` or `7 fail REASON`, even after `7 cancel`. You get no other job until you do. After that, the relay ignores your frames for that job, and you should skip any of its own that are still on their way.
+- To leave without failing anyone's job, send the line `retire`, with no job number, wherever a line may begin after `ready`. Once the relay has read it, you get no new job, and waiting callers choose again without you. A repeat is ignored.
+- After `retire`, still answer the job that you were given, even if its `convert` line comes later. When you have none to answer, the relay sends `retired` and closes that connection. Others with your token aren't affected.
 
 ### Errors
 
@@ -111,6 +113,10 @@ When a document is finished:
 - A caller gets `done` only after it and every converter have sent `end` with the true total, and every byte has been passed on. Its size is the number of bytes that the caller was given, and its losses are exactly the optional features that one of the job's converters doesn't preserve. If it named none, they're exactly such features of all that were declared in the relay's list of converters as the job started, once each and in byte order.
 - If a converter is removed or gives up before it has answered a running job, the caller gets an error. An error is never replaced by `done`.
 
+When a converter retires:
+- Once its `retire` has been handed to the relay, it's given no new job. It's removed, with `retired` as its farewell, at once if it's idle, or else when its answer to its job is accepted.
+- A `retire` changes no running job, and no other connection's duty or messages. It comes only from a line on that converter's own connection that was parsed as `retire`.
+
 At each connection (src/stream.stet and src/talk.stet):
 - The bytes of a `data` frame are handed to the relay once, unchanged and in order, as that connection's own and for the job that the frame was parsed as naming. A document ends only on a line that was parsed as `end`.
 - The relay's messages for a peer are encoded and sent on its connection, each before the next is taken, and all that were taken before its farewell. `wire.farewell_line` makes a `done` line only from that peer's own farewell, and an error's line always begins with `error`.
@@ -125,8 +131,8 @@ Either would end just that connection.
 ### Only tested
 
 The proofs stop at the text of the protocol, and don't say that a job ever starts or ends.
-- Parsing requests, offers and frames, and the text that `wire.encode` and a `done` line's list of losses become. The tests draw requests and offers, and documents that look like the protocol in any framing.
-- That the relay's list of converters has all those that are connected, that the search runs again when they change, and that no free stand-in is missed. Drawn comings and goings are checked against trying every route.
+- Parsing requests, offers and frames, acting on every `retire` line, and the text that `wire.encode` and a `done` line's list of losses become. The tests draw requests and offers, and documents that look like the protocol in any framing.
+- That the relay's list of converters has just those that are connected and not retiring, that the search runs again when they change, and that no free stand-in is missed. Drawn comings and goings are checked against trying every route.
 - That a closed connection is noticed and its peer removed, and that waiting tasks are woken. The tests include random dropouts among concurrent jobs, a dropout or a pause at every byte of an answer, and resets while a peer's bytes are held up.
 - Sign-in, the waiting line's order, that a converter counts as busy until it has answered, time limits and shutdown.
 - On the built program: a 600 MB document, 1,000 callers at once, a chain of 256 converters, 240 lists of over 16,000 losses at once, and the CPU time of searches and of a long line among 256 converters.

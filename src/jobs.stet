@@ -126,6 +126,10 @@ pub fn Relay.finish(edit self, edit tx: Tx, peer: Peer, id: JobId, size: Int) {
     leaves_documents_alone(old self, self)
   }
 
+  claim retires_on_answer(old self, self, peer, id)
+    or ((old self).position(peer, id) is some(at)
+      and not (old @jobs).at(id).transfer.may_close(at, size))
+
   if @position(peer, id) is some(at) {
     @jobs.at_to_edit(id).transfer.close(at, size) catch fault {
       return @dismiss(edit tx, peer, :bad_end(fault))
@@ -144,6 +148,8 @@ pub fn Relay.give_up(edit self, edit tx: Tx, peer: Peer, id: JobId, reason: Str)
     @farewell_to(id) is some(:error(_))
   }
 
+  claim retires_on_answer(old self, self, peer, id)
+
   worker = @worker_on_duty(peer, id) else return
   problem = Problem.failed(@workers.at(worker).converter.name, reason)
   @release(edit tx, peer, id)
@@ -158,8 +164,10 @@ fn Relay.worker_on_duty(self, peer: Peer, id: JobId) -> WorkerId? {
 
 fn Relay.release(edit self, edit tx: Tx, peer: Peer, id: JobId) {
   claim ends_no_job(old self, self)
+  claim retires_on_answer(old self, self, peer, id)
 
   worker = @worker_on_duty(peer, id) else return
+  if @workers.at(worker).is_retiring { return @let_go(edit tx, worker, :retired) }
   @workers.at_to_edit(worker).duty = none
   @dispatch(edit tx)
 }
@@ -185,6 +193,8 @@ fn Relay.end_job(edit self, edit tx: Tx, id: JobId, farewell: Farewell) {
   claim every other: JobId {
     other == id or @farewell_to(other) == (old self).farewell_to(other)
   }
+
+  claim every worker: WorkerId { @has_retired(worker) == (old self).has_retired(worker) }
 
   parties = copy @jobs.get(id)?.parties else []
   @line.remove(id)

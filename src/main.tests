@@ -795,6 +795,27 @@ test "a retiring converter may give up, and has to answer even a canceled job" {
   })
 }
 
+test "a retiring converter that never answers is dismissed like any other" {
+  with_server(() => {
+    open_office()
+    job = begin_job("ann")
+    expect send("word", "retire\n") == ""
+    wait(151s)
+    expect receive("word") == "{job} cancel\n{too_slow}"
+  })
+}
+
+test "only a converter that's ready may retire, and with no other word on the line" {
+  with_server(() => {
+    open_office()
+    job = begin_job("ann")
+    _ = send("twin", "converter {token("twin")}\n")
+    (name, line) =
+      each(("ann", "retire"), ("twin", "retire"), ("word", "{job} retire"), ("word", "retire now"))
+    expect send(name, "{line}\n") == bad_line
+  })
+}
+
 test "wherever a converter retires in a job, that job is finished and no other counts on it" {
   with_server(() => {
     (leaver, at, has_other_way) = (each("word", "print"), each(0..3), each(true, false))

@@ -20,7 +20,7 @@ pub type Message =
   | cancel(JobId)
 
 // The last thing that a peer is told. Only `:done` means that a document is finished.
-pub type Farewell = done(size: Int, lost: Frozen<List<Feature>>) | error(Problem)
+pub type Farewell = done(size: Int, lost: Frozen<List<Feature>>) | retired | error(Problem)
 
 pub type Problem =
   | denied

@@ -26,7 +26,7 @@ pub fn Peer.notify(self) -> tasks.Notify {
   }
 }
 
-data Worker { converter: Frozen<Converter>, duty: Duty? = none }
+data Worker { converter: Frozen<Converter>, duty: Duty? = none, is_retiring: Bool = false }
 
 // A job that a worker has yet to answer. If the job is canceled, the worker still has to answer it
 // before it gets another.
@@ -44,7 +44,7 @@ pub type Relay {
   jobs: Table<JobId, Job> = Table(),
   outboxes: Table<Peer, Outbox> = Table(),
   last_id: Int = 0,
-  roster_version: Int = 0,  // Counts the times that a worker has joined or left.
+  roster_version: Int = 0,  // Counts the times that a worker has joined, left or begun to retire.
 }
   // The next id is never one that's in use.
   claim every peer: Peer {
@@ -81,6 +81,12 @@ pub type Relay {
         and if @jobs.has(duty.job) { @plays(:worker(id), duty.job, duty.at) } else { true }
     }
   }
+
+  // A worker that's retiring stays only to answer the job that it has, and never gets another.
+  claim every id: WorkerId {
+    if @workers.get(id) is some(worker) and worker.is_retiring { worker.duty is not none }
+  }
+  claim every method { honors_retirements(old self, self) }
 
   // No job runs twice, and a caller's farewell is final.
   claim every method { only_advances(old self, self) }
@@ -135,11 +141,15 @@ pub fn Relay.add_caller(edit self, request: Request) -> JobId {
   id
 }
 
-// What each worker has offered, whether it's busy or not, in the order that they joined.
+// What each worker has offered, whether it's busy or not, in the order that they joined. One that's
+// retiring counts as having left.
 pub data Roster { converters: List<Frozen<Converter>>, version: Int }
 
 pub fn Relay.roster(self) -> Roster {
-  converters = @workers.keys().sorted().map(id => @workers.at(id).converter)
+  converters = @workers
+    .keys_where((_, worker) => not worker.is_retiring)
+    .sorted()
+    .map(id => @workers.at(id).converter)
   Roster { converters, version: @roster_version }
 }
 
@@ -161,6 +171,25 @@ pub fn Relay.dismiss(edit self, edit tx: Tx, peer: Peer, problem: Problem) {
   }
 
   @dispatch(edit tx)
+}
+
+// The worker wants no more jobs. It's let go as soon as it has none to answer.
+pub fn Relay.retire(edit self, edit tx: Tx, id: WorkerId) {
+  claim if (old self).is_free(id) { @has_retired(id) }
+  claim if (old @workers).get(id) is some(was) and was.duty is not none {
+    identical(@workers.get(id), some(Worker { ..was, is_retiring: true }))
+  }
+
+  claim touches_only(old self, self, id)
+
+  if not @workers.has(id) or @workers.at(id).is_retiring { return }
+  if @workers.at(id).duty is none {
+    @let_go(edit tx, id, :retired)
+  } else {
+    @workers.at_to_edit(id).is_retiring = true
+  }
+
+  @announce_new_roster(edit tx)
 }
 
 // Forgets a peer whose connection has ended. It's safe to repeat.
@@ -187,13 +216,18 @@ fn Relay.dismiss_worker(edit self, edit tx: Tx, id: WorkerId, problem: Problem) 
   claim drops_out(old self, self, :worker(id))
 
   worker = copy @workers.at(id)
-  @workers.remove(id)
-  @outboxes.at_to_edit(:worker(id)).farewell = :error(problem)
-  tx.wake_all(Peer.worker(id).notify())
+  @let_go(edit tx, id, :error(problem))
   @announce_new_roster(edit tx)
   if worker.duty is some(duty) {
     @fail_job(edit tx, duty.job, :dropped(worker.converter.name))
   }
+}
+
+// Every worker gets its farewell here.
+fn Relay.let_go(edit self, edit tx: Tx, id: WorkerId, farewell: Farewell) {
+  @workers.remove(id)
+  @outboxes.at_to_edit(:worker(id)).farewell = farewell
+  tx.wake_all(Peer.worker(id).notify())
 }
 
 fn Relay.tell(edit self, edit tx: Tx, peer: Peer, notice: Notice) {

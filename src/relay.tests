@@ -221,9 +221,14 @@ test "a shutdown starts no job, even on a converter that a dismissed caller had 
 data Office {
   relay: Relay = Relay { time_limit: forever },
   offers: Map<Peer, Frozen<Converter>> = Map(),
+  retiring: Set<Peer> = Set(),
   requests: Map<JobId, Request> = Map(),
   running: Map<JobId, List<Peer>> = Map(),
   watched: Map<JobId, List<Text>> = Map(),
+}
+
+fn Office.available(self) -> List<Frozen<Converter>> {
+  @offers.keys().filter(peer => not @retiring.has(peer)).map(peer => @offers[peer])
 }
 
 // Has a waiting caller choose its chain, as its session would.
@@ -233,7 +238,7 @@ fn Office.plan(edit self, edit tx: Tx, job: JobId) {
   if chain.choose(roster.converters, @requests[job]) is some(chosen) {
     @relay.submit(edit tx, job, Frozen.of(chosen), roster.version)
   } else {
-    expect best_score(@offers.values(), @requests[job]) is none
+    expect best_score(@available(), @requests[job]) is none
     @hang_up(edit tx, :caller(job))
   }
 
@@ -259,6 +264,19 @@ fn Office.hang_up(edit self, edit tx: Tx, peer: Peer) {
   @check_new_jobs(edit tx)
 }
 
+fn Office.retire(edit self, edit tx: Tx, id: WorkerId) {
+  @relay.retire(edit tx, id)
+  @retiring.add(:worker(id))
+  @check_retirement(edit tx, :worker(id))
+}
+
+// A worker is told `retired` just when it has asked to retire and has no job to answer.
+fn Office.check_retirement(edit self, edit tx: Tx, peer: Peer) {
+  is_due = @retiring.has(peer) and @idle_workers().has(peer)
+  expect @relay.farewell(peer) == if is_due { :retired } else { none }
+  if is_due { @hang_up(edit tx, peer) }
+}
+
 // Each job that has just started has the best chain among the converters that are connected now.
 fn Office.check_new_jobs(edit self, edit tx: Tx) {
   for job in @requests.keys() {
@@ -270,13 +288,14 @@ fn Office.check_new_jobs(edit self, edit tx: Tx) {
         else panic("the chain names a converter that isn't connected")
       expect @relay.next_message(edit tx, worker) == :convert(job, step)
       expect @running.all((_, others) => not others.has(worker))
+      expect not @retiring.has(worker)
       crew.push(worker)
     }
 
     request = copy @requests[job]
-    expect score(crew.map(peer => @offers[peer]), request) == best_score(@offers.values(), request)
+    expect score(crew.map(peer => @offers[peer]), request) == best_score(@available(), request)
     @running[job] = crew
-    @watched[job] = watched(@offers.values(), request)
+    @watched[job] = watched(@available(), request)
   }
 }
 
@@ -290,6 +309,7 @@ fn Office.complete(edit self, edit tx: Tx, job: JobId) {
     @relay.finish(edit tx, writer, job, text.size)
     @running[job].retain(peer => peer != writer)
     @check_new_jobs(edit tx)
+    @check_retirement(edit tx, writer)
     expect @relay.farewell(:caller(job)) is none
     if reader is :caller(_) { break }
 
@@ -311,7 +331,7 @@ fn Office.complete(edit self, edit tx: Tx, job: JobId) {
 test "as converters come and go, each job gets the best chain and its true losses" (seed: u64) {
   var rng = random.new(seed), office = Office {}, tx = Tx.for_test()
   for turn in 0..300 {
-    match rng.below(8) {
+    match rng.below(9) {
       0 if office.offers.size < 7 => office.hire(edit tx, draw_converter(edit rng, "c{turn}"))
       1 => if rng.choice(office.idle_workers()) is some(peer) { office.hang_up(edit tx, peer) }
       2 | 3 => {
@@ -319,6 +339,9 @@ test "as converters come and go, each job gets the best chain and its true losse
         office.requests[office.relay.add_caller(request)] = request
       }
       4 => if rng.choice(office.running.keys()) is some(job) { office.complete(edit tx, job) }
+      5 if rng.below(3) == 0 => if rng.choice(office.offers.keys()) is some(:worker(id)) {
+        office.retire(edit tx, id)
+      }
       else => if rng.choice(office.requests.keys()) is some(job) { office.plan(edit tx, job) }
     }
   }

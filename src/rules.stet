@@ -140,6 +140,37 @@ spec fn drops_out(before: Relay, after: Relay, peer: Peer) -> Bool {
       and name == worker.converter.name)
 }
 
+// A worker that was retiring has either gone, or is still retiring with the same duty.
+spec fn honors_retirements(before: Relay, after: Relay) -> Bool {
+  every id: WorkerId {
+    if before.workers.get(id) is some(was) and was.is_retiring and after.workers.has(id) {
+      identical(after.workers.get(id), some(was))
+    }
+  }
+}
+
+spec fn Relay.has_retired(self, id: WorkerId) -> Bool {
+  not @workers.has(id) and @outboxes.get(:worker(id))?.farewell is some(:retired)
+}
+
+// If the peer was a retiring worker that had yet to answer this job, it has now retired.
+spec fn retires_on_answer(before: Relay, after: Relay, peer: Peer, job: JobId) -> Bool {
+  :worker(id) = peer else return true
+  worker = before.workers.get(id) else return true
+  not worker.is_retiring or worker.duty?.job != job or after.has_retired(id)
+}
+
+// Every job, and every peer but this worker, is just as it was.
+spec fn touches_only(before: Relay, after: Relay, id: WorkerId) -> Bool {
+  identical(after.jobs, before.jobs)
+    and (every other: WorkerId {
+      other == id or identical(after.workers.get(other), before.workers.get(other))
+    })
+    and every peer: Peer {
+      peer == :worker(id) or identical(after.outboxes.get(peer), before.outboxes.get(peer))
+    }
+}
+
 // The workers and callers that had already joined have the same offers and requests.
 spec fn keeps_terms(before: Relay, after: Relay) -> Bool {
   (every id: WorkerId {

@@ -90,6 +90,8 @@ fn read_frames(edit connection: Connection, peer: Peer) {
     writer == peer and has_just_sent(peer, id, :end(size))
   }
 
+  claim before Relay.retire(_, _, id) { peer == :worker(id) and last wire.is_retire returned true }
+
   // Each frame's bytes are read before the next line is, so they can't be taken for one.
   claim before Connection.read_line_or(_, _, _, _) {
     read_data.calls.size
@@ -102,6 +104,11 @@ fn read_frames(edit connection: Connection, peer: Peer) {
       peer.notify(),
       () => farewell_of(peer) is not none,
     ) else return
+    if peer is :worker(id) and wire.is_retire(line) {
+      shared_state.change(Hub, (relay, tx) => relay.retire(edit tx, id))
+      continue
+    }
+
     parsed = match peer {
       :caller(job) => wire.parse_frame(line).map(frame => (job, frame))
       :worker(_) => wire.parse_converter_frame(line)

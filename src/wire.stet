@@ -97,6 +97,9 @@ pub fn parse_converter_frame(line: [u8]) -> (JobId, Frame)? {
   (job, try parse_frame(frame))
 }
 
+// This is the one line from a converter that names no job.
+pub fn is_retire(line: [u8]) -> Bool { line.trim() == "retire" }
+
 fn parse_number(digits: [u8]) -> Size? { Size.of(try digits.parse_digits(10)) }
 
 // A reason is shown to the caller, where a control character could pass for the start of a line.
@@ -126,11 +129,13 @@ pub fn encode(message: Message) -> List<u8> {
 pub fn farewell_line(farewell: Farewell) -> Text {
   claim match farewell {
     :done(size, _) => result.starts_with("done {size} lost=")
+    :retired => result == "retired\n"
     :error(_) => result.starts_with("error ")
   }
 
   match farewell {
     :done(size, lost) => "done {size} lost={lost.join(",")}\n"
+    :retired => "retired\n"
     :error(problem) => "error {explain(problem)}\n"
   }
 }
