@@ -29,6 +29,8 @@ RELAY_TOKEN=demo-token-for-ann examples/client.py 127.0.0.1:7070 convert tmp/lea
   from=txt to=md essential=clauses optional=case
 ```
 
+To take one of those converters down, send it SIGTERM. It retires, finishes any job, and exits with 0. To upgrade it, start the new one first.
+
 ## The protocol
 
 Lines end with LF. A document is any number of `data SIZE` lines, each followed by exactly SIZE bytes, and then `end TOTAL`. The relay may split the bytes into different frames. Below, `>` is sent to the relay and `<` comes from it.
@@ -135,4 +137,4 @@ The proofs stop at the text of the protocol, and don't say that a job ever start
 - That the relay's list of converters has just those that are connected and not retiring, that the search runs again when they change, and that no free stand-in is missed. Drawn comings and goings are checked against trying every route.
 - That a closed connection is noticed and its peer removed, and that waiting tasks are woken. The tests include random dropouts among concurrent jobs, a dropout or a pause at every byte of an answer, and resets while a peer's bytes are held up.
 - Sign-in, the waiting line's order, that a converter counts as busy until it has answered, time limits and shutdown.
-- On the built program: a 600 MB document, 1,000 callers at once, a chain of 256 converters, 240 lists of over 16,000 losses at once, and the CPU time of searches and of a long line among 256 converters.
+- On the built program: a 600 MB document, 1,000 callers at once, a chain of 256 converters, 240 lists of over 16,000 losses at once, and the CPU time of searches and of a long line among 256 converters. The example converter gets SIGTERM at each stage of a job.

@@ -3,9 +3,12 @@
 
   client.py HOST:PORT convert INPUT OUTPUT FIELD...
   client.py HOST:PORT offer SHELL_COMMAND FIELD...
+
+The converter retires on SIGTERM: it finishes any job, and then exits with 0.
 """
 import contextlib
 import os
+import signal
 import socket
 import subprocess
 import sys
@@ -22,15 +25,20 @@ def read_words(incoming):
     return line.split()
 
 
-def connect(address, role, opening):
-    """Signs in and sends the opening line. Returns the socket and a reader for it."""
+def dial(address):
     host, port = address.rsplit(":", 1)
     relay = socket.create_connection((host, int(port)))
+    relay.setsockopt(socket.IPPROTO_TCP, socket.TCP_NODELAY, 1)
+    return relay
+
+
+def sign_in(relay, role, opening):
+    """Signs in and sends the opening line. Returns a reader for the socket."""
     relay.sendall(f"{role} {os.environ['RELAY_TOKEN']}\n{' '.join(opening)}\n".encode())
     incoming = relay.makefile("rb")
     read_words(incoming)
     print(*read_words(incoming), flush=True)
-    return relay, incoming
+    return incoming
 
 
 def upload(relay, document):
@@ -45,7 +53,8 @@ def upload(relay, document):
 def convert(address, source, target, *fields):
     """Creates the target file only once the relay has said that it's finished."""
     document = open(source, "rb")
-    relay, incoming = connect(address, "caller", ["convert", *fields])
+    relay = dial(address)
+    incoming = sign_in(relay, "caller", ["convert", *fields])
     threading.Thread(target=upload, args=(relay, document), daemon=True).start()
     with tempfile.TemporaryDirectory(dir=os.path.dirname(target) or ".") as folder:
         with open(os.path.join(folder, "partial"), "wb") as partial:
@@ -55,27 +64,49 @@ def convert(address, source, target, *fields):
     print(*words)
 
 
+@contextlib.contextmanager
+def sigterm_deferred():
+    mask = signal.pthread_sigmask(signal.SIG_BLOCK, [signal.SIGTERM])
+    try:
+        yield
+    finally:
+        signal.pthread_sigmask(signal.SIG_SETMASK, mask)
+
+
 def offer(address, command, *fields):
     """Pipes each whole document through a shell command."""
-    relay, incoming = connect(address, "converter", ["offer", *fields])
+    relay = dial(address)
+
+    def send(line, body=b""):
+        # `retire` mustn't land inside a frame. If the relay has gone, the next read reports it.
+        with sigterm_deferred(), contextlib.suppress(ConnectionError):
+            relay.sendall(f"{line}\n".encode() + body)
+
+    with sigterm_deferred():  # `retire` has to follow `ready`.
+        signal.signal(signal.SIGTERM, lambda *_: send("retire"))
+        incoming = sign_in(relay, "converter", ["offer", *fields])
+
     while True:
         match read_words(incoming):
+            case ["retired"]:
+                return
             case [_, "convert", source, target]:
                 document = bytearray()
                 variables = {**os.environ, "FROM": source, "TO": target}
             case [_, "data", size]:
                 document += incoming.read(int(size))
             case [job, "cancel"]:
-                relay.sendall(f"{job} fail canceled\n".encode())
+                send(f"{job} fail canceled")
             case [job, "end", _]:
+                # In a session of its own, the command outlives a SIGTERM to this process's group.
                 run = subprocess.run(
-                    command, shell=True, env=variables, input=document, stdout=subprocess.PIPE)
+                    command, shell=True, env=variables, input=document, stdout=subprocess.PIPE,
+                    start_new_session=True)
                 if run.returncode == 0:
-                    size = len(run.stdout)
-                    relay.sendall(
-                        f"{job} data {size}\n".encode() + run.stdout + f"{job} end {size}\n".encode())
+                    send(f"{job} data {len(run.stdout)}", run.stdout)
+                    send(f"{job} end {len(run.stdout)}")
                 else:
-                    relay.sendall(f"{job} fail exit code {run.returncode}\n".encode())
+                    send(f"{job} fail exit code {run.returncode}")
 
 
 match sys.argv[1:]:
