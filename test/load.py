@@ -225,6 +225,28 @@ def a_line_beside_two_idle_pools():
     form_a_line(f"to=1 essential={FEATURES}")
 
 
+def knock(connections, role, opening=""):
+    """Returns whether it's welcomed, and then leaves the connection open in `connections`."""
+    relay = connections.enter_context(socket.create_connection(("127.0.0.1", PORT), timeout=120))
+    relay.sendall(f"{role} {TOKENS[role]}\n{opening}".encode())
+    with relay.makefile("rb") as incoming:
+        line = incoming.readline()
+    if line == b"welcome\n":
+        return True
+
+    assert line.startswith(b"error full "), line
+    relay.close()
+    return False
+
+
+def more_callers_than_there_is_room_for():
+    offer("accepts=docx produces=odt")
+    with contextlib.ExitStack() as connections:
+        let_in = [knock(connections, "caller", "convert from=docx to=odt\n") for _ in range(600)]
+        assert let_in == [True] * 495 + [False] * 105, f"{sum(let_in)} were let in"
+        offer("accepts=docx produces=odt")
+
+
 def cpu_of_ended_relays():
     times = os.times()
     return times.children_user + times.children_system
@@ -266,6 +288,7 @@ for check in [
     run_against_new_relay(check)
 
 run_against_new_relay(the_longest_lists_of_losses_all_at_once, megabytes=512)
+run_against_new_relay(more_callers_than_there_is_room_for, megabytes=512)
 run_against_new_relay(a_pool_of_converters_that_know_many_formats, max_cpu_seconds=10)
 for shape in itertools.product([1, 16, 255], [True, False]):
     run_against_new_relay(searches_of_the_largest_roster, *shape, max_cpu_seconds=10)
