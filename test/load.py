@@ -226,25 +226,60 @@ def a_line_beside_two_idle_pools():
 
 
 def knock(connections, role, opening=""):
-    """Returns whether it's welcomed, and then leaves the connection open in `connections`."""
+    """Returns a socket that `connections` will close, or None if the relay is full."""
     relay = connections.enter_context(socket.create_connection(("127.0.0.1", PORT), timeout=120))
     relay.sendall(f"{role} {TOKENS[role]}\n{opening}".encode())
     with relay.makefile("rb") as incoming:
         line = incoming.readline()
     if line == b"welcome\n":
-        return True
+        return relay
 
     assert line.startswith(b"error full "), line
     relay.close()
-    return False
+    return None
 
 
 def more_callers_than_there_is_room_for():
     offer("accepts=docx produces=odt")
     with contextlib.ExitStack() as connections:
-        let_in = [knock(connections, "caller", "convert from=docx to=odt\n") for _ in range(600)]
+        request = "convert from=docx to=odt\n"
+        let_in = [bool(knock(connections, "caller", request)) for _ in range(600)]
         assert let_in == [True] * 495 + [False] * 105, f"{sum(let_in)} were let in"
         offer("accepts=docx produces=odt")
+
+
+def any_comings_and_goings(room, kept):
+    """Peers of both roles sign in, and some go no further. Others leave, by breaking the protocol."""
+    rng = random.Random(room)
+    with contextlib.ExitStack() as connections:
+        present = []
+        for turn in range(room * 8):
+            if present and rng.randrange(4) == 0:
+                leaver = present.pop(rng.randrange(len(present)))
+                leaver.sendall(b"bye\n")
+                with leaver, leaver.makefile("rb") as incoming:
+                    assert incoming.read().removeprefix(b"ready\n").startswith(b"error bad-line ")
+                continue
+
+            role = "converter" if rng.randrange(4) == 0 else "caller"
+            opening = "offer accepts=a produces=b\n" if role == "converter" and turn % 2 else ""
+            peer = knock(connections, role, opening)
+            is_due = len(present) < (room - kept if role == "caller" else room)
+            assert bool(peer) == is_due, f"a {role} came with {len(present)} of {room} taken"
+            if peer:
+                present.append(peer)
+
+        for _ in range(room - len(present)):
+            assert knock(connections, "converter")
+
+
+def callers_who_rush_the_door(room, kept):
+    with contextlib.ExitStack() as connections:
+        with ThreadPoolExecutor(8) as callers:
+            peers = callers.map(lambda _: knock(connections, "caller"), range(room))
+        assert sum(map(bool, peers)) == room - kept
+        for _ in range(kept):
+            offer("accepts=a produces=b")
 
 
 def cpu_of_ended_relays():
@@ -289,6 +324,10 @@ for check in [
 
 run_against_new_relay(the_longest_lists_of_losses_all_at_once, megabytes=512)
 run_against_new_relay(more_callers_than_there_is_room_for, megabytes=512)
+for room, kept in [(19, 4), (32, 8), (63, 15), (64, 16), (100, 16)]:
+    for check in [any_comings_and_goings, callers_who_rush_the_door]:
+        run_against_new_relay(check, room, kept, megabytes=room)
+
 run_against_new_relay(a_pool_of_converters_that_know_many_formats, max_cpu_seconds=10)
 for shape in itertools.product([1, 16, 255], [True, False]):
     run_against_new_relay(searches_of_the_largest_roster, *shape, max_cpu_seconds=10)
