@@ -31,6 +31,8 @@ RELAY_TOKEN=demo-token-for-ann examples/client.py 127.0.0.1:7070 convert tmp/lea
 
 To take one of those converters down, send it SIGTERM. It retires, finishes any job, and exits with 0. To upgrade it, start the new one first.
 
+The relay has room for one connection for each MB of its memory limit, if it may open that many files. It keeps the last 16 for converters, or a quarter of the room, rounded down, if that's fewer. Callers and converters count from when they sign in, and a caller that would take one of those last ones gets `error full` in place of `welcome`. Nobody who's already in is put out. **Connections that haven't signed in can still use up the room.**
+
 ## The protocol
 
 Lines end with LF. A document is any number of `data SIZE` lines, each followed by exactly SIZE bytes, and then `end TOTAL`. The relay may split the bytes into different frames. Below, `>` is sent to the relay and `<` comes from it.
@@ -119,6 +121,9 @@ When a converter retires:
 - Once its `retire` has been handed to the relay, it's given no new job. It's removed, with `retired` as its farewell, at once if it's idle, or else when its answer to its job is accepted.
 - A `retire` changes no running job, and no other connection's duty or messages. It comes only from a line on that converter's own connection that was parsed as `retire`.
 
+Who's let in (src/room.stet), by the relay's count of its room and of those who have signed in:
+- A caller is refused a place just when it would take one of the last ones, and that rule never refuses a converter.
+
 At each connection (src/stream.stet and src/talk.stet):
 - The bytes of a `data` frame are handed to the relay once, unchanged and in order, as that connection's own and for the job that the frame was parsed as naming. A document ends only on a line that was parsed as `end`.
 - The relay's messages for a peer are encoded and sent on its connection, each before the next is taken, and all that were taken before its farewell. `wire.farewell_line` makes a `done` line only from that peer's own farewell, and an error's line always begins with `error`.
@@ -136,5 +141,6 @@ The proofs stop at the text of the protocol, and don't say that a job ever start
 - Parsing requests, offers and frames, acting on every `retire` line, and the text that `wire.encode` and a `done` line's list of losses become. The tests draw requests and offers, and documents that look like the protocol in any framing.
 - That the relay's list of converters has just those that are connected and not retiring, that the search runs again when they change, and that no free stand-in is missed. Drawn comings and goings are checked against trying every route.
 - That a closed connection is noticed and its peer removed, and that waiting tasks are woken. The tests include random dropouts among concurrent jobs, a dropout or a pause at every byte of an answer, and resets while a peer's bytes are held up.
+- That the room is the listener's own, and that each connection counts from its sign-in until it ends.
 - Sign-in, the waiting line's order, that a converter counts as busy until it has answered, time limits and shutdown.
 - On the built program: a 600 MB document, 1,000 callers at once, a chain of 256 converters, 240 lists of over 16,000 losses at once, and the CPU time of searches and of a long line among 256 converters. The example converter gets SIGTERM at each stage of a job.

@@ -10,6 +10,7 @@ import tasks
 import server/config
 import server/listener
 import ./relay { Hub, Relay }
+import ./room { Door, Room }
 import ./stream
 import ./talk
 
@@ -38,7 +39,7 @@ fn main() {
     converters: config.tokens_from_env("CONVERTER_TOKENS"),
   }
 
-  with Hub = relay.new(time_limit) {
+  with Hub = relay.new(time_limit), Door = Room(talk.options.effective_max_connections()) {
     has_listened = listener.serve(
       address.host,
       address.port,

@@ -9,6 +9,7 @@ import server/listener { Connection, EndReason }
 import ./chain
 import ./messages { Farewell, JobId, Problem }
 import ./relay { Hub, Peer, Relay, Standing }
+import ./room { Door }
 import ./stream
 import ./terms { Request }
 import ./wire { max_line_size }
@@ -47,6 +48,7 @@ pub fn handle_connection(edit connection: Connection, tokens: Tokens) {
 
   :valid(name) = auth_throttle.verify_token_text(connection.socket, token, known)
     else return refuse(edit connection, :denied)
+  _seat = Door.enter(role) else return refuse(edit connection, :full)
   connection.send("welcome\n")
 
   // A list of losses can be over 1 MB, so only its line is kept while the peer reads it.

@@ -248,17 +248,22 @@ def more_callers_than_there_is_room_for():
         offer("accepts=docx produces=odt")
 
 
+def leave(relay, bad_line):
+    """Hangs up, after a bad line if there is one, and waits until the relay has too."""
+    relay.sendall(bad_line)
+    relay.shutdown(socket.SHUT_WR)
+    with relay, relay.makefile("rb") as incoming:
+        assert (b"error bad-line " in incoming.read()) == bool(bad_line)
+
+
 def any_comings_and_goings(room, kept):
-    """Peers of both roles sign in, and some go no further. Others leave, by breaking the protocol."""
+    """Peers of both roles sign in, most without a request or an offer, and some leave again."""
     rng = random.Random(room)
     with contextlib.ExitStack() as connections:
         present = []
         for turn in range(room * 8):
             if present and rng.randrange(4) == 0:
-                leaver = present.pop(rng.randrange(len(present)))
-                leaver.sendall(b"bye\n")
-                with leaver, leaver.makefile("rb") as incoming:
-                    assert incoming.read().removeprefix(b"ready\n").startswith(b"error bad-line ")
+                leave(present.pop(rng.randrange(len(present))), rng.choice([b"", b"bye\n"]))
                 continue
 
             role = "converter" if rng.randrange(4) == 0 else "caller"
