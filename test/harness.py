@@ -1,0 +1,111 @@
+"""Starts the built relay and plays its peers, for the scripts beside this file."""
+import contextlib
+import hashlib
+import math
+import os
+import resource
+import socket
+import subprocess
+import threading
+import time
+from concurrent.futures import ThreadPoolExecutor
+
+PORT = int(os.environ["PORT"])
+TOKENS = {role: os.urandom(16).hex() for role in ["caller", "converter"]}
+
+
+def connect(role, opening):
+    relay = socket.create_connection(("127.0.0.1", PORT), timeout=120)
+    relay.setsockopt(socket.IPPROTO_TCP, socket.TCP_NODELAY, 1)
+    relay.sendall(f"{role} {TOKENS[role]}\n{opening}\n".encode())
+    incoming = relay.makefile("rb")
+    assert incoming.readline() == b"welcome\n"
+    return relay, incoming
+
+
+def offer(fields, change=lambda chunk: chunk, quit_after=None):
+    """Starts a converter that answers each chunk at once, and doesn't read while it writes."""
+    relay, incoming = connect("converter", f"offer {fields}")
+    assert incoming.readline() == b"ready\n"
+
+    def serve():
+        with relay, incoming:
+            while line := incoming.readline():
+                match line.split():
+                    case [_, b"convert", _, _]:
+                        sent = 0
+                    case [job, b"data", size]:
+                        chunk = change(incoming.read(int(size)))
+                        relay.sendall(b"%b data %d\n%b" % (job, len(chunk), chunk))
+                        sent += len(chunk)
+                        if quit_after and sent >= quit_after:
+                            return
+                    case [job, b"end", _]:
+                        relay.sendall(b"%b end %d\n" % (job, sent))
+                    case [job, b"cancel"]:
+                        relay.sendall(b"%b fail canceled\n" % job)
+
+    threading.Thread(target=serve, daemon=True).start()
+
+
+def convert(fields, chunks):
+    """Sends the chunks as one frame. Returns the output's digest and the relay's last line."""
+    relay, incoming = connect("caller", f"convert {fields}")
+
+    def upload():
+        size = sum(map(len, chunks))
+        with contextlib.suppress(OSError):  # The last line says what went wrong.
+            for chunk in [b"data %d\n" % size, *chunks, b"end %d\n" % size]:
+                relay.sendall(chunk)
+            relay.shutdown(socket.SHUT_WR)
+
+    with relay, incoming, ThreadPoolExecutor(1) as uploader:
+        uploader.submit(upload)
+        output = hashlib.sha256()
+        while (line := incoming.readline()).startswith((b"chain ", b"data ")):
+            if line.startswith(b"data "):
+                output.update(incoming.read(int(line.split()[1])))
+    return output.hexdigest(), line.decode()
+
+
+def expect_done(reply, chunks, lost=""):
+    digest = hashlib.sha256()
+    for chunk in chunks:
+        digest.update(chunk)
+    assert reply == (digest.hexdigest(), f"done {sum(map(len, chunks))} lost={lost}\n"), reply
+
+
+def names(prefix):
+    return [f"{prefix}-{number}-".ljust(64, "x") for number in range(64)]
+
+
+def cpu_of_ended_relays():
+    times = os.times()
+    return times.children_user + times.children_system
+
+
+def run_against_new_relay(check, *args, megabytes=1024, max_cpu_seconds=math.inf):
+    name = " ".join([check.__name__, *map(str, args)])
+    cpu_before = cpu_of_ended_relays()
+    variables = {f"{role.upper()}_TOKENS": f"{role}:{token}" for role, token in TOKENS.items()}
+    relay = subprocess.Popen(
+        [os.environ["PROGRAM"], "--listen", f"127.0.0.1:{PORT}"],
+        env={**os.environ, **variables, "STET_MEMORY": str(megabytes << 20)},
+        stdout=subprocess.PIPE,
+    )
+    try:
+        assert relay.stdout.readline().startswith(b"listening")
+        start = time.monotonic()
+        check(*args)
+        print(f"{name}: {time.monotonic() - start:.1f} s", flush=True)
+        relay.terminate()
+        assert relay.wait(10) == 0
+    finally:
+        relay.kill()
+
+    cpu = cpu_of_ended_relays() - cpu_before
+    assert cpu <= max_cpu_seconds, f"{name} took {cpu:.1f} s of the relay's CPU"
+
+
+_, most_files = resource.getrlimit(resource.RLIMIT_NOFILE)
+resource.setrlimit(resource.RLIMIT_NOFILE, (most_files, most_files))
