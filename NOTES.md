@@ -24,7 +24,7 @@ None.
 - A waiting caller's chain is chosen again whenever a converter joins, leaves or sends `retire`, and its job doesn't start until then. The callers take turns at this, in order of arrival. If there's another change meanwhile, those who have yet to choose go first. Until its turn, a caller sets aside converters only for its old chain.
 - A running job is never retried, since the relay keeps no copy of the document.
 - A converter that closes its connection after its own `end` doesn't affect the job. A reset is a dropout, unless the relay had already read that `end`.
-- A converter that's retiring declares no features for the jobs that start meanwhile, but still counts toward the limits on connections.
+- A converter that's retiring still counts toward the limits on connections.
 - While a peer's bytes are held up, its reset is noticed at once, but a plain close only once they've been read.
 - A converter may be silent for as long as it likes between jobs. One that hasn't answered a job 30 seconds after its time limit is dismissed with `too-slow`.
 - A caller that reads none of its output for a minute is disconnected. While memory is low, it may pause for only 2 seconds in a very long `done` line. One that closes its connection after its `end` is only noticed when there's output to send it, since it may have closed just its sending side. A reset cancels its job at once.

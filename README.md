@@ -56,7 +56,7 @@ Formats and features are names of your choosing: up to 64 of `a-z 0-9 - _ . + /`
 - **Read while you send.** The relay holds little, so a large upload stalls if its output isn't read.
 - List the optional features with the most valued first. The relay keeps the first if it can, then the second, and so on. Of the chains that keep those, it takes a shortest.
 - If you name optional features, `lost` lists those of them that were lost, in your order.
-- If `optional` is left out or empty, `lost` lists each feature that one of your job's converters doesn't preserve, of all that were declared by the converters connected as it started. Each comes once, in byte order. The list is never cut short, so the line can be over 1 MB.
+- If `optional` is left out or empty, `lost` lists each feature that one of your job's converters doesn't preserve, of all that were declared by the converters connected, and not retiring, as it started. Each comes once, in byte order. The list is never cut short, so the line can be over 1 MB.
 - **A feature that no connected converter declares is reported only if you name it, and only the features that you name steer the choice of chain.**
 - A connection carries one document. You may send it without waiting for the replies.
 
