@@ -4,14 +4,16 @@
 None.
 
 ## Rules that always hold
-1. My document never goes through a converter that would lose a feature I called essential.
-2. If the converters that are connected as my search begins can convert my document safely, I'm never told that there's no chain.
+1. My document never goes through a converter that would lose a feature I called essential, in any attempt.
+2. If the converters that are connected as my search begins, and aren't barred from my job, can convert my document safely, I'm never told that there's no chain.
 3. If I name optional features, I'm told of every one that was lost, and of no other. None is given up needlessly, among those converters.
 4. Each converter gets exactly the bytes that the one before it produced, and I get exactly the last one's. Nobody else's bytes are mixed in.
 5. If a converter drops out, I'm never told that a partial document is finished.
 6. A converter or a caller that hangs or vanishes doesn't hold up the others forever.
-7. If I name no optional features, I'm told of every feature that was declared when my job started and that my job's converters lost, and of no other.
+7. If I name no optional features, I'm told of every feature that was declared when any of my job's attempts started and that the finished attempt's converters lost, and of no other.
 8. Once the relay has read a converter's `retire`, it gives it no new job, and retiring never spoils the job that it has.
+9. A finished document is the output of one attempt alone, and that attempt was given exactly the bytes that I sent, from first to last.
+10. My job is retried no more often than I allowed, and never goes to a converter that's barred from it.
 
 ## Other rules
 - A feature that a converter doesn't declare preserved is lost.
@@ -22,13 +24,16 @@ None.
 - A caller waits for the best chain, and is never given a lossier one because that's free. A free converter stands in for a busy one if it can do the same step and keep the same features.
 - Callers are served in order of arrival. A later one goes ahead only on converters that no earlier one has set aside.
 - A waiting caller's chain is chosen again whenever a converter joins, leaves or sends `retire`, and its job doesn't start until then. The callers take turns at this, in order of arrival. If there's another change meanwhile, those who have yet to choose go first. Until its turn, a caller sets aside converters only for its old chain.
-- A running job is never retried, since the relay keeps no copy of the document.
+- A retried job is back in line as soon as its attempt ends. Until it has chosen again, it sets aside converters for the chain that failed, apart from barred ones.
+- A retried job that waits counts toward the 1,000 waiting callers, and may take the line past that. Only a newcomer is told `full`.
+- A caller's silence isn't timed while its job waits for another attempt, and it has a fresh minute once that starts.
+- A copy counts toward its limits by the document's bytes, until its job ends or gives it up, even in the job's last attempt.
 - A converter that closes its connection after its own `end` doesn't affect the job. A reset is a dropout, unless the relay had already read that `end`.
 - A converter that's retiring still counts toward the limits on connections.
 - While a peer's bytes are held up, its reset is noticed at once, but a plain close only once they've been read.
 - A converter may be silent for as long as it likes between jobs. One that hasn't answered a job 30 seconds after its time limit is dismissed with `too-slow`.
 - A caller that reads none of its output for a minute is disconnected. While memory is low, it may pause for only 2 seconds in a very long `done` line. One that closes its connection after its `end` is only noticed when there's output to send it, since it may have closed just its sending side. A reset cancels its job at once.
 - There's room for 256 converter connections and 1,000 waiting callers, if memory allows: the relay takes one connection for each MB of its limit, and callers can't have the last ones. A line to the relay has up to 16 KiB, and a converter's reason is cut to its first 256 bytes. A document may be any size.
-- After SIGTERM, running jobs have about 30 seconds to finish, and everyone else is told `stopping` within a second.
+- After SIGTERM, running jobs have about 30 seconds to finish, and everyone else is told `stopping` within a second. A job that's retried after SIGTERM gets its `retry` line, and then `stopping`.
 - A converter's name comes from its token, and is percent-encoded in replies.
-- The log has names and outcomes, and never a token, a document or a converter's reason.
+- The log has names, outcomes and a line for each retry, and never a token, a document or a converter's reason.
