@@ -6,6 +6,7 @@ const answer_grace = 30s  // How long after a job's deadline its workers have to
 // `parties` has the caller and then the workers, by their positions in the transfer. `roster` is
 // the one that the job started under.
 type Job {
+  number: JobNumber,
   transfer: Transfer,
   parties: List<Peer>,
   roster: Frozen<Roster>,
@@ -33,19 +34,21 @@ fn Relay.start(edit self, edit tx: Tx, id: JobId, crew: [WorkerId]) {
   claim before Relay.tell(relay, _, peer, notice) {
     relay.jobs.get(id) is some(started) and match notice {
       :chosen(told) => peer == :caller(id) and identical(told, started.transfer.chain)
-      :convert(told, step) => told == id
-        and relay.position(peer, id) is some(at)
+      :convert(told, step) => told == started.number
+        and relay.place(peer) is some((own, at))
+        and own == id
         and identical(started.transfer.chain.steps.get(at - 1), some(step))
       else => false
     }
   }
 
   chain = Frozen.of(@staffed(@line.at(id).chain, crew))
+  number = first_number(id)
   roster = Frozen.of(@roster())
   deadline = Clock.monotonic() + @time_limit
   parties = [Peer.caller(id)] + crew.map(worker => Peer.worker(worker))
   @line.remove(id)
-  @jobs.put(id, Job { transfer: Transfer(chain), parties, roster, deadline })
+  @jobs.put(id, Job { number, transfer: Transfer(chain), parties, roster, deadline })
   spec job = @jobs.at(id)
   @tell(edit tx, :caller(id), :chosen(chain))
 
@@ -55,8 +58,8 @@ fn Relay.start(edit self, edit tx: Tx, id: JobId, crew: [WorkerId]) {
       @workers.get(member) is some(row) and identical(row.converter, chain.steps[at].converter)
     }
 
-    @workers.at_to_edit(worker).duty = Duty { job: id, at: index + 1, deadline }
-    @tell(edit tx, :worker(worker), :convert(id, chain.steps[index]))
+    @workers.at_to_edit(worker).duty = Duty { job: id, number, at: index + 1, deadline }
+    @tell(edit tx, :worker(worker), :convert(number, chain.steps[index]))
   }
 }
 
@@ -81,44 +84,53 @@ fn Relay.staffed(self, plan: Chain, crew: [WorkerId]) -> Chain {
   chain
 }
 
-// The job that a peer belongs to, which may not be running.
+// Whether the run that the duty belongs to is still going on.
+fn Relay.is_running(self, duty: Duty) -> Bool { @jobs.get(duty.job)?.number == duty.number }
+
+// Returns none unless the peer has a part in a running job.
 fn Relay.place(self, peer: Peer) -> (JobId, Position)? {
+  claim every id: JobId {
+    every at: Position { (result == (id, at)) == @plays(peer, id, at) }
+  }
+
   match peer {
-    :caller(id) => (id, transfer.caller)
-    :worker(id) => (try @workers.get(id)).duty.map(duty => (duty.job, duty.at))
+    :caller(id) => if @jobs.has(id) { (id, transfer.caller) } else { none }
+    :worker(id) => {
+      duty = try @workers.get(id)?.duty
+      if @is_running(duty) { (duty.job, duty.at) } else { none }
+    }
   }
 }
 
-// Returns none unless the job is running and the peer has a part in it. Every write goes through
-// this, so a late frame for one job can't reach the next.
-fn Relay.position(self, peer: Peer, id: JobId) -> Position? {
-  claim every at: Position { (result == at) == @plays(peer, id, at) }
-
-  (own_job, at) = try @place(peer)
-  if own_job == id and @jobs.has(id) { at } else { none }
+// The peer's place, if its frames with this number belong there. Every write goes through this, so
+// a late frame for one job can't reach the next.
+fn Relay.place_for(self, peer: Peer, number: JobNumber) -> (JobId, Position)? {
+  (id, at) = try @place(peer)
+  own_number = if peer is :caller(_) { first_number(id) } else { @jobs.at(id).number }
+  if number == own_number { (id, at) } else { none }
 }
 
-pub fn Relay.must_wait_to_write(self, peer: Peer, id: JobId) -> Bool {
-  if peer is :caller(_) and @standing(id) is not :served { return true }
-  @position(peer, id) is some(at) and not @jobs.at(id).transfer.has_room(at)
+pub fn Relay.must_wait_to_write(self, peer: Peer, number: JobNumber) -> Bool {
+  if peer is :caller(own) and @standing(own) is not :served { return true }
+  @place_for(peer, number) is some((id, at)) and not @jobs.at(id).transfer.has_room(at)
 }
 
-pub fn Relay.write(edit self, edit tx: Tx, peer: Peer, id: JobId, chunk: Chunk) {
-  claim match (old self).position(peer, id) {
-    some(at) => moves_one_document(old self, self, id)
+pub fn Relay.write(edit self, edit tx: Tx, peer: Peer, number: JobNumber, chunk: Chunk) {
+  claim match (old self).place_for(peer, number) {
+    some((id, at)) => moves_one_document(old self, self, id)
       and is_write((old @jobs).at(id).transfer, @jobs.at(id).transfer, at, chunk)
     none => identical(self, old self)
   }
 
-  at = @position(peer, id) else return
+  (id, at) = @place_for(peer, number) else return
   edit job = @jobs.at_to_edit(id)
   job.transfer.write(at, chunk)
   tx.wake_all(job.parties[job.transfer.downstream(at)].notify())
 }
 
 // The peer says that its document is whole, and has `size` bytes.
-pub fn Relay.finish(edit self, edit tx: Tx, peer: Peer, id: JobId, size: Int) {
-  claim if (old self).position(peer, id) is some(at)
+pub fn Relay.finish(edit self, edit tx: Tx, peer: Peer, number: JobNumber, size: Int) {
+  claim if (old self).place_for(peer, number) is some((id, at))
       and (old @jobs).at(id).transfer.may_close(at, size) {
     moves_one_document(old self, self, id)
       and is_close((old @jobs).at(id).transfer, @jobs.at(id).transfer, at)
@@ -126,11 +138,11 @@ pub fn Relay.finish(edit self, edit tx: Tx, peer: Peer, id: JobId, size: Int) {
     leaves_documents_alone(old self, self)
   }
 
-  claim retires_on_answer(old self, self, peer, id)
-    or ((old self).position(peer, id) is some(at)
+  claim retires_on_answer(old self, self, peer, number)
+    or ((old self).place_for(peer, number) is some((id, at))
       and not (old @jobs).at(id).transfer.may_close(at, size))
 
-  if @position(peer, id) is some(at) {
+  if @place_for(peer, number) is some((id, at)) {
     @jobs.at_to_edit(id).transfer.close(at, size) catch fault {
       return @dismiss(edit tx, peer, :bad_end(fault))
     }
@@ -139,37 +151,40 @@ pub fn Relay.finish(edit self, edit tx: Tx, peer: Peer, id: JobId, size: Int) {
     tx.wake_all(job.parties[job.transfer.downstream(at)].notify())
   }
 
-  @release(edit tx, peer, id)
+  if @worker_on_duty(peer, number) is some(worker) {
+    @release(edit tx, worker)
+    @dispatch(edit tx)
+  }
 }
 
 // The worker says that it can't convert the document, or has stopped as it was asked to.
-pub fn Relay.give_up(edit self, edit tx: Tx, peer: Peer, id: JobId, reason: Str) {
-  claim if peer is :worker(_) and (old self).position(peer, id) is not none {
+pub fn Relay.give_up(edit self, edit tx: Tx, peer: Peer, number: JobNumber, reason: Str) {
+  claim if peer is :worker(_) and (old self).place_for(peer, number) is some((id, _)) {
     @farewell_to(id) is some(:error(_))
   }
 
-  claim retires_on_answer(old self, self, peer, id)
+  claim retires_on_answer(old self, self, peer, number)
 
-  worker = @worker_on_duty(peer, id) else return
+  worker = @worker_on_duty(peer, number) else return
   problem = Problem.failed(@workers.at(worker).converter.name, reason)
-  @release(edit tx, peer, id)
-  @fail_job(edit tx, id, problem)
+  place = @place(peer)
+  @release(edit tx, worker)
+  if place is some((id, _)) { @fail_job(edit tx, id, problem) }
+  @dispatch(edit tx)
 }
 
-// Returns the peer's id if it's a worker that has yet to answer this job.
-fn Relay.worker_on_duty(self, peer: Peer, id: JobId) -> WorkerId? {
+// Returns the peer's id if it's a worker that has yet to answer the job with this number.
+fn Relay.worker_on_duty(self, peer: Peer, number: JobNumber) -> WorkerId? {
   :worker(worker) = peer else return none
-  if (try @place(peer)).0 == id { worker } else { none }
+  if @workers.get(worker)?.duty?.number == number { worker } else { none }
 }
 
-fn Relay.release(edit self, edit tx: Tx, peer: Peer, id: JobId) {
+// Frees a worker that has answered its job, or lets it go if it's retiring.
+fn Relay.release(edit self, edit tx: Tx, worker: WorkerId) {
   claim ends_no_job(old self, self)
-  claim retires_on_answer(old self, self, peer, id)
 
-  worker = @worker_on_duty(peer, id) else return
   if @workers.at(worker).is_retiring { return @let_go(edit tx, worker, :retired) }
   @workers.at_to_edit(worker).duty = none
-  @dispatch(edit tx)
 }
 
 // Ends the jobs that have run out of time, and dismisses the workers that seem to have hung.
@@ -196,20 +211,20 @@ fn Relay.end_job(edit self, edit tx: Tx, id: JobId, farewell: Farewell) {
 
   claim every worker: WorkerId { @has_retired(worker) == (old self).has_retired(worker) }
 
-  parties = copy @jobs.get(id)?.parties else []
+  @cancel(edit tx, id)
   @line.remove(id)
   @jobs.remove(id)
   @outboxes.at_to_edit(:caller(id)).farewell = farewell
   tx.wake_all(Peer.caller(id).notify())
-  @cancel(edit tx, id, parties)
 }
 
 // Tells the workers that are still on the job to stop.
-fn Relay.cancel(edit self, edit tx: Tx, id: JobId, parties: [Peer]) {
+fn Relay.cancel(edit self, edit tx: Tx, id: JobId) {
   claim changes_only_notices(old self, self)
 
-  for peer in parties {
-    if @worker_on_duty(peer, id) is not none { @tell(edit tx, peer, :cancel(id)) }
+  number = @jobs.get(id)?.number else return
+  for peer in copy @jobs.at(id).parties {
+    if @worker_on_duty(peer, number) is not none { @tell(edit tx, peer, :cancel(number)) }
   }
 }
 
@@ -218,15 +233,16 @@ pub fn Relay.has_news(self, peer: Peer) -> Bool {
   outbox = @outboxes.at(peer)
   if not outbox.notices.is_empty() or outbox.farewell is not none { return true }
   (id, at) = @place(peer) else return false
-  @jobs.get(id) is some(job) and job.transfer.has_piece(at)
+  @jobs.at(id).transfer.has_piece(at)
 }
 
 // Takes the peer's next message. The end of a caller's document becomes its farewell instead.
 pub fn Relay.next_message(edit self, edit tx: Tx, peer: Peer) -> Message? {
   claim match result {
-    some(:input(id, piece)) => peer is :worker(_) and hands_over(old self, self, peer, id, piece)
+    some(:input(number, piece)) =>
+      peer is :worker(_) and hands_over(old self, self, peer, number, piece)
     some(:output(chunk)) =>
-      peer is :caller(id) and hands_over(old self, self, peer, id, :chunk(chunk))
+      peer is :caller(id) and hands_over(old self, self, peer, first_number(id), :chunk(chunk))
     else => leaves_documents_alone(old self, self)
   }
 
@@ -242,19 +258,18 @@ pub fn Relay.next_message(edit self, edit tx: Tx, peer: Peer) -> Message? {
   }
 
   // Nothing is held back from a party: it gets a message, or its `done`.
-  claim every id: JobId {
-    if (old self).position(peer, id) is some(at) and (old @jobs).at(id).transfer.is_readable(at) {
-      result is not none or @farewell_to(id) is some(:done(_, _))
-    }
+  claim if (old self).place(peer) is some((id, at))
+      and (old @jobs).at(id).transfer.is_readable(at) {
+    result is not none or @farewell_to(id) is some(:done(_, _))
   }
 
   if @outboxes.at_to_edit(peer).notices.pop_front() is some(notice) { return notice }
 
   (id, at) = try @place(peer)
-  edit job = @jobs.get_to_edit(id) else return none
+  edit job = @jobs.at_to_edit(id)
   piece = try job.transfer.next_piece(at)
   tx.wake_all(job.parties[job.transfer.upstream(at)].notify())
-  if at != transfer.caller { return :input(id, piece) }
+  if at != transfer.caller { return :input(job.number, piece) }
 
   match piece {
     :chunk(chunk) => :output(chunk)

@@ -8,6 +8,12 @@ import ./transfer { Fault }
 // Names one caller's document. No two get the same id.
 pub type JobId = distinct Int
 
+// What frames call one run of a job through a chain. A caller's frames have none, and count as
+// having its job's first.
+pub type JobNumber = distinct Int
+
+pub fn first_number(job: JobId) -> JobNumber { JobNumber(Int(job)) }
+
 // From a peer, about one job. The bytes of a `:data` frame follow its line.
 pub type Frame = data(size: Size) | end(size: Size) | give_up(reason: Text)
 
@@ -15,9 +21,9 @@ pub type Frame = data(size: Size) | end(size: Size) | give_up(reason: Text)
 pub type Message =
   | chosen(Frozen<Chain>)  // to a caller
   | output(Chunk)          // to a caller
-  | convert(JobId, Step)
-  | input(JobId, Piece)
-  | cancel(JobId)
+  | convert(JobNumber, Step)
+  | input(JobNumber, Piece)
+  | cancel(JobNumber)
 
 // The last thing that a peer is told. Only `:done` means that a document is finished.
 pub type Farewell = done(size: Int, lost: Frozen<List<Feature>>) | retired | error(Problem)

@@ -4,7 +4,7 @@ part jobs, line, rules
 import shared_state { SharedState, Table, Tx, Visitor }
 import tasks
 import ./chain { Chain, can_stand_in, follows_plan }
-import ./messages { Farewell, JobId, Message, Problem }
+import ./messages { Farewell, JobId, JobNumber, Message, Problem, first_number }
 import ./pipe { Chunk, Piece }
 import ./terms { Converter, Request }
 import ./transfer { Position, Transfer, is_close, is_read, is_write }
@@ -30,7 +30,7 @@ data Worker { converter: Frozen<Converter>, duty: Duty? = none, is_retiring: Boo
 
 // A job that a worker has yet to answer. If the job is canceled, the worker still has to answer it
 // before it gets another.
-data Duty { job: JobId, at: Position, deadline: MonotonicTime }
+data Duty { job: JobId, number: JobNumber, at: Position, deadline: MonotonicTime }
 
 // What a peer has yet to be told, apart from the document itself.
 type Notice = Message where it is :chosen(_) | :convert(_, _) | :cancel(_)
@@ -78,7 +78,7 @@ pub type Relay {
   claim every id: WorkerId {
     if @workers.get(id)?.duty is some(duty) {
       @has_reached(duty.job, :running)
-        and if @jobs.has(duty.job) { @plays(:worker(id), duty.job, duty.at) } else { true }
+        and if @is_running(duty) { @plays(:worker(id), duty.job, duty.at) } else { true }
     }
   }
 
@@ -207,8 +207,7 @@ pub fn Relay.leave(edit self, edit tx: Tx, peer: Peer) {
 pub fn Relay.wind_down(edit self, edit tx: Tx) {
   @line = Table()  // Otherwise dismissing one caller could start the next.
   for peer in @outboxes.keys() {
-    is_needed = @place(peer) is some((job, _)) and @jobs.has(job)
-    if not is_needed { @dismiss(edit tx, peer, :stopping) }
+    if @place(peer) is none { @dismiss(edit tx, peer, :stopping) }
   }
 }
 
@@ -218,7 +217,7 @@ fn Relay.dismiss_worker(edit self, edit tx: Tx, id: WorkerId, problem: Problem) 
   worker = copy @workers.at(id)
   @let_go(edit tx, id, :error(problem))
   @announce_new_roster(edit tx)
-  if worker.duty is some(duty) {
+  if worker.duty is some(duty) and @is_running(duty) {
     @fail_job(edit tx, duty.job, :dropped(worker.converter.name))
   }
 }

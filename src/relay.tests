@@ -11,7 +11,7 @@ const to_pdf: Request = Request { from: "docx", to: "pdf", essential: [], option
 data Actor {
   peer: Peer,
   name: Text,
-  job: JobId? = none,
+  job: JobNumber? = none,
   received: Text = "",
   to_send: Text = "",
   sent: Int = 0,
@@ -25,7 +25,13 @@ fn join(edit relay: Relay, edit tx: Tx, name: Str) -> Actor {
     else => {
       job = relay.add_caller(to_pdf)
       plan(edit relay, edit tx, job, relay.roster())
-      Actor { peer: :caller(job), name, job, to_send: document(job), has_whole_input: true }
+      Actor {
+        peer: :caller(job),
+        name,
+        job: first_number(job),
+        to_send: document(first_number(job)),
+        has_whole_input: true,
+      }
     }
   }
 }
@@ -40,9 +46,9 @@ fn hire(edit relay: Relay, edit tx: Tx, offered: Converter) -> Peer {
   :worker(relay.add_worker(edit tx, offered) else panic("there's room"))
 }
 
-fn document(job: JobId) -> Text { "#{Int(job)}" }
+fn document(job: JobNumber) -> Text { "#{Int(job)}" }
 
-fn Actor.expected_input(self, job: JobId) -> Text {
+fn Actor.expected_input(self, job: JobNumber) -> Text {
   document(job) + match @name {
     "word" => ""
     "print" => " word"
@@ -109,7 +115,8 @@ test "whoever drops out, a finished document is whole and is its caller's own" (
 
     farewell = relay.farewell(actor.peer)
     if farewell is some(:done(size, _)) and actor.peer is :caller(job) {
-      expect actor.received == actor.expected_input(job) and size == actor.received.size
+      expect actor.received == actor.expected_input(first_number(job))
+        and size == actor.received.size
       if not is_stormy { finished += 1 }
     }
 
@@ -185,8 +192,9 @@ test "callers are served in order of arrival, whichever of them chose its chain 
   for job in [jobs[0]] + jobs[1..].reversed() { plan(edit relay, edit tx, job, relay.roster()) }
 
   for job in jobs {
-    expect relay.next_message(edit tx, quick) is some(:convert(next, _)) and next == job
-    relay.give_up(edit tx, quick, job, "not today")
+    expect relay.next_message(edit tx, quick) is some(:convert(next, _))
+      and next == first_number(job)
+    relay.give_up(edit tx, quick, first_number(job), "not today")
   }
 }
 
@@ -198,7 +206,8 @@ test "a converter that joins is set aside for a waiting caller, even before that
 
   newcomer = hire(edit relay, edit tx, converter("quick", "docx", "pdf"))
   for job in [jobs[2], jobs[1]] { plan(edit relay, edit tx, job, relay.roster()) }
-  expect relay.next_message(edit tx, newcomer) is some(:convert(job, _)) and job == jobs[1]
+  expect relay.next_message(edit tx, newcomer) is some(:convert(job, _))
+    and job == first_number(jobs[1])
 }
 
 test "a shutdown starts no job, even on a converter that a dismissed caller had set aside" {
@@ -286,7 +295,7 @@ fn Office.check_new_jobs(edit self, edit tx: Tx) {
     for step in chosen.steps {
       worker = @offers.keys().first_where(peer => @offers[peer].name == step.converter.name)
         else panic("the chain names a converter that isn't connected")
-      expect @relay.next_message(edit tx, worker) == :convert(job, step)
+      expect @relay.next_message(edit tx, worker) == :convert(first_number(job), step)
       expect @running.all((_, others) => not others.has(worker))
       expect not @retiring.has(worker)
       crew.push(worker)
@@ -302,19 +311,20 @@ fn Office.check_new_jobs(edit self, edit tx: Tx) {
 // Takes a document through its chain. Each converter adds its name, and drops what it would lose.
 fn Office.complete(edit self, edit tx: Tx, job: JobId) {
   request = copy @requests[job]
-  var text = document(job), features = request.essential + @watched[job]
+  number = first_number(job)
+  var text = document(number), features = request.essential + @watched[job]
   var writer = Peer.caller(job)
   for reader in copy @running[job] + [Peer.caller(job)] {
-    @relay.write(edit tx, writer, job, chunk(text))
-    @relay.finish(edit tx, writer, job, text.size)
+    @relay.write(edit tx, writer, number, chunk(text))
+    @relay.finish(edit tx, writer, number, text.size)
     @running[job].retain(peer => peer != writer)
     @check_new_jobs(edit tx)
     @check_retirement(edit tx, writer)
     expect @relay.farewell(:caller(job)) is none
     if reader is :caller(_) { break }
 
-    expect @relay.next_message(edit tx, reader) == :input(job, :chunk(chunk(text)))
-    expect @relay.next_message(edit tx, reader) == :input(job, :end(text.size))
+    expect @relay.next_message(edit tx, reader) == :input(number, :chunk(chunk(text)))
+    expect @relay.next_message(edit tx, reader) == :input(number, :end(text.size))
     text.add(" {@offers[reader].name}")
     features.retain(feature => @offers[reader].preserves.has(feature))
     writer = reader

@@ -80,6 +80,7 @@ spec fn Relay.plays(self, peer: Peer, id: JobId, at: Int) -> Bool {
       and @workers.get(worker) is some(row)
       and row.duty is some(duty)
       and duty.job == id
+      and duty.number == job.number
       and duty.at == at
       and job.transfer.chain.steps.get(at - 1) is some(step)
       and identical(step.converter, row.converter)
@@ -116,8 +117,14 @@ spec fn moves_one_document(before: Relay, after: Relay, id: JobId) -> Bool {
 }
 
 // The peer has a part in the job, and the piece comes from the party before it.
-spec fn hands_over(before: Relay, after: Relay, peer: Peer, id: JobId, piece: Piece) -> Bool {
-  before.position(peer, id) is some(at)
+spec fn hands_over(
+  before: Relay,
+  after: Relay,
+  peer: Peer,
+  number: JobNumber,
+  piece: Piece,
+) -> Bool {
+  before.place_for(peer, number) is some((id, at))
     and moves_one_document(before, after, id)
     and is_read(before.jobs.at(id).transfer, after.jobs.at(id).transfer, at, piece)
 }
@@ -135,7 +142,7 @@ spec fn drops_out(before: Relay, after: Relay, peer: Peer) -> Bool {
   if after.workers.has(id) { return false }
   worker = before.workers.get(id) else return true
   duty = worker.duty else return true
-  not before.jobs.has(duty.job)
+  not before.is_running(duty)
     or (after.farewell_to(duty.job) is some(:error(:dropped(name)))
       and name == worker.converter.name)
 }
@@ -154,10 +161,10 @@ spec fn Relay.has_retired(self, id: WorkerId) -> Bool {
 }
 
 // If the peer was a retiring worker that had yet to answer this job, it has now retired.
-spec fn retires_on_answer(before: Relay, after: Relay, peer: Peer, job: JobId) -> Bool {
+spec fn retires_on_answer(before: Relay, after: Relay, peer: Peer, number: JobNumber) -> Bool {
   :worker(id) = peer else return true
   worker = before.workers.get(id) else return true
-  not worker.is_retiring or worker.duty?.job != job or after.has_retired(id)
+  not worker.is_retiring or worker.duty?.number != number or after.has_retired(id)
 }
 
 // Every job, and every peer but this worker, is just as it was.

@@ -2,7 +2,7 @@
 import shared_state
 import tasks
 import server/listener { Connection, EndReason }
-import ./messages { Farewell, Frame, JobId, Message, Problem }
+import ./messages { Farewell, Frame, JobNumber, Message, Problem, first_number }
 import ./pipe { Chunk }
 import ./relay { Hub, Peer, Relay }
 import ./wire { max_line_size }
@@ -110,7 +110,7 @@ fn read_frames(edit connection: Connection, peer: Peer) {
     }
 
     parsed = match peer {
-      :caller(job) => wire.parse_frame(line).map(frame => (job, frame))
+      :caller(id) => wire.parse_frame(line).map(frame => (first_number(id), frame))
       :worker(_) => wire.parse_converter_frame(line)
     }
 
@@ -128,15 +128,15 @@ fn read_frames(edit connection: Connection, peer: Peer) {
 }
 
 // The line that was last parsed was this frame, for this job.
-spec fn has_just_sent(peer: Peer, job: JobId, frame: Frame) -> Bool {
+spec fn has_just_sent(peer: Peer, job: JobNumber, frame: Frame) -> Bool {
   last wire.parse_frame returned some(frame) and match peer {
-    :caller(own) => job == own
+    :caller(own) => job == first_number(own)
     :worker(_) => last wire.parse_converter_frame returned some((job, frame))
   }
 }
 
 // Passes a frame's bytes on as they arrive, so a frame may be any size.
-fn read_data(edit connection: Connection, peer: Peer, job: JobId, size: Size) {
+fn read_data(edit connection: Connection, peer: Peer, job: JobNumber, size: Size) {
   // Each chunk that's read is passed on once, unchanged, before the next is read.
   claim before pass_on(writer, id, chunk) {
     writer == peer
@@ -177,7 +177,7 @@ fn wait_for_input(edit connection: Connection, peer: Peer) -> Bool {
 }
 
 // A close doesn't end the wait, since the peer may have sent its whole document first.
-fn wait_for_room(edit connection: Connection, peer: Peer, job: JobId) {
+fn wait_for_room(edit connection: Connection, peer: Peer, job: JobNumber) {
   while must_wait(peer, job) {
     _ = wait_unless_reset(edit connection, peer, forever, () => not must_wait(peer, job))
   }
@@ -201,11 +201,11 @@ pub fn wait_unless_reset(
   event
 }
 
-fn must_wait(peer: Peer, job: JobId) -> Bool {
+fn must_wait(peer: Peer, job: JobNumber) -> Bool {
   shared_state.read(Hub, relay => relay.must_wait_to_write(peer, job))
 }
 
-fn pass_on(peer: Peer, job: JobId, chunk: Chunk) {
+fn pass_on(peer: Peer, job: JobNumber, chunk: Chunk) {
   claim before Relay.write(_, _, writer, id, bytes) {
     writer == peer and id == job and bytes == chunk
   }

@@ -1,5 +1,5 @@
 // The text of the protocol, which README.md describes.
-import ./messages { Farewell, Frame, JobId, Message, Problem }
+import ./messages { Farewell, Frame, JobNumber, Message, Problem }
 import ./terms { Converter, Request }
 
 pub const max_line_size = 16 << 10
@@ -84,10 +84,10 @@ pub fn parse_frame(line: [u8]) -> Frame? {
   }
 }
 
-// A converter begins each frame with its job's id, and may also send `JOB fail REASON`.
-pub fn parse_converter_frame(line: [u8]) -> (JobId, Frame)? {
+// A converter begins each frame with its job's number, and may also send `JOB fail REASON`.
+pub fn parse_converter_frame(line: [u8]) -> (JobNumber, Frame)? {
   (id, rest) = line.cut(' ')
-  job = JobId(try parse_number(id))
+  job = JobNumber(try parse_number(id))
   frame = try rest
   (verb, reason) = frame.cut(' ')
   if verb == "fail" {

@@ -98,8 +98,8 @@ test "a frame's size is a plain number" {
 }
 
 test "a converter's frames name their job" {
-  expect parse_converter_frame("7 end 5") == (JobId(7), :end(5))
-  expect parse_converter_frame("7 fail bad zip") == (JobId(7), :give_up("bad zip"))
+  expect parse_converter_frame("7 end 5") == (JobNumber(7), :end(5))
+  expect parse_converter_frame("7 fail bad zip") == (JobNumber(7), :give_up("bad zip"))
   expect parse_converter_frame(each("end 5", "7", "fail bad zip")) is none
 }
 
