@@ -1,7 +1,9 @@
 // Carries one version of a document from the party that produces it to the one that reads it. It
-// holds one chunk at a time, so a slow reader slows the writer and memory stays bounded.
+// takes one chunk at a time, so a slow reader slows the writer and memory stays bounded.
 
 pub type Chunk = Frozen<List<u8>>
+
+pub spec fn joined(chunks: [Chunk]) -> [u8] { chunks.flat_map(chunk => chunk.value) }
 
 // What a reader gets. `:end` has the document's size, and comes once, after every chunk.
 pub type Piece = chunk(Chunk) | end(Int)
@@ -11,21 +13,39 @@ pub type Stage = open | closed | drained
 
 pub type Pipe {
   pub readonly stage: Stage = :open,
+  backlog: List<Chunk> = [],  // What's left of the bytes that the pipe started with.
   held: Chunk? = none,
   size: Int = 0,
   pub readonly written: ProofOnly<List<u8>> = proof_only([]),
   pub readonly delivered: ProofOnly<List<u8>> = proof_only([]),
 }
   // No byte is lost, added, repeated or reordered.
-  claim @written == if @held is some(chunk) { @delivered + chunk.value } else { @delivered }
+  claim @written
+    == if @held is some(chunk) {
+      @delivered + joined(@backlog) + chunk.value
+    } else {
+      @delivered + joined(@backlog)
+    }
   claim @size == @written.size
-  claim if @stage is :drained { @held is none }
+  claim if @stage is :drained { @backlog.is_empty() and @held is none }
 
 pub fn Pipe.new() -> Pipe { Pipe {} }
 
-pub fn Pipe.has_room(self) -> Bool { @stage is :open and @held is none }
+// A pipe to which these chunks have already been written.
+pub fn Pipe.starting_with(chunks: [Chunk], size: Int, is_closed: Bool) -> Pipe {
+  proved require size == joined(chunks).size
+  claim result.written == joined(chunks) and result.delivered.is_empty()
+  claim result.stage == if is_closed { :closed } else { :open }
 
-pub fn Pipe.has_piece(self) -> Bool { @held is not none or @stage is :closed }
+  stage = if is_closed { Stage.closed } else { :open }
+  Pipe { stage, backlog: chunks, size, written: proof_only(joined(chunks)) }
+}
+
+fn Pipe.is_empty(self) -> Bool { @backlog.is_empty() and @held is none }
+
+pub fn Pipe.has_room(self) -> Bool { @stage is :open and @is_empty() }
+
+pub fn Pipe.has_piece(self) -> Bool { not @is_empty() or @stage is :closed }
 
 pub fn Pipe.write(edit self, chunk: Chunk) {
   require @has_room()
@@ -60,7 +80,8 @@ pub fn Pipe.next_piece(edit self) -> Piece? {
     old @stage is :closed and @delivered == @written and size == @delivered.size
   }
 
-  if @held.take() is some(chunk) {
+  next: Chunk? = if @backlog.is_empty() { @held.take() } else { @backlog.remove(0) }
+  if next is some(chunk) {
     @delivered = proof_only(@delivered + chunk.value)
     return :chunk(chunk)
   }

@@ -1,6 +1,7 @@
 // A document on its way through a chain.
 import ./chain { Chain }
-import ./pipe { Chunk, Piece, Pipe }
+import ./original { Original }
+import ./pipe { Chunk, Piece, Pipe, joined }
 
 // A party's place in a transfer. The caller is at 0, and the chain's converters are at 1 and up.
 // They form a ring: each writes to the pipe at its own position, and reads the one before that.
@@ -19,10 +20,12 @@ pub type Transfer { pub readonly chain: Frozen<Chain>, pub readonly pipes: List<
 // Why a party's word that it has finished isn't believed.
 pub type Fault = early_end | wrong_size
 
-pub fn Transfer.new(chain: Frozen<Chain>) -> Transfer {
-  claim identical(result.chain, chain) and result.is_unused()
+// `original` is what the caller has sent already.
+pub fn Transfer.new(chain: Frozen<Chain>, original: Original = Original()) -> Transfer {
+  claim identical(result.chain, chain) and result.is_unused() and result.matches(original)
 
-  Transfer { chain, pipes: List.filled(chain.steps.size + 1, Pipe.new()) }
+  upload = Pipe.starting_with(original.blocks, original.size, original.is_whole)
+  Transfer { chain, pipes: [upload] + List.filled(chain.steps.size, Pipe.new()) }
 }
 
 // The party that reads what the one at `at` writes.
@@ -77,10 +80,20 @@ pub spec fn Transfer.source(self, at: Int) -> Int {
   if at == caller { @pipes.size - 1 } else { at - 1 }
 }
 
+// Nobody has been given anything, and no converter has written anything.
 pub spec fn Transfer.is_unused(self) -> Bool {
-  every pipe in @pipes {
-    pipe.stage is :open and pipe.written.is_empty() and pipe.delivered.is_empty()
+  every at, pipe in @pipes {
+    pipe.delivered.is_empty()
+      and pipe.stage is not :drained
+      and (at == caller or (pipe.stage is :open and pipe.written.is_empty()))
   }
+}
+
+// The caller's pipe has been written just what the copy holds.
+pub spec fn Transfer.matches(self, original: Original) -> Bool {
+  @pipes.first() is some(upload)
+    and upload.written == joined(original.blocks)
+    and (upload.stage is not :open) == original.is_whole
 }
 
 // The party has bytes to read, or an end that it hasn't been told of.

@@ -1,10 +1,10 @@
 import ./samples { chunk, converter }
 import ./terms { Request }
 
-fn two_step_transfer() -> Transfer {
+fn two_step_transfer(original: Original = Original()) -> Transfer {
   converters = [converter("word", "docx", "odt"), converter("print", "odt", "pdf")]
   request = Request { from: "docx", to: "pdf", essential: [], optional: [] }
-  Transfer(Frozen.of(chain.choose(converters, request) else panic("there's a chain")))
+  Transfer(Frozen.of(chain.choose(converters, request) else panic("there's a chain")), original)
 }
 
 test "each party reads what the one before it wrote, and then the end" {
@@ -38,4 +38,24 @@ test "a converter can't finish before it has been given all of its input" {
   var transfer = two_step_transfer()
   transfer.close(caller, 0)
   expect transfer.close(each(1, 2), 0) fails :early_end
+}
+
+test "a transfer that starts from a copy hands that over before anything else" {
+  var original = Original()
+  blocks = ["a", "b"].map(letter => chunk(letter.repeat(40_000)))
+  for block in blocks { original.add(block) }
+  original.is_whole = each(true, false)
+
+  var transfer = two_step_transfer(original)
+  for block in blocks {
+    expect not transfer.has_room(caller)
+    expect transfer.next_piece(1) == :chunk(block)
+  }
+
+  if not original.is_whole {
+    expect transfer.next_piece(1) is none and transfer.has_room(caller)
+    transfer.close(caller, 80_000)
+  }
+
+  expect transfer.next_piece(1) == :end(80_000)
 }
