@@ -123,6 +123,7 @@ pub fn Relay.write(edit self, edit tx: Tx, peer: Peer, number: JobNumber, chunk:
   }
 
   (id, at) = @place_for(peer, number) else return
+  if at == transfer.caller { @originals.add(id, chunk) }
   edit job = @jobs.at_to_edit(id)
   job.transfer.write(at, chunk)
   tx.wake_all(job.parties[job.transfer.downstream(at)].notify())
@@ -147,6 +148,7 @@ pub fn Relay.finish(edit self, edit tx: Tx, peer: Peer, number: JobNumber, size:
       return @dismiss(edit tx, peer, :bad_end(fault))
     }
 
+    if at == transfer.caller { @originals.finish(id) }
     job = @jobs.at(id)
     tx.wake_all(job.parties[job.transfer.downstream(at)].notify())
   }
@@ -214,6 +216,7 @@ fn Relay.end_job(edit self, edit tx: Tx, id: JobId, farewell: Farewell) {
   @cancel(edit tx, id)
   @line.remove(id)
   @jobs.remove(id)
+  @originals.discard(id)
   @outboxes.at_to_edit(:caller(id)).farewell = farewell
   tx.wake_all(Peer.caller(id).notify())
 }

@@ -5,6 +5,7 @@
 
 import cli
 import net
+import runtime
 import shared_state
 import tasks
 import server/config
@@ -39,7 +40,8 @@ fn main() {
     converters: config.tokens_from_env("CONVERTER_TOKENS"),
   }
 
-  with Hub = relay.new(time_limit), Door = Room(talk.options.effective_max_connections()) {
+  with Hub = relay.new(time_limit, runtime.read(:memory_limit)),
+      Door = Room(talk.options.effective_max_connections()) {
     has_listened = listener.serve(
       address.host,
       address.port,

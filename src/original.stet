@@ -1,7 +1,9 @@
-// A copy of all that a caller has sent so far, from which another attempt can start.
+// Copies of what callers have sent so far, from which their jobs can be tried again.
+import shared_state { Table, Visitor }
+import ./messages { JobId }
 import ./pipe { Chunk, joined }
 
-pub const max_size = 16 << 20
+const max_size = 16 << 20
 const max_block_size = 64 << 10
 
 // It's whole once the caller has sent its `end`.
@@ -25,4 +27,38 @@ pub fn Original.add(edit self, chunk: Chunk) {
   } else {
     @blocks.push(chunk)
   }
+}
+
+// The copies that jobs still have. Together they hold `size` bytes.
+pub type Originals {
+  pub readonly rows: Table<JobId, Original> = Table(),
+  size: Int = 0,
+  max_total: Int,
+}
+
+// `memory_limit` is the relay's, if it has one.
+pub fn Originals.new(memory_limit: Int? = none) -> Originals {
+  Originals { max_total: (memory_limit else Int.max_value()) / 8 }
+}
+
+pub fn Originals.visit(edit self, edit visitor: Visitor) { @rows.visit(edit visitor) }
+
+pub fn Originals.begin(edit self, id: JobId) { @rows.put(id, Original()) }
+
+// Adds the bytes to the job's copy, if it has one. If they would pass a limit, it's given up.
+pub fn Originals.add(edit self, id: JobId, chunk: Chunk) {
+  size = @rows.get(id)?.size else return
+  if size + chunk.size > max_size or @size + chunk.size > @max_total { return @discard(id) }
+  @rows.at_to_edit(id).add(chunk)
+  @size += chunk.size
+}
+
+pub fn Originals.finish(edit self, id: JobId) {
+  if @rows.has(id) { @rows.at_to_edit(id).is_whole = true }
+}
+
+pub fn Originals.discard(edit self, id: JobId) {
+  size = @rows.get(id)?.size else return
+  @rows.remove(id)
+  @size -= size
 }

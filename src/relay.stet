@@ -5,6 +5,7 @@ import shared_state { SharedState, Table, Tx, Visitor }
 import tasks
 import ./chain { Chain, can_stand_in, follows_plan }
 import ./messages { Farewell, JobId, JobNumber, Message, Problem, first_number }
+import ./original { Original, Originals }
 import ./pipe { Chunk, Piece }
 import ./terms { Converter, Request }
 import ./transfer { Position, Transfer, is_close, is_read, is_write }
@@ -42,6 +43,7 @@ pub type Relay {
   requests: Table<JobId, Frozen<Request>> = Table(),
   line: Table<JobId, Plan> = Table(),
   jobs: Table<JobId, Job> = Table(),
+  originals: Originals = Originals(),
   outboxes: Table<Peer, Outbox> = Table(),
   last_id: Int = 0,
   roster_version: Int = 0,  // Counts the times that a worker has joined, left or begun to retire.
@@ -105,11 +107,12 @@ fn Relay.visit_tables(edit self, edit visitor: Visitor) {
   @requests.visit(edit visitor)
   @line.visit(edit visitor)
   @jobs.visit(edit visitor)
+  @originals.visit(edit visitor)
   @outboxes.visit(edit visitor)
 }
 
-pub fn new(time_limit: Duration) -> SharedState<Relay> {
-  shared_state.new(Relay { time_limit }, Relay.visit_tables)
+pub fn new(time_limit: Duration, memory_limit: Int?) -> SharedState<Relay> {
+  shared_state.new(Relay { time_limit, originals: Originals(memory_limit) }, Relay.visit_tables)
 }
 
 // Returns none if there's no room for another.
@@ -138,6 +141,7 @@ pub fn Relay.add_caller(edit self, request: Request) -> JobId {
   id = JobId(@last_id)
   @requests.put(id, Frozen.of(request))
   @outboxes.put(:caller(id), Outbox {})
+  if request.retries > 0 { @originals.begin(id) }
   id
 }
 

@@ -225,6 +225,20 @@ test "a shutdown starts no job, even on a converter that a dismissed caller had 
     == [none, :error(:stopping), :error(:stopping)]
 }
 
+test "a copy is kept only for a caller who allows retries, and only until its job ends" {
+  var relay = Relay { time_limit: forever }, tx = Tx.for_test()
+  quick = hire(edit relay, edit tx, converter("quick", "docx", "pdf"))
+  retries = each(0, 1)
+  job = relay.add_caller(Request { ..to_pdf, retries })
+  plan(edit relay, edit tx, job, relay.roster())
+  relay.write(edit tx, :caller(job), first_number(job), chunk("docx"))
+  relay.write(edit tx, quick, first_number(job), chunk("pdf"))
+  expect relay.originals.rows.get(job)?.size == if retries == 0 { none } else { 4 }
+
+  relay.dismiss(edit tx, :caller(job), :silent)
+  expect relay.originals.rows.is_empty()
+}
+
 // The test's own record of who is connected. `running` has each job's workers, in its chain's
 // order, and `watched` the features that its caller has to be told of if they're lost.
 data Office {

@@ -16,5 +16,13 @@ pub fn Converter.preserves_all(self, features: [Feature]) -> Bool {
   features.all(feature => @preserves.has(feature))
 }
 
+pub type Retries = Int where 0 <= it <= 3
+
 // `optional` is a ranking, with the feature that the caller would miss most first.
-pub data Request { from: Format, to: Format, essential: List<Feature>, optional: List<Feature> }
+pub data Request {
+  from: Format,
+  to: Format,
+  essential: List<Feature>,
+  optional: List<Feature>,
+  retries: Retries = 0,
+}

@@ -1,6 +1,6 @@
 // The text of the protocol, which README.md describes.
 import ./messages { Farewell, Frame, JobNumber, Message, Problem }
-import ./terms { Converter, Request }
+import ./terms { Converter, Request, Retries }
 
 pub const max_line_size = 16 << 10
 const max_name_size = 64
@@ -18,39 +18,44 @@ pub fn parse_greeting(line: [u8]) -> (Role, Text)? {
 // Reads a line such as `offer accepts=docx,rtf produces=odt preserves=comments`.
 pub fn parse_offer(name: Str, line: [u8]) -> Converter? {
   fields = try parse_fields(line, "offer", ["accepts", "produces", "preserves"])
-  accepts = Set.of(try fields.get("accepts"))
-  produces = Set.of(try fields.get("produces"))
+  accepts = Set.of(try parse_names(try fields.get("accepts")))
+  produces = Set.of(try parse_names(try fields.get("produces")))
   if accepts.is_empty() or produces.is_empty() { return none }
-  preserves = Set.of(fields.get("preserves") else [])
+  preserves = Set.of(try parse_names(fields.get("preserves") else ""))
 
   // The operator may have put a space in the name, and callers read it as one word.
   Converter { name: name.percent_encode(), accepts, produces, preserves }
 }
 
-// Reads a line such as `convert from=docx to=pdf essential=changes optional=links,fonts`.
+// Reads a line such as `convert from=docx to=pdf essential=changes optional=links,fonts retries=1`.
 pub fn parse_request(line: [u8]) -> Request? {
-  fields = try parse_fields(line, "convert", ["from", "to", "essential", "optional"])
-  [from] = (try fields.get("from")) else return none
-  [to] = (try fields.get("to")) else return none
+  fields = try parse_fields(line, "convert", ["from", "to", "essential", "optional", "retries"])
+  [from] = (try parse_names(try fields.get("from"))) else return none
+  [to] = (try parse_names(try fields.get("to"))) else return none
   Request {
     from,
     to,
-    essential: fields.get("essential") else [],
-    optional: fields.get("optional") else [],
+    essential: try parse_names(fields.get("essential") else ""),
+    optional: try parse_names(fields.get("optional") else ""),
+    retries: try parse_retries(fields.get("retries") else "0"),
   }
 }
 
-// Reads `VERB KEY=NAME,NAME KEY=NAME`. An unknown or repeated key is refused, since ignoring it
+fn parse_retries(text: Str) -> Retries? {
+  if text.size == 1 { Retries.of(try text.to_int()) } else { none }
+}
+
+// Reads `VERB KEY=VALUE KEY=VALUE`. An unknown or repeated key is refused, since ignoring it
 // could drop a feature that its sender relies on.
-fn parse_fields(line: [u8], verb: Str, keys: [Str]) -> Map<Text, List<Text>>? {
+fn parse_fields(line: [u8], verb: Str, keys: [Str]) -> Map<Text, Text>? {
   words = (try line.utf8()).words().list()
   if words.first() != verb { return none }
 
-  var fields = Map<Text, List<Text>>()
+  var fields = Map<Text, Text>()
   for word in words[1..] {
-    (key, names) = word.cut('=')
+    (key, value) = word.cut('=')
     if not keys.has(key) or fields.has(key) { return none }
-    fields[key] = try parse_names(try names)
+    fields[key] = try value
   }
 
   fields

@@ -87,6 +87,16 @@ test "a slip in a request is refused, so that it can't drop an essential feature
   expect parse_request("convert from=docx to=pdf {slip}") is none
 }
 
+test "a request may allow up to three retries, in one digit" {
+  (field, retries) = each(("", 0), ("retries=0", 0), ("retries=1", 1), ("retries=3", 3))
+  expect parse_request("convert from=docx to=pdf {field}")?.retries == retries
+}
+
+test "any other number of retries is refused" {
+  value = each("", "4", "01", "+1", "-0", "1.", "1,1", "x", "1 retries=1")
+  expect parse_request("convert from=docx to=pdf retries={value}") is none
+}
+
 test "a request names one format at each end" {
   expect parse_request("convert from=docx {each("", "to=", "to=pdf,odt")}") is none
 }
