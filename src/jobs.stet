@@ -3,8 +3,8 @@ part of relay
 
 const answer_grace = 30s  // How long after a job's deadline its workers have to answer it.
 
-// `parties` has the caller and then the workers, by their positions in the transfer. `roster` is
-// the one that the job started under.
+// A job's running attempt. `parties` has the caller and then the workers, by their positions in the
+// transfer. `roster` is the one that it started under.
 type Job {
   number: JobNumber,
   transfer: Transfer,
@@ -43,12 +43,13 @@ fn Relay.start(edit self, edit tx: Tx, id: JobId, crew: [WorkerId]) {
   }
 
   chain = Frozen.of(@staffed(@line.at(id).chain, crew))
-  number = first_number(id)
+  number = @next_number(id)
+  original = copy @originals.rows.get(id) else Original()
   roster = Frozen.of(@roster())
   deadline = Clock.monotonic() + @time_limit
   parties = [Peer.caller(id)] + crew.map(worker => Peer.worker(worker))
   @line.remove(id)
-  @jobs.put(id, Job { number, transfer: Transfer(chain), parties, roster, deadline })
+  @jobs.put(id, Job { number, transfer: Transfer(chain, original), parties, roster, deadline })
   spec job = @jobs.at(id)
   @tell(edit tx, :caller(id), :chosen(chain))
 
@@ -84,7 +85,7 @@ fn Relay.staffed(self, plan: Chain, crew: [WorkerId]) -> Chain {
   chain
 }
 
-// Whether the run that the duty belongs to is still going on.
+// Whether the attempt that the duty belongs to is still going on.
 fn Relay.is_running(self, duty: Duty) -> Bool { @jobs.get(duty.job)?.number == duty.number }
 
 // Returns none unless the peer has a part in a running job.
@@ -103,7 +104,7 @@ fn Relay.place(self, peer: Peer) -> (JobId, Position)? {
 }
 
 // The peer's place, if its frames with this number belong there. Every write goes through this, so
-// a late frame for one job can't reach the next.
+// a late frame for one attempt can't reach the next.
 fn Relay.place_for(self, peer: Peer, number: JobNumber) -> (JobId, Position)? {
   (id, at) = try @place(peer)
   own_number = if peer is :caller(_) { first_number(id) } else { @jobs.at(id).number }
@@ -111,11 +112,12 @@ fn Relay.place_for(self, peer: Peer, number: JobNumber) -> (JobId, Position)? {
 }
 
 pub fn Relay.must_wait_to_write(self, peer: Peer, number: JobNumber) -> Bool {
-  if peer is :caller(own) and @standing(own) is not :served { return true }
+  if @is_waiting(peer) { return true }
   @place_for(peer, number) is some((id, at)) and not @jobs.at(id).transfer.has_room(at)
 }
 
 pub fn Relay.write(edit self, edit tx: Tx, peer: Peer, number: JobNumber, chunk: Chunk) {
+  require not @is_waiting(peer)
   claim match (old self).place_for(peer, number) {
     some((id, at)) => moves_one_document(old self, self, id)
       and is_write((old @jobs).at(id).transfer, @jobs.at(id).transfer, at, chunk)
@@ -131,6 +133,7 @@ pub fn Relay.write(edit self, edit tx: Tx, peer: Peer, number: JobNumber, chunk:
 
 // The peer says that its document is whole, and has `size` bytes.
 pub fn Relay.finish(edit self, edit tx: Tx, peer: Peer, number: JobNumber, size: Int) {
+  require not @is_waiting(peer)
   claim if (old self).place_for(peer, number) is some((id, at))
       and (old @jobs).at(id).transfer.may_close(at, size) {
     moves_one_document(old self, self, id)
@@ -171,7 +174,7 @@ pub fn Relay.give_up(edit self, edit tx: Tx, peer: Peer, number: JobNumber, reas
   problem = Problem.failed(@workers.at(worker).converter.name, reason)
   place = @place(peer)
   @release(edit tx, worker)
-  if place is some((id, _)) { @fail_job(edit tx, id, problem) }
+  if place is some((id, _)) { @fail_attempt(edit tx, id, problem) }
   @dispatch(edit tx)
 }
 

@@ -23,12 +23,17 @@ fn Plan.consider(edit self, id: WorkerId, converter: Converter) {
 }
 
 // A caller needs a plan at first, and again, in its turn, if the roster changes while it waits.
-// It's `:served` once its job has started or it has been turned away.
+// It's `:served` while its job runs, and once it has a farewell.
 pub type Standing = needs_plan | waiting | served
 
 pub fn Relay.standing(self, id: JobId) -> Standing {
-  if @jobs.has(id) or @farewell(:caller(id)) is not none { return :served }
+  if not @is_waiting(:caller(id)) { return :served }
   if not @line.has(id) or @next_to_plan() == id { :needs_plan } else { :waiting }
+}
+
+// Whether the peer is a caller whose next attempt has yet to start. Its frames have to wait too.
+pub fn Relay.is_waiting(self, peer: Peer) -> Bool {
+  peer is :caller(id) and not @jobs.has(id) and @farewell(peer) is none
 }
 
 // Waiting callers choose again one at a time, so that they keep their order and leave helper
@@ -55,6 +60,18 @@ pub fn Relay.submit(edit self, edit tx: Tx, id: JobId, chain: Frozen<Chain>, ros
   if @line.size() > max_callers_in_line { @turn_away(edit tx, id, :full) }
 }
 
+// Puts a job back in its place after an attempt on this chain. Its plan counts as out of date, so
+// it joins the callers who have yet to choose again.
+fn Relay.return_to_line(edit self, edit tx: Tx, id: JobId, chain: Frozen<Chain>) {
+  version = match @next_to_plan() {
+    some(next) => @line.at(next).roster_version
+    none => @roster_version - 1
+  }
+
+  @line.put(id, @new_plan(chain, version))
+  @wake_next_to_plan(edit tx)
+}
+
 fn Relay.new_plan(self, chain: Frozen<Chain>, roster_version: Int) -> Plan {
   claim identical(result.chain, chain) and @has_fit_candidates(result)
 
@@ -73,9 +90,17 @@ fn Relay.new_plan(self, chain: Frozen<Chain>, roster_version: Int) -> Plan {
   plan
 }
 
-// Does nothing if the caller's job has started in the meantime.
+// Does nothing if the caller's job has started in the meantime. If a retried job has no chain left,
+// its caller is told what ended the last attempt.
 pub fn Relay.turn_away(edit self, edit tx: Tx, id: JobId, problem: Problem) {
-  if @standing(id) is not :served { @dismiss(edit tx, :caller(id), problem) }
+  if @standing(id) is :served { return }
+  told = if problem is :no_chain and @setbacks_of(id).last() is some(last) {
+    last.problem
+  } else {
+    problem
+  }
+
+  @dismiss(edit tx, :caller(id), told)
 }
 
 fn Relay.announce_new_roster(edit self, edit tx: Tx) {

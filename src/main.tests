@@ -895,3 +895,133 @@ test "the log says what happened, and has no token or text from a document" {
     expect not since.was_logged("merger") and not since.was_logged(token(""))
   })
 }
+
+// Connects these converters in order. All but "plain" preserve clauses as well as changes.
+fn join(connections: [Str]) {
+  for connection in connections {
+    offer(connection, match connection {
+      "print" => "accepts=odt produces=pdf preserves=changes,clauses"
+      "plain" => "accepts=docx produces=odt preserves=changes"
+      else => "accepts=docx produces=odt preserves=changes,clauses"
+    })
+  }
+}
+
+const one_retry = "from=docx to=odt essential=changes retries=1"
+const hello = "data 5\nhelloend 5"
+const hello_back = "data 5\nhellodone 5 lost=\n<closed>"
+
+fn through(name: Str) -> Text { "chain docx {name} odt\n" }
+
+fn retry_dropped(name: Str) -> Text { "retry dropped {name} left before it had finished\n" }
+
+// Expects the converter to have been given the whole of "hello", and returns the job's number.
+fn expect_hello(connection: Str) -> Text {
+  received = receive(connection)
+  job = copy received.cut(' ').0
+  expect unframe(received.cut('\n').1 else "", "{job} ") == ("hello", "{job} end 5\n")
+  job
+}
+
+fn echo_hello(connection: Str) {
+  job = expect_hello(connection)
+  expect send(connection, "{job} data 5\nhello{job} end 5\n") == ""
+}
+
+test "after a dropout, a job starts again from its first byte, and its upload carries on" {
+  with_server(() => {
+    join(["word", "twin", "print"])
+    expect ask("ann", "from=docx to=pdf essential=changes retries=1") == office_chain
+    first = expect_new_job()
+    _ = send("ann", "data 3\nhel")
+    for name in ["word", "print"] { _ = send(name, "{first} data 2\nXX") }
+    expect receive("ann") == "data 2\nXX"
+
+    close("word")
+    expect receive("ann") == retry_dropped("word")
+    expect send("print", "{first} data 2\nYY") == "{first} cancel\n"
+    expect send("print", "{first} fail canceled\n") == "5 convert odt pdf\n" and first != "5"
+    expect send("ann", "data 2\nloend 5\n") == "chain docx twin odt print pdf\n"
+    echo_hello("twin")
+    expect send("print", "{first} data 2\nZZ{first} fail\n") == "5 data 5\nhello5 end 5\n"
+    expect send("print", "5 data 5\nhello5 end 5\n") == ""
+    expect receive("ann") == hello_back
+  })
+}
+
+test "wherever an upload has got to at a retry, the next attempt is given all of it" {
+  with_server(() => {
+    upload = "data 3\nheldata 2\nloend 5\n"
+    (split, has_to_wait) = (each(0..=upload.size), each(true, false))
+    join(["word", "twin"])
+    expect ask("ann", one_retry) == through("word")
+    if has_to_wait { expect ask("bo", "from=docx to=odt") == through("twin") }
+
+    expect send("ann", upload[..split]) == ""
+    close("word")
+    expect receive("ann") == retry_dropped("word") + if has_to_wait { "" } else { through("twin") }
+    expect send("ann", upload[split..]) == ""
+    if has_to_wait {
+      _ = write_bytes("twin", "4 fail\n", 0s)
+      expect receive("ann") == through("twin")
+    }
+
+    echo_hello("twin")
+    expect receive("ann") == hello_back
+  })
+}
+
+test "a retry comes between frames, even if the caller's output is held up" {
+  with_server(() => {
+    join(["word", "twin", "print"])
+    expect ask("ann", "from=docx to=pdf retries=1\n{hello}") == office_chain
+    job = expect_hello("word")
+    _ = send("print", "{job} {flood()}")
+    close("word")
+    expect receive("print") == "{job} cancel\n"
+    _ = write_bytes("print", "{job} fail\n", 0s)
+    for name in ["twin", "print"] { echo_hello(name) }
+
+    (discarded, rest) = unframe(receive("ann"), "")
+    expect 0 < discarded.size < 100_000 and discarded == "x".repeat(discarded.size)
+    expect rest == "{retry_dropped("word")}chain docx twin odt print pdf\n{hello_back}"
+  })
+}
+
+test "a dropout bars nobody, and is an error once the retries are used up" {
+  with_server(() => {
+    retries = each(0..=3)
+    words = List.filled_by(5, i => "word#{i}")
+    for name in words { join([name]) }
+    expect ask("ann", "from=docx to=odt retries={retries}") == through("word")
+    for name in words[..retries] {
+      close(name)
+      expect receive("ann") == retry_dropped("word") + through("word")
+    }
+
+    close(words[retries])
+    expect receive("ann") == dropped("word")
+  })
+}
+
+test "with no safe chain left, the caller gets its retry line again as an error" {
+  with_server(() => {
+    join(["word", "plain"])
+    expect ask("ann", "from=docx to=odt essential=clauses retries=1") == through("word")
+    close("word")
+    expect receive("ann") == retry_dropped("word") + dropped("word")
+    expect receive("plain") == ""
+  })
+}
+
+test "no other error is retried" {
+  with_server(() => {
+    (frames, answer) = each(("end 1\n", wrong_size), ("", silent), ("end 0\n", too_slow))
+    join(["word", "twin"])
+    expect ask("ann", one_retry) == through("word")
+    at_once = send("ann", frames)
+    wait(121s)
+    expect (if at_once.is_empty() { receive("ann") } else { at_once }) == answer
+    expect receive("twin") == ""
+  })
+}

@@ -8,8 +8,8 @@ import ./transfer { Fault }
 // Names one caller's document. No two get the same id.
 pub type JobId = distinct Int
 
-// What frames call one run of a job through a chain. A caller's frames have none, and count as
-// having its job's first.
+// What frames call an attempt, which is one run of a job through a chain. A caller's frames have
+// none, and count as having its job's first.
 pub type JobNumber = distinct Int
 
 pub fn first_number(job: JobId) -> JobNumber { JobNumber(Int(job)) }
@@ -21,6 +21,7 @@ pub type Frame = data(size: Size) | end(size: Size) | give_up(reason: Text)
 pub type Message =
   | chosen(Frozen<Chain>)  // to a caller
   | output(Chunk)          // to a caller
+  | retry(Problem)         // to a caller
   | convert(JobNumber, Step)
   | input(JobNumber, Piece)
   | cancel(JobNumber)

@@ -1,5 +1,5 @@
 // The state that all connections share, and the rules for changing it. Nothing here waits.
-part jobs, line, rules
+part jobs, line, retries, rules
 
 import shared_state { SharedState, Table, Tx, Visitor }
 import tasks
@@ -34,7 +34,7 @@ data Worker { converter: Frozen<Converter>, duty: Duty? = none, is_retiring: Boo
 data Duty { job: JobId, number: JobNumber, at: Position, deadline: MonotonicTime }
 
 // What a peer has yet to be told, apart from the document itself.
-type Notice = Message where it is :chosen(_) | :convert(_, _) | :cancel(_)
+type Notice = Message where it is :chosen(_) | :retry(_) | :convert(_, _) | :cancel(_)
 data Outbox { notices: Deque<Notice> = Deque(), farewell: Farewell? = none }
 
 pub type Relay {
@@ -44,6 +44,7 @@ pub type Relay {
   line: Table<JobId, Plan> = Table(),
   jobs: Table<JobId, Job> = Table(),
   originals: Originals = Originals(),
+  setbacks: Table<JobId, List<Setback>> = Table(),
   outboxes: Table<Peer, Outbox> = Table(),
   last_id: Int = 0,
   roster_version: Int = 0,  // Counts the times that a worker has joined, left or begun to retire.
@@ -108,6 +109,7 @@ fn Relay.visit_tables(edit self, edit visitor: Visitor) {
   @line.visit(edit visitor)
   @jobs.visit(edit visitor)
   @originals.visit(edit visitor)
+  @setbacks.visit(edit visitor)
   @outboxes.visit(edit visitor)
 }
 
@@ -204,7 +206,10 @@ pub fn Relay.leave(edit self, edit tx: Tx, peer: Peer) {
   if not @outboxes.has(peer) { return }
   @dismiss(edit tx, peer, :silent)  // Nobody is left to read the reason.
   @outboxes.remove(peer)
-  if peer is :caller(id) { @requests.remove(id) }
+  if peer is :caller(id) {
+    @requests.remove(id)
+    @setbacks.remove(id)
+  }
 }
 
 // For a shutdown: dismisses each peer that has no part in a running job.
@@ -222,7 +227,7 @@ fn Relay.dismiss_worker(edit self, edit tx: Tx, id: WorkerId, problem: Problem) 
   @let_go(edit tx, id, :error(problem))
   @announce_new_roster(edit tx)
   if worker.duty is some(duty) and @is_running(duty) {
-    @fail_job(edit tx, duty.job, :dropped(worker.converter.name))
+    @fail_attempt(edit tx, duty.job, :dropped(worker.converter.name))
   }
 }
 

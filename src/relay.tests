@@ -3,7 +3,7 @@
 import random
 import ./model { best_score, score, watched }
 import ./samples { chunk, converter, draw_converter, draw_request }
-import ./terms { Request }
+import ./terms { Request, Retries }
 
 const to_pdf: Request = Request { from: "docx", to: "pdf", essential: [], optional: [] }
 
@@ -12,24 +12,26 @@ data Actor {
   peer: Peer,
   name: Text,
   job: JobNumber? = none,
+  original: Text = "",  // What its job's caller sends.
   received: Text = "",
   to_send: Text = "",
   sent: Int = 0,
   has_whole_input: Bool = false,
 }
 
-fn join(edit relay: Relay, edit tx: Tx, name: Str) -> Actor {
+fn join(edit relay: Relay, edit tx: Tx, name: Str, retries: Retries) -> Actor {
   match name {
     "word" => Actor { peer: hire(edit relay, edit tx, converter(name, "docx", "odt")), name }
     "print" => Actor { peer: hire(edit relay, edit tx, converter(name, "odt", "pdf")), name }
     else => {
-      job = relay.add_caller(to_pdf)
+      job = relay.add_caller(Request { ..to_pdf, retries: if name == "ann" { 0 } else { retries } })
       plan(edit relay, edit tx, job, relay.roster())
       Actor {
         peer: :caller(job),
         name,
         job: first_number(job),
-        to_send: document(first_number(job)),
+        original: document(job),
+        to_send: document(job),
         has_whole_input: true,
       }
     }
@@ -46,10 +48,10 @@ fn hire(edit relay: Relay, edit tx: Tx, offered: Converter) -> Peer {
   :worker(relay.add_worker(edit tx, offered) else panic("there's room"))
 }
 
-fn document(job: JobNumber) -> Text { "#{Int(job)}" }
+fn document(job: JobId) -> Text { "#{Int(job)}" }
 
-fn Actor.expected_input(self, job: JobNumber) -> Text {
-  document(job) + match @name {
+fn Actor.expected_input(self) -> Text {
+  @original + match @name {
     "word" => ""
     "print" => " word"
     else => " word print"
@@ -63,15 +65,20 @@ fn Actor.listen(edit self, edit relay: Relay, edit tx: Tx) {
 
   match message {
     :chosen(_) => {}
+    :retry(_) => @received = ""
     :output(bytes) => @received.add(bytes.utf8_lossy())
-    :convert(job, _) => self = Actor { peer: @peer, name: @name, job }
+    :convert(job, _) => {
+      worker = relay.worker_on_duty(@peer, job) else panic("it has yet to answer")
+      original = relay.workers.at(worker).duty.map(duty => document(duty.job)) else ""
+      self = Actor { peer: @peer, name: @name, job, original }
+    }
     :input(job, :chunk(bytes)) => {
       @received.add(bytes.utf8_lossy())
       @to_send.add(bytes.utf8_lossy())
-      expect @expected_input(job).starts_with(@received)
+      expect job == @job and @expected_input().starts_with(@received)
     }
     :input(job, :end(size)) => {
-      expect @received == @expected_input(job) and size == @received.size
+      expect job == @job and @received == @expected_input() and size == @received.size
       @to_send.add(" {@name}")
       @has_whole_input = true
     }
@@ -83,6 +90,7 @@ fn Actor.listen(edit self, edit relay: Relay, edit tx: Tx) {
 
 fn Actor.speak(edit self, edit relay: Relay, edit tx: Tx) {
   job = @job else return
+  if relay.is_waiting(@peer) { return }
   if @to_send.is_empty() and @has_whole_input {
     relay.finish(edit tx, @peer, job, @sent)
     @job = none
@@ -98,8 +106,9 @@ test "whoever drops out, a finished document is whole and is its caller's own" (
   var relay = Relay { time_limit: forever }
   var tx = Tx.for_test()
   var finished = 0
+  retries = each(0, 2)
   var actors = ["word", "word", "print", "print", "ann", "bo", "cy"].map(
-    name => join(edit relay, edit tx, name)
+    name => join(edit relay, edit tx, name, retries)
   )
 
   for turn in 0..2000 {
@@ -115,14 +124,13 @@ test "whoever drops out, a finished document is whole and is its caller's own" (
 
     farewell = relay.farewell(actor.peer)
     if farewell is some(:done(size, _)) and actor.peer is :caller(job) {
-      expect actor.received == actor.expected_input(first_number(job))
-        and size == actor.received.size
+      expect actor.received == actor.expected_input() and size == actor.received.size
       if not is_stormy { finished += 1 }
     }
 
     if farewell is not none or (is_stormy and rng.below(80) == 0) {
       relay.leave(edit tx, actor.peer)
-      actor = join(edit relay, edit tx, actor.name)
+      actor = join(edit relay, edit tx, actor.name, retries)
     }
   }
 
@@ -131,6 +139,7 @@ test "whoever drops out, a finished document is whole and is its caller's own" (
   for actor in actors { relay.leave(edit tx, actor.peer) }
   expect relay.workers.is_empty() and relay.outboxes.is_empty()
   expect relay.line.is_empty() and relay.jobs.is_empty() and relay.requests.is_empty()
+  expect relay.originals.rows.is_empty() and relay.setbacks.is_empty()
 }
 
 test "a full line turns away only callers that would have to wait" {
@@ -326,7 +335,7 @@ fn Office.check_new_jobs(edit self, edit tx: Tx) {
 fn Office.complete(edit self, edit tx: Tx, job: JobId) {
   request = copy @requests[job]
   number = first_number(job)
-  var text = document(number), features = request.essential + @watched[job]
+  var text = document(job), features = request.essential + @watched[job]
   var writer = Peer.caller(job)
   for reader in copy @running[job] + [Peer.caller(job)] {
     @relay.write(edit tx, writer, number, chunk(text))

@@ -120,6 +120,7 @@ fn read_frames(edit connection: Connection, peer: Peer) {
       :give_up(reason) =>
         shared_state.change(Hub, (relay, tx) => relay.give_up(edit tx, peer, job, reason))
       :end(size) => {
+        wait_for_attempt(edit connection, peer)
         shared_state.change(Hub, (relay, tx) => relay.finish(edit tx, peer, job, size))
         if peer is :caller(_) { return wait_for_farewell(edit connection, peer) }
       }
@@ -183,6 +184,12 @@ fn wait_for_room(edit connection: Connection, peer: Peer, job: JobNumber) {
   }
 }
 
+fn wait_for_attempt(edit connection: Connection, peer: Peer) {
+  while is_waiting(peer) {
+    _ = wait_unless_reset(edit connection, peer, forever, () => not is_waiting(peer))
+  }
+}
+
 fn wait_for_farewell(edit connection: Connection, peer: Peer) {
   while farewell_of(peer) is none {
     _ = wait_unless_reset(edit connection, peer, forever, () => farewell_of(peer) is not none)
@@ -200,6 +207,8 @@ pub fn wait_unless_reset(
   if event is :peer_closed and Net.peek(connection.socket) is :broken { fail EndReason.aborted }
   event
 }
+
+fn is_waiting(peer: Peer) -> Bool { shared_state.read(Hub, relay => relay.is_waiting(peer)) }
 
 fn must_wait(peer: Peer, job: JobNumber) -> Bool {
   shared_state.read(Hub, relay => relay.must_wait_to_write(peer, job))

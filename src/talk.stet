@@ -96,7 +96,15 @@ fn serve_caller(edit connection: Connection, name: Str) -> Farewell {
   presence = Presence { peer: :caller(job), name }
 
   wait_for_turn(edit connection, job, request)
-  farewell = stream.exchange(edit connection, presence.peer)
+  farewell = if request.retries == 0 {
+    stream.exchange(edit connection, presence.peer)
+  } else {
+    tasks.cancel_when(
+      () => stream.exchange(edit connection, presence.peer),
+      () => plan_retries(job, request),
+    )
+  }
+
   Log.line("job {Int(job)} for {name}: {summary(farewell)}")
   farewell
 }
@@ -126,6 +134,24 @@ fn wait_for_turn(edit connection: Connection, job: JobId, request: Request) {
 
     // A caller that has sent its document ahead may have closed only its sending side.
     if event is :peer_closed and connection.buffered_size() == 0 { fail EndReason.closed }
+  }
+}
+
+// Does the work of wait_for_turn whenever the job is back in line, until it's canceled. It has a
+// task of its own, since the connection may be partway through a frame in either direction.
+fn plan_retries(job: JobId, request: Request) {
+  notify = Peer.caller(job).notify()
+  while notify.wait_until(forever, () => standing(job) is not :served) and not tasks.is_canceled() {
+    since = shared_state.read(Hub, relay => relay.retried_at(job))
+      else panic("only a retried job waits again")
+    deadline = since + max_wait_in_line
+    if Clock.monotonic() >= deadline {
+      turn_away(job, :busy)
+    } else if standing(job) is :needs_plan {
+      plan(job, request, deadline)
+    } else {
+      _ = notify.wait_until(deadline - Clock.monotonic(), () => standing(job) is not :waiting)
+    }
   }
 }
 

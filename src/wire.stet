@@ -124,6 +124,7 @@ pub fn encode(message: Message) -> List<u8> {
       "chain {chain.request.from}{steps.join("")}\n".into_bytes()
     }
     :output(chunk) => concat(["data {chunk.size}\n", chunk.value])
+    :retry(problem) => "retry {explain(problem)}\n".into_bytes()
     :convert(job, step) => "{Int(job)} convert {step.from} {step.to}\n".into_bytes()
     :input(job, :chunk(chunk)) => concat(["{Int(job)} data {chunk.size}\n", chunk.value])
     :input(job, :end(size)) => "{Int(job)} end {size}\n".into_bytes()

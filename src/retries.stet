@@ -1,0 +1,33 @@
+// Trying a job again after a converter has let it down.
+part of relay
+
+// An attempt that ended in a `retry` line.
+data Setback { problem: Problem, ended_at: MonotonicTime }
+
+// The job's failed attempts, oldest first.
+fn Relay.setbacks_of(self, id: JobId) -> [Setback] {
+  if @setbacks.get(id) is some(setbacks) { setbacks[..] } else { [] }
+}
+
+pub fn Relay.retried_at(self, id: JobId) -> MonotonicTime? { @setbacks_of(id).last()?.ended_at }
+
+// Ends a running attempt that a converter has dropped out of or given up on. Its job goes back in
+// line if it may.
+fn Relay.fail_attempt(edit self, edit tx: Tx, id: JobId, problem: Problem) {
+  may_retry = @originals.rows.has(id) and @setbacks_of(id).size < @requests.at(id).retries
+  if not may_retry { return @end_job(edit tx, id, :error(problem)) }
+
+  chain = copy @jobs.at(id).transfer.chain
+  @cancel(edit tx, id)
+  @jobs.remove(id)
+  @setbacks.get_or_insert(id, []).push(Setback { problem, ended_at: Clock.monotonic() })
+  @return_to_line(edit tx, id, chain)
+  @tell(edit tx, :caller(id), :retry(problem))
+}
+
+// Each attempt has a number of its own.
+fn Relay.next_number(edit self, id: JobId) -> JobNumber {
+  if @setbacks_of(id).is_empty() { return first_number(id) }
+  @last_id += 1
+  JobNumber(@last_id)
+}
