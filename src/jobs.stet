@@ -171,10 +171,10 @@ pub fn Relay.give_up(edit self, edit tx: Tx, peer: Peer, number: JobNumber, reas
   claim retires_on_answer(old self, self, peer, number)
 
   worker = @worker_on_duty(peer, number) else return
-  problem = Problem.failed(@workers.at(worker).converter.name, reason)
+  letdown = Letdown.failed(@workers.at(worker).converter.name, reason)
   place = @place(peer)
   @release(edit tx, worker)
-  if place is some((id, _)) { @fail_attempt(edit tx, id, problem) }
+  if place is some((id, _)) { @fail_attempt(edit tx, id, letdown) }
   @dispatch(edit tx)
 }
 

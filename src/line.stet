@@ -55,7 +55,7 @@ pub fn Relay.submit(edit self, edit tx: Tx, id: JobId, chain: Frozen<Chain>, ros
   require @requests.at(id).value == chain.request
 
   if @standing(id) is :served { return }
-  @line.put(id, @new_plan(chain, roster_version))
+  @line.put(id, @new_plan(id, chain, roster_version))
   @dispatch(edit tx, just_planned: id)
   if @line.size() > max_callers_in_line { @turn_away(edit tx, id, :full) }
 }
@@ -68,12 +68,12 @@ fn Relay.return_to_line(edit self, edit tx: Tx, id: JobId, chain: Frozen<Chain>)
     none => @roster_version - 1
   }
 
-  @line.put(id, @new_plan(chain, version))
+  @line.put(id, @new_plan(id, chain, version))
   @wake_next_to_plan(edit tx)
 }
 
-fn Relay.new_plan(self, chain: Frozen<Chain>, roster_version: Int) -> Plan {
-  claim identical(result.chain, chain) and @has_fit_candidates(result)
+fn Relay.new_plan(self, job: JobId, chain: Frozen<Chain>, roster_version: Int) -> Plan {
+  claim identical(result.chain, chain) and @has_fit_candidates(job, result)
 
   var plan = Plan {
     chain,
@@ -82,9 +82,10 @@ fn Relay.new_plan(self, chain: Frozen<Chain>, roster_version: Int) -> Plan {
   }
 
   for id in @workers.keys() {
-    invariant @has_fit_candidates(plan)
+    invariant @has_fit_candidates(job, plan)
 
-    plan.consider(id, @workers.at(id).converter)
+    converter = @workers.at(id).converter
+    if not @is_barred(job, converter.name) { plan.consider(id, converter) }
   }
 
   plan
@@ -95,7 +96,7 @@ fn Relay.new_plan(self, chain: Frozen<Chain>, roster_version: Int) -> Plan {
 pub fn Relay.turn_away(edit self, edit tx: Tx, id: JobId, problem: Problem) {
   if @standing(id) is :served { return }
   told = if problem is :no_chain and @setbacks_of(id).last() is some(last) {
-    last.problem
+    Problem.letdown(last.letdown)
   } else {
     problem
   }

@@ -1025,3 +1025,92 @@ test "no other error is retried" {
     expect receive("twin") == ""
   })
 }
+
+fn fail_hello(connection: Str, reason: Str = "no") {
+  expect send(connection, "{expect_hello(connection)} fail {reason}\n") == ""
+}
+
+test "a converter that fails is barred from that job alone, on all of its connections" {
+  with_server(() => {
+    since = checkpoint()
+    join(["word", "word#2", "twin"])
+    expect ask("ann", "{one_retry}\n{hello}") == through("word")
+    fail_hello("word", "bad table")
+    expect receive("ann") == "retry failed word bad table\n{through("twin")}"
+    echo_hello("twin")
+    expect receive("ann") == hello_back and receive("word#2") == ""
+    expect since.was_logged("job 4: retry failed word") and not since.was_logged("bad table")
+
+    expect ask("bo", one_retry) == through("word")
+    close("word")
+    expect receive("bo") == retry_dropped("word") + through("word")
+    expect since.was_logged("job 6: retry dropped word")
+  })
+}
+
+test "a barred converter can't come back as a stand-in, and doesn't count as a chain" {
+  with_server(() => {
+    join(["word", "twin"])
+    expect ask("ann", "{one_retry}\n{hello}") == through("word")
+    expect ask("bo", "from=docx to=odt") == through("twin")
+    fail_hello("word")
+    close("word")
+    join(["word#2"])
+    expect receive("ann") == "retry failed word no\n"
+
+    if each(true, false) { close("twin") } else { _ = send("twin", "retire\n") }
+    expect receive("ann") == "error failed word no\n<closed>" and receive("word#2") == ""
+  })
+}
+
+test "each failure uses up one retry, and a later chain may lose more" {
+  with_server(() => {
+    retries = each(0..=3)
+    join(["word", "twin", "plain"])
+    fields = "from=docx to=odt essential=changes optional=clauses"
+    for value in ["4", "01", ""] {
+      expect ask("bo#{value}", "{fields} retries={value}") == bad_line
+    }
+
+    expect ask("ann", "{fields} retries={retries}\n{hello}") == through("word")
+    for used, (name, next) in [("word", "twin"), ("twin", "plain")] {
+      fail_hello(name)
+      if used == retries {
+        expect receive("ann") == "error failed {name} no\n<closed>"
+        return
+      }
+
+      expect receive("ann") == "retry failed {name} no\n{through(next)}"
+    }
+
+    echo_hello("plain")
+    expect receive("ann") == "data 5\nhellodone 5 lost=clauses\n<closed>"
+  })
+}
+
+test "a converter that goes wrong after its attempt has ended doesn't affect the next" {
+  with_server(() => {
+    join(["word", "twin", "print"])
+    offer("print#2", "accepts=odt produces=pdf preserves=changes,clauses")
+    expect ask("ann", "from=docx to=pdf retries=2\n{hello}") == office_chain
+    fail_hello("word")
+    second_chain = "chain docx twin odt print pdf\n"
+    expect receive("ann") == "retry failed word no\n{second_chain}"
+
+    expect receive("print") == "5 convert odt pdf\n5 cancel\n"
+    if each("5 fail late", "5 end 9", "6 fail not mine", "6 data 1\nX6 end 1", "bye", none)
+        is some(frames) {
+      _ = send("print", "{frames}\n")
+    } else {
+      close("print")
+    }
+
+    // One retry is left, and print isn't barred.
+    join(["twin#2"])
+    expect receive("ann") == ""
+    close("twin")
+    expect receive("print#2") == "6 convert odt pdf\n6 cancel\n"
+    _ = send("print#2", "6 fail\n")
+    expect receive("ann") == retry_dropped("twin") + second_chain
+  })
+}

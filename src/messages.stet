@@ -21,7 +21,7 @@ pub type Frame = data(size: Size) | end(size: Size) | give_up(reason: Text)
 pub type Message =
   | chosen(Frozen<Chain>)  // to a caller
   | output(Chunk)          // to a caller
-  | retry(Problem)         // to a caller
+  | retry(Letdown)         // to a caller
   | convert(JobNumber, Step)
   | input(JobNumber, Piece)
   | cancel(JobNumber)
@@ -39,5 +39,7 @@ pub type Problem =
   | busy
   | too_slow
   | bad_end(Fault)
-  | dropped(converter: Text)
-  | failed(converter: Text, reason: Text)
+  | letdown(Letdown)
+
+// The problems after which a job may be tried again.
+pub type Letdown = dropped(converter: Text) | failed(converter: Text, reason: Text)

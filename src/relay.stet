@@ -4,7 +4,7 @@ part jobs, line, retries, rules
 import shared_state { SharedState, Table, Tx, Visitor }
 import tasks
 import ./chain { Chain, can_stand_in, follows_plan }
-import ./messages { Farewell, JobId, JobNumber, Message, Problem, first_number }
+import ./messages { Farewell, JobId, JobNumber, Letdown, Message, Problem, first_number }
 import ./original { Original, Originals }
 import ./pipe { Chunk, Piece }
 import ./terms { Converter, Request }
@@ -65,9 +65,10 @@ pub type Relay {
     }
   }
 
-  // A worker is only ever a candidate for a step that it could take.
+  // A worker is only ever a candidate for a step that it could take, in a job that it isn't barred
+  // from.
   claim every id: JobId {
-    if @line.get(id) is some(plan) { @has_fit_candidates(plan) }
+    if @line.get(id) is some(plan) { @has_fit_candidates(id, plan) }
   }
 
   // A worker that has been dismissed can't be given a job.
@@ -130,7 +131,10 @@ pub fn Relay.add_worker(edit self, edit tx: Tx, converter: Converter) -> WorkerI
   id = WorkerId(@last_id)
   @workers.put(id, Worker { converter: Frozen.of(converter) })
   @outboxes.put(:worker(id), Outbox {})
-  for job in @line.keys() { @line.at_to_edit(job).consider(id, converter) }
+  for job in @line.keys() {
+    if not @is_barred(job, converter.name) { @line.at_to_edit(job).consider(id, converter) }
+  }
+
   @announce_new_roster(edit tx)
   id
 }
@@ -151,7 +155,7 @@ pub fn Relay.add_caller(edit self, request: Request) -> JobId {
 // retiring counts as having left.
 pub data Roster { converters: List<Frozen<Converter>>, version: Int }
 
-pub fn Relay.roster(self) -> Roster {
+fn Relay.roster(self) -> Roster {
   converters = @workers
     .keys_where((_, worker) => not worker.is_retiring)
     .sorted()

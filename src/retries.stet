@@ -2,7 +2,7 @@
 part of relay
 
 // An attempt that ended in a `retry` line.
-data Setback { problem: Problem, ended_at: MonotonicTime }
+data Setback { letdown: Letdown, ended_at: MonotonicTime }
 
 // The job's failed attempts, oldest first.
 fn Relay.setbacks_of(self, id: JobId) -> [Setback] {
@@ -11,18 +11,34 @@ fn Relay.setbacks_of(self, id: JobId) -> [Setback] {
 
 pub fn Relay.retried_at(self, id: JobId) -> MonotonicTime? { @setbacks_of(id).last()?.ended_at }
 
+// A converter whose `fail` ended an attempt is barred from the rest of that job, by its name.
+fn Relay.is_barred(self, id: JobId, name: Str) -> Bool {
+  @setbacks_of(id).any(setback => setback.letdown is :failed(culprit, _) and culprit == name)
+}
+
+// The converters from which the job's chain may be chosen.
+pub fn Relay.roster_for(self, id: JobId) -> Roster {
+  var roster = @roster()
+  roster.converters.retain(converter => not @is_barred(id, converter.name))
+  roster
+}
+
 // Ends a running attempt that a converter has dropped out of or given up on. Its job goes back in
 // line if it may.
-fn Relay.fail_attempt(edit self, edit tx: Tx, id: JobId, problem: Problem) {
+fn Relay.fail_attempt(edit self, edit tx: Tx, id: JobId, letdown: Letdown) {
   may_retry = @originals.rows.has(id) and @setbacks_of(id).size < @requests.at(id).retries
-  if not may_retry { return @end_job(edit tx, id, :error(problem)) }
+  if not may_retry { return @end_job(edit tx, id, :error(:letdown(letdown))) }
 
   chain = copy @jobs.at(id).transfer.chain
   @cancel(edit tx, id)
   @jobs.remove(id)
-  @setbacks.get_or_insert(id, []).push(Setback { problem, ended_at: Clock.monotonic() })
+  @setbacks.get_or_insert(id, []).push(Setback { letdown, ended_at: Clock.monotonic() })
   @return_to_line(edit tx, id, chain)
-  @tell(edit tx, :caller(id), :retry(problem))
+  @tell(edit tx, :caller(id), :retry(letdown))
+  tx.log_after_commit(match letdown {
+    :dropped(name) => "job {Int(id)}: retry dropped {name}"
+    :failed(name, _) => "job {Int(id)}: retry failed {name}"  // A reason may quote the document.
+  })
 }
 
 // Each attempt has a number of its own.

@@ -58,12 +58,13 @@ spec fn are_distinct(crew: [WorkerId]) -> Bool {
   }
 }
 
-// Each candidate could take its step, unless it has left for good.
-spec fn Relay.has_fit_candidates(self, plan: Plan) -> Bool {
+// Each candidate could take its step and isn't barred from the job, unless it has left for good.
+spec fn Relay.has_fit_candidates(self, job: JobId, plan: Plan) -> Bool {
   plan.candidates.size == plan.chain.steps.size and every index, able in plan.candidates {
     every id in able {
       match @workers.get(id) {
         some(worker) => can_stand_in(plan.chain, index, worker.converter)
+          and not @is_barred(job, worker.converter.name)
         none => Int(id) <= @last_id
       }
     }
@@ -143,7 +144,7 @@ spec fn drops_out(before: Relay, after: Relay, peer: Peer) -> Bool {
   worker = before.workers.get(id) else return true
   duty = worker.duty else return true
   not before.is_running(duty)
-    or (after.farewell_to(duty.job) is some(:error(:dropped(name)))
+    or (after.farewell_to(duty.job) is some(:error(:letdown(:dropped(name))))
       and name == worker.converter.name)
 }
 

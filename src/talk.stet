@@ -111,7 +111,7 @@ fn serve_caller(edit connection: Connection, name: Str) -> Farewell {
 
 // The log leaves out a converter's reason for failing, which may quote the document.
 fn summary(farewell: Farewell) -> Text {
-  if farewell is :error(:failed(converter, _)) { return "error failed {converter}" }
+  if farewell is :error(:letdown(:failed(converter, _))) { return "error failed {converter}" }
   wire.farewell_line(farewell).trim()
 }
 
@@ -159,14 +159,16 @@ fn plan_retries(job: JobId, request: Request) {
 fn plan(job: JobId, request: Request, deadline: MonotonicTime) {
   claim before Relay.submit(_, _, id, chosen, _) { id == job and chosen.request == request }
 
-  // A caller is told that there's no chain only after a search of the whole roster has found none.
+  // A caller is told that there's no chain only after a search of its whole roster has found none.
   claim before turn_away(_, problem) { problem is not :no_chain or chain.choose returned none }
   claim before chain.choose(converters, asked) {
     asked == request
-      and any Relay.roster returned whole { identical(converters, whole.converters[..]) }
+      and any Relay.roster_for(_, id) returned whole {
+        id == job and identical(converters, whole.converters[..])
+      }
   }
 
-  roster = shared_state.read(Hub, relay => relay.roster())
+  roster = shared_state.read(Hub, relay => relay.roster_for(job))
   found = tasks.limit_waits(
     deadline - Clock.monotonic(),
     () => cores.compute(() => chain.choose(roster.converters, request)),

@@ -124,7 +124,7 @@ pub fn encode(message: Message) -> List<u8> {
       "chain {chain.request.from}{steps.join("")}\n".into_bytes()
     }
     :output(chunk) => concat(["data {chunk.size}\n", chunk.value])
-    :retry(problem) => "retry {explain(problem)}\n".into_bytes()
+    :retry(letdown) => "retry {explain(:letdown(letdown))}\n".into_bytes()
     :convert(job, step) => "{Int(job)} convert {step.from} {step.to}\n".into_bytes()
     :input(job, :chunk(chunk)) => concat(["{Int(job)} data {chunk.size}\n", chunk.value])
     :input(job, :end(size)) => "{Int(job)} end {size}\n".into_bytes()
@@ -159,7 +159,7 @@ fn explain(problem: Problem) -> Text {
     :too_slow => "too-slow the job ran out of time"
     :bad_end(:wrong_size) => "wrong-size your end line doesn't match the bytes that you sent"
     :bad_end(:early_end) => "early-end your output ended before your input did"
-    :dropped(converter) => "dropped {converter} left before it had finished"
-    :failed(converter, reason) => "failed {converter} {reason}"
+    :letdown(:dropped(converter)) => "dropped {converter} left before it had finished"
+    :letdown(:failed(converter, reason)) => "failed {converter} {reason}"
   }
 }
