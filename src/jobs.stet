@@ -259,7 +259,7 @@ pub fn Relay.next_message(edit self, edit tx: Tx, peer: Peer) -> Message? {
       peer == :caller(id)
         and (old @jobs).get(id) is some(job)
         and job.transfer.is_finished(size)
-        and job.transfer.chain.loses_exactly(lost, job.roster.converters)
+        and job.transfer.chain.loses_exactly(lost, (old self).declarers(id))
     }
   }
 
@@ -280,7 +280,7 @@ pub fn Relay.next_message(edit self, edit tx: Tx, peer: Peer) -> Message? {
   match piece {
     :chunk(chunk) => :output(chunk)
     :end(size) => {
-      lost = Frozen.of(job.transfer.chain.lost(job.roster.converters))
+      lost = Frozen.of(@jobs.at(id).transfer.chain.lost(@declarers(id)))
       @end_job(edit tx, id, :done(size, lost))
       none
     }

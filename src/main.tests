@@ -1114,3 +1114,32 @@ test "a converter that goes wrong after its attempt has ended doesn't affect the
     expect receive("ann") == retry_dropped("twin") + second_chain
   })
 }
+
+test "a caller hears of a loss even if the only converter that declared the feature has crashed" {
+  with_server(() => {
+    join(["word", "plain"])
+    expect ask("ann", "{one_retry}\n{hello}") == through("word")
+    close("word")
+    expect receive("ann") == retry_dropped("word") + through("plain")
+    echo_hello("plain")
+    expect receive("ann") == "data 5\nhellodone 5 lost=clauses\n<closed>"
+  })
+}
+
+test "the losses are the finished attempt's, of what was declared as any attempt started" {
+  with_server(() => {
+    (optional, lost) = each(("", "first,second"), ("third,second", "second"))
+    offer("word", "accepts=docx produces=odt preserves=first")
+    expect ask("ann", "from=docx to=odt optional={optional} retries=2\n{hello}") == through("word")
+    offer("scan", "accepts=tiff produces=txt preserves=between")
+    close("scan")
+    for (name, next, feature) in [("word", "twin", "second"), ("twin", "plain", "third")] {
+      offer(next, "accepts=docx produces=odt preserves={feature}")
+      close(name)
+      expect receive("ann") == retry_dropped(name) + through(next)
+    }
+
+    echo_hello("plain")
+    expect receive("ann") == "data 5\nhellodone 5 lost={lost}\n<closed>"
+  })
+}

@@ -1,8 +1,8 @@
 // Trying a job again after a converter has let it down.
 part of relay
 
-// An attempt that ended in a `retry` line.
-data Setback { letdown: Letdown, ended_at: MonotonicTime }
+// An attempt that ended in a `retry` line. `roster` is the one that it started under.
+data Setback { letdown: Letdown, roster: Frozen<Roster>, ended_at: MonotonicTime }
 
 // The job's failed attempts, oldest first.
 fn Relay.setbacks_of(self, id: JobId) -> [Setback] {
@@ -23,6 +23,12 @@ pub fn Relay.roster_for(self, id: JobId) -> Roster {
   roster
 }
 
+// The converters that were there at the start of any of a running job's attempts. Their features
+// count as declared.
+fn Relay.declarers(self, id: JobId) -> List<Frozen<Converter>> {
+  @setbacks_of(id).flat_map(setback => setback.roster.converters) + @jobs.at(id).roster.converters
+}
+
 // Ends a running attempt that a converter has dropped out of or given up on. Its job goes back in
 // line if it may.
 fn Relay.fail_attempt(edit self, edit tx: Tx, id: JobId, letdown: Letdown) {
@@ -30,9 +36,10 @@ fn Relay.fail_attempt(edit self, edit tx: Tx, id: JobId, letdown: Letdown) {
   if not may_retry { return @end_job(edit tx, id, :error(:letdown(letdown))) }
 
   chain = copy @jobs.at(id).transfer.chain
+  setback = Setback { letdown, roster: @jobs.at(id).roster, ended_at: Clock.monotonic() }
   @cancel(edit tx, id)
   @jobs.remove(id)
-  @setbacks.get_or_insert(id, []).push(Setback { letdown, ended_at: Clock.monotonic() })
+  @setbacks.get_or_insert(id, []).push(setback)
   @return_to_line(edit tx, id, chain)
   @tell(edit tx, :caller(id), :retry(letdown))
   tx.log_after_commit(match letdown {
