@@ -50,14 +50,15 @@ fn Relay.wake_next_to_plan(self, edit tx: Tx) {
 }
 
 // Puts a caller in line with the chain that it chose from that version of the roster. A caller that
-// was in line already keeps its place.
+// was in line already keeps its place, even if retried jobs have made the line too long.
 pub fn Relay.submit(edit self, edit tx: Tx, id: JobId, chain: Frozen<Chain>, roster_version: Int) {
   require @requests.at(id).value == chain.request
 
   if @standing(id) is :served { return }
+  is_newcomer = not @line.has(id)
   @line.put(id, @new_plan(id, chain, roster_version))
   @dispatch(edit tx, just_planned: id)
-  if @line.size() > max_callers_in_line { @turn_away(edit tx, id, :full) }
+  if is_newcomer and @line.size() > max_callers_in_line { @turn_away(edit tx, id, :full) }
 }
 
 // Puts a job back in its place after an attempt on this chain. Its plan counts as out of date, so

@@ -76,6 +76,7 @@ const no_chain =
 const wrong_size = "error wrong-size your end line doesn't match the bytes that you sent\n<closed>"
 const bad_line = "error bad-line that line doesn't follow the protocol\n<closed>"
 const full = "error full the relay has no room, so try later\n<closed>"
+const busy = "error busy the converters are in use, so try later\n<closed>"
 const silent = "error silent nothing arrived from you for too long\n<closed>"
 const too_slow = "error too-slow the job ran out of time\n<closed>"
 const stopping = "error stopping the relay is shutting down\n<closed>"
@@ -534,7 +535,7 @@ test "a caller waits in line for a minute at most" {
     wait(59s)
     expect receive("bo") == ""
     wait(1s)
-    expect receive("bo") == "error busy the converters are in use, so try later\n<closed>"
+    expect receive("bo") == busy
   })
 }
 
@@ -1141,5 +1142,115 @@ test "the losses are the finished attempt's, of what was declared as any attempt
 
     echo_hello("plain")
     expect receive("ann") == "data 5\nhellodone 5 lost={lost}\n<closed>"
+  })
+}
+
+test "a retried job waits in its original order of arrival" {
+  with_server(() => {
+    join(["word", "twin"])
+    for (caller, reply) in [("ann", through("word")), ("bo", through("twin")), ("cy", "")] {
+      expect ask(caller, "{one_retry}\n{hello}") == reply
+    }
+
+    close("word")
+    expect receive("ann") == retry_dropped("word")
+    job = expect_hello("twin")
+    _ = write_bytes("twin", "{job} data 5\nhello{job} end 5\n", 0s)
+    expect (receive("bo"), receive("ann"), receive("cy")) == (hello_back, through("twin"), "")
+
+    retried = expect_hello("twin")
+    _ = send("twin", "{retried} data 5\nhello{retried} end 5\n")
+    expect (receive("ann"), receive("cy")) == (hello_back, through("twin"))
+  })
+}
+
+test "wherever its caller pauses, a retried job has a fresh minute before it's told busy" {
+  with_server(() => {
+    join(["word", "twin"])
+    _ = (ask("ann", one_retry), ask("bo", "{one_retry}\n{hello}"))
+    expect send("ann", "{hello}\n"[..each(0..hello.size + 2)]) == ""
+    wait(40s)
+    close("word")
+    wait(58s)
+    expect receive("ann") == retry_dropped("word")
+    wait(2s)
+    expect receive("ann") == busy
+  })
+}
+
+test "a caller that pauses until its next attempt starts has a minute from then" {
+  with_server(() => {
+    upload = "{hello}\n"
+    (split, carries_on) = (each(0..upload.size), each(true, false))
+    join(["word", "twin"])
+    _ = (ask("ann", one_retry), ask("bo", "{one_retry}\n{hello}"))
+    expect send("ann", upload[..split]) == ""
+    wait(40s)
+    close("word")
+    wait(40s)
+    _ = write_bytes("twin", "{expect_hello("twin")} end 0\n", 0s)
+    wait(58s)
+    expect receive("ann") == retry_dropped("word") + through("twin")
+
+    if carries_on {
+      expect send("ann", upload[split..]) == ""
+      echo_hello("twin")
+    }
+
+    wait(2s)
+    expect receive("ann") == if carries_on { hello_back } else { silent }
+  })
+}
+
+test "each attempt has the whole time limit, whatever an earlier one's converters do" {
+  with_server(() => {
+    join(["word", "print"])
+    expect ask("ann", "from=docx to=pdf retries=3\n{hello}") == office_chain
+    offer("quick", "accepts=docx produces=pdf")
+    wait(100s)
+    close("word")
+    wait(118s)
+    expect receive("print").ends_with(too_slow)
+    expect receive("ann") == "{retry_dropped("word")}chain docx quick pdf\n"
+    wait(3s)
+    expect receive("ann") == too_slow
+  })
+}
+
+test "a caller that hangs up between attempts gives up its place" {
+  with_server(() => {
+    join(["word", "twin"])
+    for caller in ["ann", "bo", "cy"] { _ = ask(caller, one_retry) }
+    close("word")
+    if each(true, false) { _ = receive("ann") }
+    close("ann")
+    close("bo")
+    _ = send("twin", "4 fail canceled\n")
+    expect receive("cy") == through("twin")
+  })
+}
+
+test "in a shutdown, a retried job is told stopping, whenever its attempt ended" {
+  with_server(() => {
+    delay = each(none, 100ms, 5s)
+    join(["word", "twin"])
+    expect ask("ann", one_retry) == through("word")
+    if delay is none {
+      expect ask("bo", one_retry) == through("twin")
+      close("word")
+    }
+
+    _ = tasks.all(
+      () => send_sigterm(),
+      () => {
+        if delay is some(time) {
+          wait(time)
+          close("word")
+        }
+
+        wait(1s)
+        expect receive("ann") == retry_dropped("word") + stopping
+      },
+    )
   })
 }

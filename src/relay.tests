@@ -162,6 +162,33 @@ test "a full line turns away only callers that would have to wait" {
   expect farewells[1001] is some(:error(:full)) and farewells[1002] is none
 }
 
+test "a retried job may overfill the line, and nobody who was in it is turned away" {
+  var relay = Relay { time_limit: forever }, tx = Tx.for_test()
+  workers = ["quick", "twin"].map(name => hire(edit relay, edit tx, converter(name, "docx", "pdf")))
+  jobs = List.filled_by(1003, _ => relay.add_caller(Request { ..to_pdf, retries: 1 }))
+  for job in jobs[..1002] { plan(edit relay, edit tx, job, relay.roster()) }
+
+  relay.leave(edit tx, workers[0])
+  late = [jobs[0], jobs[2], jobs[1002]]
+  for job in late { plan(edit relay, edit tx, job, relay.roster()) }
+  expect late.map(job => relay.farewell(:caller(job))) == [none, none, :error(:full)]
+}
+
+test "a retried job keeps its claim on converters while it chooses again" {
+  var relay = Relay { time_limit: forever }, tx = Tx.for_test()
+  quick = hire(edit relay, edit tx, converter("quick", "docx", "pdf"))
+  twin = hire(edit relay, edit tx, converter("twin", "docx rtf", "pdf"))
+  from_rtf = Request { ..to_pdf, from: "rtf" }
+  jobs =
+    [Request { ..to_pdf, retries: 1 }, from_rtf, from_rtf].map(request => relay.add_caller(request))
+  for job in jobs { plan(edit relay, edit tx, job, relay.roster()) }
+
+  relay.give_up(edit tx, quick, first_number(jobs[0]), "no")
+  relay.give_up(edit tx, twin, first_number(jobs[1]), "no")
+  plan(edit relay, edit tx, jobs[0], relay.roster_for(jobs[0]))
+  expect relay.jobs.keys() == [jobs[0]]
+}
+
 test "a converter that comes and goes during a caller's search doesn't hold up its job" {
   var relay = Relay { time_limit: forever }, tx = Tx.for_test()
   _ = hire(edit relay, edit tx, converter("quick", "docx", "pdf"))

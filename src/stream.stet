@@ -99,11 +99,7 @@ fn read_frames(edit connection: Connection, peer: Peer) {
   }
 
   while wait_for_input(edit connection, peer) {
-    line = connection.read_line_or(
-      max_line_size,
-      peer.notify(),
-      () => farewell_of(peer) is not none,
-    ) else return
+    line = read_line(edit connection, peer) else return
     if peer is :worker(id) and wire.is_retire(line) {
       shared_state.change(Hub, (relay, tx) => relay.retire(edit tx, id))
       continue
@@ -125,6 +121,24 @@ fn read_frames(edit connection: Connection, peer: Peer) {
         if peer is :caller(_) { return wait_for_farewell(edit connection, peer) }
       }
     }
+  }
+}
+
+// Returns none if the relay has finished with the peer.
+fn read_line(edit connection: Connection, peer: Peer) -> List<u8>? {
+  began = Clock.monotonic()
+  loop {
+    line = connection.read_line_or(
+      max_line_size,
+      peer.notify(),
+      () => is_waiting(peer) or farewell_of(peer) is not none,
+    )
+    connection.read_timeout = none
+    if line is not none or farewell_of(peer) is not none { return line }
+
+    // Part of a line is timed from its last byte, which may have come long before the next attempt.
+    wait_for_attempt(edit connection, peer)
+    connection.read_timeout = Clock.monotonic() - began + connection.idle_timeout
   }
 }
 
@@ -166,15 +180,20 @@ fn read_data(edit connection: Connection, peer: Peer, job: JobNumber, size: Size
   }
 }
 
-// Returns false if the relay has finished with the peer.
+// Returns false if the relay has finished with the peer. A caller's silence isn't timed while its
+// job waits for another attempt.
 fn wait_for_input(edit connection: Connection, peer: Peer) -> Bool {
-  event = connection.wait_for_input_or(
-    peer.notify(),
-    connection.idle_timeout,
-    () => farewell_of(peer) is not none,
-  )
-  if event is :timed_out { fail EndReason.idle }
-  farewell_of(peer) is none
+  loop {
+    was_waiting = is_waiting(peer)
+    event = connection.wait_for_input_or(
+      peer.notify(),
+      if was_waiting { forever } else { connection.idle_timeout },
+      () => is_waiting(peer) != was_waiting or farewell_of(peer) is not none,
+    )
+    if event is :timed_out { fail EndReason.idle }
+    if farewell_of(peer) is not none { return false }
+    if event is :input { return true }
+  }
 }
 
 // A close doesn't end the wait, since the peer may have sent its whole document first.
@@ -208,7 +227,9 @@ pub fn wait_unless_reset(
   event
 }
 
-fn is_waiting(peer: Peer) -> Bool { shared_state.read(Hub, relay => relay.is_waiting(peer)) }
+fn is_waiting(peer: Peer) -> Bool {
+  peer is :caller(_) and shared_state.read(Hub, relay => relay.is_waiting(peer))
+}
 
 fn must_wait(peer: Peer, job: JobNumber) -> Bool {
   shared_state.read(Hub, relay => relay.must_wait_to_write(peer, job))

@@ -145,7 +145,9 @@ fn plan_retries(job: JobId, request: Request) {
     since = shared_state.read(Hub, relay => relay.retried_at(job))
       else panic("only a retried job waits again")
     deadline = since + max_wait_in_line
-    if Clock.monotonic() >= deadline {
+    if listener.is_draining() {
+      turn_away(job, :stopping)  // A search could only find that the idle converters have gone.
+    } else if Clock.monotonic() >= deadline {
       turn_away(job, :busy)
     } else if standing(job) is :needs_plan {
       plan(job, request, deadline)
