@@ -104,11 +104,10 @@ fn Relay.place(self, peer: Peer) -> (JobId, Position)? {
 }
 
 // The peer's place, if its frames with this number belong there. Every write goes through this, so
-// a late frame for one attempt can't reach the next.
+// a converter's late frame can't reach the next attempt. A caller's frames are for whichever runs.
 fn Relay.place_for(self, peer: Peer, number: JobNumber) -> (JobId, Position)? {
   (id, at) = try @place(peer)
-  own_number = if peer is :caller(_) { first_number(id) } else { @jobs.at(id).number }
-  if number == own_number { (id, at) } else { none }
+  if peer is :caller(_) or number == @jobs.at(id).number { (id, at) } else { none }
 }
 
 pub fn Relay.must_wait_to_write(self, peer: Peer, number: JobNumber) -> Bool {

@@ -556,8 +556,8 @@ test "callers that arrive at once take turns, and each gets its own document bac
 }
 
 // Plays a caller whose document is its name's first letter, and returns all that it's told.
-fn convert_initial(name: Str) -> Text {
-  request = "caller {token(name)}\nconvert from=docx to=odt\ndata 1\n{name[..1]}end 1\n"
+fn convert_initial(name: Str, fields: Str = "from=docx to=odt") -> Text {
+  request = "caller {token(name)}\nconvert {fields}\ndata 1\n{name[..1]}end 1\n"
   write_bytes_until(name, request, 30s, _ => false).bytes().utf8_lossy()
 }
 
@@ -1253,4 +1253,33 @@ test "in a shutdown, a retried job is told stopping, whenever its attempt ended"
       },
     )
   })
+}
+
+test "callers that arrive at once all get past a broken converter" {
+  with_server(() => {
+    join(["word", "twin"])
+    (replies, _, _) = simulate(
+      only: [],
+      () => tasks.all(
+        () => tasks.map(["ann", "bo", "cy"], name => convert_initial(name, one_retry)),
+        () => fail_until_quiet("word"),
+        () => echo_until_quiet("twin", ""),
+      ),
+    )
+    setback = "welcome\n{through("word")}retry failed word no\n"
+    expect replies.any(reply => reply.starts_with(setback))
+    for index, document in ["a", "b", "c"] {
+      expect replies[index].trim_prefix(setback).trim_prefix("welcome\n")
+        == "{through("twin")}data 1\n{document}done 1 lost=\n"
+    }
+  })
+}
+
+fn fail_until_quiet(connection: Str) {
+  var answer = ""
+  loop {
+    text = write_bytes(connection, answer, 5s).bytes().utf8_lossy()
+    if text.is_empty() { return }
+    answer = "{text.cut(' ').0} fail no\n"
+  }
 }

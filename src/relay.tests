@@ -284,20 +284,27 @@ data Office {
   requests: Map<JobId, Request> = Map(),
   running: Map<JobId, List<Peer>> = Map(),
   watched: Map<JobId, List<Text>> = Map(),
+  numbers: Map<JobId, List<JobNumber>> = Map(),  // One for each of the job's attempts.
+  declarers: Map<JobId, List<Frozen<Converter>>> = Map(),
+  barred: Set<(JobId, Text)> = Set(),
 }
 
 fn Office.available(self) -> List<Frozen<Converter>> {
   @offers.keys().filter(peer => not @retiring.has(peer)).map(peer => @offers[peer])
 }
 
+fn Office.available_to(self, job: JobId) -> List<Frozen<Converter>> {
+  @available().filter(offered => not @barred.has((job, offered.name)))
+}
+
 // Has a waiting caller choose its chain, as its session would.
 fn Office.plan(edit self, edit tx: Tx, job: JobId) {
   if @relay.standing(job) is not :needs_plan { return }
-  roster = @relay.roster()
+  roster = @relay.roster_for(job)
   if chain.choose(roster.converters, @requests[job]) is some(chosen) {
     @relay.submit(edit tx, job, Frozen.of(chosen), roster.version)
   } else {
-    expect best_score(@available(), @requests[job]) is none
+    expect best_score(@available_to(job), @requests[job]) is none
     @hang_up(edit tx, :caller(job))
   }
 
@@ -341,27 +348,33 @@ fn Office.check_new_jobs(edit self, edit tx: Tx) {
   for job in @requests.keys() {
     if @running.has(job) { continue }
     some(:chosen(chosen)) = @relay.next_message(edit tx, :caller(job)) else continue
+    number = @relay.jobs.at(job).number
+    expect @numbers.all((_, used) => not used.has(number))
+    @numbers.get_or_insert(job, []).push(number)
+
     var crew = List<Peer>()
     for step in chosen.steps {
       worker = @offers.keys().first_where(peer => @offers[peer].name == step.converter.name)
         else panic("the chain names a converter that isn't connected")
-      expect @relay.next_message(edit tx, worker) == :convert(first_number(job), step)
+      expect @relay.next_message(edit tx, worker) == :convert(number, step)
       expect @running.all((_, others) => not others.has(worker))
-      expect not @retiring.has(worker)
+      expect not @retiring.has(worker) and not @barred.has((job, step.converter.name))
       crew.push(worker)
     }
 
     request = copy @requests[job]
-    expect score(crew.map(peer => @offers[peer]), request) == best_score(@available(), request)
+    expect score(crew.map(peer => @offers[peer]), request)
+      == best_score(@available_to(job), request)
     @running[job] = crew
-    @watched[job] = watched(@available(), request)
+    @declarers.get_or_insert(job, []).append(@available())
+    @watched[job] = watched(@declarers[job], request)
   }
 }
 
 // Takes a document through its chain. Each converter adds its name, and drops what it would lose.
 fn Office.complete(edit self, edit tx: Tx, job: JobId) {
   request = copy @requests[job]
-  number = first_number(job)
+  number = @numbers[job].last() else panic("it's running")
   var text = document(job), features = request.essential + @watched[job]
   var writer = Peer.caller(job)
   for reader in copy @running[job] + [Peer.caller(job)] {
@@ -388,14 +401,51 @@ fn Office.complete(edit self, edit tx: Tx, job: JobId) {
   @hang_up(edit tx, :caller(job))
 }
 
+// One of the job's converters fails or drops out, and the others answer their `cancel`.
+fn Office.spoil(edit self, edit tx: Tx, edit rng: random.Rng, job: JobId) {
+  crew = copy @running[job]
+  culprit = rng.choice(crew) else return
+  number = @numbers[job].last() else panic("it's running")
+  name = copy @offers[culprit].name
+  letdown = if rng.below(2) == 0 { Letdown.dropped(name) } else { :failed(name, "no") }
+  if letdown is :dropped(_) {
+    @relay.leave(edit tx, culprit)
+    _ = @offers.swap_remove(culprit)
+  } else {
+    @relay.give_up(edit tx, culprit, number, "no")
+    @barred.add((job, name))
+  }
+
+  for other in crew.filter(peer => peer != culprit) {
+    expect @relay.next_message(edit tx, other) == :cancel(number)
+    @relay.give_up(edit tx, other, number, "canceled")
+  }
+
+  if @numbers[job].size <= @requests[job].retries {
+    expect @relay.next_message(edit tx, :caller(job)) == :retry(letdown)
+  } else {
+    expect @relay.farewell(:caller(job)) == :error(:letdown(letdown))
+    _ = @requests.swap_remove(job)
+  }
+
+  _ = @running.swap_remove(job)
+  @check_new_jobs(edit tx)
+  for peer in crew.filter(member => @offers.has(member)) { @check_retirement(edit tx, peer) }
+}
+
 test "as converters come and go, each job gets the best chain and its true losses" (seed: u64) {
   var rng = random.new(seed), office = Office {}, tx = Tx.for_test()
+  has_mishaps = each(false, true)
   for turn in 0..300 {
+    if has_mishaps and rng.below(5) == 0 and rng.choice(office.running.keys()) is some(job) {
+      office.spoil(edit tx, edit rng, job)
+    }
+
     match rng.below(9) {
       0 if office.offers.size < 7 => office.hire(edit tx, draw_converter(edit rng, "c{turn}"))
       1 => if rng.choice(office.idle_workers()) is some(peer) { office.hang_up(edit tx, peer) }
       2 | 3 => {
-        request = draw_request(edit rng)
+        request = Request { ..draw_request(edit rng), retries: rng.below(4) }
         office.requests[office.relay.add_caller(request)] = request
       }
       4 => if rng.choice(office.running.keys()) is some(job) { office.complete(edit tx, job) }
