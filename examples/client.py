@@ -4,6 +4,7 @@
   client.py HOST:PORT convert INPUT OUTPUT FIELD...
   client.py HOST:PORT offer SHELL_COMMAND FIELD...
 
+With retries=N, the caller saves only the output of the attempt that finished.
 The converter retires on SIGTERM: it finishes any job, and then exits with 0.
 """
 import contextlib
@@ -59,7 +60,13 @@ def convert(address, source, target, *fields):
     with tempfile.TemporaryDirectory(dir=os.path.dirname(target) or ".") as folder:
         with open(os.path.join(folder, "partial"), "wb") as partial:
             while (words := read_words(incoming))[0] != "done":
-                partial.write(incoming.read(int(words[1])))
+                if words[0] == "data":
+                    partial.write(incoming.read(int(words[1])))
+                    continue
+                print(*words, flush=True)
+                if words[0] == "retry":
+                    partial.seek(0)
+                    partial.truncate()
         os.replace(partial.name, target)
     print(*words)
 

@@ -11,21 +11,22 @@ import time
 from concurrent.futures import ThreadPoolExecutor
 
 PORT = int(os.environ["PORT"])
-TOKENS = {role: os.urandom(16).hex() for role in ["caller", "converter"]}
+NAMES = {"caller": ["caller"], "converter": ["converter", "word", "twin"]}
+TOKENS = {name: os.urandom(16).hex() for known in NAMES.values() for name in known}
 
 
-def connect(role, opening):
+def connect(role, opening, name=None):
     relay = socket.create_connection(("127.0.0.1", PORT), timeout=120)
     relay.setsockopt(socket.IPPROTO_TCP, socket.TCP_NODELAY, 1)
-    relay.sendall(f"{role} {TOKENS[role]}\n{opening}\n".encode())
+    relay.sendall(f"{role} {TOKENS[name or role]}\n{opening}\n".encode())
     incoming = relay.makefile("rb")
     assert incoming.readline() == b"welcome\n"
     return relay, incoming
 
 
-def offer(fields, change=lambda chunk: chunk, quit_after=None):
+def offer(fields, change=lambda chunk: chunk, quit_after=None, name=None):
     """Starts a converter that answers each chunk at once, and doesn't read while it writes."""
-    relay, incoming = connect("converter", f"offer {fields}")
+    relay, incoming = connect("converter", f"offer {fields}", name)
     assert incoming.readline() == b"ready\n"
 
     def serve():
@@ -87,7 +88,10 @@ def cpu_of_ended_relays():
 def run_against_new_relay(check, *args, megabytes=1024, max_cpu_seconds=math.inf):
     name = " ".join([check.__name__, *map(str, args)])
     cpu_before = cpu_of_ended_relays()
-    variables = {f"{role.upper()}_TOKENS": f"{role}:{token}" for role, token in TOKENS.items()}
+    variables = {
+        f"{role.upper()}_TOKENS": ",".join(f"{name}:{TOKENS[name]}" for name in known)
+        for role, known in NAMES.items()
+    }
     relay = subprocess.Popen(
         [os.environ["PROGRAM"], "--listen", f"127.0.0.1:{PORT}"],
         env={**os.environ, **variables, "STET_MEMORY": str(megabytes << 20)},
