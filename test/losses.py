@@ -1,9 +1,10 @@
 #!/usr/bin/env python3
 """Has the built relay report the longest lists of losses that its limits allow."""
+import socket
 import threading
 from concurrent.futures import ThreadPoolExecutor
 
-from harness import convert, expect_done, names, offer, run_against_new_relay
+from harness import connect, convert, expect_done, names, offer, run_against_new_relay
 
 
 def features_of(numbers):
@@ -34,5 +35,38 @@ def the_longest_lists_of_losses_all_at_once():
         expect_done(reply, [b"a"], features_of(set(range(256)) - {own}))
 
 
+def the_longest_list_of_losses_after_three_retries():
+    """All 256 converters are replaced between attempts, by ones with features of their own."""
+    def join(number, accepts):
+        fields = f"accepts={accepts} produces=pdf preserves={','.join(names(number))}"
+        relay, incoming = connect("converter", f"offer {fields}")
+        assert incoming.readline() == b"ready\n"
+        return relay, incoming
+
+    def leave(relay, incoming):
+        relay.shutdown(socket.SHUT_WR)
+        with relay, incoming:
+            incoming.read()
+
+    working = join(0, "docx")
+    others = [join(number, "tiff") for number in range(1, 256)]
+    _caller, told = connect("caller", "convert from=docx to=pdf retries=3\nend 0")
+    assert told.readline().startswith(b"chain ")
+    for first in [256, 511, 766]:
+        for other in others:
+            leave(*other)
+        others = [join(first + number, "tiff") for number in range(1, 255)]
+        working, crashed = join(first, "docx"), working
+        leave(*crashed)
+        assert told.readline().startswith(b"retry ") and told.readline().startswith(b"chain ")
+
+    relay, incoming = working
+    incoming.readline()
+    relay.sendall(incoming.readline())
+    line = told.readline().decode()
+    assert line == f"done 0 lost={features_of(set(range(1021)) - {766})}\n", line[:100]
+
+
+run_against_new_relay(the_longest_list_of_losses_after_three_retries)
 run_against_new_relay(the_longest_list_of_losses)
 run_against_new_relay(the_longest_lists_of_losses_all_at_once, megabytes=512)

@@ -2,12 +2,17 @@
 """Has the built relay retry jobs, for the example caller and at the limits on copies."""
 import os
 import pathlib
+import random
 import socket
 import subprocess
+import threading
 
-from harness import PORT, TOKENS, connect, run_against_new_relay
+from harness import PORT, TOKENS, connect, offer, run_against_new_relay
 
 CLIENT = pathlib.Path(__file__).parent.parent / "examples" / "client.py"
+MIB = 1 << 20
+NOISE = random.Random(1).randbytes(17 * MIB)
+RETRIED = ["retry failed word no", "chain docx twin odt"]
 
 
 class Converter:
@@ -61,5 +66,79 @@ def the_example_caller(twin_finishes):
         assert caller.returncode == 1 and not target.exists()
 
 
+def begin_job(word, document, frame_size=MIB):
+    """Returns the caller's reader, once word has read the whole document."""
+    relay, incoming = connect("caller", "convert from=docx to=odt retries=1")
+    assert incoming.readline() == b"chain docx word odt\n"
+    pieces = (document[at:at + frame_size] for at in range(0, len(document), frame_size))
+    frames = b"".join(b"data %d\n%b" % (len(piece), piece) for piece in pieces)
+    threading.Thread(target=relay.sendall, args=[frames + b"end %d\n" % len(document)]).start()
+    assert word.read_job() == document
+    return incoming
+
+
+def outcome(incoming):
+    """Returns the rest of a caller's lines, and its output."""
+    lines, output = [], bytearray()
+    while line := incoming.readline().decode().strip():
+        if line.startswith("data "):
+            output += incoming.read(int(line.split()[1]))
+        else:
+            lines.append(line)
+    return lines, output
+
+
+def expect_retry(incoming, document):
+    assert outcome(incoming) == ([*RETRIED, f"done {len(document)} lost="], document)
+
+
+def the_largest_copy():
+    word = Converter("word")
+    offer("accepts=docx produces=odt", name="twin")
+    largest, too_large = NOISE[:16 * MIB], NOISE[:16 * MIB + 1]
+
+    incoming = begin_job(word, largest)
+    word.answer(b"fail no\n")
+    expect_retry(incoming, largest)
+
+    incoming = begin_job(word, too_large)
+    word.answer(b"fail no\n")
+    assert outcome(incoming) == (["error failed word no"], b"")
+
+    incoming = begin_job(word, too_large)
+    size = len(too_large)
+    frames = [b"data %d\n%b" % (size, too_large), b"end %d\n" % size]
+    threading.Thread(target=word.answer, args=frames).start()
+    assert outcome(incoming) == ([f"done {size} lost="], too_large)
+
+
+def more_copies_than_fit():
+    words = [Converter("word") for _ in range(5)]
+    offer("accepts=docx produces=odt", name="twin")
+    documents = [NOISE[number:number + 15 * MIB] for number in range(5)]
+    callers = [begin_job(word, document) for word, document in zip(words, documents)]
+    for word, incoming in zip(words, callers):
+        word.answer(b"fail no\n")
+        incoming.peek()
+    for incoming, document in zip(callers[:4], documents):
+        expect_retry(incoming, document)
+    assert outcome(callers[4]) == (["error failed word no"], b"")
+
+    sixth = begin_job(words[0], documents[4])
+    words[0].answer(b"fail no\n")
+    expect_retry(sixth, documents[4])
+
+
+def a_copy_that_comes_a_byte_at_a_time():
+    word = Converter("word")
+    offer("accepts=docx produces=odt", name="twin")
+    incoming = begin_job(word, NOISE[:300_000], frame_size=1)
+    word.answer(b"fail no\n")
+    expect_retry(incoming, NOISE[:300_000])
+
+
+run_against_new_relay(the_largest_copy)
+run_against_new_relay(more_copies_than_fit, megabytes=512)
+run_against_new_relay(a_copy_that_comes_a_byte_at_a_time, megabytes=20)
 for twin_finishes in [True, False]:
     run_against_new_relay(the_example_caller, twin_finishes)
