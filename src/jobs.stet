@@ -4,12 +4,12 @@ part of relay
 const answer_grace = 30s  // How long after a job's deadline its workers have to answer it.
 
 // A job's running attempt. `parties` has the caller and then the workers, by their positions in the
-// transfer. `roster` is the one that it started under.
+// transfer. `declarers` has the roster that each of the job's attempts started under.
 type Job {
   number: JobNumber,
   transfer: Transfer,
   parties: List<Peer>,
-  roster: Frozen<Roster>,
+  declarers: Frozen<List<Frozen<Converter>>>,
   deadline: MonotonicTime,
 }
   claim @parties.size == @transfer.pipes.size
@@ -28,7 +28,7 @@ fn Relay.start(edit self, edit tx: Tx, id: JobId, crew: [WorkerId]) {
 
   claim @jobs.get(id) is some(started)
     and follows_plan(started.transfer.chain, (old @line).at(id).chain)
-    and identical(started.roster.value, (old self).roster())
+    and identical(started.declarers.value, (old self).declarers_for(id))
 
   // The caller is told the chain that really runs, and each worker its own step of it.
   claim before Relay.tell(relay, _, peer, notice) {
@@ -43,13 +43,13 @@ fn Relay.start(edit self, edit tx: Tx, id: JobId, crew: [WorkerId]) {
   }
 
   chain = Frozen.of(@staffed(@line.at(id).chain, crew))
-  number = @next_number(id)
   original = copy @originals.rows.get(id) else Original()
-  roster = Frozen.of(@roster())
+  declarers = Frozen.of(@declarers_for(id))
   deadline = Clock.monotonic() + @time_limit
   parties = [Peer.caller(id)] + crew.map(worker => Peer.worker(worker))
+  number = @next_number(id)
   @line.remove(id)
-  @jobs.put(id, Job { number, transfer: Transfer(chain, original), parties, roster, deadline })
+  @jobs.put(id, Job { number, transfer: Transfer(chain, original), parties, declarers, deadline })
   spec job = @jobs.at(id)
   @tell(edit tx, :caller(id), :chosen(chain))
 
@@ -258,7 +258,7 @@ pub fn Relay.next_message(edit self, edit tx: Tx, peer: Peer) -> Message? {
       peer == :caller(id)
         and (old @jobs).get(id) is some(job)
         and job.transfer.is_finished(size)
-        and job.transfer.chain.loses_exactly(lost, (old self).declarers(id))
+        and job.transfer.chain.loses_exactly(lost, job.declarers.value)
     }
   }
 
@@ -279,7 +279,7 @@ pub fn Relay.next_message(edit self, edit tx: Tx, peer: Peer) -> Message? {
   match piece {
     :chunk(chunk) => :output(chunk)
     :end(size) => {
-      lost = Frozen.of(@jobs.at(id).transfer.chain.lost(@declarers(id)))
+      lost = Frozen.of(job.transfer.chain.lost(job.declarers.value))
       @end_job(edit tx, id, :done(size, lost))
       none
     }

@@ -5,18 +5,27 @@ const max_callers_in_line = 1000
 
 // `candidates` has the workers that could take each step, whether they're free or not. It's kept
 // because the whole line is gone through whenever a caller comes or goes, or a worker is freed.
-data Plan { chain: Frozen<Chain>, roster_version: Int, candidates: List<Set<WorkerId>> }
+data Plan {
+  chain: Frozen<Chain>,
+  roster_version: Int,
+  barred: Set<Text>,
+  candidates: List<Set<WorkerId>>,
+}
 
-// Makes the worker a candidate for each step that it could take.
+// Makes the worker a candidate for each step that it could take, unless it's barred.
 fn Plan.consider(edit self, id: WorkerId, converter: Converter) {
-  claim identical(@chain, old @chain) and @candidates.size == old @candidates.size
+  claim identical(@chain, old @chain) and identical(@barred, old @barred)
+  claim @candidates.size == old @candidates.size
   claim every index, able in @candidates {
     every other in able {
       (old @candidates)[index].has(other)
-        or (other == id and can_stand_in(@chain, index, converter))
+        or (other == id
+          and can_stand_in(@chain, index, converter)
+          and not @barred.has(converter.name))
     }
   }
 
+  if @barred.has(converter.name) { return }
   for index in 0..@candidates.size {
     if @chain.allows(index, converter) { @candidates[index].add(id) }
   }
@@ -74,19 +83,20 @@ fn Relay.return_to_line(edit self, edit tx: Tx, id: JobId, chain: Frozen<Chain>)
 }
 
 fn Relay.new_plan(self, job: JobId, chain: Frozen<Chain>, roster_version: Int) -> Plan {
-  claim identical(result.chain, chain) and @has_fit_candidates(job, result)
+  claim identical(result.chain, chain) and @has_fit_candidates(result)
+  claim identical(result.barred, @barred_from(job))
 
   var plan = Plan {
     chain,
     roster_version,
+    barred: @barred_from(job),
     candidates: List.filled(chain.steps.size, Set<WorkerId>()),
   }
 
   for id in @workers.keys() {
-    invariant @has_fit_candidates(job, plan)
+    invariant @has_fit_candidates(plan)
 
-    converter = @workers.at(id).converter
-    if not @is_barred(job, converter.name) { plan.consider(id, converter) }
+    plan.consider(id, @workers.at(id).converter)
   }
 
   plan
@@ -96,8 +106,8 @@ fn Relay.new_plan(self, job: JobId, chain: Frozen<Chain>, roster_version: Int) -
 // its caller is told what ended the last attempt.
 pub fn Relay.turn_away(edit self, edit tx: Tx, id: JobId, problem: Problem) {
   if @standing(id) is :served { return }
-  told = if problem is :no_chain and @setbacks_of(id).last() is some(last) {
-    Problem.letdown(last.letdown)
+  told = if problem is :no_chain and @setbacks.get(id) is some(setbacks) {
+    Problem.letdown(setbacks.latest)
   } else {
     problem
   }

@@ -44,7 +44,7 @@ pub type Relay {
   line: Table<JobId, Plan> = Table(),
   jobs: Table<JobId, Job> = Table(),
   originals: Originals = Originals(),
-  setbacks: Table<JobId, List<Setback>> = Table(),
+  setbacks: Table<JobId, Setbacks> = Table(),
   outboxes: Table<Peer, Outbox> = Table(),
   last_id: Int = 0,
   roster_version: Int = 0,  // Counts the times that a worker has joined, left or begun to retire.
@@ -68,7 +68,9 @@ pub type Relay {
   // A worker is only ever a candidate for a step that it could take, in a job that it isn't barred
   // from.
   claim every id: JobId {
-    if @line.get(id) is some(plan) { @has_fit_candidates(id, plan) }
+    if @line.get(id) is some(plan) {
+      @has_fit_candidates(plan) and identical(plan.barred, @barred_from(id))
+    }
   }
 
   // A worker that has been dismissed can't be given a job.
@@ -131,10 +133,7 @@ pub fn Relay.add_worker(edit self, edit tx: Tx, converter: Converter) -> WorkerI
   id = WorkerId(@last_id)
   @workers.put(id, Worker { converter: Frozen.of(converter) })
   @outboxes.put(:worker(id), Outbox {})
-  for job in @line.keys() {
-    if not @is_barred(job, converter.name) { @line.at_to_edit(job).consider(id, converter) }
-  }
-
+  for job in @line.keys() { @line.at_to_edit(job).consider(id, converter) }
   @announce_new_roster(edit tx)
   id
 }

@@ -1,45 +1,56 @@
 // Trying a job again after a converter has let it down.
 part of relay
 
-// An attempt that ended in a `retry` line. `roster` is the one that it started under.
-data Setback { letdown: Letdown, roster: Frozen<Roster>, ended_at: MonotonicTime }
-
-// The job's failed attempts, oldest first.
-fn Relay.setbacks_of(self, id: JobId) -> [Setback] {
-  if @setbacks.get(id) is some(setbacks) { setbacks[..] } else { [] }
+// What's remembered of a job's attempts that ended in a `retry` line.
+data Setbacks {
+  count: Size,
+  barred: Set<Text>,  // The name of each converter whose `fail` ended one.
+  declarers: Frozen<List<Frozen<Converter>>>,
+  latest: Letdown,
+  latest_at: MonotonicTime,
 }
 
-pub fn Relay.retried_at(self, id: JobId) -> MonotonicTime? { @setbacks_of(id).last()?.ended_at }
+fn Relay.retries_used(self, id: JobId) -> Size { @setbacks.get(id)?.count else 0 }
 
-// A converter whose `fail` ended an attempt is barred from the rest of that job, by its name.
-fn Relay.is_barred(self, id: JobId, name: Str) -> Bool {
-  @setbacks_of(id).any(setback => setback.letdown is :failed(culprit, _) and culprit == name)
-}
+fn Relay.barred_from(self, id: JobId) -> Set<Text> { @setbacks.get(id)?.barred else Set() }
+
+pub fn Relay.retried_at(self, id: JobId) -> MonotonicTime? { @setbacks.get(id)?.latest_at }
 
 // The converters from which the job's chain may be chosen.
 pub fn Relay.roster_for(self, id: JobId) -> Roster {
+  barred = @barred_from(id)
   var roster = @roster()
-  roster.converters.retain(converter => not @is_barred(id, converter.name))
+  roster.converters.retain(converter => not barred.has(converter.name))
   roster
 }
 
-// The converters that were there at the start of any of a running job's attempts. Their features
-// count as declared.
-fn Relay.declarers(self, id: JobId) -> List<Frozen<Converter>> {
-  @setbacks_of(id).flat_map(setback => setback.roster.converters) + @jobs.at(id).roster.converters
+// The converters whose features count as declared, for an attempt that starts now.
+fn Relay.declarers_for(self, id: JobId) -> List<Frozen<Converter>> {
+  present = @roster().converters
+  if @setbacks.get(id) is some(earlier) { earlier.declarers.value + present } else { present }
 }
 
 // Ends a running attempt that a converter has dropped out of or given up on. Its job goes back in
 // line if it may.
 fn Relay.fail_attempt(edit self, edit tx: Tx, id: JobId, letdown: Letdown) {
-  may_retry = @originals.rows.has(id) and @setbacks_of(id).size < @requests.at(id).retries
+  count = @retries_used(id) + 1
+  may_retry = @originals.rows.has(id) and count <= @requests.at(id).retries
   if not may_retry { return @end_job(edit tx, id, :error(:letdown(letdown))) }
 
+  var barred = @barred_from(id)
+  if letdown is :failed(name, _) { barred.add(name) }
   chain = copy @jobs.at(id).transfer.chain
-  setback = Setback { letdown, roster: @jobs.at(id).roster, ended_at: Clock.monotonic() }
+  declarers = copy @jobs.at(id).declarers
   @cancel(edit tx, id)
   @jobs.remove(id)
-  @setbacks.get_or_insert(id, []).push(setback)
+  @setbacks.put(id, Setbacks {
+    count,
+    barred,
+    declarers,
+    latest: letdown,
+    latest_at: Clock.monotonic(),
+  })
+
   @return_to_line(edit tx, id, chain)
   @tell(edit tx, :caller(id), :retry(letdown))
   tx.log_after_commit(match letdown {
@@ -50,7 +61,7 @@ fn Relay.fail_attempt(edit self, edit tx: Tx, id: JobId, letdown: Letdown) {
 
 // Each attempt has a number of its own.
 fn Relay.next_number(edit self, id: JobId) -> JobNumber {
-  if @setbacks_of(id).is_empty() { return first_number(id) }
+  if not @setbacks.has(id) { return first_number(id) }
   @last_id += 1
   JobNumber(@last_id)
 }

@@ -59,12 +59,12 @@ spec fn are_distinct(crew: [WorkerId]) -> Bool {
 }
 
 // Each candidate could take its step and isn't barred from the job, unless it has left for good.
-spec fn Relay.has_fit_candidates(self, job: JobId, plan: Plan) -> Bool {
+spec fn Relay.has_fit_candidates(self, plan: Plan) -> Bool {
   plan.candidates.size == plan.chain.steps.size and every index, able in plan.candidates {
     every id in able {
       match @workers.get(id) {
         some(worker) => can_stand_in(plan.chain, index, worker.converter)
-          and not @is_barred(job, worker.converter.name)
+          and not plan.barred.has(worker.converter.name)
         none => Int(id) <= @last_id
       }
     }
