@@ -19,9 +19,10 @@ type Job {
 fn Relay.start(edit self, edit tx: Tx, id: JobId, crew: [WorkerId]) {
   proved require @line.get(id) is some(plan)
     and crew.size == plan.chain.steps.size
-    and @can_serve(crew, plan.chain)
+    and @can_serve(crew, plan)
   proved require are_distinct(crew) and every worker in crew { @is_free(worker) }
   claim ends_no_job(old self, self)
+  claim every worker: WorkerId { @has_retired(worker) == (old self).has_retired(worker) }
   claim every worker: WorkerId {
     crew.has(worker) or @is_free(worker) == (old self).is_free(worker)
   }
@@ -42,7 +43,7 @@ fn Relay.start(edit self, edit tx: Tx, id: JobId, crew: [WorkerId]) {
     }
   }
 
-  chain = Frozen.of(@staffed(@line.at(id).chain, crew))
+  chain = Frozen.of(@staffed(@line.at(id), crew))
   original = copy @originals.rows.get(id) else Original()
   declarers = Frozen.of(@declarers_for(id))
   deadline = Clock.monotonic() + @time_limit
@@ -54,7 +55,7 @@ fn Relay.start(edit self, edit tx: Tx, id: JobId, crew: [WorkerId]) {
   @tell(edit tx, :caller(id), :chosen(chain))
 
   for index, worker in crew {
-    invariant identical(@jobs.get(id), some(job))
+    invariant identical(@jobs.get(id), some(job)) and Int(number) <= @last_id
     invariant every at, member in crew {
       @workers.get(member) is some(row) and identical(row.converter, chain.steps[at].converter)
     }
@@ -65,21 +66,23 @@ fn Relay.start(edit self, edit tx: Tx, id: JobId, crew: [WorkerId]) {
 }
 
 // Each worker in `crew` can take the step that has its index.
-spec fn Relay.can_serve(self, crew: [WorkerId], plan: Chain) -> Bool {
+spec fn Relay.can_serve(self, crew: [WorkerId], plan: Plan) -> Bool {
   every index, id in crew {
-    @workers.get(id) is some(worker) and can_stand_in(plan, index, worker.converter)
+    @workers.get(id) is some(worker)
+      and can_stand_in(plan.chain, index, worker.converter)
+      and not plan.barred.has(worker.converter.name)
   }
 }
 
 // Puts each worker's own converter in its step.
-fn Relay.staffed(self, plan: Chain, crew: [WorkerId]) -> Chain {
-  proved require crew.size == plan.steps.size and @can_serve(crew, plan)
-  claim follows_plan(result, plan)
+fn Relay.staffed(self, plan: Plan, crew: [WorkerId]) -> Chain {
+  proved require crew.size == plan.chain.steps.size and @can_serve(crew, plan)
+  claim follows_plan(result, plan.chain) and avoids(result, plan.barred)
   claim every index, id in crew {
     identical(result.steps[index].converter, @workers.at(id).converter)
   }
 
-  var chain = plan
+  var chain = plan.chain.value
   for index, id in crew { chain.assign(index, @workers.at(id).converter) }
 
   chain
@@ -124,7 +127,7 @@ pub fn Relay.write(edit self, edit tx: Tx, peer: Peer, number: JobNumber, chunk:
   }
 
   (id, at) = @place_for(peer, number) else return
-  if at == transfer.caller { @originals.add(id, chunk) }
+  if peer is :caller(_) { @originals.add(id, chunk) }
   edit job = @jobs.at_to_edit(id)
   job.transfer.write(at, chunk)
   tx.wake_all(job.parties[job.transfer.downstream(at)].notify())
@@ -150,21 +153,29 @@ pub fn Relay.finish(edit self, edit tx: Tx, peer: Peer, number: JobNumber, size:
       return @dismiss(edit tx, peer, :bad_end(fault))
     }
 
-    if at == transfer.caller { @originals.finish(id) }
+    if peer is :caller(_) { @originals.finish(id) }
     job = @jobs.at(id)
     tx.wake_all(job.parties[job.transfer.downstream(at)].notify())
   }
 
   if @worker_on_duty(peer, number) is some(worker) {
+    spec closed = self
+    prove if (old self).place_for(peer, number) is some((id, _)) {
+      moves_one_document(old self, closed, id)
+    }
+
     @release(edit tx, worker)
     @dispatch(edit tx)
+    proof starting_jobs_moves_nothing(old self, closed, self)
   }
 }
 
 // The worker says that it can't convert the document, or has stopped as it was asked to.
 pub fn Relay.give_up(edit self, edit tx: Tx, peer: Peer, number: JobNumber, reason: Str) {
-  claim if peer is :worker(_) and (old self).place_for(peer, number) is some((id, _)) {
-    @farewell_to(id) is some(:error(_))
+  claim if peer is :worker(own) and (old self).place_for(peer, number) is some((id, _)) {
+    lets_down(old self, self, id, :failed((old @workers).at(own).converter.name, reason))
+  } else {
+    ends_no_job(old self, self)
   }
 
   claim retires_on_answer(old self, self, peer, number)
@@ -186,6 +197,7 @@ fn Relay.worker_on_duty(self, peer: Peer, number: JobNumber) -> WorkerId? {
 // Frees a worker that has answered its job, or lets it go if it's retiring.
 fn Relay.release(edit self, edit tx: Tx, worker: WorkerId) {
   claim ends_no_job(old self, self)
+  claim if (old @workers).at(worker).is_retiring { @has_retired(worker) }
 
   if @workers.at(worker).is_retiring { return @let_go(edit tx, worker, :retired) }
   @workers.at_to_edit(worker).duty = none
@@ -198,7 +210,15 @@ pub fn Relay.expire(edit self, edit tx: Tx, now: MonotonicTime) {
   hung = @workers.keys_where(
     (_, worker) => worker.duty is some(duty) and now >= duty.deadline + answer_grace
   )
-  for id in hung { @dismiss(edit tx, :worker(id), :too_slow) }
+  for id in hung {
+    invariant keeps_terms(old self, self)
+    invariant honors_retirements(old self, self)
+    invariant only_advances(old self, self)
+    invariant leaves_documents_alone(old self, self)
+    invariant finishes_nothing(old self, self)
+
+    @dismiss(edit tx, :worker(id), :too_slow)
+  }
 }
 
 fn Relay.fail_job(edit self, edit tx: Tx, id: JobId, problem: Problem) {
@@ -261,6 +281,9 @@ pub fn Relay.next_message(edit self, edit tx: Tx, peer: Peer) -> Message? {
         and job.transfer.chain.loses_exactly(lost, job.declarers.value)
     }
   }
+
+  // Notices come first, so no output of a new attempt can overtake a `retry`.
+  claim if result is some(:output(_)) { (old @outboxes).at(peer).notices.is_empty() }
 
   // Nothing is held back from a party: it gets a message, or its `done`.
   claim if (old self).place(peer) is some((id, at))

@@ -8,7 +8,7 @@ const max_callers_in_line = 1000
 data Plan {
   chain: Frozen<Chain>,
   roster_version: Int,
-  barred: Set<Text>,
+  barred: List<Text>,
   candidates: List<Set<WorkerId>>,
 }
 
@@ -29,6 +29,13 @@ fn Plan.consider(edit self, id: WorkerId, converter: Converter) {
   for index in 0..@candidates.size {
     if @chain.allows(index, converter) { @candidates[index].add(id) }
   }
+}
+
+fn Relay.consider(edit self, job: JobId, id: WorkerId) {
+  claim identical(@workers, old @workers)
+
+  converter = copy @workers.at(id).converter
+  @line.at_to_edit(job).consider(id, converter)
 }
 
 // A caller needs a plan at first, and again, in its turn, if the roster changes while it waits.
@@ -73,6 +80,8 @@ pub fn Relay.submit(edit self, edit tx: Tx, id: JobId, chain: Frozen<Chain>, ros
 // Puts a job back in its place after an attempt on this chain. Its plan counts as out of date, so
 // it joins the callers who have yet to choose again.
 fn Relay.return_to_line(edit self, edit tx: Tx, id: JobId, chain: Frozen<Chain>) {
+  proved require @phase(id) is :waiting and @has_asked_for(id, chain)
+
   version = match @next_to_plan() {
     some(next) => @line.at(next).roster_version
     none => @roster_version - 1
@@ -128,10 +137,16 @@ fn Relay.announce_new_roster(edit self, edit tx: Tx) {
 // faster than a search takes would hold everyone up.
 fn Relay.dispatch(edit self, edit tx: Tx, just_planned: JobId? = none) {
   claim ends_no_job(old self, self)
+  claim every worker: WorkerId { @has_retired(worker) == (old self).has_retired(worker) }
 
   var free = Set.of(@workers.keys().filter(id => @workers.at(id).duty is none))
   for id in @line.keys().sorted() {
     invariant every worker in free { @is_free(worker) }
+    invariant ends_no_job(old self, self)
+    invariant only_advances(old self, self)
+    invariant leaves_documents_alone(old self, self)
+    invariant honors_retirements(old self, self)
+    invariant keeps_terms(old self, self)
 
     plan = @line.at(id)
     crew = plan.set_aside(edit free)

@@ -47,6 +47,21 @@ pub fn Originals.begin(edit self, id: JobId) { @rows.put(id, Original()) }
 
 // Adds the bytes to the job's copy, if it has one. If they would pass a limit, it's given up.
 pub fn Originals.add(edit self, id: JobId, chunk: Chunk) {
+  claim @rows.has(id)
+    == ((old @rows).get(id) is some(was)
+      and was.size + chunk.size <= 16_777_216
+      and old @size + chunk.size <= @max_total)
+
+  claim if @rows.get(id) is some(now) {
+    (old @rows).get(id) is some(was)
+      and joined(now.blocks) == joined(was.blocks) + chunk.value
+      and now.is_whole == was.is_whole
+  }
+
+  claim every other: JobId {
+    other == id or identical(@rows.get(other), (old @rows).get(other))
+  }
+
   size = @rows.get(id)?.size else return
   if size + chunk.size > max_size or @size + chunk.size > @max_total { return @discard(id) }
   @rows.at_to_edit(id).add(chunk)
@@ -54,6 +69,10 @@ pub fn Originals.add(edit self, id: JobId, chunk: Chunk) {
 }
 
 pub fn Originals.finish(edit self, id: JobId) {
+  claim every other: JobId {
+    other == id or identical(@rows.get(other), (old @rows).get(other))
+  }
+
   if @rows.has(id) { @rows.at_to_edit(id).is_whole = true }
 }
 

@@ -6,7 +6,7 @@ import tasks
 import ./chain { Chain, can_stand_in, follows_plan }
 import ./messages { Farewell, JobId, JobNumber, Letdown, Message, Problem, first_number }
 import ./original { Original, Originals }
-import ./pipe { Chunk, Piece }
+import ./pipe { Chunk, Piece, joined }
 import ./terms { Converter, Request }
 import ./transfer { Position, Transfer, is_close, is_read, is_write }
 
@@ -83,7 +83,8 @@ pub type Relay {
   // A worker that's on duty for a running job is the converter that the job's chain names there.
   claim every id: WorkerId {
     if @workers.get(id)?.duty is some(duty) {
-      @has_reached(duty.job, :running)
+      @has_started(duty.job)
+        and Int(duty.number) <= @last_id
         and if @is_running(duty) { @plays(:worker(id), duty.job, duty.at) } else { true }
     }
   }
@@ -94,7 +95,28 @@ pub type Relay {
   }
   claim every method { honors_retirements(old self, self) }
 
-  // No job runs twice, and a caller's farewell is final.
+  // A copy is kept only until its job ends, and has just what the caller has sent.
+  claim every id: JobId {
+    if @originals.rows.get(id) is some(original) {
+      @phase(id) is :waiting or (@jobs.get(id) is some(job) and job.transfer.matches(original))
+    }
+  }
+
+  // A job is retried no more often than its caller allowed.
+  claim every id: JobId {
+    if @setbacks.get(id) is some(setbacks) {
+      @outboxes.has(:caller(id))
+        and @requests.get(id) is some(request)
+        and setbacks.count <= request.retries
+    }
+  }
+
+  // A job never runs on a converter that's barred from it.
+  claim every id: JobId {
+    if @jobs.get(id) is some(job) { avoids(job.transfer.chain, @barred_from(id)) }
+  }
+
+  // A job runs again only after a setback, which isn't forgotten. A caller's farewell is final.
   claim every method { only_advances(old self, self) }
 
   // Only these three touch a document, and each has claims that say how.
@@ -133,7 +155,7 @@ pub fn Relay.add_worker(edit self, edit tx: Tx, converter: Converter) -> WorkerI
   id = WorkerId(@last_id)
   @workers.put(id, Worker { converter: Frozen.of(converter) })
   @outboxes.put(:worker(id), Outbox {})
-  for job in @line.keys() { @line.at_to_edit(job).consider(id, converter) }
+  for job in @line.keys() { @consider(job, id) }
   @announce_new_roster(edit tx)
   id
 }
@@ -219,6 +241,12 @@ pub fn Relay.leave(edit self, edit tx: Tx, peer: Peer) {
 pub fn Relay.wind_down(edit self, edit tx: Tx) {
   @line = Table()  // Otherwise dismissing one caller could start the next.
   for peer in @outboxes.keys() {
+    invariant keeps_terms(old self, self)
+    invariant honors_retirements(old self, self)
+    invariant only_advances(old self, self)
+    invariant leaves_documents_alone(old self, self)
+    invariant finishes_nothing(old self, self)
+
     if @place(peer) is none { @dismiss(edit tx, peer, :stopping) }
   }
 }

@@ -8,7 +8,7 @@ spec fn Peer.number(self) -> Int {
   }
 }
 
-// A job's life, in order. It's `:ended` once its caller has a farewell.
+// A job's life, in order, but for a retry. It's `:ended` once its caller has a farewell.
 type Phase = unborn | waiting | running | ended | forgotten
 
 spec fn Relay.phase(self, id: JobId) -> Phase {
@@ -19,12 +19,33 @@ spec fn Relay.phase(self, id: JobId) -> Phase {
 
 spec fn Relay.has_reached(self, id: JobId, phase: Phase) -> Bool { Int(@phase(id)) >= Int(phase) }
 
+spec fn Relay.has_started(self, id: JobId) -> Bool {
+  @has_reached(id, :running) or @setbacks.has(id)
+}
+
+spec fn was_retried(before: Relay, after: Relay, id: JobId) -> Bool {
+  after.retries_used(id) > before.retries_used(id)
+}
+
+// The job's setbacks change only when it's retried, and no bar is lifted.
+spec fn keeps_setbacks(before: Relay, after: Relay, id: JobId) -> Bool {
+  if not was_retried(before, after, id) {
+    return identical(after.setbacks.get(id), before.setbacks.get(id))
+  }
+
+  every name in before.barred_from(id) { after.barred_from(id).has(name) }
+}
+
 spec fn Relay.farewell_to(self, id: JobId) -> Farewell? { @outboxes.get(:caller(id))?.farewell }
 
-// No job goes back to an earlier phase, and no farewell is replaced.
+// No job goes back to an earlier phase unless it's retried, and no farewell is replaced.
 spec fn only_advances(before: Relay, after: Relay) -> Bool {
   before.last_id <= after.last_id and every id: JobId {
-    after.has_reached(id, before.phase(id))
+    (after.has_reached(id, before.phase(id))
+        or (before.phase(id) is :running
+          and after.phase(id) is :waiting
+          and was_retried(before, after, id)))
+      and (after.phase(id) is :forgotten or keeps_setbacks(before, after, id))
       and (before.phase(id) is not :ended
         or after.phase(id) is :forgotten
         or after.farewell_to(id) == before.farewell_to(id))
@@ -37,6 +58,8 @@ spec fn changes_only_notices(before: Relay, after: Relay) -> Bool {
     and identical(after.requests, before.requests)
     and identical(after.line, before.line)
     and identical(after.jobs, before.jobs)
+    and identical(after.originals, before.originals)
+    and identical(after.setbacks, before.setbacks)
     and every peer: Peer {
       after.outboxes.has(peer) == before.outboxes.has(peer)
         and after.outboxes.get(peer)?.farewell == before.outboxes.get(peer)?.farewell
@@ -88,9 +111,25 @@ spec fn Relay.plays(self, peer: Peer, id: JobId, at: Int) -> Bool {
   }
 }
 
-// If the job is running, it's either just as it was, or has only now started, with empty pipes.
+// All that the relay has of what the job's caller has sent. Between attempts, that's the copy.
+spec fn Relay.upload(self, id: JobId) -> [u8] {
+  if @jobs.get(id) is some(job) { return job.transfer.pipes[0].written }
+  if @originals.rows.get(id) is some(original) { joined(original.blocks) } else { [] }
+}
+
+spec fn Relay.has_whole_upload(self, id: JobId) -> Bool {
+  if @jobs.get(id) is some(job) { return job.transfer.pipes[0].stage is not :open }
+  @originals.rows.get(id) is some(original) and original.is_whole
+}
+
+// Unless the job has ended, it has the same upload, even if it was retried. If it's running, it's
+// either just as it was, or in an attempt that has only now started.
 spec fn is_untouched(before: Relay, after: Relay, id: JobId) -> Bool {
+  if after.has_reached(id, :ended) { return true }
+  if after.upload(id) != before.upload(id) { return false }
+  if after.has_whole_upload(id) != before.has_whole_upload(id) { return false }
   job = after.jobs.get(id) else return true
+  if was_retried(before, after, id) { return job.transfer.is_unused() }
   match before.jobs.get(id) {
     some(was) => identical(job, was)
     none => not before.has_reached(id, :running) and job.transfer.is_unused()
@@ -101,11 +140,11 @@ spec fn leaves_documents_alone(before: Relay, after: Relay) -> Bool {
   every id: JobId { is_untouched(before, after, id) }
 }
 
-// Jobs may have started, but none has stopped, and no caller has a new farewell.
+// Jobs may have started, but none has stopped, and no caller has a new setback or farewell.
 spec fn ends_no_job(before: Relay, after: Relay) -> Bool {
-  every id: JobId {
+  identical(after.setbacks, before.setbacks) and every id: JobId {
     after.farewell_to(id) == before.farewell_to(id)
-      and (after.jobs.has(id) or not before.jobs.has(id))
+      and (not before.jobs.has(id) or identical(after.jobs.get(id), before.jobs.get(id)))
   }
 }
 
@@ -136,16 +175,34 @@ spec fn finishes_nothing(before: Relay, after: Relay) -> Bool {
   }
 }
 
-// If the peer is a worker, it's gone. If it had yet to answer a running job, that job's caller has
-// an error that names it.
+// If the peer is a worker, it's gone. If it had yet to answer a running job, it has let that job
+// down.
 spec fn drops_out(before: Relay, after: Relay, peer: Peer) -> Bool {
   :worker(id) = peer else return true
   if after.workers.has(id) { return false }
   worker = before.workers.get(id) else return true
   duty = worker.duty else return true
-  not before.is_running(duty)
-    or (after.farewell_to(duty.job) is some(:error(:letdown(:dropped(name))))
-      and name == worker.converter.name)
+  not before.is_running(duty) or lets_down(before, after, duty.job, :dropped(worker.converter.name))
+}
+
+// The running job has one more setback if it had a retry left and its copy, or else has an error.
+spec fn lets_down(before: Relay, after: Relay, id: JobId, letdown: Letdown) -> Bool {
+  job = before.jobs.get(id) else return false
+  used = before.retries_used(id)
+  if used >= job.transfer.chain.request.retries or not before.originals.rows.has(id) {
+    return after.farewell_to(id) == :error(:letdown(letdown))
+  }
+
+  after.farewell_to(id) is none
+    and after.setbacks.get(id) is some(setbacks)
+    and setbacks.count == used + 1
+    and setbacks.latest == letdown
+    and identical(setbacks.declarers, job.declarers)
+    and every name: Text {
+      setbacks.barred.has(name)
+        == (before.barred_from(id).has(name)
+          or (letdown is :failed(culprit, _) and culprit == name))
+    }
 }
 
 // A worker that was retiring has either gone, or is still retiring with the same duty.
@@ -191,4 +248,22 @@ spec fn keeps_terms(before: Relay, after: Relay) -> Bool {
         after.requests.get(id) == before.requests.get(id)
       }
     }
+}
+
+spec fn avoids(chain: Chain, barred: [Text]) -> Bool {
+  every step in chain.steps { not barred.has(step.converter.name) }
+}
+
+spec fn declares(converters: [Frozen<Converter>], feature: Text) -> Bool {
+  any converter in converters { converter.preserves.has(feature) }
+}
+
+proof fn starting_jobs_moves_nothing(before: Relay, moved: Relay, after: Relay) {
+  require identical(moved.setbacks, before.setbacks) and only_advances(before, moved)
+  require ends_no_job(moved, after)
+  require only_advances(moved, after)
+  require leaves_documents_alone(moved, after)
+  claim every id: JobId {
+    if moves_one_document(before, moved, id) { moves_one_document(before, after, id) }
+  }
 }
