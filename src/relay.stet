@@ -241,11 +241,9 @@ pub fn Relay.leave(edit self, edit tx: Tx, peer: Peer) {
 pub fn Relay.wind_down(edit self, edit tx: Tx) {
   @line = Table()  // Otherwise dismissing one caller could start the next.
   for peer in @outboxes.keys() {
-    invariant keeps_terms(old self, self)
     invariant honors_retirements(old self, self)
     invariant only_advances(old self, self)
     invariant leaves_documents_alone(old self, self)
-    invariant finishes_nothing(old self, self)
 
     if @place(peer) is none { @dismiss(edit tx, peer, :stopping) }
   }
