@@ -1283,3 +1283,15 @@ fn fail_until_quiet(connection: Str) {
     answer = "{text.cut(' ').0} fail no\n"
   }
 }
+
+test "a caller whose first attempt ends as soon as it starts is told, and has a fresh minute" {
+  with_server(() => {
+    join(["word", "twin"])
+    for caller in ["ann", "bo", "cy"] { _ = ask(caller, "{one_retry}\n{hello}") }
+    wait(40s)
+    _ = simulate(only: [], () => send("word", "3 end 0\n5 fail no\n"))
+    expect receive("cy") == "{through("word")}retry failed word no\n"
+    wait(50s)
+    expect receive("cy") == ""
+  })
+}

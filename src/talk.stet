@@ -115,10 +115,11 @@ fn summary(farewell: Farewell) -> Text {
   wire.farewell_line(farewell).trim()
 }
 
-// Returns once the job has started, or its caller has been turned away.
+// Returns once the job has started, or its caller has been turned away. Its first attempt may have
+// failed by the time that this task wakes.
 fn wait_for_turn(edit connection: Connection, job: JobId, request: Request) {
   deadline = Clock.monotonic() + max_wait_in_line
-  while standing(job) is not :served {
+  while standing(job) is not :served and retried_at(job) is none {
     if Clock.monotonic() >= deadline { return turn_away(job, :busy) }
     if standing(job) is :needs_plan {
       plan(job, request, deadline)
@@ -129,7 +130,7 @@ fn wait_for_turn(edit connection: Connection, job: JobId, request: Request) {
       edit connection,
       :caller(job),
       deadline - Clock.monotonic(),
-      () => standing(job) is not :waiting,
+      () => standing(job) is not :waiting or retried_at(job) is not none,
     )
 
     // A caller that has sent its document ahead may have closed only its sending side.
@@ -142,8 +143,7 @@ fn wait_for_turn(edit connection: Connection, job: JobId, request: Request) {
 fn plan_retries(job: JobId, request: Request) {
   notify = Peer.caller(job).notify()
   while notify.wait_until(forever, () => standing(job) is not :served) and not tasks.is_canceled() {
-    since = shared_state.read(Hub, relay => relay.retried_at(job))
-      else panic("only a retried job waits again")
+    since = retried_at(job) else panic("only a retried job waits again")
     deadline = since + max_wait_in_line
     if listener.is_draining() {
       turn_away(job, :stopping)  // A search could only find that the idle converters have gone.
@@ -180,6 +180,10 @@ fn plan(job: JobId, request: Request, deadline: MonotonicTime) {
 }
 
 fn standing(job: JobId) -> Standing { shared_state.read(Hub, relay => relay.standing(job)) }
+
+fn retried_at(job: JobId) -> MonotonicTime? {
+  shared_state.read(Hub, relay => relay.retried_at(job))
+}
 
 fn turn_away(job: JobId, problem: Problem) {
   shared_state.change(Hub, (relay, tx) => relay.turn_away(edit tx, job, problem))
