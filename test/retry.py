@@ -37,15 +37,18 @@ class Converter:
         self.relay.shutdown(socket.SHUT_RDWR)
 
 
+def example_caller(source, target):
+    fields = ["from=docx", "to=odt", "retries=1"]
+    return subprocess.Popen(
+        [CLIENT, f"127.0.0.1:{PORT}", "convert", source, target, *fields],
+        env={**os.environ, "RELAY_TOKEN": TOKENS["caller"]}, stdout=subprocess.PIPE, text=True)
+
+
 def the_example_caller(twin_finishes):
     word, twin = Converter("word"), Converter("twin")
     source, target = pathlib.Path("lease.docx"), pathlib.Path(f"{twin_finishes}.odt")
     source.write_bytes(b"hello")
-    fields = ["from=docx", "to=odt", "retries=1"]
-    with subprocess.Popen(
-        [CLIENT, f"127.0.0.1:{PORT}", "convert", source, target, *fields],
-        env={**os.environ, "RELAY_TOKEN": TOKENS["caller"]}, stdout=subprocess.PIPE, text=True,
-    ) as caller:
+    with example_caller(source, target) as caller:
         assert word.read_job() == b"hello"
         word.answer(b"data 8\nXXXXXXXX", b"data 1\nX")  # The second waits for the first to go out.
         word.drop_out()
@@ -112,6 +115,16 @@ def the_largest_copy():
     assert outcome(incoming) == ([f"done {size} lost="], too_large)
 
 
+def a_dropout_partway_through_a_document_that_outgrows_its_copy():
+    offer("accepts=docx produces=odt", bytes.upper, quit_after=MIB, name="word")
+    offer("accepts=docx produces=odt", name="twin")
+    source, target = pathlib.Path("large.docx"), pathlib.Path("large.odt")
+    source.write_bytes(NOISE)
+    with example_caller(source, target) as caller:
+        assert "retry dropped word " in caller.stdout.read()
+    assert caller.returncode == 0 and target.read_bytes() == NOISE
+
+
 def more_copies_than_fit():
     words = [Converter("word") for _ in range(5)]
     offer("accepts=docx produces=odt", name="twin")
@@ -138,6 +151,7 @@ def a_copy_that_comes_a_byte_at_a_time():
 
 
 run_against_new_relay(the_largest_copy)
+run_against_new_relay(a_dropout_partway_through_a_document_that_outgrows_its_copy)
 run_against_new_relay(more_copies_than_fit, megabytes=512)
 run_against_new_relay(a_copy_that_comes_a_byte_at_a_time, megabytes=20)
 for twin_finishes in [True, False]:
