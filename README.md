@@ -29,6 +29,8 @@ RELAY_TOKEN=demo-token-for-ann examples/client.py 127.0.0.1:7070 convert tmp/lea
   from=txt to=md essential=clauses optional=case
 ```
 
+Add `retries=1` to have the relay find another way if a converter fails. The caller then prints each `retry` and `chain` line, and saves only the finished attempt's output.
+
 To take one of those converters down, send it SIGTERM. It retires, finishes any job, and exits with 0. To upgrade it, start the new one first.
 
 The relay has room for one connection for each MB of its memory limit, if it may open that many files. It keeps the last 16 for converters, or a quarter of the room, rounded down, if that's fewer. Callers and converters count from when they sign in, and a caller that would take one of those last ones gets `error full` in place of `welcome`. Nobody who's already in is put out. **Connections that haven't signed in can still use up the room.**
@@ -56,9 +58,31 @@ Formats and features are names of your choosing: up to 64 of `a-z 0-9 - _ . + /`
 - **Read while you send.** The relay holds little, so a large upload stalls if its output isn't read.
 - List the optional features with the most valued first. The relay keeps the first if it can, then the second, and so on. Of the chains that keep those, it takes a shortest.
 - If you name optional features, `lost` lists those of them that were lost, in your order.
-- If `optional` is left out or empty, `lost` lists each feature that one of your job's converters doesn't preserve, of all that were declared by the converters connected, and not retiring, as it started. Each comes once, in byte order. The list is never cut short, so the line can be over 1 MB.
+- If `optional` is left out or empty, `lost` lists each feature that one of your job's converters doesn't preserve, of all that were declared by the converters connected, and not retiring, as it started. Each comes once, in byte order. The list is never cut short, so the line can be over 1 MB, or 4 MB after retries.
 - **A feature that no connected converter declares is reported only if you name it, and only the features that you name steer the choice of chain.**
 - A connection carries one document. You may send it without waiting for the replies.
+
+### Retries
+
+```text
+> convert from=docx to=odt essential=changes retries=1
+< chain docx word odt
+> data 4000 …
+< data 100 …
+< retry failed word bad table
+< chain docx twin odt
+> end 4000
+< data 3000 …
+< done 3000 lost=
+```
+
+- `retries` is one digit from 0 to 3, and 0 if it's left out. Each run through a chain is an attempt.
+- Where an attempt would end in `error dropped …` or `error failed …`, and your job has a retry left and still has its copy, you get that line with `retry` in place of `error`. No other error is retried.
+- **After `retry`, discard all output so far.** Resend nothing, and carry on with any unfinished upload. The next attempt begins with its own `chain` line, and `done` counts only its bytes.
+- The new chain is chosen like the first, so it may lose more. A converter whose `fail` ended an attempt is barred from the rest of your job, by its name. A dropout bars nobody. If no safe chain is left, you get your latest `retry` line again as an `error`.
+- A retried job waits in its original order of arrival, and is never told `full`. It has a fresh minute before `busy`, and each attempt has the whole time limit.
+- `lost` is about the attempt that finished. If you name no optional features, one counts as declared if it was at the start of any attempt.
+- The relay keeps its copy of your document only in memory, and only until the job ends. **One copy may hold 16 MiB, and all copies together an eighth of the relay's memory limit** (`STET_MEMORY`). A job whose next bytes would pass either limit gives up its copy, and goes on with no further retries.
 
 ### A converter
 
@@ -75,7 +99,7 @@ Formats and features are names of your choosing: up to 64 of `a-z 0-9 - _ . + /`
 ```
 
 - An offer promises every accepted format to every produced one. Any feature that isn't in `preserves` counts as lost.
-- A connection does one job at a time, and each line begins with the job's number. Connect again to do more at once, or to make another offer.
+- A connection does one job at a time, and each line begins with the job's number. A retry comes as a new job, with a new number. Connect again to do more at once, or to make another offer.
 - Output may begin at any time, but its `end` has to follow the input's.
 - Answer every job with `7 end TOTAL` or `7 fail REASON`, even after `7 cancel`. You get no other job until you do. After that, the relay ignores your frames for that job, and you should skip any of its own that are still on their way.
 - To leave without failing anyone's job, send the line `retire`, with no job number, wherever a line may begin after `ready`. Once the relay has read it, you get no new job, and waiting callers choose again without you. A repeat is ignored.
@@ -108,14 +132,21 @@ The choice of chain (src/chain.stet and src/route.stet), among the converters th
 - An optional feature is given up only if every safe chain that keeps it would lose an earlier one that this chain keeps. No safe chain that keeps as much is shorter.
 - A stand-in changes only its own step's converter, and keeps every requested feature that the chosen chain kept.
 
-Who gets the document (src/relay.stet, src/line.stet and src/jobs.stet, with their terms in src/rules.stet):
-- A job runs at most once, on a chain for its own caller's request. It starts only on converters that have no other job, with a different connection for each step.
-- Only that caller and the converters in the chain can read or write the job's document, each at its own step. Each of those is a connection that made the very offer that the chain names.
-- What a party writes is added to its own pipe. What it's given comes from the pipe of the party before it, with no byte lost, added or reordered. A pipe starts empty, and nothing else changes it while its job runs.
+Who gets the document (src/relay.stet, src/line.stet, src/jobs.stet and src/retries.stet, with their terms in src/rules.stet):
+- A job runs again only after a retry, and always on a chain for its own caller's request. Each attempt starts only on converters that have no other job, with a different connection for each step.
+- Only that caller and the converters in the running attempt can read or write the job's document, each at its own step. Each of those is a connection that made the very offer that the chain names.
+- What a party writes is added to its own pipe. What it's given comes from the pipe of the party before it, with no byte lost, added or reordered. A converter's pipe starts empty, and nothing else changes a pipe while its attempt runs.
+
+When a job is retried:
+- If a converter is removed or gives up before it has answered a running attempt, the job uses one retry if it has one left and still has its copy. Otherwise the caller gets an error that names that converter. No job uses more retries than its caller allowed.
+- A new attempt's input starts as exactly the bytes that the caller has written, and has ended just if the caller's had. None of an earlier attempt's output is in it.
+- A `retry` is queued for the caller, who's given no output while such a line is queued.
+- Just the converters whose `fail` ended an attempt are barred, no bar is lifted, and no attempt runs on a barred converter. A search is given the relay's list of converters, less the barred ones.
+- A copy holds at most 16 MiB, and is gone once its job has ended.
 
 When a document is finished:
-- A caller gets `done` only after it and every converter have sent `end` with the true total, and every byte has been passed on. Its size is the number of bytes that the caller was given, and its losses are exactly the optional features that one of the job's converters doesn't preserve. If it named none, they're exactly such features of all that were declared in the relay's list of converters as the job started, once each and in byte order.
-- If a converter is removed or gives up before it has answered a running job, the caller gets an error. An error is never replaced by `done`.
+- A caller gets `done` only after it and every converter in one attempt have sent `end` with the true total, and every byte has been passed on. Its size is the number of bytes that the caller was given, and its losses are exactly the optional features that one of that attempt's converters doesn't preserve. If it named none, they're exactly such features of all that were declared in the relay's list of converters as any of the job's attempts started, once each and in byte order.
+- An error is never replaced by `done`.
 
 When a converter retires:
 - Once its `retire` has been handed to the relay, it's given no new job. It's removed, with `retired` as its farewell, at once if it's idle, or else when its answer to its job is accepted.
@@ -132,8 +163,9 @@ At each connection (src/stream.stet and src/talk.stet):
 
 - The relay refuses a chain that wasn't chosen for its caller's request. Today's sessions are also proved never to submit one.
 - A pipe refuses a write when it's full or closed. That a session always waits for room first is only tested.
+- The relay refuses a caller's bytes or `end` between attempts. That a session always waits for the next attempt is only tested.
 
-Either would end just that connection.
+Each would end just that connection.
 
 ### Only tested
 
@@ -141,6 +173,7 @@ The proofs stop at the text of the protocol, and don't say that a job ever start
 - Parsing requests, offers and frames, acting on every `retire` line, and the text that `wire.encode` and a `done` line's list of losses become. The tests draw requests and offers, and documents that look like the protocol in any framing.
 - That the relay's list of converters has just those that are connected and not retiring, that the search runs again when they change, and that no free stand-in is missed. Drawn comings and goings are checked against trying every route.
 - That a closed connection is noticed and its peer removed, and that waiting tasks are woken. The tests include random dropouts among concurrent jobs, a dropout or a pause at every byte of an answer, and resets while a peer's bytes are held up.
+- That copies stay within their share of memory, and that a job that allows retries has one until it would pass a limit. Which error a retried job gets when no chain is left, and the log.
 - That the room is the listener's own, and that each connection counts from its sign-in until it ends.
 - Sign-in, the waiting line's order, that a converter counts as busy until it has answered, time limits and shutdown.
-- On the built program: a 600 MB document, 1,000 callers at once, a chain of 256 converters, 240 lists of over 16,000 losses at once, and the CPU time of searches and of a long line among 256 converters. The example converter gets SIGTERM at each stage of a job.
+- On the built program: a 600 MB document, 1,000 callers at once, a chain of 256 converters, 240 lists of over 16,000 losses at once, and the CPU time of searches and of a long line among 256 converters. Copies are tried at both limits, and a list of losses after three retries. The example caller is taken through a retry, and the example converter gets SIGTERM at each stage of a job.
