@@ -1,22 +1,26 @@
 # Notes
 
 ## Open questions
-None.
+- What should happen when a converter reports that it lost an **essential** feature? The ticket on reports doesn't say. A report counts as a declaration, and SPEC.md and rule 1 forbid a chain that's declared to lose one, so the attempt ends as if that converter had failed, with `failed NAME lost FEATURES`. Is `failed` right, or should this have an error code of its own?
 
 ## Rules that always hold
-1. My document never goes through a converter that would lose a feature I called essential, in any attempt.
+1. My document never goes through a converter that would lose a feature I called essential, in any attempt. If one reports such a loss, that attempt stops, and is never called finished.
 2. If the converters that are connected as my search begins, and aren't barred from my job, can convert my document safely, I'm never told that there's no chain.
-3. If I name optional features, I'm told of every one that was lost, and of no other. None is given up needlessly, among those converters.
+3. If I name optional features, I'm told of every one that was lost, by an offer or by a report in the attempt that finishes, and of no other. None is given up needlessly, going by those converters' offers.
 4. Each converter gets exactly the bytes that the one before it produced, and I get exactly the last one's. Nobody else's bytes are mixed in.
 5. If a converter drops out, I'm never told that a partial document is finished.
 6. A converter or a caller that hangs or vanishes doesn't hold up the others forever.
-7. If I name no optional features, I'm told of every feature that was declared when any of my job's attempts started and that the finished attempt's converters lost, and of no other.
+7. If I name no optional features, I'm told of every feature that was declared when any of my job's attempts started and that the finished attempt's converters lost, by an offer or by a report, and of no other.
 8. Once the relay has read a converter's `retire`, it gives it no new job, and retiring never spoils the job that it has.
 9. A finished document is the output of one attempt alone, and that attempt was given exactly the bytes that I sent, from first to last.
 10. My job is retried no more often than I allowed, and never goes to a converter that's barred from it.
+11. The losses that I'm told of never come from a report about another job or another attempt.
+12. If my job's converters report nothing, its answer goes by the offers alone.
 
 ## Other rules
 - A feature that a converter doesn't declare preserved is lost.
+- A converter that reports an essential feature lost is barred from that job, which is retried if it may be. That converter gets `cancel`, and still has to answer.
+- A malformed report is `bad-line`, even under a number for which a sound one would be ignored.
 - The optional features that a caller names are a ranking: one that's listed earlier outweighs all those after it. Only then are fewer steps preferred.
 - Callers and converters each need a token from the operator. Traffic isn't encrypted.
 - A converter that joins during a caller's search may be passed over, so that caller can get a lossier chain, or `no-chain`.
