@@ -176,20 +176,34 @@ spec fn is_in_byte_order(features: [Feature]) -> Bool {
   }
 }
 
-pub spec fn Chain.loses_exactly(self, lost: [Feature], converters: [Frozen<Converter>]) -> Bool {
+// A step's offer loses the feature, or a converter has reported it lost from this document.
+pub spec fn Chain.loses(self, feature: Feature, reported: Set<Feature>) -> Bool {
+  not keeps(@steps, feature) or reported.has(feature)
+}
+
+pub spec fn Chain.loses_exactly(
+  self,
+  lost: [Feature],
+  converters: [Frozen<Converter>],
+  reported: Set<Feature>,
+) -> Bool {
   (not @request.optional.is_empty() or is_in_byte_order(lost)) and every feature: Feature {
-    lost.has(feature) == (is_watched(feature, @request, converters) and not keeps(@steps, feature))
+    lost.has(feature) == (is_watched(feature, @request, converters) and @loses(feature, reported))
   }
 }
 
-// The optional features that the chain loses, in the caller's order. If the caller named none, it's
-// those that it loses of all that `converters` declare.
-pub fn Chain.lost(self, converters: [Frozen<Converter>]) -> List<Feature> {
-  claim @loses_exactly(result, converters)
+pub fn Chain.preserves(self, feature: Feature) -> Bool {
+  @steps.all(step => step.converter.preserves.has(feature))
+}
 
-  if @steps.is_empty() { return [] }
+// The optional features that the chain loses or that were reported lost, in the caller's order. If
+// the caller named none, it's such features of all that `converters` declare.
+pub fn Chain.lost(self, converters: [Frozen<Converter>], reported: Set<Feature>) -> List<Feature> {
+  claim @loses_exactly(result, converters, reported)
+
+  if @steps.is_empty() and reported.is_empty() { return [] }
   var lost = if @request.optional.is_empty() { declared_by(converters) } else { @request.optional }
-  lost.retain(feature => not @steps.all(step => step.converter.preserves.has(feature)))
+  lost.retain(feature => not @preserves(feature) or reported.has(feature))
   lost
 }
 

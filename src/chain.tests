@@ -3,7 +3,7 @@ import ./model { best_score, score, watched }
 import ./samples { converter, draw_converter, draw_request, names }
 
 // Returns the converters from docx to pdf, and the features that they lose.
-fn to_pdf(essential: Str, optional: Str) -> (Text, Text)? {
+fn to_pdf(essential: Str, optional: Str, reported: Str = "") -> (Text, Text)? {
   converters = [
     converter("quick", "docx", "pdf", "links fonts"),
     converter("word", "docx", "odt", "changes clauses"),
@@ -17,7 +17,8 @@ fn to_pdf(essential: Str, optional: Str) -> (Text, Text)? {
   }
 
   chain = try choose(converters, request)
-  (chain.steps.map(step => step.converter.name).join(" "), chain.lost(converters).join(" "))
+  lost = chain.lost(converters, Set.of(names(reported)))
+  (chain.steps.map(step => step.converter.name).join(" "), lost.join(" "))
 }
 
 test "an essential feature outweighs every optional one" {
@@ -34,6 +35,13 @@ test "an optional feature that no chain keeps doesn't affect the choice" {
   expect to_pdf("", "clauses changes") == ("word print", "clauses")
 }
 
+test "a reported loss is listed like any other" {
+  expect to_pdf("", "links changes fonts", reported: "fonts links")
+    == ("quick", "links changes fonts")
+  expect to_pdf("", "links changes", reported: "fonts changes") == ("quick", "changes")
+  expect to_pdf("", "", reported: "macros fonts") == ("quick", "changes clauses fonts")
+}
+
 test "unnamed losses are listed once each, in byte order" {
   converters = [
     converter("quick", "docx", "pdf", "links"),
@@ -41,7 +49,7 @@ test "unnamed losses are listed once each, in byte order" {
     converter("scan", "tiff", "txt", "h/1 h2 h h.1 h-1 h+1"),
   ]
   request = Request { from: "docx", to: "pdf", essential: [], optional: [] }
-  expect choose(converters, request).map(chain => chain.lost(converters))
+  expect choose(converters, request).map(chain => chain.lost(converters, Set()))
     == names("h h+1 h-1 h.1 h/1 h10 h2 h_1 ha")
 }
 
@@ -73,7 +81,7 @@ test "for any request, the choice is as good as the best found by trying every r
     route = chosen.map(chain => chain.steps.map(step => step.converter))
     expect route.map(steps => score(steps, request)) == best_score(converters, request)
     if chosen is some(chain) {
-      expect chain.lost(converters) == watched(converters, request)
+      expect chain.lost(converters, Set()) == watched(converters, request)
         .filter(feature => chain.steps.any(step => not step.converter.preserves.has(feature)))
     }
   }

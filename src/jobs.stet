@@ -5,11 +5,13 @@ const answer_grace = 30s  // How long after a job's deadline its workers have to
 
 // A job's running attempt. `parties` has the caller and then the workers, by their positions in the
 // transfer. `declarers` has the roster that each of the job's attempts started under.
+// `reported` has the features that the chain's offers preserve, but that this attempt has lost.
 type Job {
   number: JobNumber,
   transfer: Transfer,
   parties: List<Peer>,
   declarers: Frozen<List<Frozen<Converter>>>,
+  reported: Frozen<Set<Feature>> = Frozen.of(Set()),
   deadline: MonotonicTime,
 }
   claim @parties.size == @transfer.pipes.size
@@ -188,6 +190,17 @@ pub fn Relay.give_up(edit self, edit tx: Tx, peer: Peer, number: JobNumber, reas
   @dispatch(edit tx)
 }
 
+// The worker says that it has lost these features from the document.
+pub fn Relay.report_loss(edit self, peer: Peer, number: JobNumber, features: [Feature]) {
+  if @worker_on_duty(peer, number) is none { return }
+  (id, _) = @place(peer) else return
+
+  // The others are lost already. Leaving them out keeps the set within the size of one offer.
+  edit job = @jobs.at_to_edit(id)
+  losses = features.filter(feature => job.transfer.chain.preserves(feature))
+  job.reported.edit_value(reported => reported.extend(losses))
+}
+
 // Returns the peer's id if it's a worker that has yet to answer the job with this number.
 fn Relay.worker_on_duty(self, peer: Peer, number: JobNumber) -> WorkerId? {
   :worker(worker) = peer else return none
@@ -278,7 +291,7 @@ pub fn Relay.next_message(edit self, edit tx: Tx, peer: Peer) -> Message? {
       peer == :caller(id)
         and (old @jobs).get(id) is some(job)
         and job.transfer.is_finished(size)
-        and job.transfer.chain.loses_exactly(lost, job.declarers.value)
+        and job.transfer.chain.loses_exactly(lost, job.declarers.value, job.reported)
     }
   }
 
@@ -302,7 +315,7 @@ pub fn Relay.next_message(edit self, edit tx: Tx, peer: Peer) -> Message? {
   match piece {
     :chunk(chunk) => :output(chunk)
     :end(size) => {
-      lost = Frozen.of(job.transfer.chain.lost(job.declarers.value))
+      lost = Frozen.of(job.transfer.chain.lost(job.declarers.value, job.reported))
       @end_job(edit tx, id, :done(size, lost))
       none
     }

@@ -7,7 +7,7 @@ import ./chain { Chain, can_stand_in, follows_plan }
 import ./messages { Farewell, JobId, JobNumber, Letdown, Message, Problem, first_number }
 import ./original { Original, Originals }
 import ./pipe { Chunk, Piece, joined }
-import ./terms { Converter, Request }
+import ./terms { Converter, Feature, Request }
 import ./transfer { Position, Transfer, is_close, is_read, is_write }
 
 const max_workers = 256

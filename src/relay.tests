@@ -2,7 +2,7 @@
 // Each converter adds its name to the document, so a finished one shows where it has been.
 import random
 import ./model { best_score, score, watched }
-import ./samples { chunk, converter, draw_converter, draw_request }
+import ./samples { chunk, converter, draw_converter, draw_report, draw_request }
 import ./terms { Request, Retries }
 
 const to_pdf: Request = Request { from: "docx", to: "pdf", essential: [], optional: [] }
@@ -275,6 +275,18 @@ test "a copy is kept only for a caller who allows retries, and only until its jo
   expect relay.originals.rows.is_empty()
 }
 
+test "however much a converter reports, no more is kept than its offer has" {
+  var relay = Relay { time_limit: forever }, tx = Tx.for_test()
+  quick = hire(edit relay, edit tx, converter("quick", "docx", "pdf", "links fonts"))
+  job = relay.add_caller(to_pdf)
+  plan(edit relay, edit tx, job, relay.roster())
+  for i in 0..100 {
+    relay.report_loss(quick, first_number(job), ["links", "macro-{i}"])
+  }
+
+  expect relay.jobs.at(job).reported.keys() == ["links"]
+}
+
 // The test's own record of who is connected. `running` has each job's workers, in its chain's
 // order, and `watched` the features that its caller has to be told of if they're lost.
 data Office {
@@ -287,6 +299,7 @@ data Office {
   numbers: Map<JobId, List<JobNumber>> = Map(),  // One for each of the job's attempts.
   declarers: Map<JobId, List<Frozen<Converter>>> = Map(),
   barred: Set<(JobId, Text)> = Set(),
+  reports: Set<(Peer, JobNumber, Text)> = Set(),
 }
 
 fn Office.available(self) -> List<Frozen<Converter>> {
@@ -390,6 +403,7 @@ fn Office.complete(edit self, edit tx: Tx, job: JobId) {
     expect @relay.next_message(edit tx, reader) == :input(number, :end(text.size))
     text.add(" {@offers[reader].name}")
     features.retain(feature => @offers[reader].preserves.has(feature))
+    features.retain(feature => not @reports.has((reader, number, feature)))
     writer = reader
   }
 
@@ -433,10 +447,25 @@ fn Office.spoil(edit self, edit tx: Tx, edit rng: random.Rng, job: JobId) {
   for peer in crew.filter(member => @offers.has(member)) { @check_retirement(edit tx, peer) }
 }
 
+// A converter reports a loss under one of the job's numbers. It may have no part in that attempt.
+fn Office.report(edit self, edit rng: random.Rng, job: JobId) {
+  reporter = rng.choice(if rng.below(2) == 0 { @running[job] } else { @offers.keys() }) else return
+  number = rng.choice(@numbers[job]) else panic("it's running")
+  features = (draw_report(edit rng) + ["{@offers[reporter].name}-marks"]).filter(
+    feature => not @requests[job].essential.has(feature)
+  )
+  @relay.report_loss(reporter, number, features)
+  for feature in features { @reports.add((reporter, number, feature)) }
+}
+
 test "as converters come and go, each job gets the best chain and its true losses" (seed: u64) {
   var rng = random.new(seed), office = Office {}, tx = Tx.for_test()
-  has_mishaps = each(false, true)
+  (has_mishaps, has_reports) = each((false, false), (true, false), (true, true))
   for turn in 0..300 {
+    if has_reports and rng.below(2) == 0 and rng.choice(office.running.keys()) is some(job) {
+      office.report(edit rng, job)
+    }
+
     if has_mishaps and rng.below(5) == 0 and rng.choice(office.running.keys()) is some(job) {
       office.spoil(edit tx, edit rng, job)
     }

@@ -48,3 +48,6 @@ pub fn draw_request(edit rng: Rng) -> Request {
     optional: draw(edit rng, features, 0, 4),
   }
 }
+
+// It may have a feature that no converter declares.
+pub fn draw_report(edit rng: Rng) -> List<Text> { draw(edit rng, features + ["macros"], 1, 2) }
