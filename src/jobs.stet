@@ -190,16 +190,31 @@ pub fn Relay.give_up(edit self, edit tx: Tx, peer: Peer, number: JobNumber, reas
   @dispatch(edit tx)
 }
 
-// The worker says that it has lost these features from the document.
-pub fn Relay.report_loss(edit self, peer: Peer, number: JobNumber, features: [Feature]) {
-  if @worker_on_duty(peer, number) is none { return }
+// The worker says that it has lost these features from the document. If one is essential, the chain
+// may no longer be used, so the attempt fails. A report isn't an answer, so the worker stays on
+// duty.
+pub fn Relay.report_loss(
+  edit self,
+  edit tx: Tx,
+  peer: Peer,
+  number: JobNumber,
+  features: [Feature],
+) {
+  worker = @worker_on_duty(peer, number) else return
   (id, _) = @place(peer) else return
+  essential = @requests.at(id).essential.filter(feature => features.has(feature))
+  if not essential.is_empty() {
+    letdown = Letdown.failed(@workers.at(worker).converter.name, reason_for_losing(essential))
+    return @fail_attempt(edit tx, id, letdown)
+  }
 
   // The others are lost already. Leaving them out keeps the set within the size of one offer.
   edit job = @jobs.at_to_edit(id)
   losses = features.filter(feature => job.transfer.chain.preserves(feature))
   job.reported.edit_value(reported => reported.extend(losses))
 }
+
+fn reason_for_losing(features: [Feature]) -> Text { "lost {features.join(",")}" }
 
 // Returns the peer's id if it's a worker that has yet to answer the job with this number.
 fn Relay.worker_on_duty(self, peer: Peer, number: JobNumber) -> WorkerId? {

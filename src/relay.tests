@@ -281,7 +281,7 @@ test "however much a converter reports, no more is kept than its offer has" {
   job = relay.add_caller(to_pdf)
   plan(edit relay, edit tx, job, relay.roster())
   for i in 0..100 {
-    relay.report_loss(quick, first_number(job), ["links", "macro-{i}"])
+    relay.report_loss(edit tx, quick, first_number(job), ["links", "macro-{i}"])
   }
 
   expect relay.jobs.at(job).reported.keys() == ["links"]
@@ -415,7 +415,7 @@ fn Office.complete(edit self, edit tx: Tx, job: JobId) {
   @hang_up(edit tx, :caller(job))
 }
 
-// One of the job's converters fails or drops out, and the others answer their `cancel`.
+// One of the job's converters fails or drops out.
 fn Office.spoil(edit self, edit tx: Tx, edit rng: random.Rng, job: JobId) {
   crew = copy @running[job]
   culprit = rng.choice(crew) else return
@@ -427,10 +427,17 @@ fn Office.spoil(edit self, edit tx: Tx, edit rng: random.Rng, job: JobId) {
     _ = @offers.swap_remove(culprit)
   } else {
     @relay.give_up(edit tx, culprit, number, "no")
-    @barred.add((job, name))
   }
 
-  for other in crew.filter(peer => peer != culprit) {
+  @wind_up(edit tx, job, letdown, canceled: crew.filter(peer => peer != culprit))
+}
+
+// The job's attempt has just ended. Its caller is told, and these converters answer their `cancel`.
+fn Office.wind_up(edit self, edit tx: Tx, job: JobId, letdown: Letdown, canceled: [Peer]) {
+  crew = copy @running[job]
+  number = @numbers[job].last() else panic("it was running")
+  if letdown is :failed(name, _) { @barred.add((job, name)) }
+  for other in canceled {
     expect @relay.next_message(edit tx, other) == :cancel(number)
     @relay.give_up(edit tx, other, number, "canceled")
   }
@@ -448,14 +455,19 @@ fn Office.spoil(edit self, edit tx: Tx, edit rng: random.Rng, job: JobId) {
 }
 
 // A converter reports a loss under one of the job's numbers. It may have no part in that attempt.
-fn Office.report(edit self, edit rng: random.Rng, job: JobId) {
+fn Office.report(edit self, edit tx: Tx, edit rng: random.Rng, job: JobId) {
   reporter = rng.choice(if rng.below(2) == 0 { @running[job] } else { @offers.keys() }) else return
   number = rng.choice(@numbers[job]) else panic("it's running")
-  features = (draw_report(edit rng) + ["{@offers[reporter].name}-marks"]).filter(
-    feature => not @requests[job].essential.has(feature)
-  )
-  @relay.report_loss(reporter, number, features)
+  name = copy @offers[reporter].name
+  features = draw_report(edit rng) + ["{name}-marks"]
+  @relay.report_loss(edit tx, reporter, number, features)
   for feature in features { @reports.add((reporter, number, feature)) }
+
+  crew = copy @running[job]
+  essential = @requests[job].essential.filter(feature => features.has(feature))
+  if crew.has(reporter) and number == @numbers[job].last() and not essential.is_empty() {
+    @wind_up(edit tx, job, :failed(name, "lost {essential.join(",")}"), canceled: crew)
+  }
 }
 
 test "as converters come and go, each job gets the best chain and its true losses" (seed: u64) {
@@ -463,7 +475,7 @@ test "as converters come and go, each job gets the best chain and its true losse
   (has_mishaps, has_reports) = each((false, false), (true, false), (true, true))
   for turn in 0..300 {
     if has_reports and rng.below(2) == 0 and rng.choice(office.running.keys()) is some(job) {
-      office.report(edit rng, job)
+      office.report(edit tx, edit rng, job)
     }
 
     if has_mishaps and rng.below(5) == 0 and rng.choice(office.running.keys()) is some(job) {

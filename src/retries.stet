@@ -4,7 +4,7 @@ part of relay
 // What's remembered of a job's attempts that ended in a `retry` line.
 data Setbacks {
   count: Size,
-  barred: List<Text>,  // The name of each converter whose `fail` ended one.
+  barred: List<Text>,  // The name of each converter that such a line said had failed.
   declarers: Frozen<List<Frozen<Converter>>>,
   latest: Letdown,
   latest_at: MonotonicTime,
@@ -41,8 +41,8 @@ fn Relay.declarers_for(self, id: JobId) -> List<Frozen<Converter>> {
   if @setbacks.get(id) is some(earlier) { earlier.declarers.value + present } else { present }
 }
 
-// Ends a running attempt that a converter has dropped out of or given up on. Its job goes back in
-// line if it may.
+// Ends a running attempt in which a converter has dropped out, given up or lost an essential
+// feature. Its job goes back in line if it may.
 fn Relay.fail_attempt(edit self, edit tx: Tx, id: JobId, letdown: Letdown) {
   proved require @jobs.has(id)
   claim lets_down(old self, self, id, letdown) and not @jobs.has(id)
