@@ -15,7 +15,7 @@ pub type JobNumber = distinct Int
 pub fn first_number(job: JobId) -> JobNumber { JobNumber(Int(job)) }
 
 // From a peer, about one job. The bytes of a `:data` frame follow its line.
-pub type Frame = data(size: Size) | end(size: Size) | give_up(reason: Text)
+pub type Frame = data(size: Size) | end(size: Size) | give_up(reason: Text) | lost(List<Feature>)
 
 // To a peer, while its connection goes on.
 pub type Message =

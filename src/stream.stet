@@ -115,6 +115,8 @@ fn read_frames(edit connection: Connection, peer: Peer) {
       :data(size) => read_data(edit connection, peer, job, size)
       :give_up(reason) =>
         shared_state.change(Hub, (relay, tx) => relay.give_up(edit tx, peer, job, reason))
+      :lost(features) =>
+        shared_state.change(Hub, (relay, tx) => relay.report_loss(edit tx, peer, job, features))
       :end(size) => {
         wait_for_attempt(edit connection, peer)
         shared_state.change(Hub, (relay, tx) => relay.finish(edit tx, peer, job, size))

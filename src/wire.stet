@@ -89,7 +89,8 @@ pub fn parse_frame(line: [u8]) -> Frame? {
   }
 }
 
-// A converter begins each frame with its job's number, and may also send `JOB fail REASON`.
+// A converter begins each frame with its job's number, and may also send `JOB fail REASON` or
+// `JOB lost FEATURES`.
 pub fn parse_converter_frame(line: [u8]) -> (JobNumber, Frame)? {
   (id, rest) = line.cut(' ')
   job = JobNumber(try parse_number(id))
@@ -99,7 +100,12 @@ pub fn parse_converter_frame(line: [u8]) -> (JobNumber, Frame)? {
     return (job, :give_up(printable(reason else "no reason given".bytes)))
   }
 
-  (job, try parse_frame(frame))
+  (job, try (parse_frame(frame) else parse_report(frame)))
+}
+
+fn parse_report(line: [u8]) -> Frame? {
+  ["lost", features] = (try line.utf8()).words().list() else return none
+  :lost(try parse_names(features))
 }
 
 // This is the one line from a converter that names no job.

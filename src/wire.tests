@@ -113,12 +113,21 @@ test "a converter's frames name their job" {
   expect parse_converter_frame(each("end 5", "7", "fail bad zip")) is none
 }
 
+test "a report has one list of features, written as in an offer" {
+  expect parse_converter_frame("7 lost links,h-1,links") == (JobNumber(7), :lost(["links", "h-1"]))
+
+  too_many = List.filled_by(65, i => "h{i}").join(",")
+  list = each("", " ", " ,", " links,", " Links", " links fonts", "=links", " {too_many}")
+  expect parse_converter_frame("7 lost{list}") is none
+}
+
 test "a converter's reason can't pass for another line" {
   expect printable("oops{each("\r", "\x0b", "\u{85}", "\u{2028}")}done 0") == "oops done 0"
 }
 
 test "no line makes a parser panic" (rest: List<u8>) {
-  line = concat([each("", "offer accepts=", "convert from=", "7 data ", "7 fail "), rest])
+  line =
+    concat([each("", "offer accepts=", "convert from=", "7 data ", "7 fail ", "7 lost "), rest])
   _ = (parse_greeting(line), parse_offer("word", line), parse_request(line))
   _ = (parse_frame(line), parse_converter_frame(line))
 }
