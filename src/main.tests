@@ -1483,3 +1483,53 @@ test "a job is retried around a converter that loses an essential feature" {
     expect receive("ann") == hello_back and receive("word#2") == ""
   })
 }
+
+test "a converter's reports about one attempt don't count when it's in the next one too" {
+  with_server(() => {
+    join_with_links(["word", "twin", "print"])
+    expect ask("ann", "{contract_to_pdf} retries=2\n{hello}") == office_chain
+    first = expect_hello("word")
+    _ = send("print", "{first} lost clauses\n")
+    _ = send("word", "{first} fail no\n")
+
+    late = "{first} lost {each("links", "changes")}\n"
+    expect send("print", late) == "{first} cancel\n"
+    expect send("print", "{first} fail canceled\n") == "5 convert odt pdf\n"
+    echo_hello("twin")
+    expect send("print", "{late}5 data 5\nhello5 end 5\n") == "5 data 5\nhello5 end 5\n"
+    expect receive("ann") == "retry failed word no\nchain docx twin odt print pdf\n{hello_back}"
+  })
+}
+
+test "callers whose jobs run at once each hear only of their own document's losses" {
+  with_server(() => {
+    workers = ["word", "word#2"]
+    for name in workers { offer(name, "accepts=docx produces=odt preserves=a,b,c") }
+    (replies, _) = simulate(
+      only: [],
+      () => tasks.all(
+        () => tasks.map(["ann", "bo", "cy"], name => convert_initial(name)),
+        () => tasks.map(workers, name => report_until_quiet(name)),
+      ),
+    )
+    expect replies == ["a", "b", "c"].map(
+      document => "welcome\n{through("word")}data 1\n{document}done 1 lost={document}\n"
+    )
+  })
+}
+
+// Plays a converter that loses the feature that each document names. It also reports every feature
+// lost under the other jobs' numbers.
+fn report_until_quiet(connection: Str) {
+  var answer = ""
+  loop {
+    reply = write_bytes_until(connection, answer, 10s, job => job.bytes().ends_with(" end 1\n"))
+    text = reply.bytes().utf8_lossy()
+    (job, some(frames)) = text.cut_text(" convert docx odt\n") else return
+    document = unframe(frames, "{job} ").0
+    reports = ["3", "4", "5"].map(
+      number => "{number} lost {if number == job { document } else { "a,b,c" }}\n"
+    )
+    answer = reports.join("") + frames
+  }
+}
