@@ -193,6 +193,8 @@ pub spec fn Chain.loses_exactly(
 }
 
 pub fn Chain.preserves(self, feature: Feature) -> Bool {
+  claim result == keeps(@steps, feature)
+
   @steps.all(step => step.converter.preserves.has(feature))
 }
 
@@ -200,6 +202,11 @@ pub fn Chain.preserves(self, feature: Feature) -> Bool {
 // the caller named none, it's such features of all that `converters` declare.
 pub fn Chain.lost(self, converters: [Frozen<Converter>], reported: Set<Feature>) -> List<Feature> {
   claim @loses_exactly(result, converters, reported)
+
+  // A caller is never left believing that it has a feature that it named, if that's reported lost.
+  claim every feature in @request.optional {
+    if reported.has(feature) { result.has(feature) }
+  }
 
   if @steps.is_empty() and reported.is_empty() { return [] }
   var lost = if @request.optional.is_empty() { declared_by(converters) } else { @request.optional }

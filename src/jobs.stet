@@ -16,6 +16,11 @@ type Job {
 }
   claim @parties.size == @transfer.pipes.size
 
+  // No attempt goes on, and so none finishes, once it's known to have lost an essential feature.
+  claim every feature in @transfer.chain.request.essential {
+    not @transfer.chain.loses(feature, @reported)
+  }
+
 // `crew` has a free worker for each of the plan's steps. The job's chain names their converters,
 // which may be standing in for the ones in the plan.
 fn Relay.start(edit self, edit tx: Tx, id: JobId, crew: [WorkerId]) {
@@ -200,6 +205,20 @@ pub fn Relay.report_loss(
   number: JobNumber,
   features: [Feature],
 ) {
+  claim if peer is :worker(own) and (old self).place_for(peer, number) is some((id, _)) {
+    if (old @requests).at(id).essential.any(feature => features.has(feature)) {
+      not @jobs.has(id)
+        and leaves_documents_alone(old self, self)
+        and any reason_for_losing returned reason {
+          lets_down(old self, self, id, :failed((old @workers).at(own).converter.name, reason))
+        }
+    } else {
+      adds_losses(old self, self, id, features)
+    }
+  } else {
+    identical(self, old self)
+  }
+
   worker = @worker_on_duty(peer, number) else return
   (id, _) = @place(peer) else return
   essential = @requests.at(id).essential.filter(feature => features.has(feature))
@@ -208,10 +227,19 @@ pub fn Relay.report_loss(
     return @fail_attempt(edit tx, id, letdown)
   }
 
+  @jobs.at_to_edit(id).add_losses(features)
+}
+
+fn Job.add_losses(edit self, features: [Feature]) {
+  proved require every feature in @transfer.chain.request.essential { not features.has(feature) }
+  claim every feature: Feature {
+    @transfer.chain.loses(feature, @reported)
+      == (@transfer.chain.loses(feature, old @reported) or features.has(feature))
+  }
+
   // The others are lost already. Leaving them out keeps the set within the size of one offer.
-  edit job = @jobs.at_to_edit(id)
-  losses = features.filter(feature => job.transfer.chain.preserves(feature))
-  job.reported.edit_value(reported => reported.extend(losses))
+  losses = features.filter(feature => @transfer.chain.preserves(feature))
+  @reported.edit_value(reported => reported.extend(losses))
 }
 
 fn reason_for_losing(features: [Feature]) -> Text { "lost {features.join(",")}" }

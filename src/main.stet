@@ -20,8 +20,9 @@ claim never uses Relay.write except [stream.read_data]
 claim never uses Relay.finish except [stream.read_frames]
 claim never uses Relay.next_message except [stream.write_messages]
 
-// A converter retires only on its own word.
+// A converter retires, or reports a loss, only on its own word.
 claim never uses Relay.retire except [stream.read_frames]
+claim never uses Relay.report_loss except [stream.read_frames]
 
 // No wait may take a reset for a close.
 claim never uses listener.Connection.wait_for except [stream.wait_unless_reset]

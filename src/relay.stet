@@ -119,8 +119,10 @@ pub type Relay {
   // A job runs again only after a setback, which isn't forgotten. A caller's farewell is final.
   claim every method { only_advances(old self, self) }
 
-  // Only these three touch a document, and each has claims that say how.
-  claim every method except [write, finish, next_message] { leaves_documents_alone(old self, self) }
+  // Only these four touch a document or its losses, and each has claims that say how.
+  claim every method except [write, finish, report_loss, next_message] {
+    leaves_documents_alone(old self, self)
+  }
 
   // Only next_message calls a document finished. end_job stores whatever farewell it's given.
   claim every method except [next_message, end_job] { finishes_nothing(old self, self) }

@@ -122,6 +122,8 @@ spec fn Relay.has_whole_upload(self, id: JobId) -> Bool {
   @originals.rows.get(id) is some(original) and original.is_whole
 }
 
+spec fn Job.is_fresh(self) -> Bool { @transfer.is_unused() and @reported.is_empty() }
+
 // Unless the job has ended, it has the same upload, even if it was retried. If it's running, it's
 // either just as it was, or in an attempt that has only now started.
 spec fn is_untouched(before: Relay, after: Relay, id: JobId) -> Bool {
@@ -129,10 +131,10 @@ spec fn is_untouched(before: Relay, after: Relay, id: JobId) -> Bool {
   if after.upload(id) != before.upload(id) { return false }
   if after.has_whole_upload(id) != before.has_whole_upload(id) { return false }
   job = after.jobs.get(id) else return true
-  if was_retried(before, after, id) { return job.transfer.is_unused() }
+  if was_retried(before, after, id) { return job.is_fresh() }
   match before.jobs.get(id) {
     some(was) => identical(job, was)
-    none => not before.has_reached(id, :running) and job.transfer.is_unused()
+    none => not before.has_reached(id, :running) and job.is_fresh()
   }
 }
 
@@ -148,11 +150,26 @@ spec fn ends_no_job(before: Relay, after: Relay) -> Bool {
   }
 }
 
-// The job goes on with the same parties, and no other job is touched.
+// The job goes on with the same parties and reports, and no other job is touched.
 spec fn moves_one_document(before: Relay, after: Relay, id: JobId) -> Bool {
   before.jobs.get(id) is some(was)
     and after.jobs.get(id) is some(job)
     and job.parties == was.parties
+    and identical(job.reported, was.reported)
+    and every other: JobId { other == id or is_untouched(before, after, other) }
+}
+
+// The job's attempt goes on as it was, but has lost these features too. No other job is touched.
+spec fn adds_losses(before: Relay, after: Relay, id: JobId, features: [Feature]) -> Bool {
+  before.jobs.get(id) is some(was)
+    and after.jobs.get(id) is some(job)
+    and identical(job.transfer, was.transfer)
+    and identical(job.declarers, was.declarers)
+    and (job.number, job.parties, job.deadline) == (was.number, was.parties, was.deadline)
+    and (every feature: Feature {
+      job.transfer.chain.loses(feature, job.reported)
+        == (was.transfer.chain.loses(feature, was.reported) or features.has(feature))
+    })
     and every other: JobId { other == id or is_untouched(before, after, other) }
 }
 

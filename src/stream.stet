@@ -90,6 +90,13 @@ fn read_frames(edit connection: Connection, peer: Peer) {
     writer == peer and has_just_sent(peer, id, :end(size))
   }
 
+  claim before Relay.report_loss(_, _, reporter, id, features) {
+    reporter == peer
+      and last wire.parse_converter_frame returned some((named, :lost(listed)))
+      and named == id
+      and listed == features
+  }
+
   claim before Relay.retire(_, _, id) { peer == :worker(id) and last wire.is_retire returned true }
 
   // Each frame's bytes are read before the next line is, so they can't be taken for one.
