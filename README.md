@@ -58,8 +58,9 @@ Formats and features are names of your choosing: up to 64 of `a-z 0-9 - _ . + /`
 - **Read while you send.** The relay holds little, so a large upload stalls if its output isn't read.
 - List the optional features with the most valued first. The relay keeps the first if it can, then the second, and so on. Of the chains that keep those, it takes a shortest.
 - If you name optional features, `lost` lists those of them that were lost, in your order.
-- If `optional` is left out or empty, `lost` lists each feature that one of your job's converters doesn't preserve, of all that were declared by the converters connected, and not retiring, as it started. Each comes once, in byte order. The list is never cut short, so the line can be over 1 MB, or 4 MB after retries.
+- If `optional` is left out or empty, `lost` lists each feature that one of your job's converters doesn't preserve or reported lost, of all that were declared by the converters connected, and not retiring, as it started. Each comes once, in byte order. The list is never cut short, so the line can be over 1 MB, or 4 MB after retries.
 - **A feature that no connected converter declares is reported only if you name it, and only the features that you name steer the choice of chain.**
+- If a converter reports that it lost an essential feature from your document, you get an error such as `error failed word lost changes`, which may be retried like any other `failed`.
 - A connection carries one document. You may send it without waiting for the replies.
 
 ### Retries
@@ -79,9 +80,9 @@ Formats and features are names of your choosing: up to 64 of `a-z 0-9 - _ . + /`
 - `retries` is one digit from 0 to 3, and 0 if it's left out. Each run through a chain is an attempt.
 - Where an attempt would end in `error dropped …` or `error failed …`, and your job has a retry left and still has its copy, you get that line with `retry` in place of `error`. No other error is retried.
 - **After `retry`, discard all output so far.** Resend nothing, and carry on with any unfinished upload. The next attempt begins with its own `chain` line, and `done` counts only its bytes.
-- The new chain is chosen like the first, so it may lose more. A converter whose `fail` ended an attempt is barred from the rest of your job, by its name. A dropout bars nobody. If no safe chain is left, you get your latest `retry` line again as an `error`.
+- The new chain is chosen like the first, so it may lose more. A converter that ended an attempt as `failed` is barred from the rest of your job, by its name. A dropout bars nobody. If no safe chain is left, you get your latest `retry` line again as an `error`.
 - A retried job waits in its original order of arrival, and is never told `full`. It has a fresh minute before `busy`, and each attempt has the whole time limit.
-- `lost` is about the attempt that finished. If you name no optional features, one counts as declared if it was at the start of any attempt.
+- `lost` is about the attempt that finished, and no job is retried to win back an optional feature. If you name no optional features, one counts as declared if it was at the start of any attempt.
 - The relay keeps its copy of your document only in memory, and only until the job ends. **One copy may hold 16 MiB, and all copies together an eighth of the relay's memory limit** (`STET_MEMORY`). A job whose next bytes would pass either limit gives up its copy, and goes on with no further retries.
 
 ### A converter
@@ -105,6 +106,22 @@ Formats and features are names of your choosing: up to 64 of `a-z 0-9 - _ . + /`
 - To leave without failing anyone's job, send the line `retire`, with no job number, wherever a line may begin after `ready`. Once the relay has read it, you get no new job, and waiting callers choose again without you. A repeat is ignored.
 - After `retire`, still answer the job that you were given, even if its `convert` line comes later. When you have none to answer, the relay sends `retired` and closes that connection. Others with your token aren't affected.
 
+### Reporting a loss
+
+A converter that usually preserves a feature can say that it lost it from one document:
+
+```text
+< 7 end 4000
+> 7 lost clauses,links
+> 7 end 3000
+```
+
+- Send it wherever a line may begin, from the job's `convert` until your answer. It has one list, written as in an offer. A missing or bad list, or a further word, is `bad-line`.
+- For the rest of that attempt, you count as having declared that you lose those features, and `done` lists them by the usual rules. Your offer stays as it was for every other job.
+- Reports add up. A repeat changes nothing, and nor does a feature that isn't in your `preserves`.
+- A report under any other number, for an attempt that has ended, or after your answer, is ignored.
+- **If the caller called one of them essential, the attempt ends as if you had failed.** The reason is `lost` and those essential features, in the caller's order. You get `7 cancel`, and still have to answer.
+
 ### Errors
 
 The relay sends `error CODE …` and closes the connection.
@@ -113,7 +130,7 @@ The relay sends `error CODE …` and closes the connection.
 |-|-|
 | `no-chain` | No chain of connected converters keeps every essential feature. |
 | `dropped NAME` | That converter disconnected or broke the protocol before it had finished. |
-| `failed NAME REASON` | That converter gave up. |
+| `failed NAME REASON` | That converter gave up, or reported an essential feature lost. |
 | `busy` | The chain's converters weren't free within a minute. |
 | `too-slow` | The job ran past `--time-limit`, which is `10m` unless you set it. |
 | `wrong-size`, `early-end` | Your `end` had the wrong total, or came before your input's. |
@@ -138,15 +155,20 @@ Who gets the document (src/relay.stet, src/line.stet, src/jobs.stet and src/retr
 - What a party writes is added to its own pipe. What it's given comes from the pipe of the party before it, with no byte lost, added or reordered. A converter's pipe starts empty, and nothing else changes a pipe while its attempt runs.
 
 When a job is retried:
-- If a converter is removed or gives up before it has answered a running attempt, the job uses one retry if it has one left and still has its copy. Otherwise the caller gets an error that names that converter. No job uses more retries than its caller allowed.
+- If a converter is removed, gives up or reports an essential feature lost before it has answered a running attempt, the job uses one retry if it has one left and still has its copy. Otherwise the caller gets an error that names that converter. No job uses more retries than its caller allowed.
 - A new attempt's input starts as exactly the bytes that the caller has written, and has ended just if the caller's had. None of an earlier attempt's output is in it.
 - A `retry` is queued for the caller, who's given no output while such a line is queued.
-- Just the converters whose `fail` ended an attempt are barred, no bar is lifted, and no attempt runs on a barred converter. A search is given the relay's list of converters, less the barred ones.
+- Just the converters whose `fail` or report ended an attempt are barred, no bar is lifted, and no attempt runs on a barred converter. A search is given the relay's list of converters, less the barred ones.
 - A copy holds at most 16 MiB, and is gone once its job has ended.
 
 When a document is finished:
-- A caller gets `done` only after it and every converter in one attempt have sent `end` with the true total, and every byte has been passed on. Its size is the number of bytes that the caller was given, and its losses are exactly the optional features that one of that attempt's converters doesn't preserve. If it named none, they're exactly such features of all that were declared in the relay's list of converters as any of the job's attempts started, once each and in byte order.
+- A caller gets `done` only after it and every converter in one attempt have sent `end` with the true total, and every byte has been passed on. Its size is the number of bytes that the caller was given, and its losses are exactly the optional features that one of that attempt's converters doesn't preserve or has reported lost. If it named none, they're exactly such features of all that were declared in the relay's list of converters as any of the job's attempts started, once each and in byte order.
 - An error is never replaced by `done`.
+
+When a converter reports a loss, once that has been handed to the relay:
+- A report changes nothing unless it has the number of a running attempt that its converter has yet to answer. It comes only from a line on that converter's own connection, with the number and features that were parsed there.
+- If it names an essential feature, that attempt ends at once, and so is never finished.
+- Otherwise the attempt goes on, with just those features added to its losses, and no other job's are changed. Each attempt starts with no reports, and nothing else adds or removes one.
 
 When a converter retires:
 - Once its `retire` has been handed to the relay, it's given no new job. It's removed, with `retired` as its farewell, at once if it's idle, or else when its answer to its job is accepted.
@@ -170,10 +192,11 @@ Each would end just that connection.
 ### Only tested
 
 The proofs stop at the text of the protocol, and don't say that a job ever starts or ends.
-- Parsing requests, offers and frames, acting on every `retire` line, and the text that `wire.encode` and a `done` line's list of losses become. The tests draw requests and offers, and documents that look like the protocol in any framing.
+- Parsing requests, offers, frames and reports, acting on every `retire` and `lost` line, the reason given for an essential loss, and the text that `wire.encode` and a `done` line's list of losses become. The tests draw requests and offers, and documents that look like the protocol in any framing.
 - That the relay's list of converters has just those that are connected and not retiring, that the search runs again when they change, and that no free stand-in is missed. Drawn comings and goings are checked against trying every route.
+- That a job's own converters are in that list as it starts, so that what they report is listed for a caller who named no optional features.
 - That a closed connection is noticed and its peer removed, and that waiting tasks are woken. The tests include random dropouts among concurrent jobs, a dropout or a pause at every byte of an answer, and resets while a peer's bytes are held up.
 - That copies stay within their share of memory, and that a job that allows retries has one until it would pass a limit. Which error a retried job gets when no chain is left, and the log.
 - That the room is the listener's own, and that each connection counts from its sign-in until it ends.
 - Sign-in, the waiting line's order, that a converter counts as busy until it has answered, time limits and shutdown.
-- On the built program: a 600 MB document, 1,000 callers at once, a chain of 256 converters, 240 lists of over 16,000 losses at once, and the CPU time of searches and of a long line among 256 converters. Copies are tried at both limits, and a list of losses after three retries. The example caller is taken through a retry, and the example converter gets SIGTERM at each stage of a job.
+- On the built program: a 600 MB document, 1,000 callers at once, a chain of 256 converters, 240 lists of over 16,000 losses at once, and the CPU time of searches and of a long line among 256 converters. Copies are tried at both limits, and a list of losses after three retries. Reports are tried from each of 256 converters, and with more names than fit in memory. The example caller is taken through a retry, and the example converter gets SIGTERM at each stage of a job.
