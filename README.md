@@ -143,60 +143,70 @@ The relay takes converters at their word. It never looks inside a document. The 
 
 ### Proved
 
-The choice of chain (src/chain.stet and src/route.stet), among the converters that the search was given:
-- Every chain leads from its request's format to the wanted one, and each converter in it has declared its step's formats and every essential feature.
-- The search answers that there's no chain only if none exists, and a caller whose search was cut short isn't given that answer.
-- An optional feature is given up only if every safe chain that keeps it would lose an earlier one that this chain keeps. No safe chain that keeps as much is shorter.
-- A stand-in changes only its own step's converter, and keeps every requested feature that the chosen chain kept.
+These rules start from lines that have already been parsed, and stop before replies become text. None says that a job ever starts or ends.
 
-Who gets the document (src/relay.stet, src/line.stet, src/jobs.stet and src/retries.stet, with their terms in src/rules.stet):
-- A job runs again only after a retry, and always on a chain for its own caller's request. Each attempt starts only on converters that have no other job, with a different connection for each step.
-- Only that caller and the converters in the running attempt can read or write the job's document, each at its own step. Each of those is a connection that made the very offer that the chain names.
-- What a party writes is added to its own pipe. What it's given comes from the pipe of the party before it, with no byte lost, added or reordered. A converter's pipe starts empty, and nothing else changes a pipe while its attempt runs.
+The choice of chain, among the converters that the search was given (src/chain.stet and src/route.stet):
+- A chain leads from your format to the one that you want. Each converter in it has declared its step's formats and every essential feature.
+- The search finds no chain only if none exists. A search that was cut short doesn't count as finding none.
+- An optional feature that you named is given up only if keeping it would cost an essential one, or an earlier one that the chain keeps. No chain that keeps as much is shorter.
+- Another converter may stand in for a chosen one. It does the same step, and keeps every feature that you named and the chosen chain kept. It may lose features that you didn't name.
+
+Who gets the document (src/relay.stet and its parts, with the claims' terms in src/rules.stet):
+- Your job runs only on a chain for your own request, and runs again only after a retry.
+- An attempt starts only on connections that have no other job, with a different one for each step. Each of them made the offer that the chain was given for that step.
+- Only you and the running attempt's converters can read or write your document, each at its own step.
+- Each converter is given what the one before it wrote in that attempt, with no byte lost, added or reordered. The first is given what you sent, and you're given what the last wrote.
 
 When a job is retried:
-- If a converter is removed, gives up or reports an essential feature lost before it has answered a running attempt, the job uses one retry if it has one left and still has its copy. Otherwise the caller gets an error that names that converter. No job uses more retries than its caller allowed.
-- A new attempt's input starts as exactly the bytes that the caller has written, and has ended just if the caller's had. None of an earlier attempt's output is in it.
-- A `retry` is queued for the caller, who's given no output while such a line is queued.
-- Just the converters whose `fail` or report ended an attempt are barred, no bar is lifted, and no attempt runs on a barred converter. A search is given the relay's list of converters, less the barred ones.
+- If a converter is removed, sends `fail` or reports an essential feature lost before it has answered, your job is retried, provided that it has a retry left and still has its copy. Otherwise it ends in an error that names that converter.
+- Your job is retried no more often than you allowed.
+- A new attempt starts from exactly the bytes that you've sent, and your `end` if you've sent it. It holds none of an earlier attempt's output. **That you get the `retry` line, which tells you to discard that output, is only tested.**
+- A `fail` or a report that leads to a retry bars that converter from your job, and a dropout bars nobody. No bar is lifted, and no search or attempt uses a barred converter. That nothing else causes a retry or a bar is only tested.
 - A copy holds at most 16 MiB, and is gone once its job has ended.
 
 When a document is finished:
-- A caller gets `done` only after it and every converter in one attempt have sent `end` with the true total, and every byte has been passed on. Its size is the number of bytes that the caller was given, and its losses are exactly the optional features that one of that attempt's converters doesn't preserve or has reported lost. If it named none, they're exactly such features of all that were declared in the relay's list of converters as any of the job's attempts started, once each and in byte order.
+- You get `done` only after you and every converter in one attempt have sent `end` with the true total, and every byte has been passed on. Its size is the number of bytes that you were given in that attempt.
 - An error is never replaced by `done`.
+- If you named optional features, `lost` has just those of them that one of that attempt's converters doesn't preserve or has reported lost. That they're in your order is only tested.
+- If you named none, the same goes for the features that your job has on record as declared, once each and in byte order. **That this record is still complete when the job finishes is only tested.**
 
-When a converter reports a loss, once that has been handed to the relay:
-- A report changes nothing unless it has the number of a running attempt that its converter has yet to answer. It comes only from a line on that converter's own connection, with the number and features that were parsed there.
-- If it names an essential feature, that attempt ends at once, and so is never finished.
-- Otherwise the attempt goes on, with just those features added to its losses, and no other job's are changed. Each attempt starts with no reports, and nothing else adds or removes one.
+When the relay acts on a report of a loss:
+- The report came from that converter's own connection. It changes nothing unless it has the number of that converter's running attempt.
+- If it names an essential feature, that attempt ends at once, and is never finished.
+- Otherwise the attempt goes on, with just those features added to its losses. No other job's are changed.
+- Each attempt starts with no reports, and nothing else adds or removes one.
 
-When a converter retires:
-- Once its `retire` has been handed to the relay, it's given no new job. It's removed, with `retired` as its farewell, at once if it's idle, or else when its answer to its job is accepted.
-- A `retire` changes no running job, and no other connection's duty or messages. It comes only from a line on that converter's own connection that was parsed as `retire`.
+When the relay acts on a `retire`:
+- The line came from that converter's own connection.
+- That connection gets no new job. It's let go with `retired` at once if it's idle, or else when its answer to its job is accepted.
+- No running job is changed, and no other connection's job or messages.
 
-Who's let in (src/room.stet), by the relay's count of its room and of those who have signed in:
-- A caller is refused a place just when it would take one of the last ones, and that rule never refuses a converter.
+Who's let in, by the relay's count of its room and of those who have signed in (src/room.stet):
+- A caller is refused a place just when it would take one of those that are kept for converters. That rule never refuses a converter.
 
 At each connection (src/stream.stet and src/talk.stet):
-- The bytes of a `data` frame are handed to the relay once, unchanged and in order, as that connection's own and for the job that the frame was parsed as naming. A document ends only on a line that was parsed as `end`.
-- The relay's messages for a peer are encoded and sent on its connection, each before the next is taken, and all that were taken before its farewell. `wire.farewell_line` makes a `done` line only from that peer's own farewell, and an error's line always begins with `error`.
+- The bytes of a `data` frame are passed on once, unchanged and in order, as that connection's own and for the frame's job. A document ends only on an `end` line.
+- Each message that's taken from a caller's or a converter's queue is sent on its own connection, in order, and before the last line.
+- A `done` line is written only for the caller whose job has finished. An error's line always begins with `error`.
 
 ### Checked at run time
 
-- The relay refuses a chain that wasn't chosen for its caller's request. Today's sessions are also proved never to submit one.
-- A pipe refuses a write when it's full or closed. That a session always waits for room first is only tested.
+- The relay refuses a chain that wasn't chosen for its caller's request. The code that serves a connection, called a session, is also proved never to submit one.
+- The relay refuses a document's bytes when it has no room for them, or after their `end`. That a session always waits for room first is only tested.
 - The relay refuses a caller's bytes or `end` between attempts. That a session always waits for the next attempt is only tested.
 
 Each would end just that connection.
 
 ### Only tested
 
-The proofs stop at the text of the protocol, and don't say that a job ever starts or ends.
+Besides the gaps that are named above:
 - Parsing requests, offers, frames and reports, acting on every `retire` and `lost` line, the reason given for an essential loss, and the text that `wire.encode` and a `done` line's list of losses become. The tests draw requests and offers, and documents that look like the protocol in any framing.
-- That the relay's list of converters has just those that are connected and not retiring, that the search runs again when they change, and that no free stand-in is missed. Drawn comings and goings are checked against trying every route.
+- That the relay's list of converters has just those that are connected and not retiring, that the search runs again when they change, that a job runs on the chain from its latest search, and that no free stand-in is missed. Drawn comings and goings are checked against trying every route.
 - That a job's own converters are in that list as it starts, so that what they report is listed for a caller who named no optional features.
 - That a closed connection is noticed and its peer removed, and that waiting tasks are woken. The tests include random dropouts among concurrent jobs, a dropout or a pause at every byte of an answer, and resets while a peer's bytes are held up.
 - That copies stay within their share of memory, and that a job that allows retries has one until it would pass a limit. Which error a retried job gets when no chain is left, and the log.
 - That the room is the listener's own, and that each connection counts from its sign-in until it ends.
-- Sign-in, the waiting line's order, that a converter counts as busy until it has answered, time limits and shutdown.
+- Sign-in, the waiting line's order, time limits and shutdown.
+- That a converter has its job until it answers and no longer, so that a report after its answer is ignored.
+- That the `chain`, `convert` and `cancel` lines are queued and reach their connections.
 - On the built program: a 600 MB document, 1,000 callers at once, a chain of 256 converters, 240 lists of over 16,000 losses at once, and the CPU time of searches and of a long line among 256 converters. Copies are tried at both limits, and a list of losses after three retries. Reports are tried from each of 256 converters, and with more names than fit in memory. The example caller is taken through a retry, and the example converter gets SIGTERM at each stage of a job.
