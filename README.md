@@ -143,7 +143,7 @@ The relay takes converters at their word. It never looks inside a document. The 
 
 ### Proved
 
-These rules start from lines that have already been parsed, and stop before replies become text. None says that a job ever starts or ends.
+These rules start from lines that have already been parsed, and stop before replies become text. None promises that a job will ever start or finish.
 
 The choice of chain, among the converters that the search was given (src/chain.stet and src/route.stet):
 - A chain leads from your format to the one that you want. Each converter in it has declared its step's formats and every essential feature.
@@ -153,7 +153,7 @@ The choice of chain, among the converters that the search was given (src/chain.s
 
 Who gets the document (src/relay.stet and its parts, with the claims' terms in src/rules.stet):
 - Your job runs only on a chain for your own request, and runs again only after a retry.
-- An attempt starts only on connections that have no other job, with a different one for each step. Each of them made the offer that the chain was given for that step.
+- An attempt starts only on connections that have no other job, with a different one for each step. Each of them made the very offer that its step relies on.
 - Only you and the running attempt's converters can read or write your document, each at its own step.
 - Each converter is given what the one before it wrote in that attempt, with no byte lost, added or reordered. The first is given what you sent, and you're given what the last wrote.
 
