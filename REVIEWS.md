@@ -44,3 +44,54 @@ README.md or NOTES.md allows or leaves open each of these. Each was seen, and co
 7. **Should the example caller keep an existing output file's mode and link?** Converting a file with mode 600 in place leaves it at 644, under the usual umask, so others can read the contract. An output path that's a symbolic link is replaced, and the file that it pointed to keeps its old text.
 
 1,000 callers at once, each with 64 optional features that can't be kept, among 256 converters with the longest lists of formats, also ran out of their minute: 126 got `busy`, after 257 s of CPU. That input seems too unlikely to count.
+
+## 2027-01-08, at bde2f46
+
+A second review of the same code, looking where the first didn't. Two bugs were found, and neither gives wrong bytes or a false `done`. The first review's bug and questions weren't tried again, and are still open.
+
+Tried on the built relay, over real sockets:
+- Peers that close only their sending side, and then reset, while waiting, running or held up.
+- 4,000 jobs of up to 4 MB from 16 callers at once, with CRLF lines and closed sending sides, through 929 retries. Each finished job's bytes were checked.
+- SIGTERM at each stage of signing in, requests that arrive after it, and jobs on each side of its 30 s.
+- A converter joining beside 1,000 waiting callers, with pools of up to 250 and chains of up to 100 steps.
+- Small frames held up for 75 s, 16 MB copied in 80-byte frames, and 50 s of silence on each side of a retry.
+- Half-sent lines and refused uploads in a full relay, readers at 2 to 50 KB/s, and a log that nobody reads.
+- The example converter with a pipeline, and with a slow command during a retry.
+
+### Bug: a reset goes unnoticed once the peer has closed its sending side
+
+**Input.**
+- `word` offers `accepts=docx produces=odt`. It's slow on its first job, and stops when it gets `cancel`.
+- A caller sends its sign-in, `convert from=docx to=odt`, `hello` and `end 5`. It then closes its sending side with `shutdown(SHUT_WR)`, as NOTES.md allows and test/harness.py does.
+- A second later, it closes its socket with the replies unread, as a killed process would. That sends a reset, and the relay's socket leaves /proc/net/tcp.
+- A second caller asks for the same conversion.
+
+**Right answer.** `word` gets `cancel` at once, and the second caller gets `done`. NOTES.md says "A reset cancels its job at once." That's what happens without the `shutdown`, in under 0.1 s.
+
+**What it did.** `word` got no `cancel`, and **the second caller got `error busy`** after a minute. It's the same with `retries=1`, or a document of 100 KB. The abandoned job goes on until there's output for it, or until the time limit, when it's logged as `too-slow`.
+
+Two other peers show it too. Each is noticed at once if it resets without the `shutdown`.
+- A caller that's waiting in line for `word` and `print` keeps `print` set aside. A caller who needed only the idle `print` waited 29 s, until `word` was free and the abandoned job had been started on it.
+- A converter that has sent no `end`, and whose output is held up, isn't dropped. Its caller had heard nothing 10 s later, though NOTES.md says "While a peer's bytes are held up, its reset is noticed at once".
+
+### Bug: during a shutdown, a caller is told `no-chain` in place of `stopping`
+
+**Input.** `word` (docx to odt) is running a job that takes 10 s, and `print` (odt to pdf) is idle. A second caller connects, and the relay gets SIGTERM. Two seconds later, that caller sends `convert from=odt to=pdf` and its document.
+
+**Right answer.** `error stopping`. NOTES.md says that after SIGTERM, all but running jobs are "told `stopping` within a second". That tells a caller to try again later, where `no-chain` tells it that its document can't be converted safely.
+
+**What it did.** It sent `print` away, and then told the caller **`error no-chain no converters reach that format with every essential feature`**. That happened in all 11 tries, from 1.2 to 8 s after SIGTERM, whether or not the caller had signed in by then.
+
+If that caller sends nothing, it gets `stopping` only when the running job ends. A connection that has sent part of its first line gets it after 29 s, and holds up the exit that long even with no job running. Those delays look like the server library's way of stopping, so they aren't counted.
+
+### For the owner to decide
+
+Each of these was seen, and could hurt a user.
+
+1. **Should callers who wait for one converter keep others idle?** `ocr` has one connection and takes 20 s, and `print` has four. Seven callers ask for `ocr` and then `print`, and so hold or set aside all four, though only one job can run. A caller who needed only `print` waited 59 s.
+2. **Should an equally good chain be used when the chosen one is busy?** docx can reach pdf through odt or through rtf, in two steps and with the same losses. While the way through odt was in use, a caller got `busy`, with both converters for rtf idle.
+3. **Should the example converter stop its command on `cancel`?** It reads nothing while that runs. `word` takes 80 s, and `print` is killed 3 s into a job with `retries=3`. The caller gets its `retry` line and then `busy`, though a twin of `print` is idle, since `word` is still on the canceled attempt.
+4. **Should the example converter fail when part of a pipeline does?** With the command `gunzip | tr a-z A-Z` and a file that's cut short, the caller got `done 635324 lost=`, and saved half of its 1,288,890 bytes as finished. The shell reports only the last command's status, and README.md offers "any shell command" with no warning.
+5. **Should refused callers be able to use the places that are kept for converters?** In a room of 64 with 48 taken, 100 callers with sound tokens each sent 5 MB at 1 MB/s before reading their `error full`, and tried again a second later. In three runs, 27 to 35 of a converter's 40 sign-ins got `full`. With 40 such callers, none did. README.md warns only of connections that haven't signed in.
+6. **Should the log show a job whose caller disconnects?** When a caller went away during its job, the log had no line for that job, though a converter had been given the document.
+7. **Should a very slow reader keep its job?** A caller that read a large result at a steady 2 KB/s was reset after 64 s. One at 10 KB/s wasn't. NOTES.md cuts off only a caller that "reads none of its output for a minute", but TCP shows progress only in large steps.
