@@ -3,6 +3,7 @@ import contextlib
 import hashlib
 import math
 import os
+import pathlib
 import resource
 import socket
 import subprocess
@@ -10,6 +11,7 @@ import threading
 import time
 from concurrent.futures import ThreadPoolExecutor
 
+CLIENT = pathlib.Path(__file__).parent.parent / "examples" / "client.py"
 PORT = int(os.environ["PORT"])
 NAMES = {"caller": ["caller"], "converter": ["converter", "word", "twin"]}
 TOKENS = {name: os.urandom(16).hex() for known in NAMES.values() for name in known}
@@ -74,6 +76,30 @@ def expect_done(reply, chunks, lost=""):
     for chunk in chunks:
         digest.update(chunk)
     assert reply == (digest.hexdigest(), f"done {sum(map(len, chunks))} lost={lost}\n"), reply
+
+
+@contextlib.contextmanager
+def example_converter(command):
+    """Connects examples/client.py as word."""
+    with subprocess.Popen(
+        [CLIENT, f"127.0.0.1:{PORT}", "offer", command, "accepts=docx", "produces=odt"],
+        env={**os.environ, "RELAY_TOKEN": TOKENS["word"]}, stdout=subprocess.PIPE,
+    ) as converter:
+        try:
+            assert converter.stdout.readline() == b"ready\n"
+            yield
+            converter.terminate()
+            assert converter.wait(30) == 0
+        finally:
+            converter.kill()
+
+
+def example_caller(source, target, *fields):
+    """Starts examples/client.py on a document."""
+    return subprocess.Popen(
+        [CLIENT, f"127.0.0.1:{PORT}", "convert", source, target, "from=docx", "to=odt", *fields],
+        env={**os.environ, "RELAY_TOKEN": TOKENS["caller"]},
+        stdout=subprocess.PIPE, stderr=subprocess.PIPE, text=True)
 
 
 def names(prefix):

@@ -1,15 +1,12 @@
 #!/usr/bin/env python3
 """Has the built relay retry jobs, for the example caller and at the limits on copies."""
-import os
 import pathlib
 import random
 import socket
-import subprocess
 import threading
 
-from harness import PORT, TOKENS, connect, offer, run_against_new_relay
+from harness import connect, example_caller, offer, run_against_new_relay
 
-CLIENT = pathlib.Path(__file__).parent.parent / "examples" / "client.py"
 MIB = 1 << 20
 NOISE = random.Random(1).randbytes(17 * MIB)
 RETRIED = ["retry failed word no", "chain docx twin odt"]
@@ -37,18 +34,11 @@ class Converter:
         self.relay.shutdown(socket.SHUT_RDWR)
 
 
-def example_caller(source, target):
-    fields = ["from=docx", "to=odt", "retries=1"]
-    return subprocess.Popen(
-        [CLIENT, f"127.0.0.1:{PORT}", "convert", source, target, *fields],
-        env={**os.environ, "RELAY_TOKEN": TOKENS["caller"]}, stdout=subprocess.PIPE, text=True)
-
-
 def the_example_caller(twin_finishes):
     word, twin = Converter("word"), Converter("twin")
     source, target = pathlib.Path("lease.docx"), pathlib.Path(f"{twin_finishes}.odt")
     source.write_bytes(b"hello")
-    with example_caller(source, target) as caller:
+    with example_caller(source, target, "retries=1") as caller:
         assert word.read_job() == b"hello"
         word.answer(b"data 8\nXXXXXXXX", b"data 1\nX")  # The second waits for the first to go out.
         word.drop_out()
@@ -120,7 +110,7 @@ def a_dropout_partway_through_a_document_that_outgrows_its_copy():
     offer("accepts=docx produces=odt", name="twin")
     source, target = pathlib.Path("large.docx"), pathlib.Path("large.odt")
     source.write_bytes(NOISE)
-    with example_caller(source, target) as caller:
+    with example_caller(source, target, "retries=1") as caller:
         assert "retry dropped word " in caller.stdout.read()
     assert caller.returncode == 0 and target.read_bytes() == NOISE
 
