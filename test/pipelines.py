@@ -1,6 +1,7 @@
 #!/usr/bin/env python3
 """Gives the example converter pipelines whose parts fail, on the built relay."""
 import gzip
+import itertools
 import pathlib
 
 from harness import example_caller, example_converter, offer, run_against_new_relay
@@ -46,7 +47,24 @@ def other_commands():
             assert convert(b"hello") == outcome, command
 
 
+def every_pipeline_of_up_to_three_parts():
+    """A part may succeed, fail before or after its output, or be killed. Each reads all its input."""
+    codes = {
+        "cat": 0,
+        "(cat > /dev/null; exit 3)": 3,
+        "(cat; exit 4)": 4,
+        "sh -c 'cat; kill -9 $$'": 137,
+    }
+    for size in [1, 2, 3]:
+        for parts in itertools.product(codes, repeat=size):
+            failed = [codes[part] for part in parts if codes[part]]
+            outcome = failure(failed[-1]) if failed else (["done 5 lost="], b"hello")
+            with example_converter(" | ".join(parts)):
+                assert convert(b"hello") == outcome, parts
+
+
 for check in [
+    every_pipeline_of_up_to_three_parts,
     a_file_that_is_cut_short,
     a_retry_after_two_parts_fail,
     other_commands,
