@@ -16,6 +16,7 @@
 10. My job is retried no more often than I allowed, and never goes to a converter that's barred from it.
 11. The losses that I'm told of never come from a report about another job or another attempt.
 12. If my job's converters report nothing, its answer goes by the offers alone.
+13. If part of the example converter's pipeline fails, I'm never told that its output is finished.
 
 ## Other rules
 - A feature that a converter doesn't declare preserved is lost.

@@ -21,6 +21,8 @@ RELAY_TOKEN=demo-token-for-quote examples/client.py 127.0.0.1:7070 offer 'sed "s
   accepts=caps produces=md preserves=clauses,case &
 ```
 
+It runs the command in bash. If any part of a pipeline fails, it answers `fail exit code N`, with the code of the last part that did. That includes a part that's cut off because a later one stopped reading, as in `yes | head -c 5`. **In `a; b`, only `b` counts,** so write `a && b` if both matter.
+
 It's also a caller. This prints `chain txt shout caps quote md` and `done 22 lost=case`, and writes tmp/lease.md:
 
 ```sh
@@ -209,4 +211,4 @@ Besides the gaps that are named above:
 - Sign-in, the waiting line's order, time limits and shutdown.
 - That a converter has its job until it answers and no longer, so that a report after its answer is ignored.
 - That the `chain`, `convert` and `cancel` lines are queued and reach their connections.
-- On the built program: a 600 MB document, 1,000 callers at once, a chain of 256 converters, 240 lists of over 16,000 losses at once, and the CPU time of searches and of a long line among 256 converters. Copies are tried at both limits, and a list of losses after three retries. Reports are tried from each of 256 converters, and with more names than fit in memory. The example caller is taken through a retry, and the example converter gets SIGTERM at each stage of a job.
+- On the built program: a 600 MB document, 1,000 callers at once, a chain of 256 converters, 240 lists of over 16,000 losses at once, and the CPU time of searches and of a long line among 256 converters. Copies are tried at both limits, and a list of losses after three retries. Reports are tried from each of 256 converters, and with more names than fit in memory. The example caller is taken through a retry, and the example converter gets SIGTERM at each stage of a job, and pipelines that fail at each part.

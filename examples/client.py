@@ -5,7 +5,8 @@
   client.py HOST:PORT offer SHELL_COMMAND FIELD...
 
 With retries=N, the caller saves only the output of the attempt that finished.
-The converter retires on SIGTERM: it finishes any job, and then exits with 0.
+The converter runs its command in bash, and fails a job if any part of a pipeline fails.
+It retires on SIGTERM: it finishes any job, and then exits with 0.
 """
 import contextlib
 import os
@@ -15,6 +16,9 @@ import subprocess
 import sys
 import tempfile
 import threading
+
+# Not every sh has pipefail. The other options make bash treat startup, braces and echo as sh does.
+SHELL = ["bash", "--norc", "+B", "-O", "xpg_echo", "-o", "pipefail", "-c"]
 
 
 def read_words(incoming):
@@ -107,13 +111,15 @@ def offer(address, command, *fields):
             case [job, "end", _]:
                 # In a session of its own, the command outlives a SIGTERM to this process's group.
                 run = subprocess.run(
-                    command, shell=True, env=variables, input=document, stdout=subprocess.PIPE,
+                    [*SHELL, command], env=variables, input=document, stdout=subprocess.PIPE,
                     start_new_session=True)
                 if run.returncode == 0:
                     send(f"{job} data {len(run.stdout)}", run.stdout)
                     send(f"{job} end {len(run.stdout)}")
                 else:
-                    send(f"{job} fail exit code {run.returncode}")
+                    # A command that's killed has the same code alone as it has in a pipeline.
+                    code = run.returncode if run.returncode > 0 else 128 - run.returncode
+                    send(f"{job} fail exit code {code}")
 
 
 match sys.argv[1:]:
