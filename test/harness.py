@@ -51,6 +51,28 @@ def offer(fields, change=lambda chunk: chunk, quit_after=None, name=None):
     threading.Thread(target=serve, daemon=True).start()
 
 
+class Converter:
+    """A connection that answers only when it's told to."""
+
+    def __init__(self, name, fields="accepts=docx produces=odt"):
+        self.relay, self.incoming = connect("converter", f"offer {fields}", name)
+        assert self.incoming.readline() == b"ready\n"
+
+    def read_job(self):
+        self.job = self.incoming.readline().split()[0]
+        document = bytearray()
+        while (words := self.incoming.readline().split())[1] == b"data":
+            document += self.incoming.read(int(words[2]))
+        assert words == [self.job, b"end", b"%d" % len(document)], words
+        return document
+
+    def answer(self, *frames):
+        self.relay.sendall(b"".join(b"%b %b" % (self.job, frame) for frame in frames))
+
+    def drop_out(self):
+        self.relay.shutdown(socket.SHUT_RDWR)
+
+
 def convert(fields, chunks):
     """Sends the chunks as one frame. Returns the output's digest and the relay's last line."""
     relay, incoming = connect("caller", f"convert {fields}")

@@ -2,36 +2,13 @@
 """Has the built relay retry jobs, for the example caller and at the limits on copies."""
 import pathlib
 import random
-import socket
 import threading
 
-from harness import connect, example_caller, offer, run_against_new_relay
+from harness import Converter, connect, example_caller, offer, run_against_new_relay
 
 MIB = 1 << 20
 NOISE = random.Random(1).randbytes(17 * MIB)
 RETRIED = ["retry failed word no", "chain docx twin odt"]
-
-
-class Converter:
-    """A connection that answers only when it's told to."""
-
-    def __init__(self, name, fields="accepts=docx produces=odt"):
-        self.relay, self.incoming = connect("converter", f"offer {fields}", name)
-        assert self.incoming.readline() == b"ready\n"
-
-    def read_job(self):
-        self.job = self.incoming.readline().split()[0]
-        document = bytearray()
-        while (words := self.incoming.readline().split())[1] == b"data":
-            document += self.incoming.read(int(words[2]))
-        assert words == [self.job, b"end", b"%d" % len(document)], words
-        return document
-
-    def answer(self, *frames):
-        self.relay.sendall(b"".join(b"%b %b" % (self.job, frame) for frame in frames))
-
-    def drop_out(self):
-        self.relay.shutdown(socket.SHUT_RDWR)
 
 
 def the_example_caller(twin_finishes):
