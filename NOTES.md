@@ -42,3 +42,4 @@
 - After SIGTERM, running jobs have about 30 seconds to finish, and everyone else is told `stopping` within a second. A job that's retried after SIGTERM gets its `retry` line, and then `stopping`.
 - A converter's name comes from its token, and is percent-encoded in replies.
 - The log has names, outcomes and a line for each retry, and never a token, a document or a converter's reason.
+- The example caller writes only to an ordinary file, which it replaces, so another hard link keeps the old text. It keeps the file's access list on Linux, and its owner and group if it may. If it can't keep the group, the group and others get only the rights that both had.

@@ -31,6 +31,8 @@ RELAY_TOKEN=demo-token-for-ann examples/client.py 127.0.0.1:7070 convert tmp/lea
   from=txt to=md essential=clauses optional=case
 ```
 
+An existing output file keeps its mode, and the output is never open to more people than that on the way. A new file gets the usual mode. If the output path is a symbolic link, it stays, and the file that it points to gets the output, even if that doesn't exist yet. A job that doesn't finish changes nothing.
+
 Add `retries=1` to have the relay find another way if a converter fails. The caller then prints each `retry` and `chain` line, and saves only the finished attempt's output.
 
 To take one of those converters down, send it SIGTERM. It retires, finishes any job, and exits with 0. To upgrade it, start the new one first.
@@ -211,4 +213,4 @@ Besides the gaps that are named above:
 - Sign-in, the waiting line's order, time limits and shutdown.
 - That a converter has its job until it answers and no longer, so that a report after its answer is ignored.
 - That the `chain`, `convert` and `cancel` lines are queued and reach their connections.
-- On the built program: a 600 MB document, 1,000 callers at once, a chain of 256 converters, 240 lists of over 16,000 losses at once, and the CPU time of searches and of a long line among 256 converters. Copies are tried at both limits, and a list of losses after three retries. Reports are tried from each of 256 converters, and with more names than fit in memory. The example caller is taken through a retry, and the example converter gets SIGTERM at each stage of a job, and pipelines that fail at each part.
+- On the built program: a 600 MB document, 1,000 callers at once, a chain of 256 converters, 240 lists of over 16,000 losses at once, and the CPU time of searches and of a long line among 256 converters. Copies are tried at both limits, and a list of losses after three retries. Reports are tried from each of 256 converters, and with more names than fit in memory. The example caller is taken through a retry, and given output paths with various modes, owners and links. The example converter gets SIGTERM at each stage of a job, and pipelines that fail at each part.

@@ -9,9 +9,11 @@ The converter runs its command in bash, and fails a job if any part of a pipelin
 It retires on SIGTERM: it finishes any job, and then exits with 0.
 """
 import contextlib
+import errno
 import os
 import signal
 import socket
+import stat
 import subprocess
 import sys
 import tempfile
@@ -19,6 +21,7 @@ import threading
 
 # Not every sh has pipefail. The other options make bash treat startup, braces and echo as sh does.
 SHELL = ["bash", "--norc", "+B", "-O", "xpg_echo", "-o", "pipefail", "-c"]
+ACCESS_LIST = "system.posix_acl_access"
 
 
 def read_words(incoming):
@@ -55,14 +58,51 @@ def upload(relay, document):
         relay.sendall(b"end %d\n" % size)
 
 
+def access_list(path):
+    """Returns None if the file has none, or if this isn't Linux."""
+    try:
+        return os.getxattr(path, ACCESS_LIST) if hasattr(os, "getxattr") else None
+    except OSError as error:
+        if error.errno not in (errno.ENODATA, errno.ENOTSUP):
+            raise
+
+
+def copy_access(target, partial):
+    """If the target exists, opens the partial output to the same people, and to no others."""
+    try:
+        old = os.stat(target)
+    except FileNotFoundError:
+        return
+    if not stat.S_ISREG(old.st_mode):
+        sys.exit(f"{target} isn't an ordinary file")
+
+    for owner, group in [(-1, old.st_gid), (old.st_uid, -1)]:
+        with contextlib.suppress(OSError):  # Only root may choose these freely.
+            os.chown(partial, owner, group)
+    if listed := access_list(target):
+        os.setxattr(partial, ACCESS_LIST, listed)
+    elif access_list(partial):
+        os.removexattr(partial, ACCESS_LIST)
+
+    mode = stat.S_IMODE(old.st_mode)
+    if os.stat(partial).st_gid != old.st_gid:
+        common = mode & (mode >> 3) & 0o7
+        mode = (mode & 0o700) | (common << 3) | common
+    os.chmod(partial, mode)
+
+
 def convert(address, source, target, *fields):
-    """Creates the target file only once the relay has said that it's finished."""
+    """Creates or replaces the target file only once the relay has said that it's finished."""
     document = open(source, "rb")
     relay = dial(address)
     incoming = sign_in(relay, "caller", ["convert", *fields])
     threading.Thread(target=upload, args=(relay, document), daemon=True).start()
-    with tempfile.TemporaryDirectory(dir=os.path.dirname(target) or ".") as folder:
+    destination = os.path.realpath(target)
+
+    # Nobody else may enter this folder.
+    with tempfile.TemporaryDirectory(dir=os.path.dirname(destination)) as folder:
         with open(os.path.join(folder, "partial"), "wb") as partial:
+            copy_access(target, partial.name)
             while (words := read_words(incoming))[0] != "done":
                 if words[0] == "data":
                     partial.write(incoming.read(int(words[1])))
@@ -71,7 +111,8 @@ def convert(address, source, target, *fields):
                 if words[0] == "retry":
                     partial.seek(0)
                     partial.truncate()
-        os.replace(partial.name, target)
+        copy_access(target, partial.name)  # It may have changed during the job.
+        os.replace(partial.name, destination)
     print(*words)
 
 
