@@ -231,6 +231,10 @@ pub fn wait_unless_reset(
   timeout: Duration,
   is_over: concurrent nonblocking fn() -> Bool,
 ) -> listener.WaitResult {
+  // No session waits for two seconds without a look at its socket, or goes on after a reset.
+  claim before Connection.wait_for(_, _, limit, _) { limit < 2s }
+  claim if succeeds { last Net.peek returned state and state is not :broken }
+
   event = connection.wait_for(peer.notify(), timeout, is_over)
   if event is :peer_closed and Net.peek(connection.socket) is :broken { fail EndReason.aborted }
   event

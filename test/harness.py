@@ -13,6 +13,7 @@ from concurrent.futures import ThreadPoolExecutor
 
 CLIENT = pathlib.Path(__file__).parent.parent / "examples" / "client.py"
 PORT = int(os.environ["PORT"])
+SOCKETS = pathlib.Path("/proc/net/tcp")  # Only Linux has it.
 NAMES = {"caller": ["caller"], "converter": ["converter", "word", "twin"]}
 TOKENS = {name: os.urandom(16).hex() for known in NAMES.values() for name in known}
 
@@ -98,6 +99,27 @@ def expect_done(reply, chunks, lost=""):
     for chunk in chunks:
         digest.update(chunk)
     assert reply == (digest.hexdigest(), f"done {sum(map(len, chunks))} lost={lost}\n"), reply
+
+
+def relay_catches_up(peer):
+    """Returns whether the relay reads all that the peer has sent, within about half a second."""
+    ports = [f"{PORT:04X}", f"{peer.getsockname()[1]:04X}"]
+    for pause in [0.001, 0.01, 0.1, 0.5]:
+        time.sleep(pause)
+        for row in SOCKETS.read_text().splitlines():
+            _, local, remote, _, queues, *_ = row.split()
+            if [local[-4:], remote[-4:]] == ports and queues.endswith(":00000000"):
+                return True
+    return False
+
+
+def send_until_held_up(peer, prefix=b""):
+    """Returns how much it sent. With much more, TCP would keep a close from reaching the relay."""
+    size = 0
+    while relay_catches_up(peer):
+        peer.sendall(prefix + b"data 16384\n" + bytes(16384))
+        size += 16384
+    return size
 
 
 @contextlib.contextmanager

@@ -1,15 +1,15 @@
 #!/usr/bin/env python3
 """Resets connections to the built relay, after their sending sides have been closed."""
 import contextlib
-import pathlib
 import socket
 import struct
 import time
 
-from harness import PORT, Converter, connect, convert, expect_done, offer, run_against_new_relay
+from harness import (
+    SOCKETS, Converter, connect, convert, expect_done, offer, run_against_new_relay,
+    send_until_held_up)
 
 HELLO = "data 5\nhelloend 5"
-SOCKETS = pathlib.Path("/proc/net/tcp")
 
 
 @contextlib.contextmanager
@@ -52,33 +52,43 @@ def a_waiting_caller():
         expect_done(convert("from=odt to=pdf", [b"hello"]), [b"hello"])
 
 
-def relay_catches_up(peer):
-    """Returns whether the relay reads all that the peer has sent, within about half a second."""
-    ports = [f"{PORT:04X}", f"{peer.getsockname()[1]:04X}"]
-    for pause in [0.001, 0.01, 0.1, 0.5]:
-        time.sleep(pause)
-        for row in SOCKETS.read_text().splitlines():
-            _, local, remote, _, queues, *_ = row.split()
-            if [local[-4:], remote[-4:]] == ports and queues.endswith(":00000000"):
-                return True
-    return False
-
-
 def a_converter_whose_output_is_held_up():
     word, _print = Converter("word"), Converter("converter", "accepts=odt produces=pdf")
     relay, incoming = connect("caller", f"convert from=docx to=pdf\n{HELLO}")
     relay.settimeout(10)
     assert incoming.readline().startswith(b"chain ")
     word.read_job()
-
-    # With much more than this, TCP would hold the close back, and the relay would never see it.
-    while relay_catches_up(word.relay):
-        word.answer(b"data 16384\n" + bytes(16384))
+    send_until_held_up(word.relay, word.job + b" ")
     with soon_after_reset(word.relay, word.incoming):
         assert incoming.readline() == b"error dropped word left before it had finished\n"
+
+
+def a_caller_at_any_stage(stage, is_held_up):
+    word, twin = Converter("word"), Converter("twin")
+    offer("accepts=odt produces=pdf")
+    long_jobs = []
+    for converter in [word, twin] if stage == "waiting" else [word]:
+        long_jobs.append(connect("caller", f"convert from=docx to=odt\n{HELLO}"))
+        converter.read_job()
+
+    relay, incoming = connect("caller", "convert from=docx to=pdf retries=1")
+    if stage != "waiting":
+        assert incoming.readline().startswith(b"chain docx twin ")
+    if stage == "retried":
+        twin.drop_out()
+        assert incoming.readline().startswith(b"retry ")
+    if is_held_up:
+        send_until_held_up(relay)
+    else:
+        relay.sendall(b"end 0\n")
+    with soon_after_reset(relay, incoming):
+        expect_done(convert("from=odt to=pdf", [b"hello"]), [b"hello"])
 
 
 run_against_new_relay(a_caller_whose_job_is_running)
 run_against_new_relay(a_waiting_caller)
 if SOCKETS.exists():
     run_against_new_relay(a_converter_whose_output_is_held_up)
+for stage in ["waiting", "running", "retried"]:
+    for is_held_up in {False, SOCKETS.exists()}:
+        run_against_new_relay(a_caller_at_any_stage, stage, is_held_up)
