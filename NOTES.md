@@ -17,6 +17,7 @@
 11. The losses that I'm told of never come from a report about another job or another attempt.
 12. If my job's converters report nothing, its answer goes by the offers alone.
 13. If part of the example converter's pipeline fails, I'm never told that its output is finished.
+14. A reset is noticed at once, or within two seconds if the sending side was closed first.
 
 ## Other rules
 - A feature that a converter doesn't declare preserved is lost.
@@ -35,9 +36,9 @@
 - A copy counts toward its limits by the document's bytes, until its job ends or gives it up, even in the job's last attempt.
 - A converter that closes its connection after its own `end` doesn't affect the job. A reset is a dropout, unless the relay had already read that `end`.
 - A converter that's retiring still counts toward the limits on connections.
-- While a peer's bytes are held up, its reset is noticed at once, but a plain close only once they've been read.
+- While a peer's bytes are held up, a plain close is noticed only once they've been read.
 - A converter may be silent for as long as it likes between jobs. One that hasn't answered a job 30 seconds after its time limit is dismissed with `too-slow`.
-- A caller that reads none of its output for a minute is disconnected. While memory is low, it may pause for only 2 seconds in a very long `done` line, and if more such lines are due at once than fit in memory, some callers are reset. One that closes its connection after its `end` is only noticed when there's output to send it, since it may have closed just its sending side. A reset cancels its job at once.
+- A caller that reads none of its output for a minute is disconnected. While memory is low, it may pause for only 2 seconds in a very long `done` line, and if more such lines are due at once than fit in memory, some callers are reset. One that closes its connection after its `end` is only noticed when there's output to send it or a keepalive probe fails, since it may have closed just its sending side. A reset cancels its job.
 - There's room for 256 converter connections and 1,000 waiting callers, if memory allows: the relay takes one connection for each MB of its limit, and callers can't have the last ones. A line to the relay has up to 16 KiB, and a converter's reason is cut to its first 256 bytes. A document may be any size.
 - After SIGTERM, running jobs have about 30 seconds to finish, and everyone else is told `stopping` within a second. A job that's retried after SIGTERM gets its `retry` line, and then `stopping`.
 - A converter's name comes from its token, and is percent-encoded in replies.

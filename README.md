@@ -192,6 +192,7 @@ At each connection (src/stream.stet and src/talk.stet):
 - The bytes of a `data` frame are passed on once, unchanged and in order, as that connection's own and for the frame's job. A document ends only on an `end` line.
 - Each message that's taken from a caller's or a converter's queue is sent on its own connection, in order, and before the last line.
 - A `done` line is written only for the caller whose job has finished. An error's line always begins with `error`.
+- Each wait for a turn in line, for room or for a job's end has a time limit of under two seconds, and ends with a check for a reset.
 
 ### Checked at run time
 
@@ -207,7 +208,7 @@ Besides the gaps that are named above:
 - Parsing requests, offers, frames and reports, acting on every `retire` and `lost` line, the reason given for an essential loss, and the text that `wire.encode` and a `done` line's list of losses become. The tests draw requests and offers, and documents that look like the protocol in any framing.
 - That the relay's list of converters has just those that are connected and not retiring, that the search runs again when they change, that a job runs on the chain from its latest search, and that no free stand-in is missed. Drawn comings and goings are checked against trying every route.
 - That a job's own converters are in that list as it starts, so that what they report is listed for a caller who named no optional features.
-- That a closed connection is noticed and its peer removed, and that waiting tasks are woken. The tests include random dropouts among concurrent jobs, a dropout or a pause at every byte of an answer, and resets while a peer's bytes are held up.
+- That a closed connection is noticed and its peer removed, and that waiting tasks are woken. The tests include random dropouts among concurrent jobs, a dropout or a pause at every byte of an answer, and resets while a peer's bytes are held up or after it has closed its sending side.
 - That copies stay within their share of memory, and that a job that allows retries has one until it would pass a limit. Which error a retried job gets when no chain is left, and the log.
 - That the room is the listener's own, and that each connection counts from its sign-in until it ends.
 - Sign-in, the waiting line's order, time limits and shutdown.

@@ -44,7 +44,12 @@ pub type Standing = needs_plan | waiting | served
 
 pub fn Relay.standing(self, id: JobId) -> Standing {
   if not @is_waiting(:caller(id)) { return :served }
-  if not @line.has(id) or @next_to_plan() == id { :needs_plan } else { :waiting }
+  plan = @line.get(id) else return :needs_plan
+  if plan.roster_version != @roster_version and @next_to_plan() == id {
+    :needs_plan
+  } else {
+    :waiting
+  }
 }
 
 // Whether the peer is a caller whose next attempt has yet to start. Its frames have to wait too.

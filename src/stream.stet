@@ -1,5 +1,6 @@
 // Moves bytes between one peer's socket and the relay.
 import shared_state
+import sockets
 import tasks
 import server/listener { Connection, EndReason }
 import ./messages { Farewell, Frame, JobNumber, Message, Problem, first_number }
@@ -9,6 +10,8 @@ import ./wire { max_line_size }
 
 const max_chunk_size = 64 << 10
 const farewell_wait = 10s  // How long a peer that has stopped reading may hold up its farewell.
+const reset_check_interval = 1s
+const longest_keepalive_delay = 9h  // Linux allows little more.
 
 // Serves a peer until the relay has a farewell for it, and returns that.
 //
@@ -224,7 +227,8 @@ fn wait_for_farewell(edit connection: Connection, peer: Peer) {
   }
 }
 
-// Like `Connection.wait_for`, which takes a reset for a close once it has 64 KB of input waiting.
+// Like `Connection.wait_for`, which takes a reset for a close once it has 64 KB of input waiting,
+// and isn't woken by one that follows a close. So this may time out early, to look for one.
 pub fn wait_unless_reset(
   edit connection: Connection,
   peer: Peer,
@@ -235,8 +239,15 @@ pub fn wait_unless_reset(
   claim before Connection.wait_for(_, _, limit, _) { limit < 2s }
   claim if succeeds { last Net.peek returned state and state is not :broken }
 
-  event = connection.wait_for(peer.notify(), timeout, is_over)
-  if event is :peer_closed and Net.peek(connection.socket) is :broken { fail EndReason.aborted }
+  event = connection.wait_for(peer.notify(), min(timeout, reset_check_interval), is_over)
+  if Net.peek(connection.socket) is :broken { fail EndReason.aborted }
+
+  // A converter may have left after an `end` that's still unread. Its machine would answer a
+  // keepalive probe with a reset, which would look like a dropout.
+  if event is :peer_closed and peer is :worker(_) {
+    _ = Sockets.set_option(connection.socket, :keepalive_idle, :time(longest_keepalive_delay))
+  }
+
   event
 }
 
