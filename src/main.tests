@@ -408,6 +408,24 @@ test "a shutdown lets a running job finish, and dismisses each converter after i
   })
 }
 
+test "a request that comes during a shutdown is told stopping, and the running job finishes" {
+  with_server(() => {
+    join_with_links(["word", "print"])
+    expect ask("ann", "from=docx to=odt\n{hello}") == through("word")
+    expect send("bo", "caller {token("bo")}\n") == "welcome\n"
+    _ = tasks.all(
+      () => send_sigterm(),
+      () => {
+        wait(2s)
+        expect send("bo", "convert from=odt to=pdf\n{hello}\n") == stopping
+        wait(3s)
+        echo_hello("word")
+        expect receive("ann") == hello_back
+      },
+    )
+  })
+}
+
 test "a job that a shutdown cuts off is never called finished" {
   with_server(() => {
     open_office()
