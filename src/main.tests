@@ -426,6 +426,45 @@ test "a request that comes during a shutdown is told stopping, and the running j
   })
 }
 
+test "whenever a request comes in a shutdown, and whatever keeps it from starting, it's told stopping" {
+  with_server(() => {
+    delay = each(10ms, 500ms, 1s, 20s)
+    fields = each("to=odt", "to=pdf", "to=tiff", "to=odt essential=fonts")
+    request = "convert from=docx {fields} retries={each(0, 1)}\n"
+    open_office()
+    expect ask("ann", "from=docx to=odt\n{hello}") == through("word")
+    expect send("bo", "caller {token("bo")}\n") == "welcome\n"
+    _ = tasks.all(
+      () => send_sigterm(),
+      () => {
+        wait(delay)
+        expect write_bytes("bo", request, 1100ms).bytes() == stopping.trim_suffix("<closed>")
+      },
+    )
+  })
+}
+
+test "however a caller's wait ends once a shutdown has begun, it's told stopping" {
+  with_server(() => {
+    ending = each("leave", "retire", "time out")
+    open_office()
+    expect ask("ann", "from=docx to=odt\n{hello}") == through("word")
+    wait(each(0s, 300ms, 600ms))  // The relay looks for a shutdown once a second.
+    expect ask("bo") == ""
+    if ending == "time out" { wait(59700ms) }
+    _ = tasks.all(
+      () => send_sigterm(),
+      () => {
+        wait(10ms)
+        if ending == "leave" { close("print") }
+        if ending == "retire" { _ = write_bytes("print", "retire\n", 0s) }
+        wait(1s)
+        expect receive("bo") == stopping
+      },
+    )
+  })
+}
+
 test "a job that a shutdown cuts off is never called finished" {
   with_server(() => {
     open_office()

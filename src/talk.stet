@@ -91,6 +91,11 @@ fn serve_caller(edit connection: Connection, name: Str) -> Farewell {
 
   claim before stream.exchange(_, peer) { peer is :caller(job) and Relay.add_caller returned job }
 
+  // In a shutdown, a request isn't turned away for any other reason.
+  claim if succeeds and result is :error(:no_chain | :busy | :full) {
+    last listener.is_stopping returned false
+  }
+
   request = wire.parse_request(read_opening_line(edit connection)) else return :error(:bad_line)
   job = shared_state.change(Hub, (relay, _) => relay.add_caller(request))
   presence = Presence { peer: :caller(job), name }

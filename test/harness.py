@@ -155,9 +155,9 @@ def cpu_of_ended_relays():
     return times.children_user + times.children_system
 
 
-def run_against_new_relay(check, *args, megabytes=1024, max_cpu_seconds=math.inf):
-    name = " ".join([check.__name__, *map(str, args)])
-    cpu_before = cpu_of_ended_relays()
+@contextlib.contextmanager
+def new_relay(megabytes=1024):
+    """Starts the relay, which the block has to terminate."""
     variables = {
         f"{role.upper()}_TOKENS": ",".join(f"{name}:{TOKENS[name]}" for name in known)
         for role, known in NAMES.items()
@@ -169,13 +169,20 @@ def run_against_new_relay(check, *args, megabytes=1024, max_cpu_seconds=math.inf
     )
     try:
         assert relay.stdout.readline().startswith(b"listening")
+        yield relay
+        assert relay.wait(10) == 0
+    finally:
+        relay.kill()
+
+
+def run_against_new_relay(check, *args, megabytes=1024, max_cpu_seconds=math.inf):
+    name = " ".join([check.__name__, *map(str, args)])
+    cpu_before = cpu_of_ended_relays()
+    with new_relay(megabytes) as relay:
         start = time.monotonic()
         check(*args)
         print(f"{name}: {time.monotonic() - start:.1f} s", flush=True)
         relay.terminate()
-        assert relay.wait(10) == 0
-    finally:
-        relay.kill()
 
     cpu = cpu_of_ended_relays() - cpu_before
     assert cpu <= max_cpu_seconds, f"{name} took {cpu:.1f} s of the relay's CPU"

@@ -5,9 +5,10 @@ import itertools
 import random
 import socket
 import threading
+import time
 from concurrent.futures import ThreadPoolExecutor
 
-from harness import connect, convert, expect_done, names, offer, run_against_new_relay
+from harness import connect, convert, expect_done, names, new_relay, offer, run_against_new_relay
 
 MEGABYTE = random.Random(1).randbytes(1 << 20)
 
@@ -74,7 +75,7 @@ def a_pool_of_converters_that_know_many_formats():
         expect_done(convert(fields, [b"lease"]), [b"lease"])
 
 
-def searches_of_the_largest_roster(kinds, keeps_features):
+def offer_the_largest_roster(kinds, keeps_features):
     """255 converters of so many kinds form a ring, and one more leads into it."""
     for number in range(255):
         accepts, produces = ",".join(names((number + 1) % kinds)), ",".join(names(number % kinds))
@@ -82,10 +83,28 @@ def searches_of_the_largest_roster(kinds, keeps_features):
     way_in = names(1 % kinds)[1]
     offer(f"accepts=docx produces={way_in} preserves={FEATURES if keeps_features else ''}")
 
+
+def searches_of_the_largest_roster(kinds, keeps_features):
+    offer_the_largest_roster(kinds, keeps_features)
+
     # Only a feature that's lost should cost a search of its own.
     for _ in range(100 if keeps_features else 10):
         reply = convert(f"from=docx to={names(0)[0]} optional={FEATURES}", [b"lease"])
         expect_done(reply, [b"lease"], "" if keeps_features else FEATURES)
+
+
+def a_shutdown_during_many_long_searches():
+    with new_relay() as relay:
+        offer_the_largest_roster(255, keeps_features=False)
+        request = f"convert from=docx to={names(0)[0]} optional={FEATURES}"
+        callers = [connect("caller", request) for _ in range(300)]
+        start = time.monotonic()
+        relay.terminate()
+        replies = [incoming.readline() for _, incoming in callers]
+        assert time.monotonic() - start < 3
+        assert all(reply.startswith((b"chain ", b"error stopping ")) for reply in replies)
+        for end in itertools.chain(*callers):
+            end.close()
 
 
 def form_a_line(fields):
@@ -144,3 +163,4 @@ for check in [
     a_line_beside_two_idle_pools,
 ]:
     run_against_new_relay(check, max_cpu_seconds=10)
+a_shutdown_during_many_long_searches()
