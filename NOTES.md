@@ -40,7 +40,7 @@
 - A converter may be silent for as long as it likes between jobs. One that hasn't answered a job 30 seconds after its time limit is dismissed with `too-slow`.
 - A caller that reads none of its output for a minute is disconnected. While memory is low, it may pause for only 2 seconds in a very long `done` line, and if more such lines are due at once than fit in memory, some callers are reset. One that closes its connection after its `end` is only noticed when there's output to send it or a keepalive probe fails, since it may have closed just its sending side. A reset cancels its job.
 - There's room for 256 converter connections and 1,000 waiting callers, if memory allows: the relay takes one connection for each MB of its limit, and callers can't have the last ones. A line to the relay has up to 16 KiB, and a converter's reason is cut to its first 256 bytes. A document may be any size.
-- After SIGTERM, running jobs have about 30 seconds to finish, and everyone else is told `stopping` within a second. A job that's retried after SIGTERM gets its `retry` line, and then `stopping`.
+- After SIGTERM, running jobs have about 30 seconds to finish, and nobody is told `no-chain`. A sound request that doesn't start gets `stopping` within about a second of SIGTERM or of the request, whichever is later, and so does a converter once it has no part in a running job. A connection that has sent no request may be told only as the relay exits. A job that's retried after SIGTERM gets its `retry` line, and then `stopping`.
 - A converter's name comes from its token, and is percent-encoded in replies.
 - The log has names, outcomes and a line for each retry, and never a token, a document or a converter's reason.
 - The example caller writes only to an ordinary file, which it replaces, so another hard link keeps the old text. It keeps the file's access list on Linux, and its owner and group if it may. If it can't keep the group, the group and others get only the rights that both had.

@@ -193,6 +193,7 @@ At each connection (src/stream.stet and src/talk.stet):
 - Each message that's taken from a caller's or a converter's queue is sent on its own connection, in order, and before the last line.
 - A `done` line is written only for the caller whose job has finished. An error's line always begins with `error`.
 - Each wait for a turn in line, for room or for a job's end has a time limit of under two seconds, and ends with a check for a reset.
+- A request is answered with `no-chain`, `busy` or `full` only if the relay wasn't shutting down when its session last looked.
 
 ### Checked at run time
 
@@ -214,4 +215,4 @@ Besides the gaps that are named above:
 - Sign-in, the waiting line's order, time limits and shutdown.
 - That a converter has its job until it answers and no longer, so that a report after its answer is ignored.
 - That the `chain`, `convert` and `cancel` lines are queued and reach their connections.
-- On the built program: a 600 MB document, 1,000 callers at once, a chain of 256 converters, 240 lists of over 16,000 losses at once, and the CPU time of searches and of a long line among 256 converters. Copies are tried at both limits, and a list of losses after three retries. Reports are tried from each of 256 converters, and with more names than fit in memory. The example caller is taken through a retry, and given output paths with various modes, owners and links. The example converter gets SIGTERM at each stage of a job, and pipelines that fail at each part.
+- On the built program: a 600 MB document, 1,000 callers at once, a chain of 256 converters, 240 lists of over 16,000 losses at once, and the CPU time of searches and of a long line among 256 converters. A shutdown is tried during 300 long searches. Copies are tried at both limits, and a list of losses after three retries. Reports are tried from each of 256 converters, and with more names than fit in memory. The example caller is taken through a retry, and given output paths with various modes, owners and links. The example converter gets SIGTERM at each stage of a job, and pipelines that fail at each part.

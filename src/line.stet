@@ -78,6 +78,7 @@ pub fn Relay.submit(edit self, edit tx: Tx, id: JobId, chain: Frozen<Chain>, ros
   if @standing(id) is :served { return }
   is_newcomer = not @line.has(id)
   @line.put(id, @new_plan(id, chain, roster_version))
+  tx.wake_all(Peer.caller(id).notify())
   @dispatch(edit tx, just_planned: id)
   if is_newcomer and @line.size() > max_callers_in_line { @turn_away(edit tx, id, :full) }
 }

@@ -100,14 +100,17 @@ fn serve_caller(edit connection: Connection, name: Str) -> Farewell {
   job = shared_state.change(Hub, (relay, _) => relay.add_caller(request))
   presence = Presence { peer: :caller(job), name }
 
-  wait_for_turn(edit connection, job, request)
-  farewell = if request.retries == 0 {
-    stream.exchange(edit connection, presence.peer)
-  } else {
-    tasks.cancel_when(
-      () => stream.exchange(edit connection, presence.peer),
-      () => plan_retries(job, request),
-    )
+  var farewell = tasks.cancel_when(
+    () => {
+      wait_for_turn(edit connection, job)
+      stream.exchange(edit connection, presence.peer)
+    },
+    () => plan_attempts(job, request),
+  )
+
+  // A shutdown sends converters away, so it may be the only reason that there's no chain.
+  if farewell is :error(:no_chain | :busy | :full) and listener.is_stopping() {
+    farewell = :error(:stopping)
   }
 
   Log.line("job {Int(job)} for {name}: {summary(farewell)}")
@@ -122,36 +125,40 @@ fn summary(farewell: Farewell) -> Text {
 
 // Returns once the job has started, or its caller has been turned away. Its first attempt may have
 // failed by the time that this task wakes.
-fn wait_for_turn(edit connection: Connection, job: JobId, request: Request) {
-  deadline = Clock.monotonic() + max_wait_in_line
-  while standing(job) is not :served and retried_at(job) is none {
-    if Clock.monotonic() >= deadline { return turn_away(job, :busy) }
-    if standing(job) is :needs_plan {
-      plan(job, request, deadline)
-      continue
-    }
-
+fn wait_for_turn(edit connection: Connection, job: JobId) {
+  var has_hung_up = false
+  while not has_had_turn(job) {
+    // A caller that hangs up with no document is still told its chain, unless it would have to
+    // wait.
+    if has_hung_up and standing(job) is :waiting { fail EndReason.closed }
     event = stream.wait_unless_reset(
       edit connection,
       :caller(job),
-      deadline - Clock.monotonic(),
-      () => standing(job) is not :waiting or retried_at(job) is not none,
+      forever,
+      () => has_had_turn(job) or (has_hung_up and standing(job) is :waiting),
     )
 
     // A caller that has sent its document ahead may have closed only its sending side.
-    if event is :peer_closed and connection.buffered_size() == 0 { fail EndReason.closed }
+    if event is :peer_closed and connection.buffered_size() == 0 { has_hung_up = true }
   }
 }
 
-// Does the work of wait_for_turn whenever the job is back in line, until it's canceled. It has a
-// task of its own, since the connection may be partway through a frame in either direction.
-fn plan_retries(job: JobId, request: Request) {
+fn has_had_turn(job: JobId) -> Bool {
+  shared_state.read(
+    Hub,
+    relay => not relay.is_waiting(:caller(job)) or relay.retried_at(job) is not none,
+  )
+}
+
+// Chooses a chain whenever the job needs one, and times its waits, until it's canceled. It has a
+// task of its own, so that a long search doesn't keep the session from its connection.
+fn plan_attempts(job: JobId, request: Request) {
+  arrived_at = Clock.monotonic()
   notify = Peer.caller(job).notify()
   while notify.wait_until(forever, () => standing(job) is not :served) and not tasks.is_canceled() {
-    since = retried_at(job) else panic("only a retried job waits again")
-    deadline = since + max_wait_in_line
-    if listener.is_draining() {
-      turn_away(job, :stopping)  // A search could only find that the idle converters have gone.
+    deadline = (retried_at(job) else arrived_at) + max_wait_in_line
+    if listener.is_draining() and retried_at(job) is not none {
+      turn_away(job, :stopping)
     } else if Clock.monotonic() >= deadline {
       turn_away(job, :busy)
     } else if standing(job) is :needs_plan {
