@@ -583,6 +583,30 @@ test "a converter that joins with a better chain isn't used to start the old one
   })
 }
 
+test "while their converter is busy, waiting callers take up a better one, or hear that it retired" {
+  with_server(() => {
+    offer("twin", "accepts=docx produces=odt preserves=changes")
+    expect ask("ann", "from=docx to=odt\n{hello}") == through("twin")
+    callers = ["ann#2", "bo", "cy"]
+    for caller in callers {
+      expect ask(caller, "from=docx to=odt optional=clauses\n{hello}") == ""
+    }
+
+    if each(true, false) {
+      _ = send("twin", "retire\n")
+      for caller in callers { expect receive(caller) == no_chain }
+      return
+    }
+
+    fields = "accepts=docx produces=odt preserves=changes,clauses,links"
+    _ = send("word", "converter {token("word")}\noffer {fields}\n")
+    for index, caller in callers {
+      _ = send("word", "{index + 3} data 5\nhello{index + 3} end 5\n")
+      expect receive(caller) == through("word") + hello_back
+    }
+  })
+}
+
 test "a caller waits in line for a minute at most" {
   with_server(() => {
     open_office()
