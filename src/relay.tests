@@ -503,11 +503,13 @@ test "as converters come and go, each job gets the best chain and its true losse
   expect office.requests.is_empty()
 }
 
-// Has each waiting caller choose its chain, in a drawn order, until none needs to.
+// Has each waiting caller choose its chain, in a drawn order, until none needs to. Each is then
+// waiting for the best chain that there is.
 fn Office.settle(edit self, edit tx: Tx, edit rng: random.Rng) {
-  while rng.choice(@requests.keys().filter(job => @relay.standing(job) is :needs_plan))
-      is some(job) {
-    @plan(edit tx, job)
+  while rng.choice(@choosers()) is some(job) { @plan(edit tx, job) }
+  for job in @relay.line.keys() {
+    route = @relay.line.at(job).chain.steps.map(step => step.converter)
+    expect score(route, @requests[job]) == best_score(@available_to(job), @requests[job])
   }
 }
 
@@ -525,5 +527,76 @@ test "whichever converter comes or goes, callers who ask the same keep their ord
     office.settle(edit tx, edit rng)
     is_waiting = office.requests.keys().sorted().map(job => not office.running.has(job))
     expect is_waiting.is_sorted()
+  }
+}
+
+// No converter has the added feature, so the same chains are best.
+fn with_own_wish(request: Request, number: Int) -> Request {
+  Request { ..request, optional: request.optional + ["wish-{number}"] }
+}
+
+fn Office.arrive(edit self, edit tx: Tx, request: Request) {
+  job = @relay.add_caller(request)
+  @requests[job] = request
+  @plan(edit tx, job)
+}
+
+fn Office.choosers(self) -> List<JobId> {
+  @requests.keys().filter(job => @relay.standing(job) is :needs_plan)
+}
+
+// A converter joins, and leaves before anyone has chosen again. It's no stand-in, so it gets no
+// job.
+fn Office.flicker(edit self, edit tx: Tx, edit rng: random.Rng) {
+  offered = Converter { ..draw_converter(edit rng, "flicker").value, preserves: Set() }
+  @hang_up(edit tx, hire(edit @relay, edit tx, offered))
+}
+
+test "whatever comes and goes, the head of a line waits for at most two searches" (seed: u64) {
+  var rng = random.new(seed), office = Office {}, tx = Tx.for_test()
+  request = Request { ..to_pdf, essential: ["changes"] }
+  kinds = each(1, 3, 1000)
+  office.hire(edit tx, converter("quick", "docx", "pdf", "changes"))
+  for _ in 0..20 {
+    office.arrive(edit tx, with_own_wish(request, rng.below(kinds)))
+  }
+
+  for job in office.requests.keys() {
+    expect office.running.keys() == [job]
+    for _ in 0..rng.below(5) {
+      if rng.choice(office.choosers()) is some(chooser) { office.plan(edit tx, chooser) }
+      office.flicker(edit tx, edit rng)
+    }
+
+    office.complete(edit tx, job)
+    choosers = office.choosers()
+    expect choosers.size <= 2
+    for chooser in choosers { office.plan(edit tx, chooser) }
+  }
+}
+
+test "wherever the line has got to in choosing again, a change keeps callers in order" (seed: u64) {
+  var rng = random.new(seed), office = Office {}, tx = Tx.for_test()
+  request = Request { ..draw_request(edit rng), essential: ["changes"] }
+  kinds = each(1, 3, 1000)
+  for turn in 0..240 {
+    if turn % 8 == 4 {
+      if office.offers.size < 7 and rng.below(3) > 0 {
+        office.hire(edit tx, draw_converter(edit rng, "c{turn}"))
+      } else if rng.choice(office.offers.keys()) is some(:worker(id)) {
+        office.retire(edit tx, id)
+      }
+    }
+
+    match rng.below(8) {
+      0 | 1 => office.flicker(edit tx, edit rng)
+      2 | 3 => office.arrive(edit tx, with_own_wish(request, rng.below(kinds)))
+      4 => if rng.choice(office.running.keys()) is some(job) { office.complete(edit tx, job) }
+      else => if rng.choice(office.choosers()) is some(job) { office.plan(edit tx, job) }
+    }
+
+    is_waiting = office.requests.keys().sorted().map(job => not office.running.has(job))
+    expect is_waiting.is_sorted()
+    if turn % 8 == 7 { office.settle(edit tx, edit rng) }
   }
 }
