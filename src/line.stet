@@ -45,7 +45,7 @@ pub type Standing = needs_plan | waiting | served
 pub fn Relay.standing(self, id: JobId) -> Standing {
   if not @is_waiting(:caller(id)) { return :served }
   plan = @line.get(id) else return :needs_plan
-  if plan.roster_version != @roster_version and @next_to_plan() == id {
+  if plan.roster_version != @roster_version and @next_to_plan().has(id) {
     :needs_plan
   } else {
     :waiting
@@ -57,17 +57,20 @@ pub fn Relay.is_waiting(self, peer: Peer) -> Bool {
   peer is :caller(id) and not @jobs.has(id) and @farewell(peer) is none
 }
 
-// Waiting callers choose again one at a time, so that they keep their order and leave helper
-// threads for new callers. The oldest plan goes first, so that frequent changes can't starve the
-// line's end.
-fn Relay.next_to_plan(self) -> JobId? {
-  @line
-    .keys_where((_, plan) => plan.roster_version != @roster_version)
-    .min_by(id => (@line.at(id).roster_version, id))
+fn Relay.yet_to_choose(self) -> List<JobId> {
+  @line.keys_where((_, plan) => plan.roster_version != @roster_version)
+}
+
+// Only two waiting callers are asked to choose again, which leaves helper threads for new callers.
+// One is the earliest, so that the line keeps moving. The other has the oldest plan, so that
+// frequent changes can't starve the line's end.
+fn Relay.next_to_plan(self) -> List<JobId> {
+  ids = @yet_to_choose()
+  [ids.min(), ids.min_by(id => (@line.at(id).roster_version, id))].filter_map(id => id)
 }
 
 fn Relay.wake_next_to_plan(self, edit tx: Tx) {
-  if @next_to_plan() is some(id) { tx.wake_all(Peer.caller(id).notify()) }
+  for id in @next_to_plan() { tx.wake_all(Peer.caller(id).notify()) }
 }
 
 // Puts a caller in line with the chain that it chose from that version of the roster. A caller that
@@ -80,7 +83,10 @@ pub fn Relay.submit(edit self, edit tx: Tx, id: JobId, chain: Frozen<Chain>, ros
   @line.put(id, @new_plan(id, chain, roster_version))
   tx.wake_all(Peer.caller(id).notify())
   @dispatch(edit tx, just_planned: id)
-  if is_newcomer and @line.size() > max_callers_in_line { @turn_away(edit tx, id, :full) }
+  is_ready = @ready_since.any((key, _) => key.0 == id)
+  if is_newcomer and not is_ready and @line.size() > max_callers_in_line {
+    @turn_away(edit tx, id, :full)
+  }
 }
 
 // Puts a job back in its place after an attempt on this chain. Its plan counts as out of date, so
@@ -88,12 +94,7 @@ pub fn Relay.submit(edit self, edit tx: Tx, id: JobId, chain: Frozen<Chain>, ros
 fn Relay.return_to_line(edit self, edit tx: Tx, id: JobId, chain: Frozen<Chain>) {
   proved require @phase(id) is :waiting and @has_asked_for(id, chain)
 
-  version = match @next_to_plan() {
-    some(next) => @line.at(next).roster_version
-    none => @roster_version - 1
-  }
-
-  @line.put(id, @new_plan(id, chain, version))
+  @line.put(id, @new_plan(id, chain, @roster_version - 1))
   @wake_next_to_plan(edit tx)
 }
 
@@ -141,11 +142,18 @@ fn Relay.announce_new_roster(edit self, edit tx: Tx) {
 // A plan from an older roster waits for its caller to choose again, since there may be a better
 // chain by now. One that has only just been made may start anyway, or a converter that reconnects
 // faster than a search takes would hold everyone up.
+//
+// A job also waits while an earlier caller might yet choose its workers. It's enough that those
+// callers have seen the roster under which it became ready, so later changes don't prolong the
+// wait.
 fn Relay.dispatch(edit self, edit tx: Tx, just_planned: JobId? = none) {
   claim ends_no_job(old self, self)
   claim every worker: WorkerId { @has_retired(worker) == (old self).has_retired(worker) }
 
   var free = Set.of(@workers.keys().filter(id => @workers.at(id).duty is none))
+  was_ready_since = replace(edit @ready_since, Table())
+  var seen_ahead = @roster_version
+  var contested: Set<WorkerId>? = none  // It's only worked out if it's needed.
   for id in @line.keys().sorted() {
     invariant every worker in free { @is_free(worker) }
     invariant ends_no_job(old self, self)
@@ -156,11 +164,42 @@ fn Relay.dispatch(edit self, edit tx: Tx, just_planned: JobId? = none) {
 
     plan = @line.at(id)
     crew = plan.set_aside(edit free)
-    is_current = plan.roster_version == @roster_version or just_planned == id
-    if is_current and crew.size == plan.chain.steps.size { @start(edit tx, id, crew) }
+    seen = plan.roster_version
+    if crew.size == plan.chain.steps.size {
+      since = was_ready_since.get((id, crew)) else @roster_version
+      var may_start = seen == @roster_version or just_planned == id
+      if may_start and seen_ahead < since {
+        workers = contested.take() else @contested_workers()
+        may_start = not crew.any(worker => workers.has(worker))
+        contested = workers
+      }
+
+      if may_start {
+        @start(edit tx, id, crew)
+        continue
+      }
+
+      @ready_since.put((id, crew), since)
+    }
+
+    seen_ahead = min(seen_ahead, seen)
   }
 
   @wake_next_to_plan(edit tx)
+}
+
+// The workers that might be in the next chain of a caller who has yet to choose again.
+fn Relay.contested_workers(self) -> Set<WorkerId> {
+  requests = @yet_to_choose().map(id => @requests.at(id))
+  converters = @roster().converters
+  inputs = reach.made_from(Set.of(requests.map(request => request.from)), converters)
+  outputs = reach.made_into(Set.of(requests.map(request => request.to)), converters)
+  Set.of(
+    @workers.keys_where(
+      (_, worker) => worker.converter.accepts.has_any(inputs)
+        and worker.converter.produces.has_any(outputs)
+    )
+  )
 }
 
 // Takes a worker out of `free` for each step that one of them can do.

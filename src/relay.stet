@@ -7,6 +7,7 @@ import ./chain { Chain, can_stand_in, follows_plan }
 import ./messages { Farewell, JobId, JobNumber, Letdown, Message, Problem, first_number }
 import ./original { Original, Originals }
 import ./pipe { Chunk, Piece, joined }
+import ./reach
 import ./terms { Converter, Feature, Request }
 import ./transfer { Position, Transfer, is_close, is_read, is_write }
 
@@ -48,6 +49,9 @@ pub type Relay {
   outboxes: Table<Peer, Outbox> = Table(),
   last_id: Int = 0,
   roster_version: Int = 0,  // Counts the times that a worker has joined, left or begun to retire.
+
+  // For each waiting job that has all its workers set aside, the roster's version when it got them.
+  ready_since: Table<(JobId, List<WorkerId>), Int> = Table(),
 }
   // The next id is never one that's in use.
   claim every peer: Peer {
@@ -138,6 +142,7 @@ fn Relay.visit_tables(edit self, edit visitor: Visitor) {
   @originals.visit(edit visitor)
   @setbacks.visit(edit visitor)
   @outboxes.visit(edit visitor)
+  @ready_since.visit(edit visitor)
 }
 
 pub fn new(time_limit: Duration, memory_limit: Int?) -> SharedState<Relay> {

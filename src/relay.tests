@@ -212,6 +212,31 @@ test "however often the roster changes, the end of the line gets its turn to cho
   }
 }
 
+test "a caller waits only once for earlier ones to choose, and only if they might want its converter" {
+  var relay = Relay { time_limit: forever }, tx = Tx.for_test()
+  for (from, to) in [("docx", "pdf"), ("docx", "odt"), ("odt", "pdf"), ("png", "jpg")] {
+    _ = hire(edit relay, edit tx, converter("quick", from, to))
+  }
+
+  // The line is full, but these last two have free converters.
+  requests = List.filled_by(1001, number => with_own_wish(to_pdf, number))
+    + [Request { ..to_pdf, from: "odt" }, Request { ..to_pdf, from: "png", to: "jpg" }]
+  jobs = requests.map(request => relay.add_caller(request))
+  passer = converter("word", "docx", "odt")
+  for job in jobs[..1001] { plan(edit relay, edit tx, job, relay.roster()) }
+  relay.leave(edit tx, hire(edit relay, edit tx, passer))
+  for job in jobs[1001..] { plan(edit relay, edit tx, job, relay.roster()) }
+  expect relay.jobs.has(jobs[1002])
+
+  for job in jobs[1..1002] {
+    expect relay.is_waiting(:caller(jobs[1001]))
+    if Int(job) % 100 == 0 { relay.leave(edit tx, hire(edit relay, edit tx, passer)) }
+    plan(edit relay, edit tx, job, relay.roster())
+  }
+
+  expect relay.jobs.has(jobs[1001])
+}
+
 test "a caller whose job starts just as its wait runs out isn't turned away" {
   var relay = Relay { time_limit: forever }, tx = Tx.for_test()
   _ = hire(edit relay, edit tx, converter("quick", "docx", "pdf"))
