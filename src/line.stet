@@ -81,6 +81,7 @@ pub fn Relay.submit(edit self, edit tx: Tx, id: JobId, chain: Frozen<Chain>, ros
   if @standing(id) is :served { return }
   is_newcomer = not @line.has(id)
   @line.put(id, @new_plan(id, chain, roster_version))
+  @share_plan(id)
   tx.wake_all(Peer.caller(id).notify())
   @dispatch(edit tx, just_planned: id)
   is_ready = @ready_since.any((key, _) => key.0 == id)
@@ -89,12 +90,27 @@ pub fn Relay.submit(edit self, edit tx: Tx, id: JobId, chain: Frozen<Chain>, ros
   }
 }
 
+// One search serves all the callers who would make the same one.
+fn Relay.share_plan(edit self, id: JobId) {
+  plan = copy @line.at(id)
+  for other in @yet_to_choose() {
+    if plan.supersedes(@line.at(other)) { @line.put(other, plan) }
+  }
+}
+
+fn Plan.supersedes(self, other: Plan) -> Bool {
+  other.roster_version < @roster_version
+    and other.chain.request == @chain.request
+    and other.barred == @barred
+}
+
 // Puts a job back in its place after an attempt on this chain. Its plan counts as out of date, so
 // it joins the callers who have yet to choose again.
 fn Relay.return_to_line(edit self, edit tx: Tx, id: JobId, chain: Frozen<Chain>) {
   proved require @phase(id) is :waiting and @has_asked_for(id, chain)
 
-  @line.put(id, @new_plan(id, chain, @roster_version - 1))
+  @line.put(id, @new_plan(id, chain, @roster_version))
+  @roster_version += 1  // Its own search may still be running, from before a converter was barred.
   @wake_next_to_plan(edit tx)
 }
 

@@ -48,7 +48,7 @@ pub type Relay {
   setbacks: Table<JobId, Setbacks> = Table(),
   outboxes: Table<Peer, Outbox> = Table(),
   last_id: Int = 0,
-  roster_version: Int = 0,  // Counts the times that a worker has joined, left or begun to retire.
+  roster_version: Int = 0,  // Goes up when a worker joins, leaves or retires, and at each retry.
 
   // For each waiting job that has all its workers set aside, the roster's version when it got them.
   ready_since: Table<(JobId, List<WorkerId>), Int> = Table(),

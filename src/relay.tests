@@ -202,7 +202,7 @@ test "a converter that comes and goes during a caller's search doesn't hold up i
 test "however often the roster changes, the end of the line gets its turn to choose" {
   var relay = Relay { time_limit: forever }, tx = Tx.for_test()
   _ = hire(edit relay, edit tx, converter("quick", "docx", "pdf"))
-  jobs = List.filled_by(5, _ => relay.add_caller(to_pdf))
+  jobs = List.filled_by(5, number => relay.add_caller(with_own_wish(to_pdf, number)))
   for job in jobs { plan(edit relay, edit tx, job, relay.roster()) }
 
   for job in jobs[1..] {
@@ -624,4 +624,29 @@ test "wherever the line has got to in choosing again, a change keeps callers in 
     expect is_waiting.is_sorted()
     if turn % 8 == 7 { office.settle(edit tx, edit rng) }
   }
+}
+
+test "one search serves all the waiting callers who ask the same" {
+  var office = Office {}, tx = Tx.for_test()
+  office.hire(edit tx, converter("quick", "docx", "pdf"))
+  for number in 0..10 { office.arrive(edit tx, with_own_wish(to_pdf, number % 2)) }
+  office.hire(edit tx, converter("twin", "docx", "pdf"))
+  for _ in 0..2 { office.plan(edit tx, office.choosers()[0]) }
+  expect office.choosers().is_empty()
+}
+
+test "a search from before a converter was barred isn't a job's last" {
+  var relay = Relay { time_limit: forever }, tx = Tx.for_test()
+  request = Request { ..to_pdf, optional: ["links"], retries: 1 }
+  _ = hire(edit relay, edit tx, converter("plain", "docx", "pdf"))
+  jobs = List.filled_by(3, _ => relay.add_caller(request))
+  for job in jobs[..2] { plan(edit relay, edit tx, job, relay.roster()) }
+
+  // Another caller's search starts the job, which fails before its own has ended.
+  quick = hire(edit relay, edit tx, converter("quick", "docx", "pdf", "links"))
+  roster = relay.roster_for(jobs[1])
+  plan(edit relay, edit tx, jobs[2], roster)
+  relay.give_up(edit tx, quick, first_number(jobs[1]), "no")
+  plan(edit relay, edit tx, jobs[1], roster)
+  expect relay.standing(jobs[1]) is :needs_plan
 }
