@@ -7,7 +7,7 @@ const max_callers_in_line = 1000
 // because the whole line is gone through whenever a caller comes or goes, or a worker is freed.
 data Plan {
   chain: Frozen<Chain>,
-  roster_version: Int,
+  good_until: Int?,  // If it's out of date, the last version of the roster that it was good for.
   barred: List<Text>,
   candidates: List<Set<WorkerId>>,
 }
@@ -38,18 +38,14 @@ fn Relay.consider(edit self, job: JobId, id: WorkerId) {
   @line.at_to_edit(job).consider(id, converter)
 }
 
-// A caller needs a plan at first, and again, in its turn, if the roster changes while it waits.
+// A caller needs a plan at first, and again, in its turn, if a change to the roster may affect it.
 // It's `:served` while its job runs, and once it has a farewell.
 pub type Standing = needs_plan | waiting | served
 
 pub fn Relay.standing(self, id: JobId) -> Standing {
   if not @is_waiting(:caller(id)) { return :served }
   plan = @line.get(id) else return :needs_plan
-  if plan.roster_version != @roster_version and @next_to_plan().has(id) {
-    :needs_plan
-  } else {
-    :waiting
-  }
+  if plan.good_until is not none and @next_to_plan().has(id) { :needs_plan } else { :waiting }
 }
 
 // Whether the peer is a caller whose next attempt has yet to start. Its frames have to wait too.
@@ -58,15 +54,18 @@ pub fn Relay.is_waiting(self, peer: Peer) -> Bool {
 }
 
 fn Relay.yet_to_choose(self) -> List<JobId> {
-  @line.keys_where((_, plan) => plan.roster_version != @roster_version)
+  @line.keys_where((_, plan) => plan.good_until is not none)
 }
+
+// The latest version of the roster that the caller's plan allows for.
+fn Relay.version_seen(self, id: JobId) -> Int { @line.at(id).good_until else @roster_version }
 
 // Only two waiting callers are asked to choose again, which leaves helper threads for new callers.
 // One is the earliest, so that the line keeps moving. The other has the oldest plan, so that
 // frequent changes can't starve the line's end.
 fn Relay.next_to_plan(self) -> List<JobId> {
   ids = @yet_to_choose()
-  [ids.min(), ids.min_by(id => (@line.at(id).roster_version, id))].filter_map(id => id)
+  [ids.min(), ids.min_by(id => (@version_seen(id), id))].filter_map(id => id)
 }
 
 fn Relay.wake_next_to_plan(self, edit tx: Tx) {
@@ -94,14 +93,10 @@ pub fn Relay.submit(edit self, edit tx: Tx, id: JobId, chain: Frozen<Chain>, ros
 fn Relay.share_plan(edit self, id: JobId) {
   plan = copy @line.at(id)
   for other in @yet_to_choose() {
-    if plan.supersedes(@line.at(other)) { @line.put(other, plan) }
+    is_alike =
+      @line.at(other).chain.request == plan.chain.request and @line.at(other).barred == plan.barred
+    if is_alike and @version_seen(other) < @version_seen(id) { @line.put(other, plan) }
   }
-}
-
-fn Plan.supersedes(self, other: Plan) -> Bool {
-  other.roster_version < @roster_version
-    and other.chain.request == @chain.request
-    and other.barred == @barred
 }
 
 // Puts a job back in its place after an attempt on this chain. Its plan counts as out of date, so
@@ -109,8 +104,9 @@ fn Plan.supersedes(self, other: Plan) -> Bool {
 fn Relay.return_to_line(edit self, edit tx: Tx, id: JobId, chain: Frozen<Chain>) {
   proved require @phase(id) is :waiting and @has_asked_for(id, chain)
 
-  @line.put(id, @new_plan(id, chain, @roster_version))
-  @roster_version += 1  // Its own search may still be running, from before a converter was barred.
+  // A search of its own may still be running, from before a bar, and has to go out of date too.
+  @roster_version += 1
+  @line.put(id, @new_plan(id, chain, @roster_version - 1))
   @wake_next_to_plan(edit tx)
 }
 
@@ -120,7 +116,7 @@ fn Relay.new_plan(self, job: JobId, chain: Frozen<Chain>, roster_version: Int) -
 
   var plan = Plan {
     chain,
-    roster_version,
+    good_until: if roster_version == @roster_version { none } else { roster_version },
     barred: @barred_from(job),
     candidates: List.filled(chain.steps.size, Set<WorkerId>()),
   }
@@ -147,7 +143,22 @@ pub fn Relay.turn_away(edit self, edit tx: Tx, id: JobId, problem: Problem) {
   @dismiss(edit tx, :caller(id), told)
 }
 
-fn Relay.announce_new_roster(edit self, edit tx: Tx) {
+// A worker with this converter is about to join the roster, or has just left it. That makes no
+// difference to a caller if another is just like it, or if it isn't on any way between the caller's
+// two formats.
+fn Relay.announce_change(edit self, edit tx: Tx, converter: Converter) {
+  others = @roster().converters
+  if not @line.is_empty() and not others.any(other => other.value == converter) {
+    sources = reach.made_into(converter.accepts, others)
+    targets = reach.made_from(converter.produces, others)
+    affected = @line.keys_where(
+      (_, plan) => plan.good_until is none
+        and sources.has(plan.chain.request.from)
+        and targets.has(plan.chain.request.to)
+    )
+    for id in affected { @line.at_to_edit(id).good_until = @roster_version }
+  }
+
   @roster_version += 1
   @wake_next_to_plan(edit tx)
 }
@@ -180,7 +191,7 @@ fn Relay.dispatch(edit self, edit tx: Tx, just_planned: JobId? = none) {
 
     plan = @line.at(id)
     crew = plan.set_aside(edit free)
-    seen = plan.roster_version
+    seen = @version_seen(id)
     if crew.size == plan.chain.steps.size {
       since = was_ready_since.get((id, crew)) else @roster_version
       var may_start = seen == @roster_version or just_planned == id

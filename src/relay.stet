@@ -160,10 +160,11 @@ pub fn Relay.add_worker(edit self, edit tx: Tx, converter: Converter) -> WorkerI
   if @workers.size() >= max_workers { return none }
   @last_id += 1
   id = WorkerId(@last_id)
+  @announce_change(edit tx, converter)
   @workers.put(id, Worker { converter: Frozen.of(converter) })
   @outboxes.put(:worker(id), Outbox {})
   for job in @line.keys() { @consider(job, id) }
-  @announce_new_roster(edit tx)
+  @dispatch(edit tx)
   id
 }
 
@@ -221,13 +222,14 @@ pub fn Relay.retire(edit self, edit tx: Tx, id: WorkerId) {
   claim touches_only(old self, self, id)
 
   if not @workers.has(id) or @workers.at(id).is_retiring { return }
+  converter = copy @workers.at(id).converter
   if @workers.at(id).duty is none {
     @let_go(edit tx, id, :retired)
   } else {
     @workers.at_to_edit(id).is_retiring = true
   }
 
-  @announce_new_roster(edit tx)
+  @announce_change(edit tx, converter)
 }
 
 // Forgets a peer whose connection has ended. It's safe to repeat.
@@ -261,7 +263,7 @@ fn Relay.dismiss_worker(edit self, edit tx: Tx, id: WorkerId, problem: Problem) 
 
   worker = copy @workers.at(id)
   @let_go(edit tx, id, :error(problem))
-  @announce_new_roster(edit tx)
+  @announce_change(edit tx, worker.converter)
   if worker.duty is some(duty) and @is_running(duty) {
     @fail_attempt(edit tx, duty.job, :dropped(worker.converter.name))
   }

@@ -206,7 +206,7 @@ test "however often the roster changes, the end of the line gets its turn to cho
   for job in jobs { plan(edit relay, edit tx, job, relay.roster()) }
 
   for job in jobs[1..] {
-    relay.leave(edit tx, hire(edit relay, edit tx, converter("word", "docx", "odt")))
+    relay.leave(edit tx, hire(edit relay, edit tx, converter("word", "docx", "docx")))
     expect relay.standing(job) is :needs_plan
     plan(edit relay, edit tx, job, relay.roster())
   }
@@ -228,7 +228,7 @@ test "a caller waits only once for earlier ones to choose, and only if they migh
   for job in jobs[1001..] { plan(edit relay, edit tx, job, relay.roster()) }
   expect relay.jobs.has(jobs[1002])
 
-  for job in jobs[1..1002] {
+  for job in jobs[1..1001] {
     expect relay.is_waiting(:caller(jobs[1001]))
     if Int(job) % 100 == 0 { relay.leave(edit tx, hire(edit relay, edit tx, passer)) }
     plan(edit relay, edit tx, job, relay.roster())
@@ -265,7 +265,7 @@ test "a converter that joins is set aside for a waiting caller, even before that
   jobs = List.filled_by(3, _ => relay.add_caller(to_pdf))
   for job in jobs[..2] { plan(edit relay, edit tx, job, relay.roster()) }
 
-  newcomer = hire(edit relay, edit tx, converter("quick", "docx", "pdf"))
+  newcomer = hire(edit relay, edit tx, converter(each("quick", "twin"), "docx", "pdf"))
   for job in [jobs[2], jobs[1]] { plan(edit relay, edit tx, job, relay.roster()) }
   expect relay.next_message(edit tx, newcomer) is some(:convert(job, _))
     and job == first_number(jobs[1])
@@ -649,4 +649,31 @@ test "a search from before a converter was barred isn't a job's last" {
   relay.give_up(edit tx, quick, first_number(jobs[1]), "no")
   plan(edit relay, edit tx, jobs[1], roster)
   expect relay.standing(jobs[1]) is :needs_plan
+}
+
+test "nobody chooses again when a converter is replaced, or an unrelated one comes and goes" {
+  var office = Office {}, tx = Tx.for_test()
+  office.hire(edit tx, converter("word", "docx", "odt"))
+  office.hire(edit tx, converter("print", "odt", "pdf"))
+  for _ in 0..3 { office.arrive(edit tx, to_pdf) }
+
+  (from, to) = each(("odt", "pdf"), ("png", "jpg"), ("docx", "txt"), ("png", "pdf"))
+  passer = hire(edit office.relay, edit tx, converter("print", from, to))
+  office.relay.leave(edit tx, passer)
+  expect office.choosers().is_empty()
+}
+
+test "whoever comes or goes, each waiting caller ends up with the best chain, or is told there's none" (
+  seed: u64,
+) {
+  var rng = random.new(seed), office = Office {}, tx = Tx.for_test()
+  for turn in 0..100 {
+    match rng.below(5) {
+      0 if office.available().size < 6 => office.hire(edit tx, draw_converter(edit rng, "c{turn}"))
+      1 => if rng.choice(office.offers.keys()) is some(:worker(id)) { office.retire(edit tx, id) }
+      else => office.arrive(edit tx, draw_request(edit rng))
+    }
+
+    office.settle(edit tx, edit rng)
+  }
 }

@@ -64,5 +64,11 @@ def a_long_line_beside_an_unrelated_converter():
         a_long_line(is_replaced=False)
 
 
+def different_requests_beside_a_converter_that_they_might_use():
+    with reconnecting("accepts=docx produces=odt preserves=k1"):
+        a_long_line(is_replaced=True, do_requests_differ=True)
+
+
 run_against_new_relay(a_long_line, True, max_cpu_seconds=15)
 run_against_new_relay(a_long_line_beside_an_unrelated_converter, max_cpu_seconds=15)
+run_against_new_relay(different_requests_beside_a_converter_that_they_might_use)
