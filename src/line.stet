@@ -31,11 +31,14 @@ fn Plan.consider(edit self, id: WorkerId, converter: Converter) {
   }
 }
 
+// It also forgets the candidates that have left, or they'd pile up while converters come and go.
 fn Relay.consider(edit self, job: JobId, id: WorkerId) {
   claim identical(@workers, old @workers)
 
   converter = copy @workers.at(id).converter
-  @line.at_to_edit(job).consider(id, converter)
+  edit plan = @line.at_to_edit(job)
+  for edit able in plan.candidates { able.retain(other => @workers.has(other)) }
+  plan.consider(id, converter)
 }
 
 // A caller needs a plan at first, and again, in its turn, if a change to the roster may affect it.

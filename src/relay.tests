@@ -677,3 +677,15 @@ test "whoever comes or goes, each waiting caller ends up with the best chain, or
     office.settle(edit tx, edit rng)
   }
 }
+
+test "a plan doesn't grow as converters come and go" {
+  var office = Office {}, tx = Tx.for_test()
+  office.hire(edit tx, converter("word", "docx", "odt"))
+  office.hire(edit tx, converter("print", "odt", "pdf"))
+  for _ in 0..2 { office.arrive(edit tx, to_pdf) }
+  for _ in 0..10 {
+    office.hang_up(edit tx, hire(edit office.relay, edit tx, converter("print", "odt", "pdf")))
+  }
+
+  expect office.relay.line.count((_, plan) => plan.candidates.all(able => able.size <= 2)) == 1
+}
