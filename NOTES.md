@@ -18,6 +18,7 @@
 12. If my job's converters report nothing, its answer goes by the offers alone.
 13. If part of the example converter's pipeline fails, I'm never told that its output is finished.
 14. A reset is noticed at once, or within two seconds if the sending side was closed first.
+15. However often converters come and go, I keep my place in line, and my job starts on a chain that's as good as any among the converters connected then, or as my last search began.
 
 ## Other rules
 - A feature that a converter doesn't declare preserved is lost.
@@ -29,7 +30,8 @@
 - Callers have no quota, since they're all the firm's own.
 - A caller waits for the best chain, and is never given a lossier one because that's free. A free converter stands in for a busy one if it can do the same step and keep the same features.
 - Callers are served in order of arrival. A later one goes ahead only on converters that no earlier one has set aside.
-- A waiting caller's chain is chosen again whenever a converter joins, leaves or sends `retire`, and its job doesn't start until then. The callers take turns at this, in order of arrival. If there's another change meanwhile, those who have yet to choose go first. Until its turn, a caller sets aside converters only for its old chain.
+- A waiting caller's chain is chosen again when a converter joins, leaves or sends `retire`, and its job doesn't start until then. That's skipped if the converter is on no way between the caller's two formats, or if another connection has the same name and offer.
+- Until it has chosen again, a caller sets aside converters for its old chain. A later caller whose converters it might want instead waits for that choice, and isn't told `full` for that wait.
 - A retried job is back in line as soon as its attempt ends. Until it has chosen again, it sets aside converters for the chain that failed, apart from barred ones.
 - A retried job that waits counts toward the 1,000 waiting callers, and may take the line past that. Only a newcomer is told `full`.
 - A caller's silence isn't timed while its job waits for another attempt, and it has a fresh minute once that starts.

@@ -207,7 +207,7 @@ Each would end just that connection.
 
 Besides the gaps that are named above:
 - Parsing requests, offers, frames and reports, acting on every `retire` and `lost` line, the reason given for an essential loss, and the text that `wire.encode` and a `done` line's list of losses become. The tests draw requests and offers, and documents that look like the protocol in any framing.
-- That the relay's list of converters has just those that are connected and not retiring, that the search runs again when they change, that a job runs on the chain from its latest search, and that no free stand-in is missed. Drawn comings and goings are checked against trying every route.
+- That the relay's list of converters has just those that are connected and not retiring, that the search runs again whenever a change could affect its answer, that a job runs on the chain from its latest search or from a later one for the same request, and that no free stand-in is missed. Drawn comings and goings are checked against trying every route.
 - That a job's own converters are in that list as it starts, so that what they report is listed for a caller who named no optional features.
 - That a closed connection is noticed and its peer removed, and that waiting tasks are woken. The tests include random dropouts among concurrent jobs, a dropout or a pause at every byte of an answer, and resets while a peer's bytes are held up or after it has closed its sending side.
 - That copies stay within their share of memory, and that a job that allows retries has one until it would pass a limit. Which error a retried job gets when no chain is left, and the log.
@@ -215,4 +215,4 @@ Besides the gaps that are named above:
 - Sign-in, the waiting line's order, time limits and shutdown.
 - That a converter has its job until it answers and no longer, so that a report after its answer is ignored.
 - That the `chain`, `convert` and `cancel` lines are queued and reach their connections.
-- On the built program: a 600 MB document, 1,000 callers at once, a chain of 256 converters, 240 lists of over 16,000 losses at once, and the CPU time of searches and of a long line among 256 converters. A shutdown is tried during 300 long searches. Copies are tried at both limits, and a list of losses after three retries. Reports are tried from each of 256 converters, and with more names than fit in memory. The example caller is taken through a retry, and given output paths with various modes, owners and links. The example converter gets SIGTERM at each stage of a job, and pipelines that fail at each part.
+- On the built program: a 600 MB document, 1,000 callers at once, a chain of 256 converters, 240 lists of over 16,000 losses at once, and the CPU time of searches and of a long line among 256 converters. A line of 900 is tried while converters come and go, and a shutdown during 300 long searches. Copies are tried at both limits, and a list of losses after three retries. Reports are tried from each of 256 converters, and with more names than fit in memory. The example caller is taken through a retry, and given output paths with various modes, owners and links. The example converter gets SIGTERM at each stage of a job, and pipelines that fail at each part. slow/left_after_end.py, which you have to run yourself, holds up a departed converter's output for two minutes.
