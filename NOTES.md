@@ -1,8 +1,5 @@
 # Notes
 
-## Open questions
-- What should happen when a converter reports that it lost an **essential** feature? The ticket on reports doesn't say. A report counts as a declaration, and SPEC.md and rule 1 forbid a chain that's declared to lose one, so the attempt ends as if that converter had failed, with `failed NAME lost FEATURES`. Is `failed` right, or should this have an error code of its own?
-
 ## Rules that always hold
 1. My document never goes through a converter that would lose a feature I called essential, in any attempt. If one reports such a loss, that attempt stops, and is never called finished.
 2. If the converters that are connected as my search begins, and aren't barred from my job, can convert my document safely, I'm never told that there's no chain.
@@ -28,7 +25,7 @@
 - Callers and converters each need a token from the operator. Traffic isn't encrypted.
 - A converter that joins during a caller's search may be passed over, so that caller can get a lossier chain, or `no-chain`.
 - Callers have no quota, since they're all the firm's own.
-- A caller waits for the best chain, and is never given a lossier one because that's free. A free converter stands in for a busy one if it can do the same step and keep the same features.
+- A caller waits for the best chain, and is never given one that's lossier in the features that it named just because that's free. A free converter stands in for a busy one if it can do the same step and keep the same named features, even if it loses others.
 - Callers are served in order of arrival. A later one goes ahead only on converters that no earlier one has set aside.
 - A waiting caller's chain is chosen again when a converter joins, leaves or sends `retire`, and its job doesn't start until then. That's skipped if the converter is on no way between the caller's two formats, or if another connection has the same name and offer.
 - Until it has chosen again, a caller sets aside converters for its old chain. A later caller whose converters it might want instead waits for that choice, and isn't told `full` for that wait.
@@ -40,8 +37,8 @@
 - A converter that's retiring still counts toward the limits on connections.
 - While a peer's bytes are held up, a plain close is noticed only once they've been read.
 - A converter may be silent for as long as it likes between jobs. One that hasn't answered a job 30 seconds after its time limit is dismissed with `too-slow`.
-- A caller that reads none of its output for a minute is disconnected. While memory is low, it may pause for only 2 seconds in a very long `done` line, and if more such lines are due at once than fit in memory, some callers are reset. One that closes its connection after its `end` is only noticed when there's output to send it or a keepalive probe fails, since it may have closed just its sending side. A reset cancels its job.
-- There's room for 256 converter connections and 1,000 waiting callers, if memory allows: the relay takes one connection for each MB of its limit, and callers can't have the last ones. A line to the relay has up to 16 KiB, and a converter's reason is cut to its first 256 bytes. A document may be any size.
+- A caller that reads none of its output for a minute is disconnected, and one that reads only a few KB a second may be too. While memory is low, it may pause for only 2 seconds in a very long `done` line, and if more such lines are due at once than fit in memory, some callers are reset. One that closes its connection after its `end` is only noticed when there's output to send it or a keepalive probe fails, since it may have closed just its sending side. A reset cancels its job.
+- There's room for 256 converter connections and 1,000 waiting callers, if memory allows: the relay takes one connection for each MB of its limit, and no caller is let in to the last ones. Refused callers who go on sending can still use those up, and so can connections that haven't signed in. A line to the relay has up to 16 KiB, and a converter's reason is cut to its first 256 bytes. A document may be any size.
 - After SIGTERM, running jobs have about 30 seconds to finish, and nobody is told `no-chain`. A sound request that doesn't start gets `stopping` within about a second of SIGTERM or of the request, whichever is later, and so does a converter once it has no part in a running job. A connection that has sent no request may be told only as the relay exits. A job that's retried after SIGTERM gets its `retry` line, and then `stopping`.
 - A converter's name comes from its token, and is percent-encoded in replies.
 - The log has names, outcomes and a line for each retry, and never a token, a document or a converter's reason.

@@ -37,7 +37,7 @@ Add `retries=1` to have the relay find another way if a converter fails. The cal
 
 To take one of those converters down, send it SIGTERM. It retires, finishes any job, and exits with 0. To upgrade it, start the new one first.
 
-The relay has room for one connection for each MB of its memory limit, if it may open that many files. It keeps the last 16 for converters, or a quarter of the room, rounded down, if that's fewer. Callers and converters count from when they sign in, and a caller that would take one of those last ones gets `error full` in place of `welcome`. Nobody who's already in is put out. **Connections that haven't signed in can still use up the room.**
+The relay has room for one connection for each MB of its memory limit, if it may open that many files. It keeps the last 16 for converters, or a quarter of the room, rounded down, if that's fewer. Callers and converters count from when they sign in, and a caller that would take one of those last ones gets `error full` in place of `welcome`. Nobody who's already in is put out. **Connections that haven't signed in, and refused callers who go on sending, can still use up the places that are kept for converters.**
 
 ## The protocol
 
@@ -59,7 +59,7 @@ Formats and features are names of your choosing: up to 64 of `a-z 0-9 - _ . + /`
 ```
 
 - **The output is a finished document only once the whole `done` line has arrived.** Discard it after an `error`, or if the connection ends first.
-- **Read while you send.** The relay holds little, so a large upload stalls if its output isn't read.
+- **Read while you send.** The relay holds little, so a large upload stalls if its output isn't read. If you read only a few KB a second, you may be cut off as if you read nothing.
 - List the optional features with the most valued first. The relay keeps the first if it can, then the second, and so on. Of the chains that keep those, it takes a shortest.
 - If you name optional features, `lost` lists those of them that were lost, in your order.
 - If `optional` is left out or empty, `lost` lists each feature that one of your job's converters doesn't preserve or reported lost, of all that were declared by the converters connected, and not retiring, as it started. Each comes once, in byte order. The list is never cut short, so the line can be over 1 MB, or 4 MB after retries.
