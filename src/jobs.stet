@@ -30,6 +30,7 @@ fn Relay.start(edit self, edit tx: Tx, id: JobId, crew: [WorkerId]) {
   proved require are_distinct(crew) and every worker in crew { @is_free(worker) }
   claim ends_no_job(old self, self)
   claim every worker: WorkerId { @has_retired(worker) == (old self).has_retired(worker) }
+  claim every worker: WorkerId { @workers.has(worker) == (old @workers).has(worker) }
   claim every worker: WorkerId {
     crew.has(worker) or @is_free(worker) == (old self).is_free(worker)
   }

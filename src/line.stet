@@ -159,12 +159,14 @@ fn Relay.announce_change(edit self, edit tx: Tx, converter: Converter) {
         and sources.has(plan.chain.request.from)
         and targets.has(plan.chain.request.to)
     )
-    for id in affected { @line.at_to_edit(id).good_until = @roster_version }
+    for id in affected { @outdate(id) }
   }
 
   @roster_version += 1
   @wake_next_to_plan(edit tx)
 }
+
+fn Relay.outdate(edit self, id: JobId) { @line.at_to_edit(id).good_until = @roster_version }
 
 // Starts every job that can have all its workers at once, oldest first. A job that can't still sets
 // aside the free ones that it needs, or a stream of short chains could starve a long one.
@@ -179,6 +181,7 @@ fn Relay.announce_change(edit self, edit tx: Tx, converter: Converter) {
 fn Relay.dispatch(edit self, edit tx: Tx, just_planned: JobId? = none) {
   claim ends_no_job(old self, self)
   claim every worker: WorkerId { @has_retired(worker) == (old self).has_retired(worker) }
+  claim every worker: WorkerId { @workers.has(worker) == (old @workers).has(worker) }
 
   var free = Set.of(@workers.keys().filter(id => @workers.at(id).duty is none))
   was_ready_since = replace(edit @ready_since, Table())

@@ -158,9 +158,9 @@ pub fn Relay.add_worker(edit self, edit tx: Tx, converter: Converter) -> WorkerI
   }
 
   if @workers.size() >= max_workers { return none }
+  @announce_change(edit tx, converter)
   @last_id += 1
   id = WorkerId(@last_id)
-  @announce_change(edit tx, converter)
   @workers.put(id, Worker { converter: Frozen.of(converter) })
   @outboxes.put(:worker(id), Outbox {})
   for job in @line.keys() { @consider(job, id) }
