@@ -192,8 +192,8 @@ At each connection (src/stream.stet and src/talk.stet):
 - The bytes of a `data` frame are passed on once, unchanged and in order, as that connection's own and for the frame's job. A document ends only on an `end` line.
 - Each message that's taken from a caller's or a converter's queue is sent on its own connection, in order, and before the last line.
 - A `done` line is written only for the caller whose job has finished. An error's line always begins with `error`.
-- Each wait for a turn in line, for room or for a job's end has a time limit of under two seconds, and ends with a check for a reset.
-- A request is answered with `no-chain`, `busy` or `full` only if the relay wasn't shutting down when its session last looked.
+- A wait that watches a connection without reading from it has a time limit of under two seconds, and fails if it then finds a reset. That a session always watches while it waits is only tested.
+- A session settles on `no-chain`, `busy` or `full` for a request only after it has seen that the relay isn't shutting down. That you get `stopping` instead, and how soon, is only tested.
 
 ### Checked at run time
 
