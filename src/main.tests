@@ -11,7 +11,8 @@ fn token_list(names: [Str]) -> Text { names.map(name => "{name}:{token(name)}").
 
 fn with_server(scenario: fn()) {
   callers = "CALLER_TOKENS={token_list(["ann", "bo", "cy"])}"
-  converters = "CONVERTER_TOKENS={token_list(["word", "print", "quick", "scan", "plain", "twin"])}"
+  names = ["word", "twin", "plain", "print", "press", "quick", "scan"]
+  converters = "CONVERTER_TOKENS={token_list(names)}"
   scenarios.run(
     main,
     settings: ["--listen", "127.0.0.1:8090", "--time-limit", "2m", callers, converters],
@@ -31,11 +32,21 @@ fn offer(connection: Str, fields: Str) {
   expect send(connection, "converter {token(connection)}\noffer {fields}\n") == "welcome\nready\n"
 }
 
-// Connects the two converters that take a docx to a pdf with its tracked changes.
-fn open_office() {
-  offer("word", "accepts=docx produces=odt preserves=changes,clauses,links")
-  offer("print", "accepts=odt produces=pdf preserves=changes,links")
+// Connects these converters in order, each with the offer that goes with its name.
+fn join(connections: [Str]) {
+  for connection in connections {
+    offer(connection, match connection.cut('#').0 {
+      "word" | "twin" => "accepts=docx produces=odt preserves=changes,clauses,links"
+      "plain" => "accepts=docx produces=odt preserves=changes"
+      "print" => "accepts=odt produces=pdf preserves=changes,clauses,links"
+      "press" => "accepts=odt produces=pdf preserves=changes,links"
+      else => panic("{connection} has no usual offer")
+    })
+  }
 }
+
+// Connects two converters that take a docx to a pdf with its tracked changes, but lose its clauses.
+fn open_office() { join(["word", "press"]) }
 
 // Signs in and sends a request. Returns what follows the welcome.
 fn ask(
@@ -49,12 +60,13 @@ fn ask(
 // Starts a job in an idle office, and returns its id.
 fn begin_job(caller: Str) -> Text {
   expect ask(caller) == office_chain
-  expect_new_job()
+  expect_new_job("press")
 }
 
-fn expect_new_job() -> Text {
+// Expects word and then this converter to be starting a job, and returns its number.
+fn expect_new_job(second: Str) -> Text {
   job = copy receive("word").strip_suffix(" convert docx odt\n") else panic("word has no new job")
-  expect receive("print") == "{job} convert odt pdf\n"
+  expect receive(second) == "{job} convert odt pdf\n"
   job
 }
 
@@ -63,12 +75,13 @@ fn complete_job(caller: Str, job: Str) {
   expect send(caller, "data 4\ndocxend 4\n") == ""
   expect receive("word") == "{job} data 4\ndocx{job} end 4\n"
   expect send("word", "{job} data 3\nodt{job} end 3\n") == ""
-  expect receive("print") == "{job} data 3\nodt{job} end 3\n"
-  expect send("print", "{job} data 5\na pdf{job} end 5\n") == ""
+  expect receive("press") == "{job} data 3\nodt{job} end 3\n"
+  expect send("press", "{job} data 5\na pdf{job} end 5\n") == ""
   expect receive(caller) == "data 5\na pdfdone 5 lost=clauses\n<closed>"
 }
 
-const office_chain = "chain docx word odt print pdf\n"
+const office_chain = "chain docx word odt press pdf\n"
+const lossless_chain = "chain docx word odt print pdf\n"
 
 const no_chain =
   "error no-chain no converters reach that format with every essential feature\n<closed>"
@@ -146,7 +159,7 @@ test "with no safe chain, the document reaches no converter" {
   with_server(() => {
     open_office()
     expect ask("ann", "from=docx to=pdf essential=clauses\ndata 4\ndocxend 4") == no_chain
-    expect receive("word") == "" and receive("print") == ""
+    expect receive("word") == "" and receive("press") == ""
   })
 }
 
@@ -155,7 +168,7 @@ test "every essential feature counts, and every loss is listed" {
     open_office()
     expect ask("bo", "from=docx to=pdf essential=changes,links,clauses") == no_chain
     expect ask("ann", "from=docx to=pdf optional=fonts,links,clauses\nend 0") == office_chain
-    for name in ["word", "print"] {
+    for name in ["word", "press"] {
       job = copy receive(name).cut(' ').0
       _ = send(name, "{job} end 0\n")
     }
@@ -179,9 +192,10 @@ test "a caller who names no optional features is told of every declared one that
   with_server(() => {
     (optional, lost) =
       each(("", "clauses,links"), ("optional=", "clauses,links"), ("optional=links", "links"))
-    offer("word", "accepts=docx produces=odt preserves=changes,clauses,links")
+    join(["word"])
     offer("print", "accepts=odt produces=pdf preserves=changes")
-    expect ask("ann", "from=docx to=pdf essential=changes {optional}") == office_chain
+    expect ask("ann", "from=docx to=pdf essential=changes {optional}")
+      == "chain docx word odt print pdf\n"
     expect complete_empty_job("ann", ["word", "print"]) == "done 0 lost={lost}\n<closed>"
     expect ask("bo", "from=docx to=docx\nend 0") == "chain docx\ndone 0 lost=\n<closed>"
   })
@@ -205,7 +219,7 @@ test "a converter outside the chain declares features too, if it's there as the 
 test "the losses are a stand-in's, and not those of the converter that it stood in for" {
   with_server(() => {
     open_office()
-    offer("plain", "accepts=docx produces=odt preserves=changes")
+    join(["plain"])
     expect ask("ann", "from=docx to=odt") == "chain docx word odt\n"
     expect ask("bo", "from=docx to=odt essential=changes") == "chain docx plain odt\n"
     expect complete_empty_job("bo", ["plain"]) == "done 0 lost=clauses,links\n<closed>"
@@ -269,7 +283,7 @@ test "however a document is framed, each party gets the bytes of the one before 
     open_office()
     prefix = "{begin_job("ann")} "
     var document = send_drawn_document(edit rng, "ann", "")
-    for name in ["word", "print"] {
+    for name in ["word", "press"] {
       expect unframe(receive(name), prefix) == (document, "{prefix}end {document.size}\n")
       document = send_drawn_document(edit rng, name, prefix)
     }
@@ -280,10 +294,10 @@ test "however a document is framed, each party gets the bytes of the one before 
 
 test "when a converter drops out, the caller gets an error after the partial output" {
   with_server(() => {
-    (leaver, other) = each(("word", "print"), ("print", "word"))
+    (leaver, other) = each(("word", "press"), ("press", "word"))
     open_office()
     job = begin_job("ann")
-    _ = send("print", "{job} data 9\npart")
+    _ = send("press", "{job} data 9\npart")
     close(leaver)
     expect receive("ann") == "data 4\npart{dropped(leaver)}"
     expect receive(other) == "{job} cancel\n"
@@ -312,7 +326,7 @@ test "a converter may leave once it has finished its step" {
     _ = send("ann", "end 0\n")
     _ = send("word", "{job} data 3\nodt{job} end 3\n")
     close("word")
-    expect send("print", "{job} end 0\n") == "{job} data 3\nodt{job} end 3\n"
+    expect send("press", "{job} end 0\n") == "{job} data 3\nodt{job} end 3\n"
     expect receive("ann") == "done 0 lost=clauses\n<closed>"
   })
 }
@@ -325,7 +339,7 @@ test "a converter that breaks the protocol is dropped, and its output isn't fini
     _ = send("ann", "end 0\n")
     expect send("word", "{job} data 4\npart") == "{job} end 0\n"
     expect send("word", "{job} {frame}\n") == answer
-    expect receive("print") == "{job} data 4\npart{job} cancel\n"
+    expect receive("press") == "{job} data 4\npart{job} cancel\n"
     expect receive("ann") == dropped("word")
   })
 }
@@ -334,9 +348,9 @@ test "the last converter can't finish a document that an earlier one is still pr
   with_server(() => {
     open_office()
     job = begin_job("ann")
-    expect send("print", "{job} end 0\n")
+    expect send("press", "{job} end 0\n")
       == "error early-end your output ended before your input did\n<closed>"
-    expect receive("ann") == dropped("print")
+    expect receive("ann") == dropped("press")
   })
 }
 
@@ -346,7 +360,7 @@ test "a converter's failure reaches the caller, and the converters stay for the 
     job = begin_job("ann")
     expect send("word", "{job} fail not a zip file\n") == ""
     expect receive("ann") == "error failed word not a zip file\n<closed>"
-    expect send("print", "{job} fail canceled\n") == "{job} cancel\n"
+    expect send("press", "{job} fail canceled\n") == "{job} cancel\n"
     complete_job("bo", begin_job("bo"))
   })
 }
@@ -356,12 +370,12 @@ test "late frames for a canceled job don't reach the next document" {
     open_office()
     canceled = begin_job("ann")
     close("ann")
-    for name in ["word", "print"] {
+    for name in ["word", "press"] {
       expect send(name, "{canceled} fail\n") == "{canceled} cancel\n"
     }
 
     job = begin_job("bo")
-    for name in ["word", "print"] {
+    for name in ["word", "press"] {
       expect send(name, "{canceled} data 5\nann's{canceled} end 5\n{canceled} fail\n") == ""
     }
 
@@ -396,7 +410,7 @@ test "a shutdown lets a running job finish, and dismisses each converter after i
       () => {
         wait(5s)
         expect send("ann", "end 0\n") == ""
-        for name in ["word", "print"] {
+        for name in ["word", "press"] {
           expect receive(name) == "{job} end 0\n"
           reply = write_bytes_until(name, "{job} end 0\n", 2s, _ => false)
           expect reply.bytes() == stopping.trim_suffix("<closed>")
@@ -410,7 +424,7 @@ test "a shutdown lets a running job finish, and dismisses each converter after i
 
 test "a request that comes during a shutdown is told stopping, and the running job finishes" {
   with_server(() => {
-    join_with_links(["word", "print"])
+    join(["word", "print"])
     expect ask("ann", "from=docx to=odt\n{hello}") == through("word")
     expect send("bo", "caller {token("bo")}\n") == "welcome\n"
     _ = tasks.all(
@@ -456,8 +470,8 @@ test "however a caller's wait ends once a shutdown has begun, it's told stopping
       () => send_sigterm(),
       () => {
         wait(10ms)
-        if ending == "leave" { close("print") }
-        if ending == "retire" { _ = write_bytes("print", "retire\n", 0s) }
+        if ending == "leave" { close("press") }
+        if ending == "retire" { _ = write_bytes("press", "retire\n", 0s) }
         wait(1s)
         expect receive("bo") == stopping
       },
@@ -469,7 +483,7 @@ test "a job that a shutdown cuts off is never called finished" {
   with_server(() => {
     open_office()
     job = begin_job("ann")
-    _ = send("print", "{job} data 4\npart")
+    _ = send("press", "{job} data 4\npart")
     expect receive("ann") == "data 4\npart"
     send_sigterm()
     expect receive("ann") == "<closed>"
@@ -485,7 +499,7 @@ test "a caller waits for the best chain, even though a lossier one is free" {
 
     _ = send("word", "{job} fail\n")
     expect receive("bo") == ""
-    _ = send("print", "{job} fail\n")
+    _ = send("press", "{job} fail\n")
     expect receive("bo") == office_chain
     expect receive("quick") == ""
   })
@@ -496,9 +510,9 @@ test "a free converter that's as good stands in for a busy one" {
     open_office()
     offer("word#2", "accepts=docx produces=odt preserves=links")
     offer("quick", "accepts=docx,rtf produces=odt preserves=changes,links")
-    offer("print#2", "accepts=odt produces=pdf preserves=changes,links")
+    join(["press#2"])
     _ = begin_job("ann")
-    expect ask("bo") == "chain docx quick odt print pdf\n"
+    expect ask("bo") == "chain docx quick odt press pdf\n"
   })
 }
 
@@ -509,7 +523,7 @@ test "a later caller can't take a converter that an earlier one is waiting to us
     expect ask("bo") == ""
     expect ask("cy", "from=odt to=pdf") == ""
     close("bo")
-    expect receive("cy") == "chain odt print pdf\n"
+    expect receive("cy") == "chain odt press pdf\n"
   })
 }
 
@@ -523,7 +537,7 @@ test "a waiting caller's chain is chosen again when a converter leaves" {
 
     _ = begin_job("ann")
     expect ask("bo") == ""
-    close("print")
+    close("press")
     expect receive("bo") == if has_other_way { "chain docx quick pdf\n" } else { no_chain }
   })
 }
@@ -536,7 +550,7 @@ test "every waiting caller chooses again, even if one hangs up as the converter 
     for caller in callers { expect ask(caller) == "" }
 
     leaver = callers[each(0..3)]
-    _ = simulate(only: [], () => tasks.all(() => close("print"), () => close(leaver)))
+    _ = simulate(only: [], () => tasks.all(() => close("press"), () => close(leaver)))
     wait(2s)
     for caller in callers.filter(name => name != leaver) { expect receive(caller) == no_chain }
   })
@@ -660,7 +674,7 @@ test "a converter may be idle for a day, and then think for most of the time lim
     job = begin_job("ann")
     _ = send("ann", "end 0\n")
     wait(110s)
-    for name in ["word", "print"] { expect send(name, "{job} end 0\n") == "{job} end 0\n" }
+    for name in ["word", "press"] { expect send(name, "{job} end 0\n") == "{job} end 0\n" }
     expect receive("ann") == "done 0 lost=clauses\n<closed>"
   })
 }
@@ -672,12 +686,12 @@ test "a job ends at the time limit, and only a converter that never answers is d
     _ = send("ann", "end 0\n")
     wait(121s)
     expect receive("ann") == too_slow
-    expect send("print", "{job} fail canceled\n") == "{job} cancel\n"
+    expect send("press", "{job} fail canceled\n") == "{job} cancel\n"
     expect receive("word") == "{job} end 0\n{job} cancel\n"
 
     wait(30s)
     expect receive("word") == too_slow
-    expect receive("print") == ""
+    expect receive("press") == ""
   })
 }
 
@@ -698,8 +712,8 @@ test "wherever a caller pauses, it hears of a dropout at once" {
     _ = begin_job("ann")
     upload = "data 2\nabend 2\n"
     expect send("ann", upload[..each(0..=upload.size)]) == ""
-    close("print")
-    expect receive("ann") == dropped("print")
+    close("press")
+    expect receive("ann") == dropped("press")
   })
 }
 
@@ -784,9 +798,9 @@ test "however much a caller has sent, a reset cancels its job at once" {
     open_office()
     job = begin_job("ann")
     _ = send("ann", if each(true, false) { "end 0\n" } else { each_beginning("") })
-    _ = send("print", "{job} data 6\nunread")
+    _ = send("press", "{job} data 6\nunread")
     close("ann")
-    expect receive("print") == "{job} cancel\n"
+    expect receive("press") == "{job} cancel\n"
   })
 }
 
@@ -798,7 +812,7 @@ test "however much a waiting caller has sent, a reset gives up its place at once
     _ = write_bytes("bo", "caller {token("bo")}\nconvert from=docx to=pdf\n{ahead}", 0s)
     expect ask("cy", "from=odt to=pdf") == ""
     close("bo")  // It hasn't read its welcome.
-    expect receive("cy") == "chain odt print pdf\n"
+    expect receive("cy") == "chain odt press pdf\n"
   })
 }
 
@@ -818,9 +832,9 @@ test "a caller that has stopped reading loses its job after a minute" {
     open_office()
     job = begin_job("ann")
     _ = send("ann", "end 0\n")
-    _ = send("print", "{job} {flood()}")
+    _ = send("press", "{job} {flood()}")
     wait(62s)
-    expect receive("print") == "{job} cancel\n"
+    expect receive("press") == "{job} cancel\n"
   })
 }
 
@@ -861,7 +875,7 @@ test "a retiring converter that leaves before its end has dropped out" {
     expect send("word", "retire\n") == ""
     close("word")
     expect receive("ann") == dropped("word")
-    expect receive("print") == "{job} cancel\n"
+    expect receive("press") == "{job} cancel\n"
   })
 }
 
@@ -871,9 +885,9 @@ test "a retiring converter may give up, and has to answer even a canceled job" {
     job = begin_job("ann")
     expect send("word", "retire\n{job} fail bad zip\n") == retired
     expect receive("ann") == "error failed word bad zip\n<closed>"
-    expect send("print", "retire\n") == "{job} cancel\n"
-    expect send("print", "1 fail\n") == ""
-    expect send("print", "{job} {each("fail", "end 0")}\n") == retired
+    expect send("press", "retire\n") == "{job} cancel\n"
+    expect send("press", "1 fail\n") == ""
+    expect send("press", "{job} {each("fail", "end 0")}\n") == retired
   })
 }
 
@@ -900,7 +914,7 @@ test "only a converter that's ready may retire, and with no other word on the li
 
 test "wherever a converter retires in a job, that job is finished and no other counts on it" {
   with_server(() => {
-    (leaver, at, has_other_way) = (each("word", "print"), each(0..3), each(true, false))
+    (leaver, at, has_other_way) = (each("word", "press"), each(0..3), each(true, false))
     open_office()
     if has_other_way {
       offer("quick", "accepts=docx produces=pdf preserves=changes")
@@ -910,7 +924,7 @@ test "wherever a converter retires in a job, that job is finished and no other c
     expect ask("bo") == ""
 
     _ = send("ann", "end 0\n")
-    for name in ["word", "print"] {
+    for name in ["word", "press"] {
       _ = receive(name)
       for index, frame in ["data 7\nretire\n", "data 1\n.", "end 8\n"] {
         if name == leaver and index == at {
@@ -978,17 +992,6 @@ test "the log says what happened, and has no token or text from a document" {
   })
 }
 
-// Connects these converters in order. All but "plain" preserve clauses as well as changes.
-fn join(connections: [Str]) {
-  for connection in connections {
-    offer(connection, match connection {
-      "print" => "accepts=odt produces=pdf preserves=changes,clauses"
-      "plain" => "accepts=docx produces=odt preserves=changes"
-      else => "accepts=docx produces=odt preserves=changes,clauses"
-    })
-  }
-}
-
 const one_retry = "from=docx to=odt essential=changes retries=1"
 const hello = "data 5\nhelloend 5"
 const hello_back = "data 5\nhellodone 5 lost=\n<closed>"
@@ -1013,8 +1016,8 @@ fn echo_hello(connection: Str) {
 test "after a dropout, a job starts again from its first byte, and its upload carries on" {
   with_server(() => {
     join(["word", "twin", "print"])
-    expect ask("ann", "from=docx to=pdf essential=changes retries=1") == office_chain
-    first = expect_new_job()
+    expect ask("ann", "from=docx to=pdf essential=changes retries=1") == lossless_chain
+    first = expect_new_job("print")
     _ = send("ann", "data 3\nhel")
     for name in ["word", "print"] { _ = send(name, "{first} data 2\nXX") }
     expect receive("ann") == "data 2\nXX"
@@ -1056,7 +1059,7 @@ test "wherever an upload has got to at a retry, the next attempt is given all of
 test "a retry comes between frames, even if the caller's output is held up" {
   with_server(() => {
     join(["word", "twin", "print"])
-    expect ask("ann", "from=docx to=pdf retries=1\n{hello}") == office_chain
+    expect ask("ann", "from=docx to=pdf retries=1\n{hello}") == lossless_chain
     job = expect_hello("word")
     _ = send("print", "{job} {flood()}")
     close("word")
@@ -1172,9 +1175,8 @@ test "each failure uses up one retry, and a later chain may lose more" {
 
 test "a converter that goes wrong after its attempt has ended doesn't affect the next" {
   with_server(() => {
-    join(["word", "twin", "print"])
-    offer("print#2", "accepts=odt produces=pdf preserves=changes,clauses")
-    expect ask("ann", "from=docx to=pdf retries=2\n{hello}") == office_chain
+    join(["word", "twin", "print", "print#2"])
+    expect ask("ann", "from=docx to=pdf retries=2\n{hello}") == lossless_chain
     fail_hello("word")
     second_chain = "chain docx twin odt print pdf\n"
     expect receive("ann") == "retry failed word no\n{second_chain}"
@@ -1204,7 +1206,7 @@ test "a caller hears of a loss even if the only converter that declared the feat
     close("word")
     expect receive("ann") == retry_dropped("word") + through("plain")
     echo_hello("plain")
-    expect receive("ann") == "data 5\nhellodone 5 lost=clauses\n<closed>"
+    expect receive("ann") == "data 5\nhellodone 5 lost=clauses,links\n<closed>"
   })
 }
 
@@ -1286,7 +1288,7 @@ test "a caller that pauses until its next attempt starts has a minute from then"
 test "each attempt has the whole time limit, whatever an earlier one's converters do" {
   with_server(() => {
     join(["word", "print"])
-    expect ask("ann", "from=docx to=pdf retries=3\n{hello}") == office_chain
+    expect ask("ann", "from=docx to=pdf retries=3\n{hello}") == lossless_chain
     offer("quick", "accepts=docx produces=pdf")
     wait(100s)
     close("word")
@@ -1377,19 +1379,6 @@ test "a caller whose first attempt ends as soon as it starts is told, and has a 
   })
 }
 
-// Like join, but each converter preserves links too.
-fn join_with_links(connections: [Str]) {
-  for connection in connections {
-    formats = if connection == "print" {
-      "accepts=odt produces=pdf"
-    } else {
-      "accepts=docx produces=odt"
-    }
-
-    offer(connection, "{formats} preserves=changes,clauses,links")
-  }
-}
-
 const contract_to_odt = "from=docx to=odt essential=changes optional=links,clauses"
 const contract_to_pdf = "from=docx to=pdf essential=changes optional=links,clauses"
 
@@ -1405,7 +1394,7 @@ fn report_and_echo(connection: Str, lists: [Str]) {
 test "wherever a converter reports a loss, it's listed for that job alone" {
   with_server(() => {
     at = each(0..3)
-    join_with_links(["word"])
+    join(["word"])
     expect ask("ann", "{contract_to_odt}\n{hello}") == through("word")
     job = expect_hello("word")
     for index, frame in ["data 3\nhel", "data 2\nlo", "end 5\n"] {
@@ -1432,8 +1421,8 @@ test "reports add up, and are listed by the same rules as other losses" {
       ("optional=links", "links"),
       ("", "clauses,links"),
     )
-    join_with_links(["word", "print"])
-    expect ask("ann", "from=docx to=pdf essential=changes {optional}\n{hello}") == office_chain
+    join(["word", "print"])
+    expect ask("ann", "from=docx to=pdf essential=changes {optional}\n{hello}") == lossless_chain
     report_and_echo("word", ["clauses", "clauses"])
     report_and_echo("print", [each("clauses,links", "links")])
     expect receive("ann") == hello_without(lost)
@@ -1442,7 +1431,7 @@ test "reports add up, and are listed by the same rules as other losses" {
 
 test "a caller who names no features hears of a reported one only if some offer has it" {
   with_server(() => {
-    join_with_links(["word"])
+    join(["word"])
     expect ask("ann", "from=docx to=odt essential=changes\n{hello}") == through("word")
     report_and_echo("word", ["macros,links"])
     expect receive("ann") == hello_without("links")
@@ -1451,7 +1440,7 @@ test "a caller who names no features hears of a reported one only if some offer 
 
 test "a job isn't retried to win back an optional feature" {
   with_server(() => {
-    join_with_links(["word", "twin"])
+    join(["word", "twin"])
     expect ask("ann", "{contract_to_odt} retries=1\n{hello}") == through("word")
     report_and_echo("word", ["clauses"])
     expect receive("ann") == hello_without("clauses") and receive("twin") == ""
@@ -1460,7 +1449,7 @@ test "a job isn't retried to win back an optional feature" {
 
 test "a failed attempt's reports are forgotten" {
   with_server(() => {
-    join_with_links(["word", "twin"])
+    join(["word", "twin"])
     expect ask("ann", "{contract_to_odt} retries=1\n{hello}") == through("word")
     job = expect_hello("word")
     expect send("word", "{job} lost clauses\n{job} fail bad table\n") == ""
@@ -1473,8 +1462,8 @@ test "a failed attempt's reports are forgotten" {
 test "a report under another number, or after the converter's answer, is ignored" {
   with_server(() => {
     (stray, late) = each(("links", "clauses"), ("changes", "changes"))
-    join_with_links(["word", "print"])
-    expect ask("ann", "{contract_to_pdf}\n{hello}") == office_chain
+    join(["word", "print"])
+    expect ask("ann", "{contract_to_pdf}\n{hello}") == lossless_chain
     job = expect_hello("word")
     expect send("word", "99 lost {stray}\n{job} data 5\nhello{job} end 5\n") == ""
     expect send("word", "{job} lost {late}\n") == ""
@@ -1486,7 +1475,7 @@ test "a report under another number, or after the converter's answer, is ignored
 
 test "a converter with a malformed report is dropped" {
   with_server(() => {
-    join_with_links(["word"])
+    join(["word"])
     expect ask("ann", "{contract_to_odt}\n{hello}") == through("word")
     job = expect_hello("word")
     line = each(
@@ -1503,7 +1492,7 @@ test "a converter with a malformed report is dropped" {
 
 test "a caller can't report a loss" {
   with_server(() => {
-    join_with_links(["word"])
+    join(["word"])
     expect ask("ann", contract_to_odt) == through("word")
     expect send("ann", "data 3\nhel{each("", "2 ")}lost clauses\n") == bad_line
   })
@@ -1512,8 +1501,8 @@ test "a caller can't report a loss" {
 test "a retiring converter's report counts, even once it has gone" {
   with_server(() => {
     goes_on = each(false, true)
-    join_with_links(["word"])
-    if goes_on { join_with_links(["print"]) }
+    join(["word"])
+    if goes_on { join(["print"]) }
     _ = ask("ann", "{if goes_on { contract_to_pdf } else { contract_to_odt }}\n{hello}")
     job = expect_hello("word")
     expect send("word", "retire\n{job} lost clauses\n") == ""
@@ -1526,7 +1515,7 @@ test "a retiring converter's report counts, even once it has gone" {
 test "a document that's reported to have lost an essential feature is never finished" {
   with_server(() => {
     optional = each("", "links", "changes,links")
-    join_with_links(["word"])
+    join(["word"])
     fields = "from=docx to=odt essential=clauses,changes optional={optional}\n{hello}"
     expect ask("ann", fields) == through("word")
     job = expect_hello("word")
@@ -1542,8 +1531,8 @@ test "a document that's reported to have lost an essential feature is never fini
 
 test "a converter that loses an essential feature passes nothing more on, and still has to answer" {
   with_server(() => {
-    join_with_links(["word", "print"])
-    expect ask("ann", "{contract_to_pdf}\n{hello}") == office_chain
+    join(["word", "print"])
+    expect ask("ann", "{contract_to_pdf}\n{hello}") == lossless_chain
     job = expect_hello("word")
     expect send("word", "retire\n{job} lost changes\n{job} data 5\nhello") == "{job} cancel\n"
     expect receive("print") == "{job} convert odt pdf\n{job} cancel\n"
@@ -1554,7 +1543,7 @@ test "a converter that loses an essential feature passes nothing more on, and st
 
 test "a job is retried around a converter that loses an essential feature" {
   with_server(() => {
-    join_with_links(["word", "word#2", "twin"])
+    join(["word", "word#2", "twin"])
     expect ask("ann", "{contract_to_odt} retries=1\n{hello}") == through("word")
     job = expect_hello("word")
     expect send("word", "{job} lost links,changes\n") == "{job} cancel\n"
@@ -1567,8 +1556,8 @@ test "a job is retried around a converter that loses an essential feature" {
 
 test "a converter's reports about one attempt don't count when it's in the next one too" {
   with_server(() => {
-    join_with_links(["word", "twin", "print"])
-    expect ask("ann", "{contract_to_pdf} retries=2\n{hello}") == office_chain
+    join(["word", "twin", "print"])
+    expect ask("ann", "{contract_to_pdf} retries=2\n{hello}") == lossless_chain
     first = expect_hello("word")
     _ = send("print", "{first} lost clauses\n")
     _ = send("word", "{first} fail no\n")
