@@ -637,13 +637,14 @@ test "a caller waits in line for a minute at most" {
 test "callers that arrive at once take turns, and each gets its own document back" {
   with_server(() => {
     offer("word", "accepts=docx produces=odt")
-    replies = simulate(
+    (replies, jobs) = simulate(
       only: [],
       () => tasks.all(
         () => tasks.map(["ann", "bo", "cy"], name => convert_initial(name)),
-        () => echo_jobs("word", 3),
-      ).0,
+        () => serve_until_quiet("word", echo),
+      ),
     )
+    expect jobs == (3, "")
     expect replies == ["a", "b", "c"].map(
       document => "welcome\nchain docx word odt\ndata 1\n{document}done 1 lost=\n"
     )
@@ -656,16 +657,24 @@ fn convert_initial(name: Str, fields: Str = "from=docx to=odt") -> Text {
   write_bytes_until(name, request, 30s, _ => false).bytes().utf8_lossy()
 }
 
-// Plays a converter that answers each job with the job's own frames.
-fn echo_jobs(connection: Str, count: Int) {
-  var answer = ""
-  for _ in 0..count {
-    job = write_bytes_until(connection, answer, 10s, reply => reply.bytes().ends_with(" end 1\n"))
-    answer = (job.bytes().cut('\n').1 else panic("no job came")).utf8_lossy()
+// Plays a converter from docx to odt for callers like that, once it has sent `opening`. `answer` is
+// given each job's number and frames. Returns how many jobs came, and what followed them.
+fn serve_until_quiet(
+  connection: Str,
+  answer: fn(Str, Str) -> Text,
+  opening: Str = "",
+) -> (Int, Text) {
+  var to_send: Text = opening, jobs = 0
+  loop {
+    reply = write_bytes_until(connection, to_send, 10s, job => job.bytes().ends_with(" end 1\n"))
+    text = reply.bytes().utf8_lossy()
+    (job, some(frames)) = text.cut_text(" convert docx odt\n") else return (jobs, text)
+    to_send = answer(job, frames)
+    jobs += 1
   }
-
-  _ = send(connection, answer)
 }
+
+fn echo(_job: Str, frames: Str) -> Text { frames }
 
 test "a converter may be idle for a day, and then think for most of the time limit" {
   with_server(() => {
@@ -951,9 +960,9 @@ test "callers that arrive just as a converter retires all get their documents" {
         () => tasks.map(["ann", "bo", "cy"], name => convert_initial(name)),
         () => {
           wait(delay)
-          echo_until_quiet("word", "retire\n")
+          serve_until_quiet("word", echo, opening: "retire\n")
         },
-        () => echo_until_quiet("twin", ""),
+        () => serve_until_quiet("twin", echo),
       ),
     )
     for index, document in ["a", "b", "c"] {
@@ -962,17 +971,6 @@ test "callers that arrive just as a converter retires all get their documents" {
 
     expect jobs is (0 | 1, "retired\n")
   })
-}
-
-// Like echo_jobs, after it has sent `opening`. Returns the number of jobs, and what followed them.
-fn echo_until_quiet(connection: Str, opening: Str) -> (Int, Text) {
-  var answer: Text = opening, jobs = 0
-  loop {
-    reply = write_bytes_until(connection, answer, 10s, job => job.bytes().ends_with(" end 1\n"))
-    text = reply.bytes().utf8_lossy()
-    answer = text.cut_text(" convert docx odt\n").1 else return (jobs, text)
-    jobs += 1
-  }
 }
 
 test "the log says what happened, and has no token or text from a document" {
@@ -1345,8 +1343,8 @@ test "callers that arrive at once all get past a broken converter" {
       only: [],
       () => tasks.all(
         () => tasks.map(["ann", "bo", "cy"], name => convert_initial(name, one_retry)),
-        () => fail_until_quiet("word"),
-        () => echo_until_quiet("twin", ""),
+        () => serve_until_quiet("word", (job, _) => "{job} fail no\n"),
+        () => serve_until_quiet("twin", echo),
       ),
     )
     setback = "welcome\n{through("word")}retry failed word no\n"
@@ -1356,15 +1354,6 @@ test "callers that arrive at once all get past a broken converter" {
         == "{through("twin")}data 1\n{document}done 1 lost=\n"
     }
   })
-}
-
-fn fail_until_quiet(connection: Str) {
-  var answer = ""
-  loop {
-    text = write_bytes(connection, answer, 5s).bytes().utf8_lossy()
-    if text.is_empty() { return }
-    answer = "{text.cut(' ').0} fail no\n"
-  }
 }
 
 test "a caller whose first attempt ends as soon as it starts is told, and has a fresh minute" {
@@ -1579,7 +1568,7 @@ test "callers whose jobs run at once each hear only of their own document's loss
       only: [],
       () => tasks.all(
         () => tasks.map(["ann", "bo", "cy"], name => convert_initial(name)),
-        () => tasks.map(workers, name => report_until_quiet(name)),
+        () => tasks.map(workers, name => serve_until_quiet(name, lose_named_feature)),
       ),
     )
     expect replies == ["a", "b", "c"].map(
@@ -1588,18 +1577,12 @@ test "callers whose jobs run at once each hear only of their own document's loss
   })
 }
 
-// Plays a converter that loses the feature that each document names. It also reports every feature
-// lost under the other jobs' numbers.
-fn report_until_quiet(connection: Str) {
-  var answer = ""
-  loop {
-    reply = write_bytes_until(connection, answer, 10s, job => job.bytes().ends_with(" end 1\n"))
-    text = reply.bytes().utf8_lossy()
-    (job, some(frames)) = text.cut_text(" convert docx odt\n") else return
-    document = unframe(frames, "{job} ").0
-    reports = ["3", "4", "5"].map(
-      number => "{number} lost {if number == job { document } else { "a,b,c" }}\n"
-    )
-    answer = reports.join("") + frames
-  }
+// Answers as a converter that loses the feature that its document names. It also reports every
+// feature lost under the other jobs' numbers.
+fn lose_named_feature(job: Str, frames: Str) -> Text {
+  document = unframe(frames, "{job} ").0
+  reports = ["3", "4", "5"].map(
+    number => "{number} lost {if number == job { document } else { "a,b,c" }}\n"
+  )
+  reports.join("") + frames
 }
