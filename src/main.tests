@@ -1,15 +1,22 @@
-// These tests run the real main on a simulated network and clock, and play its callers and
-// converters. A connection named "word" or "word#2" signs in with word's token.
+// A scene runs the real main on a simulated network and clock. Those here are about signing in and
+// the log, and scenes/ has a file for each other subject.
 import random
 import server/scenarios { checkpoint, close, send_sigterm, wait, write_bytes, write_bytes_until }
+import ./scenes/peers {
+  ask, begin_job, complete_empty_job, complete_job, convert_initial, echo, echo_hello, expect_hello,
+  expect_new_job, fail_hello, flood, hello, join, offer, one_retry, open_office, receive, send,
+  serve_until_quiet, token, unframe,
+}
+import ./scenes/replies {
+  bad_line, busy, dropped, full, hello_back, hello_without, lossless_chain, no_chain, office_chain,
+  retired, retry_dropped, silent, stopping, through, too_slow, wrong_size,
+}
 
 with scenarios
 
-fn token(connection: Str) -> Text { "a-long-test-token-of-{connection.cut('#').0}" }
-
 fn token_list(names: [Str]) -> Text { names.map(name => "{name}:{token(name)}").join(",") }
 
-fn with_server(scenario: fn()) {
+pub fn with_server(scenario: fn()) {
   callers = "CALLER_TOKENS={token_list(["ann", "bo", "cy"])}"
   names = ["word", "twin", "plain", "print", "press", "quick", "scan"]
   converters = "CONVERTER_TOKENS={token_list(names)}"
@@ -19,83 +26,6 @@ fn with_server(scenario: fn()) {
     scenario,
   )
 }
-
-// Sends text on the named connection, and returns what arrives. "<closed>" marks the stream's end.
-fn send(connection: Str, text: Str) -> Text {
-  reply = write_bytes(connection, text, 200ms)
-  "{reply.bytes().utf8_lossy()}{if reply.is_closed() { "<closed>" } else { "" }}"
-}
-
-fn receive(connection: Str) -> Text { send(connection, "") }
-
-fn offer(connection: Str, fields: Str) {
-  expect send(connection, "converter {token(connection)}\noffer {fields}\n") == "welcome\nready\n"
-}
-
-// Connects these converters in order, each with the offer that goes with its name.
-fn join(connections: [Str]) {
-  for connection in connections {
-    offer(connection, match connection.cut('#').0 {
-      "word" | "twin" => "accepts=docx produces=odt preserves=changes,clauses,links"
-      "plain" => "accepts=docx produces=odt preserves=changes"
-      "print" => "accepts=odt produces=pdf preserves=changes,clauses,links"
-      "press" => "accepts=odt produces=pdf preserves=changes,links"
-      else => panic("{connection} has no usual offer")
-    })
-  }
-}
-
-// Connects two converters that take a docx to a pdf with its tracked changes, but lose its clauses.
-fn open_office() { join(["word", "press"]) }
-
-// Signs in and sends a request. Returns what follows the welcome.
-fn ask(
-  caller: Str,
-  fields: Str = "from=docx to=pdf essential=changes optional=clauses,links",
-) -> Text {
-  reply = send(caller, "caller {token(caller)}\nconvert {fields}\n")
-  reply.strip_prefix("welcome\n") else panic("the caller wasn't welcomed")
-}
-
-// Starts a job in an idle office, and returns its id.
-fn begin_job(caller: Str) -> Text {
-  expect ask(caller) == office_chain
-  expect_new_job("press")
-}
-
-// Expects word and then this converter to be starting a job, and returns its number.
-fn expect_new_job(second: Str) -> Text {
-  job = copy receive("word").strip_suffix(" convert docx odt\n") else panic("word has no new job")
-  expect receive(second) == "{job} convert odt pdf\n"
-  job
-}
-
-// Takes a job that has just begun through the office, and checks every byte along the way.
-fn complete_job(caller: Str, job: Str) {
-  expect send(caller, "data 4\ndocxend 4\n") == ""
-  expect receive("word") == "{job} data 4\ndocx{job} end 4\n"
-  expect send("word", "{job} data 3\nodt{job} end 3\n") == ""
-  expect receive("press") == "{job} data 3\nodt{job} end 3\n"
-  expect send("press", "{job} data 5\na pdf{job} end 5\n") == ""
-  expect receive(caller) == "data 5\na pdfdone 5 lost=clauses\n<closed>"
-}
-
-const office_chain = "chain docx word odt press pdf\n"
-const lossless_chain = "chain docx word odt print pdf\n"
-
-const no_chain =
-  "error no-chain no converters reach that format with every essential feature\n<closed>"
-
-const wrong_size = "error wrong-size your end line doesn't match the bytes that you sent\n<closed>"
-const bad_line = "error bad-line that line doesn't follow the protocol\n<closed>"
-const full = "error full the relay has no room, so try later\n<closed>"
-const busy = "error busy the converters are in use, so try later\n<closed>"
-const silent = "error silent nothing arrived from you for too long\n<closed>"
-const too_slow = "error too-slow the job ran out of time\n<closed>"
-const stopping = "error stopping the relay is shutting down\n<closed>"
-const retired = "retired\n<closed>"
-
-fn dropped(name: Str) -> Text { "error dropped {name} left before it had finished\n<closed>" }
 
 test "a token only signs in to the role that it was issued for" {
   with_server(() => {
@@ -177,17 +107,6 @@ test "every essential feature counts, and every loss is listed" {
   })
 }
 
-// Takes an empty document through a job that has just begun, and returns what its caller is told.
-fn complete_empty_job(caller: Str, converters: [Str]) -> Text {
-  expect send(caller, "end 0\n") == ""
-  for name in converters {
-    job = copy receive(name).cut(' ').0
-    expect send(name, "{job} end 0\n") == ""
-  }
-
-  receive(caller)
-}
-
 test "a caller who names no optional features is told of every declared one that's lost" {
   with_server(() => {
     (optional, lost) =
@@ -261,20 +180,6 @@ fn send_drawn_document(edit rng: random.Rng, connection: Str, prefix: Str) -> Te
   split = rng.below(frames.size)
   expect send(connection, frames[..split]) == "" and send(connection, frames[split..]) == ""
   document
-}
-
-// Returns the bytes of the data frames that `received` begins with, and the text after them.
-fn unframe(received: Str, prefix: Str) -> (Text, Text) {
-  var document = "", rest = received
-  while rest.strip_prefix("{prefix}data ") is some(frame) {
-    (digits, body) = frame.cut('\n')
-    size = digits.to_int() else panic("a frame has no size")
-    bytes = body else panic("a frame's line has no end")
-    document.add(bytes[..size])
-    rest = bytes[size..]
-  }
-
-  (document, rest)
 }
 
 test "however a document is framed, each party gets the bytes of the one before it" (seed: u64) {
@@ -651,31 +556,6 @@ test "callers that arrive at once take turns, and each gets its own document bac
   })
 }
 
-// Plays a caller whose document is its name's first letter, and returns all that it's told.
-fn convert_initial(name: Str, fields: Str = "from=docx to=odt") -> Text {
-  request = "caller {token(name)}\nconvert {fields}\ndata 1\n{name[..1]}end 1\n"
-  write_bytes_until(name, request, 30s, _ => false).bytes().utf8_lossy()
-}
-
-// Plays a converter from docx to odt for callers like that, once it has sent `opening`. `answer` is
-// given each job's number and frames. Returns how many jobs came, and what followed them.
-fn serve_until_quiet(
-  connection: Str,
-  answer: fn(Str, Str) -> Text,
-  opening: Str = "",
-) -> (Int, Text) {
-  var to_send: Text = opening, jobs = 0
-  loop {
-    reply = write_bytes_until(connection, to_send, 10s, job => job.bytes().ends_with(" end 1\n"))
-    text = reply.bytes().utf8_lossy()
-    (job, some(frames)) = text.cut_text(" convert docx odt\n") else return (jobs, text)
-    to_send = answer(job, frames)
-    jobs += 1
-  }
-}
-
-fn echo(_job: Str, frames: Str) -> Text { frames }
-
 test "a converter may be idle for a day, and then think for most of the time limit" {
   with_server(() => {
     open_office()
@@ -740,9 +620,6 @@ test "wherever a converter pauses in a canceled job, it doesn't hold up a shutdo
     expect receive("word") == stopping
   })
 }
-
-// More than a simulated socket holds for a peer that isn't reading.
-fn flood() -> Text { "data 100000\n{"x".repeat(100_000)}" }
 
 test "a document that a slow converter held up goes on when it reads again" {
   with_server(() => {
@@ -990,27 +867,6 @@ test "the log says what happened, and has no token or text from a document" {
   })
 }
 
-const one_retry = "from=docx to=odt essential=changes retries=1"
-const hello = "data 5\nhelloend 5"
-const hello_back = "data 5\nhellodone 5 lost=\n<closed>"
-
-fn through(name: Str) -> Text { "chain docx {name} odt\n" }
-
-fn retry_dropped(name: Str) -> Text { "retry dropped {name} left before it had finished\n" }
-
-// Expects the converter to have been given the whole of "hello", and returns the job's number.
-fn expect_hello(connection: Str) -> Text {
-  received = receive(connection)
-  job = copy received.cut(' ').0
-  expect unframe(received.cut('\n').1 else "", "{job} ") == ("hello", "{job} end 5\n")
-  job
-}
-
-fn echo_hello(connection: Str) {
-  job = expect_hello(connection)
-  expect send(connection, "{job} data 5\nhello{job} end 5\n") == ""
-}
-
 test "after a dropout, a job starts again from its first byte, and its upload carries on" {
   with_server(() => {
     join(["word", "twin", "print"])
@@ -1107,10 +963,6 @@ test "no other error is retried" {
     expect (if at_once.is_empty() { receive("ann") } else { at_once }) == answer
     expect receive("twin") == ""
   })
-}
-
-fn fail_hello(connection: Str, reason: Str = "no") {
-  expect send(connection, "{expect_hello(connection)} fail {reason}\n") == ""
 }
 
 test "a converter that fails is barred from that job alone, on all of its connections" {
@@ -1370,8 +1222,6 @@ test "a caller whose first attempt ends as soon as it starts is told, and has a 
 
 const contract_to_odt = "from=docx to=odt essential=changes optional=links,clauses"
 const contract_to_pdf = "from=docx to=pdf essential=changes optional=links,clauses"
-
-fn hello_without(lost: Str) -> Text { "data 5\nhellodone 5 lost={lost}\n<closed>" }
 
 // Like echo_hello, with a report of each list first.
 fn report_and_echo(connection: Str, lists: [Str]) {
