@@ -1,7 +1,6 @@
 // A scene runs the real main on a simulated network and clock. Those here are about signing in and
 // the log, and scenes/ has a file for each other subject.
-import random
-import server/scenarios { checkpoint, close, wait, write_bytes, write_bytes_until }
+import server/scenarios { checkpoint, close, wait, write_bytes }
 import ./scenes/peers {
   ask, begin_job, complete_empty_job, complete_job, convert_initial, echo, echo_hello, expect_hello,
   expect_new_job, fail_hello, flood, hello, join, offer, one_retry, open_office, receive, send,
@@ -62,127 +61,6 @@ test "there's room for 256 converters, and one that leaves makes room" {
 
     close("word#0")
     offer("print#2", "accepts=odt produces=pdf")
-  })
-}
-
-test "a document goes around a lossy converter, and comes back with the list of what it lost" {
-  with_server(() => {
-    open_office()
-    offer("quick", "accepts=docx produces=pdf preserves=clauses,links")
-    for caller in ["ann", "bo"] { complete_job(caller, begin_job(caller)) }
-    expect receive("quick") == ""
-  })
-}
-
-test "with no safe chain, the document reaches no converter" {
-  with_server(() => {
-    open_office()
-    expect ask("ann", "from=docx to=pdf essential=clauses\ndata 4\ndocxend 4") == no_chain
-    expect receive("word") == "" and receive("press") == ""
-  })
-}
-
-test "every essential feature counts, and every loss is listed" {
-  with_server(() => {
-    open_office()
-    expect ask("bo", "from=docx to=pdf essential=changes,links,clauses") == no_chain
-    expect ask("ann", "from=docx to=pdf optional=fonts,links,clauses\nend 0") == office_chain
-    for name in ["word", "press"] {
-      job = copy receive(name).cut(' ').0
-      _ = send(name, "{job} end 0\n")
-    }
-
-    expect receive("ann") == "done 0 lost=fonts,clauses\n<closed>"
-  })
-}
-
-test "a caller who names no optional features is told of every declared one that's lost" {
-  with_server(() => {
-    (optional, lost) =
-      each(("", "clauses,links"), ("optional=", "clauses,links"), ("optional=links", "links"))
-    join(["word"])
-    offer("print", "accepts=odt produces=pdf preserves=changes")
-    expect ask("ann", "from=docx to=pdf essential=changes {optional}")
-      == "chain docx word odt print pdf\n"
-    expect complete_empty_job("ann", ["word", "print"]) == "done 0 lost={lost}\n<closed>"
-    expect ask("bo", "from=docx to=docx\nend 0") == "chain docx\ndone 0 lost=\n<closed>"
-  })
-}
-
-test "a converter outside the chain declares features too, if it's there as the job starts" {
-  with_server(() => {
-    (is_there_at_start, is_there_at_end) = each((true, true), (true, false), (false, true))
-    scan = "accepts=tiff produces=txt preserves=stamps,annotations"
-    open_office()
-    if is_there_at_start { offer("scan", scan) }
-    expect ask("ann", "from=docx to=odt") == "chain docx word odt\n"
-    if not is_there_at_start { offer("scan", scan) }
-    if not is_there_at_end { close("scan") }
-
-    lost = if is_there_at_start { "annotations,stamps" } else { "" }
-    expect complete_empty_job("ann", ["word"]) == "done 0 lost={lost}\n<closed>"
-  })
-}
-
-test "the losses are a stand-in's, and not those of the converter that it stood in for" {
-  with_server(() => {
-    open_office()
-    join(["plain"])
-    expect ask("ann", "from=docx to=odt") == "chain docx word odt\n"
-    expect ask("bo", "from=docx to=odt essential=changes") == "chain docx plain odt\n"
-    expect complete_empty_job("bo", ["plain"]) == "done 0 lost=clauses,links\n<closed>"
-  })
-}
-
-test "a document that's already in the wanted format comes back as it is" {
-  with_server(() => {
-    expect ask("ann", "from=pdf to=pdf essential=changes optional=links") == "chain pdf\n"
-    expect send("ann", "data 3\npdfend 3\n") == "data 3\npdfdone 3 lost=\n<closed>"
-  })
-}
-
-test "a document may be empty" {
-  with_server(() => {
-    expect ask("ann", "from=pdf to=pdf\ndata 0\nend 0") == "chain pdf\ndone 0 lost=\n<closed>"
-  })
-}
-
-test "bytes of any value are passed on before their frame has ended" {
-  with_server(() => {
-    open_office()
-    job = begin_job("ann")
-    bytes = List.filled_by(256, i => u8(i))
-    _ = write_bytes("ann", concat(["data 1000\n", bytes]), 200ms)
-    expect write_bytes("word", "", 200ms).bytes() == concat(["{job} data 256\n", bytes])
-  })
-}
-
-// Pieces of a document that could be taken for the protocol's own lines.
-const lookalikes: List<Text> = ["\n", "\r\n", "end 0\n", "3 end 0\n", "done 0 lost=\n", "data 1\n"]
-
-// Sends a drawn document in drawn frames, split anywhere between two writes, and returns it.
-fn send_drawn_document(edit rng: random.Rng, connection: Str, prefix: Str) -> Text {
-  parts = List.filled_by(rng.below(6), _ => lookalikes[rng.below(lookalikes.size)])
-  document = parts.join("")
-  frames =
-    parts.map(part => "{prefix}data {part.size}\n{part}").join("") + "{prefix}end {document.size}\n"
-  split = rng.below(frames.size)
-  expect send(connection, frames[..split]) == "" and send(connection, frames[split..]) == ""
-  document
-}
-
-test "however a document is framed, each party gets the bytes of the one before it" (seed: u64) {
-  with_server(() => {
-    var rng = random.new(seed)
-    open_office()
-    prefix = "{begin_job("ann")} "
-    var document = send_drawn_document(edit rng, "ann", "")
-    for name in ["word", "press"] {
-      expect unframe(receive(name), prefix) == (document, "{prefix}end {document.size}\n")
-      document = send_drawn_document(edit rng, name, prefix)
-    }
-
-    expect unframe(receive("ann"), "") == (document, "done {document.size} lost=clauses\n<closed>")
   })
 }
 
@@ -503,21 +381,6 @@ test "wherever a caller pauses, it hears of a dropout at once" {
     expect send("ann", upload[..each(0..=upload.size)]) == ""
     close("press")
     expect receive("ann") == dropped("press")
-  })
-}
-
-test "a document that a slow converter held up goes on when it reads again" {
-  with_server(() => {
-    open_office()
-    job = begin_job("ann")
-    _ = tasks.all(
-      () => write_bytes("ann", "{flood().repeat(3)}end 300000\n", 20s),
-      () => {
-        wait(5s)
-        received = write_bytes_until("word", "", 10s, _ => false).bytes().utf8_lossy()
-        expect unframe(received, "{job} ") == ("x".repeat(300_000), "{job} end 300000\n")
-      },
-    )
   })
 }
 
@@ -931,35 +794,6 @@ test "a converter that goes wrong after its attempt has ended doesn't affect the
     expect receive("print#2") == "6 convert odt pdf\n6 cancel\n"
     _ = send("print#2", "6 fail\n")
     expect receive("ann") == retry_dropped("twin") + second_chain
-  })
-}
-
-test "a caller hears of a loss even if the only converter that declared the feature has crashed" {
-  with_server(() => {
-    join(["word", "plain"])
-    expect ask("ann", "{one_retry}\n{hello}") == through("word")
-    close("word")
-    expect receive("ann") == retry_dropped("word") + through("plain")
-    echo_hello("plain")
-    expect receive("ann") == "data 5\nhellodone 5 lost=clauses,links\n<closed>"
-  })
-}
-
-test "the losses are the finished attempt's, of what was declared as any attempt started" {
-  with_server(() => {
-    (optional, lost) = each(("", "first,second"), ("third,second", "second"))
-    offer("word", "accepts=docx produces=odt preserves=first")
-    expect ask("ann", "from=docx to=odt optional={optional} retries=2\n{hello}") == through("word")
-    offer("scan", "accepts=tiff produces=txt preserves=between")
-    close("scan")
-    for (name, next, feature) in [("word", "twin", "second"), ("twin", "plain", "third")] {
-      offer(next, "accepts=docx produces=odt preserves={feature}")
-      close(name)
-      expect receive("ann") == retry_dropped(name) + through(next)
-    }
-
-    echo_hello("plain")
-    expect receive("ann") == "data 5\nhellodone 5 lost={lost}\n<closed>"
   })
 }
 
