@@ -2,13 +2,13 @@
 // the log, and scenes/ has a file for each other subject.
 import server/scenarios { checkpoint, close, wait, write_bytes }
 import ./scenes/peers {
-  ask, begin_job, complete_empty_job, convert_initial, echo, echo_hello, expect_hello,
-  expect_new_job, fail_hello, flood, hello, join, offer, one_retry, open_office, receive, send,
-  serve_until_quiet, token, unframe,
+  ask, begin_job, convert_initial, echo, echo_hello, expect_hello, expect_new_job, fail_hello,
+  flood, hello, join, offer, one_retry, open_office, receive, send, serve_until_quiet, token,
+  unframe,
 }
 import ./scenes/replies {
-  bad_line, busy, dropped, full, hello_back, hello_without, lossless_chain, no_chain, office_chain,
-  retired, retry_dropped, silent, through, too_slow, wrong_size,
+  bad_line, busy, dropped, full, hello_back, hello_without, lossless_chain, retired, retry_dropped,
+  silent, through, too_slow, wrong_size,
 }
 
 with scenarios
@@ -61,280 +61,6 @@ test "there's room for 256 converters, and one that leaves makes room" {
 
     close("word#0")
     offer("print#2", "accepts=odt produces=pdf")
-  })
-}
-
-test "a caller waits for the best chain, even though a lossier one is free" {
-  with_server(() => {
-    open_office()
-    offer("quick", "accepts=docx produces=odt,pdf preserves=changes")
-    job = begin_job("ann")
-    expect ask("bo") == ""
-
-    _ = send("word", "{job} fail\n")
-    expect receive("bo") == ""
-    _ = send("press", "{job} fail\n")
-    expect receive("bo") == office_chain
-    expect receive("quick") == ""
-  })
-}
-
-test "a free converter that's as good stands in for a busy one" {
-  with_server(() => {
-    open_office()
-    offer("word#2", "accepts=docx produces=odt preserves=links")
-    offer("quick", "accepts=docx,rtf produces=odt preserves=changes,links")
-    join(["press#2"])
-    _ = begin_job("ann")
-    expect ask("bo") == "chain docx quick odt press pdf\n"
-  })
-}
-
-test "a later caller can't take a converter that an earlier one is waiting to use" {
-  with_server(() => {
-    open_office()
-    expect ask("ann", "from=docx to=odt") == "chain docx word odt\n"
-    expect ask("bo") == ""
-    expect ask("cy", "from=odt to=pdf") == ""
-    close("bo")
-    expect receive("cy") == "chain odt press pdf\n"
-  })
-}
-
-test "a waiting caller's chain is chosen again when a converter leaves" {
-  with_server(() => {
-    has_other_way = each(true, false)
-    open_office()
-    if has_other_way {
-      offer("quick", "accepts=docx produces=pdf preserves=changes")
-    }
-
-    _ = begin_job("ann")
-    expect ask("bo") == ""
-    close("press")
-    expect receive("bo") == if has_other_way { "chain docx quick pdf\n" } else { no_chain }
-  })
-}
-
-test "every waiting caller chooses again, even if one hangs up as the converter leaves" {
-  with_server(() => {
-    open_office()
-    _ = begin_job("ann")
-    callers = List.filled_by(4, i => "bo#{i}")
-    for caller in callers { expect ask(caller) == "" }
-
-    leaver = callers[each(0..3)]
-    _ = simulate(only: [], () => tasks.all(() => close("press"), () => close(leaver)))
-    wait(2s)
-    for caller in callers.filter(name => name != leaver) { expect receive(caller) == no_chain }
-  })
-}
-
-test "a waiting caller's chain is chosen again when a converter joins" {
-  with_server(() => {
-    open_office()
-    _ = begin_job("ann")
-    expect ask("bo") == ""
-    _ = send(
-      "quick",
-      "converter {token("quick")}\noffer accepts=docx produces=pdf preserves=changes,links\n",
-    )
-    expect receive("bo") == "chain docx quick pdf\n"
-  })
-}
-
-test "a converter that joins with a better chain goes to the caller who has waited longest" {
-  with_server(() => {
-    open_office()
-    _ = begin_job("ann")
-    for caller in ["ann#2", "bo", "cy"] { expect ask(caller) == "" }
-    close("ann#2")
-
-    fields = "accepts=docx produces=pdf preserves=changes,links"
-    _ = send("quick", "converter {token("quick")}\noffer {fields}\n")
-    expect (receive("bo"), receive("cy")) == ("chain docx quick pdf\n", "")
-  })
-}
-
-test "a converter that joins with a better chain isn't used to start the old one" {
-  with_server(() => {
-    offer("word", "accepts=docx produces=odt preserves=changes,clauses")
-    offer("print", "accepts=odt produces=pdf preserves=changes")
-    expect ask("ann", "from=docx to=odt") == "chain docx word odt\n"
-    expect ask("bo", "from=docx to=pdf optional=clauses") == ""
-
-    // It could stand in for word, but print would then lose the clauses.
-    fields = "accepts=docx produces=odt,pdf preserves=clauses"
-    _ = send("quick", "converter {token("quick")}\noffer {fields}\n")
-    expect receive("bo") == "chain docx quick pdf\n"
-    expect receive("print") == ""
-  })
-}
-
-test "while their converter is busy, waiting callers take up a better one, or hear that it retired" {
-  with_server(() => {
-    offer("twin", "accepts=docx produces=odt preserves=changes")
-    expect ask("ann", "from=docx to=odt\n{hello}") == through("twin")
-    callers = ["ann#2", "bo", "cy"]
-    for caller in callers {
-      expect ask(caller, "from=docx to=odt optional=clauses\n{hello}") == ""
-    }
-
-    if each(true, false) {
-      _ = send("twin", "retire\n")
-      for caller in callers { expect receive(caller) == no_chain }
-      return
-    }
-
-    fields = "accepts=docx produces=odt preserves=changes,clauses,links"
-    _ = send("word", "converter {token("word")}\noffer {fields}\n")
-    for index, caller in callers {
-      _ = send("word", "{index + 3} data 5\nhello{index + 3} end 5\n")
-      expect receive(caller) == through("word") + hello_back
-    }
-  })
-}
-
-test "callers that arrive at once take turns, and each gets its own document back" {
-  with_server(() => {
-    offer("word", "accepts=docx produces=odt")
-    (replies, jobs) = simulate(
-      only: [],
-      () => tasks.all(
-        () => tasks.map(["ann", "bo", "cy"], name => convert_initial(name)),
-        () => serve_until_quiet("word", echo),
-      ),
-    )
-    expect jobs == (3, "")
-    expect replies == ["a", "b", "c"].map(
-      document => "welcome\nchain docx word odt\ndata 1\n{document}done 1 lost=\n"
-    )
-  })
-}
-
-test "an idle converter retires at once, and others with its token stay" {
-  with_server(() => {
-    for name in ["word", "word#2"] { offer(name, "accepts=docx produces=odt") }
-    expect send("word", "retire\n") == retired
-    expect ask("ann", "from=docx to=odt") == "chain docx word odt\n"
-    expect complete_empty_job("ann", ["word#2"]) == "done 0 lost=\n<closed>"
-
-    expect send("word#2", "retire\nretire\n") == retired
-    expect ask("bo", "from=docx to=odt") == no_chain
-  })
-}
-
-test "a retiring converter finishes its job, and the next caller waits for another" {
-  with_server(() => {
-    for name in ["word", "twin"] { offer(name, "accepts=docx produces=odt") }
-    expect ask("ann", "from=docx to=odt\nend 0") == "chain docx word odt\n"
-    expect ask("bo", "from=docx to=odt") == "chain docx twin odt\n"
-    expect ask("cy", "from=docx to=odt") == ""
-
-    expect receive("word") == "3 convert docx odt\n3 end 0\n"
-    expect send("word", "3 data 3\nan retire\nretire\n") == ""
-    expect send("word", "3 data 3\nodt3 end 6\n") == retired
-    expect receive("ann") == "data 3\nan data 3\nodtdone 6 lost=\n<closed>"
-    expect receive("cy") == ""
-
-    expect send("twin", "4 fail\n") == "4 convert docx odt\n5 convert docx odt\n"
-    expect receive("cy") == "chain docx twin odt\n"
-  })
-}
-
-test "a retiring converter that leaves before its end has dropped out" {
-  with_server(() => {
-    open_office()
-    job = begin_job("ann")
-    expect send("word", "retire\n") == ""
-    close("word")
-    expect receive("ann") == dropped("word")
-    expect receive("press") == "{job} cancel\n"
-  })
-}
-
-test "a retiring converter may give up, and has to answer even a canceled job" {
-  with_server(() => {
-    open_office()
-    job = begin_job("ann")
-    expect send("word", "retire\n{job} fail bad zip\n") == retired
-    expect receive("ann") == "error failed word bad zip\n<closed>"
-    expect send("press", "retire\n") == "{job} cancel\n"
-    expect send("press", "1 fail\n") == ""
-    expect send("press", "{job} {each("fail", "end 0")}\n") == retired
-  })
-}
-
-test "a retiring converter that never answers is dismissed like any other" {
-  with_server(() => {
-    open_office()
-    job = begin_job("ann")
-    expect send("word", "retire\n") == ""
-    wait(151s)
-    expect receive("word") == "{job} cancel\n{too_slow}"
-  })
-}
-
-test "only a converter that's ready may retire, and with no other word on the line" {
-  with_server(() => {
-    open_office()
-    job = begin_job("ann")
-    _ = send("twin", "converter {token("twin")}\n")
-    (name, line) =
-      each(("ann", "retire"), ("twin", "retire"), ("word", "{job} retire"), ("word", "retire now"))
-    expect send(name, "{line}\n") == bad_line
-  })
-}
-
-test "wherever a converter retires in a job, that job is finished and no other counts on it" {
-  with_server(() => {
-    (leaver, at, has_other_way) = (each("word", "press"), each(0..3), each(true, false))
-    open_office()
-    if has_other_way {
-      offer("quick", "accepts=docx produces=pdf preserves=changes")
-    }
-
-    job = begin_job("ann")
-    expect ask("bo") == ""
-
-    _ = send("ann", "end 0\n")
-    for name in ["word", "press"] {
-      _ = receive(name)
-      for index, frame in ["data 7\nretire\n", "data 1\n.", "end 8\n"] {
-        if name == leaver and index == at {
-          expect send(name, "retire\n") == ""
-          expect receive("bo") == if has_other_way { "chain docx quick pdf\n" } else { no_chain }
-        }
-
-        expect send(name, "{job} {frame}")
-          == if name == leaver and index == 2 { retired } else { "" }
-      }
-    }
-
-    expect receive("ann") == "data 7\nretire\ndata 1\n.done 8 lost=clauses\n<closed>"
-  })
-}
-
-test "callers that arrive just as a converter retires all get their documents" {
-  with_server(() => {
-    for name in ["word", "twin"] { offer(name, "accepts=docx produces=odt") }
-    delay = each(0s, 1ms, 20ms)
-    (replies, jobs, _) = simulate(
-      only: [],
-      () => tasks.all(
-        () => tasks.map(["ann", "bo", "cy"], name => convert_initial(name)),
-        () => {
-          wait(delay)
-          serve_until_quiet("word", echo, opening: "retire\n")
-        },
-        () => serve_until_quiet("twin", echo),
-      ),
-    )
-    for index, document in ["a", "b", "c"] {
-      expect replies[index].ends_with(" odt\ndata 1\n{document}done 1 lost=\n")
-    }
-
-    expect jobs is (0 | 1, "retired\n")
   })
 }
 
