@@ -10,7 +10,7 @@ fn token_list(names: [Str]) -> Text { names.map(name => "{name}:{token(name)}").
 
 pub fn with_server(scenario: fn()) {
   callers = "CALLER_TOKENS={token_list(["ann", "bo", "cy"])}"
-  names = ["word", "twin", "plain", "print", "press", "quick", "scan"]
+  names = ["word", "word east", "twin", "plain", "print", "press", "quick", "scan"]
   converters = "CONVERTER_TOKENS={token_list(names)}"
   scenarios.run(
     main,

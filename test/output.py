@@ -56,6 +56,15 @@ def a_private_file_a_link_and_a_new_file():
     }, listing()
 
 
+def a_file_with_a_second_hard_link():
+    make_file("linked", 0o644, b"hello")
+    os.link("linked", "other")
+    before = listing()
+    with example_converter("tr a-z A-Z"):
+        assert convert("linked", "linked") == 0
+    assert listing() == before | {"linked": (0o644, b"HELLO"), "other": (0o644, b"hello")}
+
+
 def wait_for_partial_output(top):
     """Returns the files that have some of the output."""
     for _ in range(3000):
@@ -137,6 +146,7 @@ def links_that_lead_to_no_ordinary_file():
 os.umask(0o022)
 for check in [
     a_private_file_a_link_and_a_new_file,
+    a_file_with_a_second_hard_link,
     every_kind_of_path,
     files_whose_mode_is_not_the_whole_story,
     links_that_lead_to_no_ordinary_file,

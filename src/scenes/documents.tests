@@ -3,8 +3,11 @@ import random
 import tasks
 import server/scenarios { wait, write_bytes, write_bytes_until }
 import ../main { with_server }
-import ./peers { ask, begin_job, complete_job, flood, offer, open_office, receive, send, unframe }
-import ./replies { no_chain }
+import ./peers {
+  ask, begin_job, complete_job, echo_hello, flood, hello, join, offer, open_office, receive, send,
+  unframe,
+}
+import ./replies { hello_back, no_chain, through }
 
 with scenarios
 
@@ -49,6 +52,15 @@ test "a document that's already in the wanted format comes back as it is" {
 test "a document may be empty" {
   with_server(() => {
     expect ask("ann", "from=pdf to=pdf\ndata 0\nend 0") == "chain pdf\ndone 0 lost=\n<closed>"
+  })
+}
+
+test "what a caller sends after its end reaches nobody" {
+  with_server(() => {
+    join(["word"])
+    expect ask("ann", "from=docx to=odt\n{hello}\ndata 3\nbyeend 8") == through("word")
+    echo_hello("word")
+    expect receive("ann") == hello_back and receive("word") == ""
   })
 }
 

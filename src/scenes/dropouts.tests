@@ -2,9 +2,10 @@
 import server/scenarios { close, wait, write_bytes }
 import ../main { with_server }
 import ./peers {
-  ask, begin_job, complete_job, flood, offer, open_office, receive, send, token, unframe,
+  ask, begin_job, complete_job, expect_hello, flood, hello, join, offer, open_office, receive, send,
+  token, unframe,
 }
-import ./replies { bad_line, dropped, no_chain, silent, wrong_size }
+import ./replies { bad_line, dropped, no_chain, silent, through, wrong_size }
 
 with scenarios
 
@@ -121,6 +122,21 @@ test "a converter's failure reaches the caller, and the converters stay for the 
     expect receive("ann") == "error failed word not a zip file\n<closed>"
     expect send("press", "{job} fail canceled\n") == "{job} cancel\n"
     complete_job("bo", begin_job("bo"))
+  })
+}
+
+test "a converter's reason may be left out, and is cut to the whole characters in 256 bytes" {
+  with_server(() => {
+    join(["word"])
+    for (caller, line, reason) in [
+      ("ann", "fail", "no reason given"),
+      ("bo", "fail {"x".repeat(300)}", "x".repeat(256)),
+      ("cy", "fail {"x".repeat(255)}é", "x".repeat(255)),
+    ] {
+      expect ask(caller, "from=docx to=odt\n{hello}") == through("word")
+      expect send("word", "{expect_hello("word")} {line}\n") == ""
+      expect receive(caller) == "error failed word {reason}\n<closed>"
+    }
   })
 }
 

@@ -3,7 +3,9 @@
 import server/scenarios { write_bytes, write_bytes_until }
 import ./replies { office_chain }
 
-pub fn token(connection: Str) -> Text { "a-long-test-token-of-{connection.cut('#').0}" }
+pub fn token(connection: Str) -> Text {
+  "a-long-test-token-of-{connection.cut('#').0.replace(" ", "-")}"
+}
 
 // Sends text on the named connection, and returns what arrives. "<closed>" marks the stream's end.
 pub fn send(connection: Str, text: Str) -> Text {
@@ -31,17 +33,19 @@ pub fn offer(connection: Str, fields: Str) {
   expect send(connection, "converter {token(connection)}\noffer {fields}\n") == "welcome\nready\n"
 }
 
-// Connects these converters in order, each with the offer that goes with its name.
-pub fn join(connections: [Str]) {
-  for connection in connections {
-    offer(connection, match connection.cut('#').0 {
-      "word" | "twin" => "accepts=docx produces=odt preserves=changes,clauses,links"
-      "plain" => "accepts=docx produces=odt preserves=changes"
-      "print" => "accepts=odt produces=pdf preserves=changes,clauses,links"
-      "press" => "accepts=odt produces=pdf preserves=changes,links"
-      else => panic("{connection} has no usual offer")
-    })
+pub fn usual_offer(connection: Str) -> Text {
+  match connection.cut('#').0 {
+    "word" | "twin" | "word east" => "accepts=docx produces=odt preserves=changes,clauses,links"
+    "plain" => "accepts=docx produces=odt preserves=changes"
+    "print" => "accepts=odt produces=pdf preserves=changes,clauses,links"
+    "press" => "accepts=odt produces=pdf preserves=changes,links"
+    else => panic("{connection} has no usual offer")
   }
+}
+
+// Connects these converters in order.
+pub fn join(connections: [Str]) {
+  for connection in connections { offer(connection, usual_offer(connection)) }
 }
 
 // Connects two converters that take a docx to a pdf with its tracked changes, but lose its clauses.

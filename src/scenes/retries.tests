@@ -99,6 +99,15 @@ test "with no safe chain left, the caller gets its retry line again as an error"
   })
 }
 
+test "a name with a space is one word in the chain, retry and error lines" {
+  with_server(() => {
+    join(["word east"])
+    expect ask("ann", "from=docx to=odt retries=1\n{hello}") == "chain docx word%20east odt\n"
+    fail_hello("word east")
+    expect receive("ann") == "retry failed word%20east no\nerror failed word%20east no\n<closed>"
+  })
+}
+
 test "no other error is retried" {
   with_server(() => {
     (frames, answer) = each(("end 1\n", wrong_size), ("", silent), ("end 0\n", too_slow))
@@ -211,6 +220,26 @@ test "a retried job waits in its original order of arrival" {
     retried = expect_hello("twin")
     _ = send("twin", "{retried} data 5\nhello{retried} end 5\n")
     expect (receive("ann"), receive("cy")) == (hello_back, through("twin"))
+  })
+}
+
+test "a later caller may have a converter that's barred from the retried job ahead of it" {
+  with_server(() => {
+    join(["word", "twin"])
+    for (caller, reply) in [("ann", through("word")), ("bo", through("twin")), ("cy", "")] {
+      expect ask(caller, "from=docx to=odt retries=1\n{hello}") == reply
+    }
+
+    _ = write_bytes("word", "{expect_hello("word")} fail no\n", 0s)
+    expect receive("ann") == "retry failed word no\n"
+    echo_hello("word")
+    expect receive("cy") == through("word") + hello_back and receive("ann") == ""
+
+    job = expect_hello("twin")
+    _ = write_bytes("twin", "{job} data 5\nhello{job} end 5\n", 0s)
+    expect receive("bo") == hello_back
+    echo_hello("twin")
+    expect receive("ann") == through("twin") + hello_back
   })
 }
 

@@ -3,7 +3,8 @@ import tasks
 import server/scenarios { checkpoint, close, send_sigterm, wait, write_bytes, write_bytes_until }
 import ../main { with_server }
 import ./peers {
-  ask, begin_job, echo_hello, hello, join, offer, one_retry, open_office, receive, send, token,
+  ask, begin_job, echo_hello, expect_hello, hello, join, offer, one_retry, open_office, receive,
+  send, token,
 }
 import ./replies { hello_back, retry_dropped, stopping, through }
 
@@ -82,6 +83,25 @@ test "a request that comes during a shutdown is told stopping, and the running j
         expect receive("ann") == hello_back
       },
     )
+  })
+}
+
+test "a caller that never sends a request is told stopping, and the running job finishes" {
+  with_server(() => {
+    join(["word"])
+    expect ask("ann", "from=docx to=odt\n{hello}") == through("word")
+    job = expect_hello("word")
+    expect send("bo", "caller {token("bo")}\n") == "welcome\n"
+    since = checkpoint()
+    _ = tasks.all(
+      () => send_sigterm(),
+      () => {
+        wait(3s)
+        _ = send("word", "{job} data 5\nhello{job} end 5\n")
+        expect receive("ann") == hello_back
+      },
+    )
+    expect receive("bo") == stopping and since.exit_codes() == [0]
   })
 }
 

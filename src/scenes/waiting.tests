@@ -3,10 +3,10 @@ import tasks
 import server/scenarios { close, wait }
 import ../main { with_server }
 import ./peers {
-  ask, begin_job, convert_initial, echo, hello, join, offer, open_office, receive, send,
-  serve_until_quiet, token,
+  ask, begin_job, convert_initial, echo, echo_hello, hello, join, offer, open_office, receive, send,
+  serve_until_quiet, token, usual_offer,
 }
-import ./replies { hello_back, no_chain, office_chain, through }
+import ./replies { hello_back, lossless_chain, no_chain, office_chain, through }
 
 with scenarios
 
@@ -117,6 +117,22 @@ test "a converter that joins with a better chain isn't used to start the old one
   })
 }
 
+test "a waiting caller takes up a better chain once the last of its converters has joined" {
+  with_server(() => {
+    offer("quick", "accepts=docx produces=pdf")
+    expect ask("ann", "from=docx to=pdf\n{hello}") == "chain docx quick pdf\n"
+    expect ask("bo", "from=docx to=pdf optional=clauses\n{hello}") == ""
+    join(["word"])
+    expect receive("word") == "" and receive("bo") == ""
+
+    _ = send("print", "converter {token("print")}\noffer {usual_offer("print")}\n")
+    echo_hello("word")
+    expect send("print", "3 data 5\nhello3 end 5\n") == "3 data 5\nhello3 end 5\n"
+    expect receive("bo") == lossless_chain + hello_back
+    expect receive("ann") == ""
+  })
+}
+
 test "while their converter is busy, waiting callers take up a better one, or hear that it retired" {
   with_server(() => {
     offer("twin", "accepts=docx produces=odt preserves=changes")
@@ -132,8 +148,7 @@ test "while their converter is busy, waiting callers take up a better one, or he
       return
     }
 
-    fields = "accepts=docx produces=odt preserves=changes,clauses,links"
-    _ = send("word", "converter {token("word")}\noffer {fields}\n")
+    _ = send("word", "converter {token("word")}\noffer {usual_offer("word")}\n")
     for index, caller in callers {
       _ = send("word", "{index + 3} data 5\nhello{index + 3} end 5\n")
       expect receive(caller) == through("word") + hello_back
