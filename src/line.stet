@@ -53,7 +53,7 @@ pub fn Relay.standing(self, id: JobId) -> Standing {
 
 // Whether the peer is a caller whose next attempt has yet to start. Its frames have to wait too.
 pub fn Relay.is_waiting(self, peer: Peer) -> Bool {
-  peer is :caller(id) and not @jobs.has(id) and @farewell(peer) is none
+  peer is :caller(id) and not @attempts.has(id) and @farewell(peer) is none
 }
 
 fn Relay.yet_to_choose(self) -> List<JobId> {

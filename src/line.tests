@@ -39,7 +39,7 @@ test "a retried job keeps its claim on converters while it chooses again" {
   relay.give_up(edit tx, quick, first_number(jobs[0]), "no")
   relay.give_up(edit tx, twin, first_number(jobs[1]), "no")
   plan(edit relay, edit tx, jobs[0], relay.roster_for(jobs[0]))
-  expect relay.jobs.keys() == [jobs[0]]
+  expect relay.attempts.keys() == [jobs[0]]
 }
 
 test "a caller waits only once for earlier ones to choose, and only if they might want its converter" {
@@ -56,7 +56,7 @@ test "a caller waits only once for earlier ones to choose, and only if they migh
   for job in jobs[..1001] { plan(edit relay, edit tx, job, relay.roster()) }
   relay.leave(edit tx, hire(edit relay, edit tx, passer))
   for job in jobs[1001..] { plan(edit relay, edit tx, job, relay.roster()) }
-  expect relay.jobs.has(jobs[1002])
+  expect relay.attempts.has(jobs[1002])
 
   for job in jobs[1..1001] {
     expect relay.is_waiting(:caller(jobs[1001]))
@@ -64,7 +64,7 @@ test "a caller waits only once for earlier ones to choose, and only if they migh
     plan(edit relay, edit tx, job, relay.roster())
   }
 
-  expect relay.jobs.has(jobs[1001])
+  expect relay.attempts.has(jobs[1001])
 }
 
 test "whichever converter comes or goes, callers who ask the same keep their order" (seed: u64) {
@@ -148,7 +148,7 @@ test "a caller whose job starts just as its wait runs out isn't turned away" {
   job = relay.add_caller(to_pdf)
   plan(edit relay, edit tx, job, relay.roster())
   relay.turn_away(edit tx, job, :busy)
-  expect relay.farewell(:caller(job)) is none and relay.jobs.has(job)
+  expect relay.farewell(:caller(job)) is none and relay.attempts.has(job)
 }
 
 test "a converter that comes and goes during a caller's search doesn't hold up its job" {

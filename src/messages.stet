@@ -8,13 +8,13 @@ import ./transfer { Fault }
 // Names one caller's document. No two get the same id.
 pub type JobId = distinct Int
 
-// What frames call an attempt, which is one run of a job through a chain. A caller's frames have
-// none, and count as having its job's first.
-pub type JobNumber = distinct Int
+// Names an attempt, which is one run of a job through a chain. The protocol calls this the job's
+// number. A caller's frames have none, and count as having its job's first.
+pub type AttemptNumber = distinct Int
 
-pub fn first_number(job: JobId) -> JobNumber { JobNumber(Int(job)) }
+pub fn first_number(job: JobId) -> AttemptNumber { AttemptNumber(Int(job)) }
 
-// From a peer, about one job. The bytes of a `:data` frame follow its line.
+// From a peer, about one attempt. The bytes of a `:data` frame follow its line.
 pub type Frame = data(size: Size) | end(size: Size) | give_up(reason: Text) | lost(List<Feature>)
 
 // To a peer, while its connection goes on.
@@ -22,9 +22,9 @@ pub type Message =
   | chosen(Frozen<Chain>)  // to a caller
   | output(Chunk)          // to a caller
   | retry(Letdown)         // to a caller
-  | convert(JobNumber, Step)
-  | input(JobNumber, Piece)
-  | cancel(JobNumber)
+  | convert(AttemptNumber, Step)
+  | input(AttemptNumber, Piece)
+  | cancel(AttemptNumber)
 
 // The last thing that a peer is told. Only `:done` means that a document is finished.
 pub type Farewell = done(size: Int, lost: Frozen<List<Feature>>) | retired | error(Problem)

@@ -1,10 +1,10 @@
 // The state that all connections share, and the rules for changing it. Nothing here waits.
-part jobs, line, retries, rules
+part attempts, line, retries, rules
 
 import shared_state { SharedState, Table, Tx, Visitor }
 import tasks
 import ./chain { Chain, can_stand_in, follows_plan }
-import ./messages { Farewell, JobId, JobNumber, Letdown, Message, Problem, first_number }
+import ./messages { AttemptNumber, Farewell, JobId, Letdown, Message, Problem, first_number }
 import ./original { Original, Originals }
 import ./pipe { Chunk, Piece, joined }
 import ./reach
@@ -30,20 +30,20 @@ pub fn Peer.notify(self) -> tasks.Notify {
 
 data Worker { converter: Frozen<Converter>, duty: Duty? = none, is_retiring: Bool = false }
 
-// A job that a worker has yet to answer. If the job is canceled, the worker still has to answer it
+// An attempt that a worker has yet to answer. If it's canceled, the worker still has to answer it
 // before it gets another.
-data Duty { job: JobId, number: JobNumber, at: Position, deadline: MonotonicTime }
+data Duty { job: JobId, number: AttemptNumber, at: Position, deadline: MonotonicTime }
 
 // What a peer has yet to be told, apart from the document itself.
 type Notice = Message where it is :chosen(_) | :retry(_) | :convert(_, _) | :cancel(_)
 data Outbox { notices: Deque<Notice> = Deque(), farewell: Farewell? = none }
 
 pub type Relay {
-  time_limit: Duration,  // How long a job may run.
+  time_limit: Duration,  // How long an attempt may run.
   workers: Table<WorkerId, Worker> = Table(),
   requests: Table<JobId, Frozen<Request>> = Table(),
   line: Table<JobId, Plan> = Table(),
-  jobs: Table<JobId, Job> = Table(),
+  attempts: Table<JobId, Attempt> = Table(),
   originals: Originals = Originals(),
   setbacks: Table<JobId, Setbacks> = Table(),
   outboxes: Table<Peer, Outbox> = Table(),
@@ -64,8 +64,8 @@ pub type Relay {
     if @line.get(id) is some(plan) { @phase(id) is :waiting and @has_asked_for(id, plan.chain) }
   }
   claim every id: JobId {
-    if @jobs.get(id) is some(job) {
-      @phase(id) is :running and @has_asked_for(id, job.transfer.chain)
+    if @attempts.get(id) is some(attempt) {
+      @phase(id) is :running and @has_asked_for(id, attempt.transfer.chain)
     }
   }
 
@@ -102,7 +102,8 @@ pub type Relay {
   // A copy is kept only until its job ends, and has just what the caller has sent.
   claim every id: JobId {
     if @originals.rows.get(id) is some(original) {
-      @phase(id) is :waiting or (@jobs.get(id) is some(job) and job.transfer.matches(original))
+      @phase(id) is :waiting
+        or (@attempts.get(id) is some(attempt) and attempt.transfer.matches(original))
     }
   }
 
@@ -117,7 +118,7 @@ pub type Relay {
 
   // A job never runs on a converter that's barred from it.
   claim every id: JobId {
-    if @jobs.get(id) is some(job) { avoids(job.transfer.chain, @barred_from(id)) }
+    if @attempts.get(id) is some(attempt) { avoids(attempt.transfer.chain, @barred_from(id)) }
   }
 
   // A job runs again only after a setback, which isn't forgotten. A caller's farewell is final.
@@ -138,7 +139,7 @@ fn Relay.visit_tables(edit self, edit visitor: Visitor) {
   @workers.visit(edit visitor)
   @requests.visit(edit visitor)
   @line.visit(edit visitor)
-  @jobs.visit(edit visitor)
+  @attempts.visit(edit visitor)
   @originals.visit(edit visitor)
   @setbacks.visit(edit visitor)
   @outboxes.visit(edit visitor)
@@ -234,7 +235,7 @@ pub fn Relay.retire(edit self, edit tx: Tx, id: WorkerId) {
 
 // Forgets a peer whose connection has ended. It's safe to repeat.
 pub fn Relay.leave(edit self, edit tx: Tx, peer: Peer) {
-  claim if peer is :caller(id) { not @jobs.has(id) and not @line.has(id) }
+  claim if peer is :caller(id) { not @attempts.has(id) and not @line.has(id) }
   claim drops_out(old self, self, peer)
 
   if not @outboxes.has(peer) { return }

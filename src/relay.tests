@@ -32,10 +32,10 @@ data Office {
   requests: Map<JobId, Request> = Map(),
   running: Map<JobId, List<Peer>> = Map(),
   watched: Map<JobId, List<Text>> = Map(),
-  numbers: Map<JobId, List<JobNumber>> = Map(),  // One for each of the job's attempts.
+  numbers: Map<JobId, List<AttemptNumber>> = Map(),  // One for each of the job's attempts.
   declarers: Map<JobId, List<Frozen<Converter>>> = Map(),
   barred: Set<(JobId, Text)> = Set(),
-  reports: Set<(Peer, JobNumber, Text)> = Set(),
+  reports: Set<(Peer, AttemptNumber, Text)> = Set(),
 }
 
 fn Office.available(self) -> List<Frozen<Converter>> {
@@ -59,7 +59,7 @@ fn Office.check_new_jobs(edit self, edit tx: Tx) {
   for job in @requests.keys() {
     if @running.has(job) { continue }
     some(:chosen(chosen)) = @relay.next_message(edit tx, :caller(job)) else continue
-    number = @relay.jobs.at(job).number
+    number = @relay.attempts.at(job).number
     expect @numbers.all((_, used) => not used.has(number))
     @numbers.get_or_insert(job, []).push(number)
 

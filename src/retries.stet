@@ -44,8 +44,8 @@ fn Relay.declarers_for(self, id: JobId) -> List<Frozen<Converter>> {
 // Ends a running attempt in which a converter has dropped out, given up or lost an essential
 // feature. Its job goes back in line if it may.
 fn Relay.fail_attempt(edit self, edit tx: Tx, id: JobId, letdown: Letdown) {
-  proved require @jobs.has(id)
-  claim lets_down(old self, self, id, letdown) and not @jobs.has(id)
+  proved require @attempts.has(id)
+  claim lets_down(old self, self, id, letdown) and not @attempts.has(id)
   claim every worker: WorkerId { @has_retired(worker) == (old self).has_retired(worker) }
   claim if was_retried(old self, self, id) {
     Relay.tell(_, _, Peer.caller(id), Message.retry(letdown)) called
@@ -57,10 +57,10 @@ fn Relay.fail_attempt(edit self, edit tx: Tx, id: JobId, letdown: Letdown) {
 
   var barred = @barred_from(id)
   if letdown is :failed(name, _) { barred.push(name) }
-  chain = copy @jobs.at(id).transfer.chain
-  declarers = copy @jobs.at(id).declarers
+  chain = copy @attempts.at(id).transfer.chain
+  declarers = copy @attempts.at(id).declarers
   @cancel(edit tx, id)
-  @jobs.remove(id)
+  @attempts.remove(id)
   @setbacks.put(id, Setbacks {
     count,
     barred,
@@ -78,7 +78,7 @@ fn Relay.fail_attempt(edit self, edit tx: Tx, id: JobId, letdown: Letdown) {
 }
 
 // Each attempt has a number of its own.
-fn Relay.next_number(edit self, id: JobId) -> JobNumber {
+fn Relay.next_number(edit self, id: JobId) -> AttemptNumber {
   claim if @setbacks.has(id) {
     old @last_id < Int(result) <= @last_id
   } else {
@@ -87,5 +87,5 @@ fn Relay.next_number(edit self, id: JobId) -> JobNumber {
 
   if not @setbacks.has(id) { return first_number(id) }
   @last_id += 1
-  JobNumber(@last_id)
+  AttemptNumber(@last_id)
 }

@@ -14,7 +14,7 @@ type Phase = unborn | waiting | running | ended | forgotten
 spec fn Relay.phase(self, id: JobId) -> Phase {
   if Int(id) > @last_id { return :unborn }
   outbox = @outboxes.get(:caller(id)) else return :forgotten
-  if outbox.farewell is not none { :ended } else if @jobs.has(id) { :running } else { :waiting }
+  if outbox.farewell is not none { :ended } else if @attempts.has(id) { :running } else { :waiting }
 }
 
 spec fn Relay.has_reached(self, id: JobId, phase: Phase) -> Bool { Int(@phase(id)) >= Int(phase) }
@@ -57,7 +57,7 @@ spec fn changes_only_notices(before: Relay, after: Relay) -> Bool {
     and identical(after.workers, before.workers)
     and identical(after.requests, before.requests)
     and identical(after.line, before.line)
-    and identical(after.jobs, before.jobs)
+    and identical(after.attempts, before.attempts)
     and identical(after.originals, before.originals)
     and identical(after.setbacks, before.setbacks)
     and every peer: Peer {
@@ -97,32 +97,32 @@ spec fn Relay.has_fit_candidates(self, plan: Plan) -> Bool {
 // The peer has position `at` in a running job. It's either the job's own caller, or a connected
 // worker that has yet to answer, and whose converter is the one in that step of the chain.
 spec fn Relay.plays(self, peer: Peer, id: JobId, at: Int) -> Bool {
-  job = @jobs.get(id) else return false
+  attempt = @attempts.get(id) else return false
   match peer {
     :caller(own) => own == id and at == 0
-    :worker(worker) => job.parties.get(at) == peer
+    :worker(worker) => attempt.parties.get(at) == peer
       and @workers.get(worker) is some(row)
       and row.duty is some(duty)
       and duty.job == id
-      and duty.number == job.number
+      and duty.number == attempt.number
       and duty.at == at
-      and job.transfer.chain.steps.get(at - 1) is some(step)
+      and attempt.transfer.chain.steps.get(at - 1) is some(step)
       and identical(step.converter, row.converter)
   }
 }
 
 // All that the relay has of what the job's caller has sent. Between attempts, that's the copy.
 spec fn Relay.upload(self, id: JobId) -> [u8] {
-  if @jobs.get(id) is some(job) { return job.transfer.pipes[0].written }
+  if @attempts.get(id) is some(attempt) { return attempt.transfer.pipes[0].written }
   if @originals.rows.get(id) is some(original) { joined(original.blocks) } else { [] }
 }
 
 spec fn Relay.has_whole_upload(self, id: JobId) -> Bool {
-  if @jobs.get(id) is some(job) { return job.transfer.pipes[0].stage is not :open }
+  if @attempts.get(id) is some(attempt) { return attempt.transfer.pipes[0].stage is not :open }
   @originals.rows.get(id) is some(original) and original.is_whole
 }
 
-spec fn Job.is_fresh(self) -> Bool { @transfer.is_unused() and @reported.is_empty() }
+spec fn Attempt.is_fresh(self) -> Bool { @transfer.is_unused() and @reported.is_empty() }
 
 // Unless the job has ended, it has the same upload, even if it was retried. If it's running, it's
 // either just as it was, or in an attempt that has only now started.
@@ -130,11 +130,11 @@ spec fn is_untouched(before: Relay, after: Relay, id: JobId) -> Bool {
   if after.has_reached(id, :ended) { return true }
   if after.upload(id) != before.upload(id) { return false }
   if after.has_whole_upload(id) != before.has_whole_upload(id) { return false }
-  job = after.jobs.get(id) else return true
-  if was_retried(before, after, id) { return job.is_fresh() }
-  match before.jobs.get(id) {
-    some(was) => identical(job, was)
-    none => not before.has_reached(id, :running) and job.is_fresh()
+  attempt = after.attempts.get(id) else return true
+  if was_retried(before, after, id) { return attempt.is_fresh() }
+  match before.attempts.get(id) {
+    some(was) => identical(attempt, was)
+    none => not before.has_reached(id, :running) and attempt.is_fresh()
   }
 }
 
@@ -146,28 +146,30 @@ spec fn leaves_documents_alone(before: Relay, after: Relay) -> Bool {
 spec fn ends_no_job(before: Relay, after: Relay) -> Bool {
   identical(after.setbacks, before.setbacks) and every id: JobId {
     after.farewell_to(id) == before.farewell_to(id)
-      and (not before.jobs.has(id) or identical(after.jobs.get(id), before.jobs.get(id)))
+      and (not before.attempts.has(id)
+        or identical(after.attempts.get(id), before.attempts.get(id)))
   }
 }
 
 // The job goes on with the same parties and reports, and no other job is touched.
 spec fn moves_one_document(before: Relay, after: Relay, id: JobId) -> Bool {
-  before.jobs.get(id) is some(was)
-    and after.jobs.get(id) is some(job)
-    and job.parties == was.parties
-    and identical(job.reported, was.reported)
+  before.attempts.get(id) is some(was)
+    and after.attempts.get(id) is some(attempt)
+    and attempt.parties == was.parties
+    and identical(attempt.reported, was.reported)
     and every other: JobId { other == id or is_untouched(before, after, other) }
 }
 
 // The job's attempt goes on as it was, but has lost these features too. No other job is touched.
 spec fn adds_losses(before: Relay, after: Relay, id: JobId, features: [Feature]) -> Bool {
-  before.jobs.get(id) is some(was)
-    and after.jobs.get(id) is some(job)
-    and identical(job.transfer, was.transfer)
-    and identical(job.declarers, was.declarers)
-    and (job.number, job.parties, job.deadline) == (was.number, was.parties, was.deadline)
+  before.attempts.get(id) is some(was)
+    and after.attempts.get(id) is some(attempt)
+    and identical(attempt.transfer, was.transfer)
+    and identical(attempt.declarers, was.declarers)
+    and (attempt.number, attempt.parties, attempt.deadline)
+      == (was.number, was.parties, was.deadline)
     and (every feature: Feature {
-      job.transfer.chain.loses(feature, job.reported)
+      attempt.transfer.chain.loses(feature, attempt.reported)
         == (was.transfer.chain.loses(feature, was.reported) or features.has(feature))
     })
     and every other: JobId { other == id or is_untouched(before, after, other) }
@@ -178,12 +180,12 @@ spec fn hands_over(
   before: Relay,
   after: Relay,
   peer: Peer,
-  number: JobNumber,
+  number: AttemptNumber,
   piece: Piece,
 ) -> Bool {
   before.place_for(peer, number) is some((id, at))
     and moves_one_document(before, after, id)
-    and is_read(before.jobs.at(id).transfer, after.jobs.at(id).transfer, at, piece)
+    and is_read(before.attempts.at(id).transfer, after.attempts.at(id).transfer, at, piece)
 }
 
 spec fn finishes_nothing(before: Relay, after: Relay) -> Bool {
@@ -204,9 +206,9 @@ spec fn drops_out(before: Relay, after: Relay, peer: Peer) -> Bool {
 
 // The running job has one more setback if it had a retry left and its copy, or else has an error.
 spec fn lets_down(before: Relay, after: Relay, id: JobId, letdown: Letdown) -> Bool {
-  job = before.jobs.get(id) else return false
+  attempt = before.attempts.get(id) else return false
   used = before.retries_used(id)
-  if used >= job.transfer.chain.request.retries or not before.originals.rows.has(id) {
+  if used >= attempt.transfer.chain.request.retries or not before.originals.rows.has(id) {
     return after.farewell_to(id) == :error(:letdown(letdown))
   }
 
@@ -214,7 +216,7 @@ spec fn lets_down(before: Relay, after: Relay, id: JobId, letdown: Letdown) -> B
     and after.setbacks.get(id) is some(setbacks)
     and setbacks.count == used + 1
     and setbacks.latest == letdown
-    and identical(setbacks.declarers, job.declarers)
+    and identical(setbacks.declarers, attempt.declarers)
     and every name: Text {
       setbacks.barred.has(name)
         == (before.barred_from(id).has(name)
@@ -236,7 +238,7 @@ spec fn Relay.has_retired(self, id: WorkerId) -> Bool {
 }
 
 // If the peer was a retiring worker that had yet to answer this job, it has now retired.
-spec fn retires_on_answer(before: Relay, after: Relay, peer: Peer, number: JobNumber) -> Bool {
+spec fn retires_on_answer(before: Relay, after: Relay, peer: Peer, number: AttemptNumber) -> Bool {
   :worker(id) = peer else return true
   worker = before.workers.get(id) else return true
   not worker.is_retiring or worker.duty?.number != number or after.has_retired(id)
@@ -244,7 +246,7 @@ spec fn retires_on_answer(before: Relay, after: Relay, peer: Peer, number: JobNu
 
 // Every job, and every peer but this worker, is just as it was.
 spec fn touches_only(before: Relay, after: Relay, id: WorkerId) -> Bool {
-  identical(after.jobs, before.jobs)
+  identical(after.attempts, before.attempts)
     and (every other: WorkerId {
       other == id or identical(after.workers.get(other), before.workers.get(other))
     })

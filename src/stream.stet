@@ -3,7 +3,7 @@ import shared_state
 import sockets
 import tasks
 import server/listener { Connection, EndReason }
-import ./messages { Farewell, Frame, JobNumber, Message, Problem, first_number }
+import ./messages { AttemptNumber, Farewell, Frame, Message, Problem, first_number }
 import ./pipe { Chunk }
 import ./relay { Hub, Peer, Relay }
 import ./wire { max_line_size }
@@ -85,18 +85,18 @@ fn wait_out_farewell(peer: Peer) {
 
 fn read_frames(edit connection: Connection, peer: Peer) {
   // A peer speaks only for itself, and its document ends only if it has sent an `end` line.
-  claim before read_data(_, writer, id, size) {
-    writer == peer and has_just_sent(peer, id, :data(size))
+  claim before read_data(_, writer, named, size) {
+    writer == peer and has_just_sent(peer, named, :data(size))
   }
 
-  claim before Relay.finish(_, _, writer, id, size) {
-    writer == peer and has_just_sent(peer, id, :end(size))
+  claim before Relay.finish(_, _, writer, named, size) {
+    writer == peer and has_just_sent(peer, named, :end(size))
   }
 
-  claim before Relay.report_loss(_, _, reporter, id, features) {
+  claim before Relay.report_loss(_, _, reporter, given, features) {
     reporter == peer
       and last wire.parse_converter_frame returned some((named, :lost(listed)))
-      and named == id
+      and named == given
       and listed == features
   }
 
@@ -120,16 +120,16 @@ fn read_frames(edit connection: Connection, peer: Peer) {
       :worker(_) => wire.parse_converter_frame(line)
     }
 
-    (job, frame) = parsed else return dismiss(peer, :bad_line)
+    (number, frame) = parsed else return dismiss(peer, :bad_line)
     match frame {
-      :data(size) => read_data(edit connection, peer, job, size)
+      :data(size) => read_data(edit connection, peer, number, size)
       :give_up(reason) =>
-        shared_state.change(Hub, (relay, tx) => relay.give_up(edit tx, peer, job, reason))
+        shared_state.change(Hub, (relay, tx) => relay.give_up(edit tx, peer, number, reason))
       :lost(features) =>
-        shared_state.change(Hub, (relay, tx) => relay.report_loss(edit tx, peer, job, features))
+        shared_state.change(Hub, (relay, tx) => relay.report_loss(edit tx, peer, number, features))
       :end(size) => {
         wait_for_attempt(edit connection, peer)
-        shared_state.change(Hub, (relay, tx) => relay.finish(edit tx, peer, job, size))
+        shared_state.change(Hub, (relay, tx) => relay.finish(edit tx, peer, number, size))
         if peer is :caller(_) { return wait_for_farewell(edit connection, peer) }
       }
     }
@@ -154,20 +154,20 @@ fn read_line(edit connection: Connection, peer: Peer) -> List<u8>? {
   }
 }
 
-// The line that was last parsed was this frame, for this job.
-spec fn has_just_sent(peer: Peer, job: JobNumber, frame: Frame) -> Bool {
+// The line that was last parsed was this frame, for this attempt.
+spec fn has_just_sent(peer: Peer, number: AttemptNumber, frame: Frame) -> Bool {
   last wire.parse_frame returned some(frame) and match peer {
-    :caller(own) => job == first_number(own)
-    :worker(_) => last wire.parse_converter_frame returned some((job, frame))
+    :caller(own) => number == first_number(own)
+    :worker(_) => last wire.parse_converter_frame returned some((number, frame))
   }
 }
 
 // Passes a frame's bytes on as they arrive, so a frame may be any size.
-fn read_data(edit connection: Connection, peer: Peer, job: JobNumber, size: Size) {
+fn read_data(edit connection: Connection, peer: Peer, number: AttemptNumber, size: Size) {
   // Each chunk that's read is passed on once, unchanged, before the next is read.
-  claim before pass_on(writer, id, chunk) {
+  claim before pass_on(writer, named, chunk) {
     writer == peer
-      and id == job
+      and named == number
       and pass_on.calls.size + 1 == Connection.read_some.calls.size
       and last Connection.read_some returned bytes
       and chunk.value == bytes
@@ -187,8 +187,8 @@ fn read_data(edit connection: Connection, peer: Peer, job: JobNumber, size: Size
 
     chunk = Frozen.of(connection.read_some(min(left, max_chunk_size)))
     left -= chunk.size
-    wait_for_room(edit connection, peer, job)
-    pass_on(peer, job, chunk)
+    wait_for_room(edit connection, peer, number)
+    pass_on(peer, number, chunk)
   }
 }
 
@@ -209,9 +209,9 @@ fn wait_for_input(edit connection: Connection, peer: Peer) -> Bool {
 }
 
 // A close doesn't end the wait, since the peer may have sent its whole document first.
-fn wait_for_room(edit connection: Connection, peer: Peer, job: JobNumber) {
-  while must_wait(peer, job) {
-    _ = wait_unless_reset(edit connection, peer, forever, () => not must_wait(peer, job))
+fn wait_for_room(edit connection: Connection, peer: Peer, number: AttemptNumber) {
+  while must_wait(peer, number) {
+    _ = wait_unless_reset(edit connection, peer, forever, () => not must_wait(peer, number))
   }
 }
 
@@ -255,13 +255,13 @@ fn is_waiting(peer: Peer) -> Bool {
   peer is :caller(_) and shared_state.read(Hub, relay => relay.is_waiting(peer))
 }
 
-fn must_wait(peer: Peer, job: JobNumber) -> Bool {
-  shared_state.read(Hub, relay => relay.must_wait_to_write(peer, job))
+fn must_wait(peer: Peer, number: AttemptNumber) -> Bool {
+  shared_state.read(Hub, relay => relay.must_wait_to_write(peer, number))
 }
 
-fn pass_on(peer: Peer, job: JobNumber, chunk: Chunk) {
-  claim before Relay.write(_, _, writer, id, bytes) {
-    writer == peer and id == job and bytes == chunk
+fn pass_on(peer: Peer, number: AttemptNumber, chunk: Chunk) {
+  claim before Relay.write(_, _, writer, named, bytes) {
+    writer == peer and named == number and bytes == chunk
   }
 
   claim Relay.write called and shared_state.change.calls.size == 1
@@ -269,7 +269,7 @@ fn pass_on(peer: Peer, job: JobNumber, chunk: Chunk) {
   shared_state.change(Hub, (relay, tx) => {
     claim Relay.write.calls.size == 1  // A change may be tried again, but only one try is kept.
 
-    relay.write(edit tx, peer, job, chunk)
+    relay.write(edit tx, peer, number, chunk)
   })
 }
 

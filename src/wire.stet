@@ -1,5 +1,5 @@
 // The text of the protocol, which README.md describes.
-import ./messages { Farewell, Frame, JobNumber, Message, Problem }
+import ./messages { AttemptNumber, Farewell, Frame, Message, Problem }
 import ./terms { Converter, Request, Retries }
 
 pub const max_line_size = 16 << 10
@@ -91,16 +91,16 @@ pub fn parse_frame(line: [u8]) -> Frame? {
 
 // A converter begins each frame with its job's number, and may also send `JOB fail REASON` or
 // `JOB lost FEATURES`.
-pub fn parse_converter_frame(line: [u8]) -> (JobNumber, Frame)? {
+pub fn parse_converter_frame(line: [u8]) -> (AttemptNumber, Frame)? {
   (id, rest) = line.cut(' ')
-  job = JobNumber(try parse_number(id))
+  number = AttemptNumber(try parse_number(id))
   frame = try rest
   (verb, reason) = frame.cut(' ')
   if verb == "fail" {
-    return (job, :give_up(printable(reason else "no reason given".bytes)))
+    return (number, :give_up(printable(reason else "no reason given".bytes)))
   }
 
-  (job, try (parse_frame(frame) else parse_report(frame)))
+  (number, try (parse_frame(frame) else parse_report(frame)))
 }
 
 fn parse_report(line: [u8]) -> Frame? {
@@ -131,10 +131,10 @@ pub fn encode(message: Message) -> List<u8> {
     }
     :output(chunk) => concat(["data {chunk.size}\n", chunk.value])
     :retry(letdown) => "retry {explain(:letdown(letdown))}\n".into_bytes()
-    :convert(job, step) => "{Int(job)} convert {step.from} {step.to}\n".into_bytes()
-    :input(job, :chunk(chunk)) => concat(["{Int(job)} data {chunk.size}\n", chunk.value])
-    :input(job, :end(size)) => "{Int(job)} end {size}\n".into_bytes()
-    :cancel(job) => "{Int(job)} cancel\n".into_bytes()
+    :convert(number, step) => "{Int(number)} convert {step.from} {step.to}\n".into_bytes()
+    :input(number, :chunk(chunk)) => concat(["{Int(number)} data {chunk.size}\n", chunk.value])
+    :input(number, :end(size)) => "{Int(number)} end {size}\n".into_bytes()
+    :cancel(number) => "{Int(number)} cancel\n".into_bytes()
   }
 }
 

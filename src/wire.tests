@@ -108,13 +108,14 @@ test "a frame's size is a plain number" {
 }
 
 test "a converter's frames name their job" {
-  expect parse_converter_frame("7 end 5") == (JobNumber(7), :end(5))
-  expect parse_converter_frame("7 fail bad zip") == (JobNumber(7), :give_up("bad zip"))
+  expect parse_converter_frame("7 end 5") == (AttemptNumber(7), :end(5))
+  expect parse_converter_frame("7 fail bad zip") == (AttemptNumber(7), :give_up("bad zip"))
   expect parse_converter_frame(each("end 5", "7", "fail bad zip")) is none
 }
 
 test "a report has one list of features, written as in an offer" {
-  expect parse_converter_frame("7 lost links,h-1,links") == (JobNumber(7), :lost(["links", "h-1"]))
+  expect parse_converter_frame("7 lost links,h-1,links")
+    == (AttemptNumber(7), :lost(["links", "h-1"]))
 
   too_many = List.filled_by(65, i => "h{i}").join(",")
   list = each("", " ", " ,", " links,", " Links", " links fonts", "=links", " {too_many}")

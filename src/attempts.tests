@@ -7,7 +7,7 @@ import ./terms { Retries }
 data Actor {
   peer: Peer,
   name: Text,
-  job: JobNumber? = none,
+  number: AttemptNumber? = none,
   original: Text = "",  // What its job's caller sends.
   received: Text = "",
   to_send: Text = "",
@@ -25,7 +25,7 @@ fn join(edit relay: Relay, edit tx: Tx, name: Str, retries: Retries) -> Actor {
       Actor {
         peer: :caller(job),
         name,
-        job: first_number(job),
+        number: first_number(job),
         original: document(job),
         to_send: document(job),
         has_whole_input: true,
@@ -51,35 +51,35 @@ fn Actor.listen(edit self, edit relay: Relay, edit tx: Tx) {
     :chosen(_) => {}
     :retry(_) => @received = ""
     :output(bytes) => @received.add(bytes.utf8_lossy())
-    :convert(job, _) => {
-      worker = relay.worker_on_duty(@peer, job) else panic("it has yet to answer")
+    :convert(number, _) => {
+      worker = relay.worker_on_duty(@peer, number) else panic("it has yet to answer")
       original = relay.workers.at(worker).duty.map(duty => document(duty.job)) else ""
-      self = Actor { peer: @peer, name: @name, job, original }
+      self = Actor { peer: @peer, name: @name, number, original }
     }
-    :input(job, :chunk(bytes)) => {
+    :input(number, :chunk(bytes)) => {
       @received.add(bytes.utf8_lossy())
       @to_send.add(bytes.utf8_lossy())
-      expect job == @job and @expected_input().starts_with(@received)
+      expect number == @number and @expected_input().starts_with(@received)
     }
-    :input(job, :end(size)) => {
-      expect job == @job and @received == @expected_input() and size == @received.size
+    :input(number, :end(size)) => {
+      expect number == @number and @received == @expected_input() and size == @received.size
       @to_send.add(" {@name}")
       @has_whole_input = true
     }
 
     // It carelessly goes on sending the canceled job's output, which must reach nobody.
-    :cancel(job) => relay.give_up(edit tx, @peer, job, "canceled")
+    :cancel(number) => relay.give_up(edit tx, @peer, number, "canceled")
   }
 }
 
 fn Actor.speak(edit self, edit relay: Relay, edit tx: Tx) {
-  job = @job else return
+  number = @number else return
   if relay.is_waiting(@peer) { return }
   if @to_send.is_empty() and @has_whole_input {
-    relay.finish(edit tx, @peer, job, @sent)
-    @job = none
-  } else if not @to_send.is_empty() and not relay.must_wait_to_write(@peer, job) {
-    relay.write(edit tx, @peer, job, chunk(@to_send[..1]))
+    relay.finish(edit tx, @peer, number, @sent)
+    @number = none
+  } else if not @to_send.is_empty() and not relay.must_wait_to_write(@peer, number) {
+    relay.write(edit tx, @peer, number, chunk(@to_send[..1]))
     @to_send = @to_send[1..]
     @sent += 1
   }
@@ -124,7 +124,7 @@ test "whoever drops out, a finished document is whole and is its caller's own" (
   expect finished > 0
   for actor in actors { relay.leave(edit tx, actor.peer) }
   expect relay.workers.is_empty() and relay.outboxes.is_empty()
-  expect relay.line.is_empty() and relay.jobs.is_empty() and relay.requests.is_empty()
+  expect relay.line.is_empty() and relay.attempts.is_empty() and relay.requests.is_empty()
   expect relay.originals.rows.is_empty() and relay.setbacks.is_empty()
 }
 
@@ -151,5 +151,5 @@ test "however much a converter reports, no more is kept than its offer has" {
     relay.report_loss(edit tx, quick, first_number(job), ["links", "macro-{i}"])
   }
 
-  expect relay.jobs.at(job).reported.keys() == ["links"]
+  expect relay.attempts.at(job).reported.keys() == ["links"]
 }

@@ -1,13 +1,13 @@
-// A running job: how it starts, moves its bytes, and ends.
+// An attempt is one run of a job through a chain. This is how it starts, moves its bytes, and ends.
 part of relay
 
-const answer_grace = 30s  // How long after a job's deadline its workers have to answer it.
+const answer_grace = 30s  // How long after an attempt's deadline its workers have to answer it.
 
-// A job's running attempt. `parties` has the caller and then the workers, by their positions in the
-// transfer. `declarers` has the roster that each of the job's attempts started under.
+// `parties` has the caller and then the workers, by their positions in the transfer.
+// `declarers` has the roster that each of the job's attempts started under.
 // `reported` has the features that the chain's offers preserve, but that this attempt has lost.
-type Job {
-  number: JobNumber,
+type Attempt {
+  number: AttemptNumber,
   transfer: Transfer,
   parties: List<Peer>,
   declarers: Frozen<List<Frozen<Converter>>>,
@@ -21,8 +21,8 @@ type Job {
     not @transfer.chain.loses(feature, @reported)
   }
 
-// `crew` has a free worker for each of the plan's steps. The job's chain names their converters,
-// which may be standing in for the ones in the plan.
+// `crew` has a free worker for each of the plan's steps. The attempt's chain names their
+// converters, which may be standing in for the ones in the plan.
 fn Relay.start(edit self, edit tx: Tx, id: JobId, crew: [WorkerId]) {
   proved require @line.get(id) is some(plan)
     and crew.size == plan.chain.steps.size
@@ -35,13 +35,13 @@ fn Relay.start(edit self, edit tx: Tx, id: JobId, crew: [WorkerId]) {
     crew.has(worker) or @is_free(worker) == (old self).is_free(worker)
   }
 
-  claim @jobs.get(id) is some(started)
+  claim @attempts.get(id) is some(started)
     and follows_plan(started.transfer.chain, (old @line).at(id).chain)
     and identical(started.declarers.value, (old self).declarers_for(id))
 
   // The caller is told the chain that really runs, and each worker its own step of it.
   claim before Relay.tell(relay, _, peer, notice) {
-    relay.jobs.get(id) is some(started) and match notice {
+    relay.attempts.get(id) is some(started) and match notice {
       :chosen(told) => peer == :caller(id) and identical(told, started.transfer.chain)
       :convert(told, step) => told == started.number
         and relay.place(peer) is some((own, at))
@@ -58,12 +58,19 @@ fn Relay.start(edit self, edit tx: Tx, id: JobId, crew: [WorkerId]) {
   parties = [Peer.caller(id)] + crew.map(worker => Peer.worker(worker))
   number = @next_number(id)
   @line.remove(id)
-  @jobs.put(id, Job { number, transfer: Transfer(chain, original), parties, declarers, deadline })
-  spec job = @jobs.at(id)
+  @attempts.put(id, Attempt {
+    number,
+    transfer: Transfer(chain, original),
+    parties,
+    declarers,
+    deadline,
+  })
+
+  spec attempt = @attempts.at(id)
   @tell(edit tx, :caller(id), :chosen(chain))
 
   for index, worker in crew {
-    invariant identical(@jobs.get(id), some(job)) and Int(number) <= @last_id
+    invariant identical(@attempts.get(id), some(attempt)) and Int(number) <= @last_id
     invariant every at, member in crew {
       @workers.get(member) is some(row) and identical(row.converter, chain.steps[at].converter)
     }
@@ -97,7 +104,7 @@ fn Relay.staffed(self, plan: Plan, crew: [WorkerId]) -> Chain {
 }
 
 // Whether the attempt that the duty belongs to is still going on.
-fn Relay.is_running(self, duty: Duty) -> Bool { @jobs.get(duty.job)?.number == duty.number }
+fn Relay.is_running(self, duty: Duty) -> Bool { @attempts.get(duty.job)?.number == duty.number }
 
 // Returns none unless the peer has a part in a running job.
 fn Relay.place(self, peer: Peer) -> (JobId, Position)? {
@@ -106,7 +113,7 @@ fn Relay.place(self, peer: Peer) -> (JobId, Position)? {
   }
 
   match peer {
-    :caller(id) => if @jobs.has(id) { (id, transfer.caller) } else { none }
+    :caller(id) => if @attempts.has(id) { (id, transfer.caller) } else { none }
     :worker(id) => {
       duty = try @workers.get(id)?.duty
       if @is_running(duty) { (duty.job, duty.at) } else { none }
@@ -116,54 +123,54 @@ fn Relay.place(self, peer: Peer) -> (JobId, Position)? {
 
 // The peer's place, if its frames with this number belong there. Every write goes through this, so
 // a converter's late frame can't reach the next attempt. A caller's frames are for whichever runs.
-fn Relay.place_for(self, peer: Peer, number: JobNumber) -> (JobId, Position)? {
+fn Relay.place_for(self, peer: Peer, number: AttemptNumber) -> (JobId, Position)? {
   (id, at) = try @place(peer)
-  if peer is :caller(_) or number == @jobs.at(id).number { (id, at) } else { none }
+  if peer is :caller(_) or number == @attempts.at(id).number { (id, at) } else { none }
 }
 
-pub fn Relay.must_wait_to_write(self, peer: Peer, number: JobNumber) -> Bool {
+pub fn Relay.must_wait_to_write(self, peer: Peer, number: AttemptNumber) -> Bool {
   if @is_waiting(peer) { return true }
-  @place_for(peer, number) is some((id, at)) and not @jobs.at(id).transfer.has_room(at)
+  @place_for(peer, number) is some((id, at)) and not @attempts.at(id).transfer.has_room(at)
 }
 
-pub fn Relay.write(edit self, edit tx: Tx, peer: Peer, number: JobNumber, chunk: Chunk) {
+pub fn Relay.write(edit self, edit tx: Tx, peer: Peer, number: AttemptNumber, chunk: Chunk) {
   require not @is_waiting(peer)
   claim match (old self).place_for(peer, number) {
     some((id, at)) => moves_one_document(old self, self, id)
-      and is_write((old @jobs).at(id).transfer, @jobs.at(id).transfer, at, chunk)
+      and is_write((old @attempts).at(id).transfer, @attempts.at(id).transfer, at, chunk)
     none => identical(self, old self)
   }
 
   (id, at) = @place_for(peer, number) else return
   if peer is :caller(_) { @originals.add(id, chunk) }
-  edit job = @jobs.at_to_edit(id)
-  job.transfer.write(at, chunk)
-  tx.wake_all(job.parties[job.transfer.downstream(at)].notify())
+  edit attempt = @attempts.at_to_edit(id)
+  attempt.transfer.write(at, chunk)
+  tx.wake_all(attempt.parties[attempt.transfer.downstream(at)].notify())
 }
 
 // The peer says that its document is whole, and has `size` bytes.
-pub fn Relay.finish(edit self, edit tx: Tx, peer: Peer, number: JobNumber, size: Int) {
+pub fn Relay.finish(edit self, edit tx: Tx, peer: Peer, number: AttemptNumber, size: Int) {
   require not @is_waiting(peer)
   claim if (old self).place_for(peer, number) is some((id, at))
-      and (old @jobs).at(id).transfer.may_close(at, size) {
+      and (old @attempts).at(id).transfer.may_close(at, size) {
     moves_one_document(old self, self, id)
-      and is_close((old @jobs).at(id).transfer, @jobs.at(id).transfer, at)
+      and is_close((old @attempts).at(id).transfer, @attempts.at(id).transfer, at)
   } else {
     leaves_documents_alone(old self, self)
   }
 
   claim retires_on_answer(old self, self, peer, number)
     or ((old self).place_for(peer, number) is some((id, at))
-      and not (old @jobs).at(id).transfer.may_close(at, size))
+      and not (old @attempts).at(id).transfer.may_close(at, size))
 
   if @place_for(peer, number) is some((id, at)) {
-    @jobs.at_to_edit(id).transfer.close(at, size) catch fault {
+    @attempts.at_to_edit(id).transfer.close(at, size) catch fault {
       return @dismiss(edit tx, peer, :bad_end(fault))
     }
 
     if peer is :caller(_) { @originals.finish(id) }
-    job = @jobs.at(id)
-    tx.wake_all(job.parties[job.transfer.downstream(at)].notify())
+    attempt = @attempts.at(id)
+    tx.wake_all(attempt.parties[attempt.transfer.downstream(at)].notify())
   }
 
   if @worker_on_duty(peer, number) is some(worker) {
@@ -179,7 +186,7 @@ pub fn Relay.finish(edit self, edit tx: Tx, peer: Peer, number: JobNumber, size:
 }
 
 // The worker says that it can't convert the document, or has stopped as it was asked to.
-pub fn Relay.give_up(edit self, edit tx: Tx, peer: Peer, number: JobNumber, reason: Str) {
+pub fn Relay.give_up(edit self, edit tx: Tx, peer: Peer, number: AttemptNumber, reason: Str) {
   claim if peer is :worker(own) and (old self).place_for(peer, number) is some((id, _)) {
     lets_down(old self, self, id, :failed((old @workers).at(own).converter.name, reason))
   } else {
@@ -203,12 +210,12 @@ pub fn Relay.report_loss(
   edit self,
   edit tx: Tx,
   peer: Peer,
-  number: JobNumber,
+  number: AttemptNumber,
   features: [Feature],
 ) {
   claim if peer is :worker(own) and (old self).place_for(peer, number) is some((id, _)) {
     if (old @requests).at(id).essential.any(feature => features.has(feature)) {
-      not @jobs.has(id)
+      not @attempts.has(id)
         and leaves_documents_alone(old self, self)
         and any reason_for_losing returned reason {
           lets_down(old self, self, id, :failed((old @workers).at(own).converter.name, reason))
@@ -228,10 +235,10 @@ pub fn Relay.report_loss(
     return @fail_attempt(edit tx, id, letdown)
   }
 
-  @jobs.at_to_edit(id).add_losses(features)
+  @attempts.at_to_edit(id).add_losses(features)
 }
 
-fn Job.add_losses(edit self, features: [Feature]) {
+fn Attempt.add_losses(edit self, features: [Feature]) {
   proved require every feature in @transfer.chain.request.essential { not features.has(feature) }
   claim every feature: Feature {
     @transfer.chain.loses(feature, @reported)
@@ -245,8 +252,8 @@ fn Job.add_losses(edit self, features: [Feature]) {
 
 fn reason_for_losing(features: [Feature]) -> Text { "lost {features.join(",")}" }
 
-// Returns the peer's id if it's a worker that has yet to answer the job with this number.
-fn Relay.worker_on_duty(self, peer: Peer, number: JobNumber) -> WorkerId? {
+// Returns the peer's id if it's a worker that has yet to answer the attempt with this number.
+fn Relay.worker_on_duty(self, peer: Peer, number: AttemptNumber) -> WorkerId? {
   :worker(worker) = peer else return none
   if @workers.get(worker)?.duty?.number == number { worker } else { none }
 }
@@ -260,9 +267,11 @@ fn Relay.release(edit self, edit tx: Tx, worker: WorkerId) {
   @workers.at_to_edit(worker).duty = none
 }
 
-// Ends the jobs that have run out of time, and dismisses the workers that seem to have hung.
+// Ends the jobs whose attempts ran out of time, and dismisses the workers that seem to have hung.
 pub fn Relay.expire(edit self, edit tx: Tx, now: MonotonicTime) {
-  for id in @jobs.keys_where((_, job) => now >= job.deadline) { @fail_job(edit tx, id, :too_slow) }
+  for id in @attempts.keys_where((_, attempt) => now >= attempt.deadline) {
+    @end_job(edit tx, id, :error(:too_slow))
+  }
 
   hung = @workers.keys_where(
     (_, worker) => worker.duty is some(duty) and now >= duty.deadline + answer_grace
@@ -278,10 +287,6 @@ pub fn Relay.expire(edit self, edit tx: Tx, now: MonotonicTime) {
   }
 }
 
-fn Relay.fail_job(edit self, edit tx: Tx, id: JobId, problem: Problem) {
-  if @jobs.has(id) { @end_job(edit tx, id, :error(problem)) }
-}
-
 // Every caller gets its farewell here. Whatever is still in the job's pipes is discarded.
 fn Relay.end_job(edit self, edit tx: Tx, id: JobId, farewell: Farewell) {
   proved require @phase(id) is :waiting | :running
@@ -294,18 +299,18 @@ fn Relay.end_job(edit self, edit tx: Tx, id: JobId, farewell: Farewell) {
 
   @cancel(edit tx, id)
   @line.remove(id)
-  @jobs.remove(id)
+  @attempts.remove(id)
   @originals.discard(id)
   @outboxes.at_to_edit(:caller(id)).farewell = farewell
   tx.wake_all(Peer.caller(id).notify())
 }
 
-// Tells the workers that are still on the job to stop.
+// Tells the workers that are still on the job's attempt to stop.
 fn Relay.cancel(edit self, edit tx: Tx, id: JobId) {
   claim changes_only_notices(old self, self)
 
-  number = @jobs.get(id)?.number else return
-  for peer in copy @jobs.at(id).parties {
+  number = @attempts.get(id)?.number else return
+  for peer in copy @attempts.at(id).parties {
     if @worker_on_duty(peer, number) is not none { @tell(edit tx, peer, :cancel(number)) }
   }
 }
@@ -315,7 +320,7 @@ pub fn Relay.has_news(self, peer: Peer) -> Bool {
   outbox = @outboxes.at(peer)
   if not outbox.notices.is_empty() or outbox.farewell is not none { return true }
   (id, at) = @place(peer) else return false
-  @jobs.at(id).transfer.has_piece(at)
+  @attempts.at(id).transfer.has_piece(at)
 }
 
 // Takes the peer's next message. The end of a caller's document becomes its farewell instead.
@@ -333,9 +338,9 @@ pub fn Relay.next_message(edit self, edit tx: Tx, peer: Peer) -> Message? {
   claim every id: JobId {
     if @farewell_to(id) is some(:done(size, lost)) and (old self).farewell_to(id) is none {
       peer == :caller(id)
-        and (old @jobs).get(id) is some(job)
-        and job.transfer.is_finished(size)
-        and job.transfer.chain.loses_exactly(lost, job.declarers.value, job.reported)
+        and (old @attempts).get(id) is some(attempt)
+        and attempt.transfer.is_finished(size)
+        and attempt.transfer.chain.loses_exactly(lost, attempt.declarers.value, attempt.reported)
     }
   }
 
@@ -344,22 +349,22 @@ pub fn Relay.next_message(edit self, edit tx: Tx, peer: Peer) -> Message? {
 
   // Nothing is held back from a party: it gets a message, or its `done`.
   claim if (old self).place(peer) is some((id, at))
-      and (old @jobs).at(id).transfer.is_readable(at) {
+      and (old @attempts).at(id).transfer.is_readable(at) {
     result is not none or @farewell_to(id) is some(:done(_, _))
   }
 
   if @outboxes.at_to_edit(peer).notices.pop_front() is some(notice) { return notice }
 
   (id, at) = try @place(peer)
-  edit job = @jobs.at_to_edit(id)
-  piece = try job.transfer.next_piece(at)
-  tx.wake_all(job.parties[job.transfer.upstream(at)].notify())
-  if at != transfer.caller { return :input(job.number, piece) }
+  edit attempt = @attempts.at_to_edit(id)
+  piece = try attempt.transfer.next_piece(at)
+  tx.wake_all(attempt.parties[attempt.transfer.upstream(at)].notify())
+  if at != transfer.caller { return :input(attempt.number, piece) }
 
   match piece {
     :chunk(chunk) => :output(chunk)
     :end(size) => {
-      lost = Frozen.of(job.transfer.chain.lost(job.declarers.value, job.reported))
+      lost = Frozen.of(attempt.transfer.chain.lost(attempt.declarers.value, attempt.reported))
       @end_job(edit tx, id, :done(size, lost))
       none
     }
