@@ -128,9 +128,11 @@ fn read_frames(edit connection: Connection, peer: Peer) {
       :lost(features) =>
         shared_state.change(Hub, (relay, tx) => relay.report_loss(edit tx, peer, number, features))
       :end(size) => {
-        wait_for_attempt(edit connection, peer)
+        pause_reading(edit connection, peer, () => not is_waiting(peer))
         shared_state.change(Hub, (relay, tx) => relay.finish(edit tx, peer, number, size))
-        if peer is :caller(_) { return wait_for_farewell(edit connection, peer) }
+        if peer is :caller(_) {
+          return pause_reading(edit connection, peer, () => farewell_of(peer) is not none)
+        }
       }
     }
   }
@@ -149,7 +151,7 @@ fn read_line(edit connection: Connection, peer: Peer) -> List<u8>? {
     if line is not none or farewell_of(peer) is not none { return line }
 
     // Part of a line is timed from its last byte, which may have come long before the next attempt.
-    wait_for_attempt(edit connection, peer)
+    pause_reading(edit connection, peer, () => not is_waiting(peer))
     connection.read_timeout = Clock.monotonic() - began + connection.idle_timeout
   }
 }
@@ -187,7 +189,7 @@ fn read_data(edit connection: Connection, peer: Peer, number: AttemptNumber, siz
 
     chunk = Frozen.of(connection.read_some(min(left, max_chunk_size)))
     left -= chunk.size
-    wait_for_room(edit connection, peer, number)
+    pause_reading(edit connection, peer, () => not must_wait(peer, number))
     pass_on(peer, number, chunk)
   }
 }
@@ -208,47 +210,39 @@ fn wait_for_input(edit connection: Connection, peer: Peer) -> Bool {
   }
 }
 
-// A close doesn't end the wait, since the peer may have sent its whole document first.
-fn wait_for_room(edit connection: Connection, peer: Peer, number: AttemptNumber) {
-  while must_wait(peer, number) {
-    _ = wait_unless_reset(edit connection, peer, forever, () => not must_wait(peer, number))
-  }
-}
-
-fn wait_for_attempt(edit connection: Connection, peer: Peer) {
-  while is_waiting(peer) {
-    _ = wait_unless_reset(edit connection, peer, forever, () => not is_waiting(peer))
-  }
-}
-
-fn wait_for_farewell(edit connection: Connection, peer: Peer) {
-  while farewell_of(peer) is none {
-    _ = wait_unless_reset(edit connection, peer, forever, () => farewell_of(peer) is not none)
+// Reads nothing from the peer until `is_over`. A close doesn't end the wait, since the peer may
+// have sent its whole document first.
+fn pause_reading(
+  edit connection: Connection,
+  peer: Peer,
+  is_over: concurrent nonblocking fn() -> Bool,
+) {
+  while not is_over() {
+    event = wait_unless_reset(edit connection, peer, is_over)
+    if event is :peer_closed and peer is :worker(_) { put_off_keepalive(connection) }
   }
 }
 
 // Like `Connection.wait_for`, which takes a reset for a close once it has 64 KB of input waiting,
-// and isn't woken by one that follows a close. So this may time out early, to look for one.
+// and isn't woken by one that follows a close. So this times out each second, to look for one.
 pub fn wait_unless_reset(
   edit connection: Connection,
   peer: Peer,
-  timeout: Duration,
   is_over: concurrent nonblocking fn() -> Bool,
 ) -> listener.WaitResult {
   // No session waits for two seconds without a look at its socket, or goes on after a reset.
   claim before Connection.wait_for(_, _, limit, _) { limit < 2s }
   claim if succeeds { last Net.peek returned state and state is not :broken }
 
-  event = connection.wait_for(peer.notify(), min(timeout, reset_check_interval), is_over)
+  event = connection.wait_for(peer.notify(), reset_check_interval, is_over)
   if Net.peek(connection.socket) is :broken { fail EndReason.aborted }
-
-  // A converter may have left after an `end` that's still unread. Its machine would answer a
-  // keepalive probe with a reset, which would look like a dropout.
-  if event is :peer_closed and peer is :worker(_) {
-    _ = Sockets.set_option(connection.socket, :keepalive_idle, :time(longest_keepalive_delay))
-  }
-
   event
+}
+
+// A converter may have left after an `end` that's still unread. Its machine would answer a
+// keepalive probe with a reset, which would look like a dropout.
+fn put_off_keepalive(connection: Connection) {
+  _ = Sockets.set_option(connection.socket, :keepalive_idle, :time(longest_keepalive_delay))
 }
 
 fn is_waiting(peer: Peer) -> Bool {

@@ -134,7 +134,6 @@ fn wait_for_turn(edit connection: Connection, job: JobId) {
     event = stream.wait_unless_reset(
       edit connection,
       :caller(job),
-      forever,
       () => has_had_turn(job) or (has_hung_up and standing(job) is :waiting),
     )
 
