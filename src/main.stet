@@ -12,6 +12,7 @@ import server/config
 import server/listener
 import ./relay { Hub, Relay }
 import ./room { Door, Room }
+import ./shutdown
 import ./stream
 import ./talk
 
@@ -60,8 +61,6 @@ fn keep_watch() {
   while tasks.sleep(1s) is :woke {
     now = Clock.monotonic()
     shared_state.change(Hub, (state, tx) => state.expire(edit tx, now))
-    if listener.is_draining() {
-      shared_state.change(Hub, (state, tx) => state.wind_down(edit tx))
-    }
+    shutdown.sweep()
   }
 }

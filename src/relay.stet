@@ -247,7 +247,7 @@ pub fn Relay.leave(edit self, edit tx: Tx, peer: Peer) {
   }
 }
 
-// For a shutdown: dismisses each peer that has no part in a running job.
+// Dismisses each peer that has no part in a running job. shutdown.stet says when, and why.
 pub fn Relay.wind_down(edit self, edit tx: Tx) {
   @line = Table()  // Otherwise dismissing one caller could start the next.
   for peer in @outboxes.keys() {

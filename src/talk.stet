@@ -10,6 +10,7 @@ import ./chain
 import ./messages { Farewell, JobId, Problem }
 import ./relay { Hub, Peer, Relay, Standing }
 import ./room { Door }
+import ./shutdown
 import ./stream
 import ./terms { Request }
 import ./wire { max_line_size }
@@ -100,7 +101,7 @@ fn serve_caller(edit connection: Connection, name: Str) -> Farewell {
   job = shared_state.change(Hub, (relay, _) => relay.add_caller(request))
   presence = Presence { peer: :caller(job), name }
 
-  var farewell = tasks.cancel_when(
+  outcome = tasks.cancel_when(
     () => {
       wait_for_turn(edit connection, job)
       stream.exchange(edit connection, presence.peer)
@@ -108,11 +109,7 @@ fn serve_caller(edit connection: Connection, name: Str) -> Farewell {
     () => plan_attempts(job, request),
   )
 
-  // A shutdown sends converters away, so it may be the only reason that there's no chain.
-  if farewell is :error(:no_chain | :busy | :full) and listener.is_stopping() {
-    farewell = :error(:stopping)
-  }
-
+  farewell = shutdown.amend(outcome)
   Log.line("job {Int(job)} for {name}: {summary(farewell)}")
   farewell
 }
@@ -156,7 +153,7 @@ fn plan_attempts(job: JobId, request: Request) {
   notify = Peer.caller(job).notify()
   while notify.wait_until(forever, () => standing(job) is not :served) and not tasks.is_canceled() {
     deadline = (retried_at(job) else arrived_at) + max_wait_in_line
-    if listener.is_draining() and retried_at(job) is not none {
+    if shutdown.forbids_retry(job) {
       turn_away(job, :stopping)
     } else if Clock.monotonic() >= deadline {
       turn_away(job, :busy)
