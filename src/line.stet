@@ -31,14 +31,15 @@ fn Plan.consider(edit self, id: WorkerId, converter: Converter) {
   }
 }
 
-// It also forgets the candidates that have left, or they'd pile up while converters come and go.
-fn Relay.consider(edit self, job: JobId, id: WorkerId) {
+// Brings the job's candidates up to date, now that this worker has joined. Those that have left are
+// dropped here, or they'd pile up while converters come and go.
+fn Relay.refresh_candidates(edit self, job: JobId, newcomer: WorkerId) {
   claim identical(@workers, old @workers)
 
-  converter = copy @workers.at(id).converter
+  converter = copy @workers.at(newcomer).converter
   edit plan = @line.at_to_edit(job)
-  for edit able in plan.candidates { able.retain(other => @workers.has(other)) }
-  plan.consider(id, converter)
+  for edit able in plan.candidates { able.retain(id => @workers.has(id)) }
+  plan.consider(newcomer, converter)
 }
 
 // A caller needs a plan at first, and again, in its turn, if a change to the roster may affect it.
@@ -146,11 +147,10 @@ pub fn Relay.turn_away(edit self, edit tx: Tx, id: JobId, problem: Problem) {
   @dismiss(edit tx, :caller(id), told)
 }
 
-// A worker with this converter is about to join the roster, or has just left it. That makes no
-// difference to a caller if another is just like it, or if it isn't on any way between the caller's
-// two formats.
-fn Relay.announce_change(edit self, edit tx: Tx, converter: Converter) {
-  others = @roster().converters
+// The worker joins the roster or leaves it, which may put plans out of date. It makes no difference
+// to a caller if another is just like it, or if it isn't on any way between the caller's formats.
+fn Relay.announce_change(edit self, edit tx: Tx, worker: WorkerId, converter: Converter) {
+  others = @roster(except: worker).converters
   if not @line.is_empty() and not others.any(other => other.value == converter) {
     sources = reach.made_into(converter.accepts, others)
     targets = reach.made_from(converter.produces, others)

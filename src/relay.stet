@@ -159,12 +159,12 @@ pub fn Relay.add_worker(edit self, edit tx: Tx, converter: Converter) -> WorkerI
   }
 
   if @workers.size() >= max_workers { return none }
-  @announce_change(edit tx, converter)
   @last_id += 1
   id = WorkerId(@last_id)
   @workers.put(id, Worker { converter: Frozen.of(converter) })
   @outboxes.put(:worker(id), Outbox {})
-  for job in @line.keys() { @consider(job, id) }
+  @announce_change(edit tx, id, converter)
+  for job in @line.keys() { @refresh_candidates(job, id) }
   @dispatch(edit tx)
   id
 }
@@ -185,9 +185,9 @@ pub fn Relay.add_caller(edit self, request: Request) -> JobId {
 // retiring counts as having left.
 pub data Roster { converters: List<Frozen<Converter>>, version: Int }
 
-fn Relay.roster(self) -> Roster {
+fn Relay.roster(self, except: WorkerId? = none) -> Roster {
   converters = @workers
-    .keys_where((_, worker) => not worker.is_retiring)
+    .keys_where((id, worker) => not worker.is_retiring and except != id)
     .sorted()
     .map(id => @workers.at(id).converter)
   Roster { converters, version: @roster_version }
@@ -230,7 +230,7 @@ pub fn Relay.retire(edit self, edit tx: Tx, id: WorkerId) {
     @workers.at_to_edit(id).is_retiring = true
   }
 
-  @announce_change(edit tx, converter)
+  @announce_change(edit tx, id, converter)
 }
 
 // Forgets a peer whose connection has ended. It's safe to repeat.
@@ -264,7 +264,7 @@ fn Relay.dismiss_worker(edit self, edit tx: Tx, id: WorkerId, problem: Problem) 
 
   worker = copy @workers.at(id)
   @let_go(edit tx, id, :error(problem))
-  @announce_change(edit tx, worker.converter)
+  @announce_change(edit tx, id, worker.converter)
   if worker.duty is some(duty) and @is_running(duty) {
     @fail_attempt(edit tx, duty.job, :dropped(worker.converter.name))
   }
