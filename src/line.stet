@@ -1,4 +1,5 @@
-// The line of callers who are waiting for workers.
+// The line of callers who are waiting for workers, and how their plans are kept up to date.
+// dispatch.stet starts their jobs.
 part of relay
 
 const max_callers_in_line = 1000
@@ -57,19 +58,26 @@ pub fn Relay.is_waiting(self, peer: Peer) -> Bool {
   peer is :caller(id) and not @attempts.has(id) and @farewell(peer) is none
 }
 
-fn Relay.yet_to_choose(self) -> List<JobId> {
-  @line.keys_where((_, plan) => plan.good_until is not none)
-}
+// A waiting caller whose plan is out of date, so that it has yet to choose again.
+data Chooser { job: JobId, good_until: Int }
 
-// The latest version of the roster that the caller's plan allows for.
-fn Relay.version_seen(self, id: JobId) -> Int { @line.at(id).good_until else @roster_version }
+fn Relay.choosers(self) -> List<Chooser> {
+  var choosers = List<Chooser>()
+  @line.each((job, plan) => {
+    if plan.good_until is some(good_until) { choosers.push(Chooser { job, good_until }) }
+  })
+
+  choosers
+}
 
 // Only two waiting callers are asked to choose again, which leaves helper threads for new callers.
 // One is the earliest, so that the line keeps moving. The other has the oldest plan, so that
 // frequent changes can't starve the line's end.
 fn Relay.next_to_plan(self) -> List<JobId> {
-  ids = @yet_to_choose()
-  [ids.min(), ids.min_by(id => (@version_seen(id), id))].filter_map(id => id)
+  choosers = @choosers()
+  earliest = choosers.min_by(chooser => chooser.job)
+  oldest_plan = choosers.min_by(chooser => (chooser.good_until, chooser.job))
+  [earliest?.job, oldest_plan?.job].filter_map(id => id)
 }
 
 fn Relay.wake_next_to_plan(self, edit tx: Tx) {
@@ -84,22 +92,23 @@ pub fn Relay.submit(edit self, edit tx: Tx, id: JobId, chain: Frozen<Chain>, ros
   if @standing(id) is :served { return }
   is_newcomer = not @line.has(id)
   @line.put(id, @new_plan(id, chain, roster_version))
-  @share_plan(id)
+  @share_plan(id, roster_version)
   tx.wake_all(Peer.caller(id).notify())
-  @dispatch(edit tx, just_planned: id)
-  is_ready = @ready_since.any((key, _) => key.0 == id)
-  if is_newcomer and not is_ready and @line.size() > max_callers_in_line {
+  ready_jobs = @set_workers_aside()
+  @start_or_hold(edit tx, ready_jobs, just_planned: id)
+  if is_newcomer and not ready_jobs.has(id) and @line.size() > max_callers_in_line {
     @turn_away(edit tx, id, :full)
   }
 }
 
-// One search serves all the callers who would make the same one.
-fn Relay.share_plan(edit self, id: JobId) {
+// One search serves all the callers who would make the same one, if their own plans are older than
+// the version of the roster that it was given.
+fn Relay.share_plan(edit self, id: JobId, roster_version: Int) {
   plan = copy @line.at(id)
-  for other in @yet_to_choose() {
-    is_alike =
-      @line.at(other).chain.request == plan.chain.request and @line.at(other).barred == plan.barred
-    if is_alike and @version_seen(other) < @version_seen(id) { @line.put(other, plan) }
+  for chooser in @choosers() {
+    own = @line.at(chooser.job)
+    is_alike = own.chain.request == plan.chain.request and own.barred == plan.barred
+    if is_alike and chooser.good_until < roster_version { @line.put(chooser.job, plan) }
   }
 }
 
@@ -167,88 +176,3 @@ fn Relay.announce_change(edit self, edit tx: Tx, worker: WorkerId, converter: Co
 }
 
 fn Relay.outdate(edit self, id: JobId) { @line.at_to_edit(id).good_until = @roster_version }
-
-// Starts every job that can have all its workers at once, oldest first. A job that can't still sets
-// aside the free ones that it needs, or a stream of short chains could starve a long one.
-//
-// A plan from an older roster waits for its caller to choose again, since there may be a better
-// chain by now. One that has only just been made may start anyway, or a converter that reconnects
-// faster than a search takes would hold everyone up.
-//
-// A job also waits while an earlier caller might yet choose its workers. It's enough that those
-// callers have seen the roster under which it became ready, so later changes don't prolong the
-// wait.
-fn Relay.dispatch(edit self, edit tx: Tx, just_planned: JobId? = none) {
-  claim ends_no_job(old self, self)
-  claim every worker: WorkerId { @has_retired(worker) == (old self).has_retired(worker) }
-  claim every worker: WorkerId { @workers.has(worker) == (old @workers).has(worker) }
-
-  var free = Set.of(@workers.keys().filter(id => @workers.at(id).duty is none))
-  was_ready_since = replace(edit @ready_since, Table())
-  var seen_ahead = @roster_version
-  var contested: Set<WorkerId>? = none  // It's only worked out if it's needed.
-  for id in @line.keys().sorted() {
-    invariant every worker in free { @is_free(worker) }
-    invariant ends_no_job(old self, self)
-    invariant only_advances(old self, self)
-    invariant leaves_documents_alone(old self, self)
-    invariant honors_retirements(old self, self)
-    invariant keeps_terms(old self, self)
-
-    plan = @line.at(id)
-    crew = plan.set_aside(edit free)
-    seen = @version_seen(id)
-    if crew.size == plan.chain.steps.size {
-      since = was_ready_since.get((id, crew)) else @roster_version
-      var may_start = seen == @roster_version or just_planned == id
-      if may_start and seen_ahead < since {
-        workers = contested.take() else @contested_workers()
-        may_start = not crew.any(worker => workers.has(worker))
-        contested = workers
-      }
-
-      if may_start {
-        @start(edit tx, id, crew)
-        continue
-      }
-
-      @ready_since.put((id, crew), since)
-    }
-
-    seen_ahead = min(seen_ahead, seen)
-  }
-
-  @wake_next_to_plan(edit tx)
-}
-
-// The workers that might be in the next chain of a caller who has yet to choose again.
-fn Relay.contested_workers(self) -> Set<WorkerId> {
-  requests = @yet_to_choose().map(id => @requests.at(id))
-  converters = @roster().converters
-  inputs = reach.made_from(Set.of(requests.map(request => request.from)), converters)
-  outputs = reach.made_into(Set.of(requests.map(request => request.to)), converters)
-  Set.of(
-    @workers.keys_where(
-      (_, worker) => worker.converter.accepts.has_any(inputs)
-        and worker.converter.produces.has_any(outputs)
-    )
-  )
-}
-
-// Takes a worker out of `free` for each step that one of them can do.
-fn Plan.set_aside(self, edit free: Set<WorkerId>) -> List<WorkerId> {
-  claim every id in free { (old free).has(id) }
-  claim are_distinct(result) and every id in result { (old free).has(id) and not free.has(id) }
-  claim if result.size == @candidates.size {
-    every index, id in result { @candidates[index].has(id) }
-  }
-
-  var crew = List<WorkerId>()
-  for able in @candidates {
-    id = able.intersection(free).keys().min() else continue
-    free.swap_remove(id)
-    crew.push(id)
-  }
-
-  crew
-}

@@ -1,5 +1,5 @@
 // The state that all connections share, and the rules for changing it. Nothing here waits.
-part attempts, line, retries, rules
+part attempts, dispatch, line, retries, rules
 
 import shared_state { SharedState, Table, Tx, Visitor }
 import tasks
@@ -43,15 +43,13 @@ pub type Relay {
   workers: Table<WorkerId, Worker> = Table(),
   requests: Table<JobId, Frozen<Request>> = Table(),
   line: Table<JobId, Plan> = Table(),
+  held: Table<JobId, Ready> = Table(),  // The jobs in line that have their workers, but must wait.
   attempts: Table<JobId, Attempt> = Table(),
   originals: Originals = Originals(),
   setbacks: Table<JobId, Setbacks> = Table(),
   outboxes: Table<Peer, Outbox> = Table(),
   last_id: Int = 0,
   roster_version: Int = 0,  // Goes up when a worker joins, leaves or retires, and at each retry.
-
-  // For each waiting job that has all its workers set aside, the roster's version when it got them.
-  ready_since: Table<(JobId, List<WorkerId>), Int> = Table(),
 }
   // The next id is never one that's in use.
   claim every peer: Peer {
@@ -139,11 +137,11 @@ fn Relay.visit_tables(edit self, edit visitor: Visitor) {
   @workers.visit(edit visitor)
   @requests.visit(edit visitor)
   @line.visit(edit visitor)
+  @held.visit(edit visitor)
   @attempts.visit(edit visitor)
   @originals.visit(edit visitor)
   @setbacks.visit(edit visitor)
   @outboxes.visit(edit visitor)
-  @ready_since.visit(edit visitor)
 }
 
 pub fn new(time_limit: Duration, memory_limit: Int?) -> SharedState<Relay> {
