@@ -27,31 +27,6 @@ def connect(role, opening, name=None):
     return relay, incoming
 
 
-def offer(fields, change=lambda chunk: chunk, quit_after=None, name=None):
-    """Starts a converter that answers each chunk at once, and doesn't read while it writes."""
-    relay, incoming = connect("converter", f"offer {fields}", name)
-    assert incoming.readline() == b"ready\n"
-
-    def serve():
-        with relay, incoming:
-            while line := incoming.readline():
-                match line.split():
-                    case [_, b"convert", _, _]:
-                        sent = 0
-                    case [job, b"data", size]:
-                        chunk = change(incoming.read(int(size)))
-                        relay.sendall(b"%b data %d\n%b" % (job, len(chunk), chunk))
-                        sent += len(chunk)
-                        if quit_after and sent >= quit_after:
-                            return
-                    case [job, b"end", _]:
-                        relay.sendall(b"%b end %d\n" % (job, sent))
-                    case [job, b"cancel"]:
-                        relay.sendall(b"%b fail canceled\n" % job)
-
-    threading.Thread(target=serve, daemon=True).start()
-
-
 class Converter:
     """A connection that answers only when it's told to."""
 
@@ -72,6 +47,37 @@ class Converter:
 
     def drop_out(self):
         self.relay.shutdown(socket.SHUT_RDWR)
+
+    def leave(self):
+        """Closes the connection, and waits until the relay has too."""
+        self.relay.shutdown(socket.SHUT_WR)
+        with self.relay, self.incoming:
+            self.incoming.read()
+
+
+def offer(fields, change=lambda chunk: chunk, quit_after=None, name="converter"):
+    """Starts a converter that answers each chunk at once, and doesn't read while it writes."""
+    converter = Converter(name, fields)
+    relay, incoming = converter.relay, converter.incoming
+
+    def serve():
+        with relay, incoming:
+            while line := incoming.readline():
+                match line.split():
+                    case [_, b"convert", _, _]:
+                        sent = 0
+                    case [job, b"data", size]:
+                        chunk = change(incoming.read(int(size)))
+                        relay.sendall(b"%b data %d\n%b" % (job, len(chunk), chunk))
+                        sent += len(chunk)
+                        if quit_after and sent >= quit_after:
+                            return
+                    case [job, b"end", _]:
+                        relay.sendall(b"%b end %d\n" % (job, sent))
+                    case [job, b"cancel"]:
+                        relay.sendall(b"%b fail canceled\n" % job)
+
+    threading.Thread(target=serve, daemon=True).start()
 
 
 def convert(fields, chunks):

@@ -3,12 +3,12 @@
 import contextlib
 import itertools
 import random
-import socket
 import threading
 import time
 from concurrent.futures import ThreadPoolExecutor
 
-from harness import connect, convert, expect_done, names, new_relay, offer, run_against_new_relay
+from harness import (
+    Converter, connect, convert, expect_done, names, new_relay, offer, run_against_new_relay)
 
 MEGABYTE = random.Random(1).randbytes(1 << 20)
 
@@ -110,18 +110,17 @@ def a_shutdown_during_many_long_searches():
 def form_a_line(fields):
     """700 callers wait for a converter that's in use, until it leaves."""
     with contextlib.ExitStack() as connections:
-        def join(role, opening):
-            return [connections.enter_context(end) for end in connect(role, opening)]
+        def ask(request):
+            _, incoming = map(connections.enter_context, connect("caller", request))
+            return incoming
 
-        bottleneck, incoming = join(
-            "converter", f"offer accepts=docx produces=0 preserves={FEATURES}")
-        assert incoming.readline() == b"ready\n"
+        bottleneck = Converter("converter", f"accepts=docx produces=0 preserves={FEATURES}")
         request = f"convert from=docx {fields}"
-        assert join("caller", request)[1].readline().startswith(b"chain ")
-        waiting = [join("caller", request)[1] for _ in range(700)]
+        assert ask(request).readline().startswith(b"chain ")
+        waiting = [ask(request) for _ in range(700)]
         expect_done(convert("from=pdf to=pdf", [b"lease"]), [b"lease"])
 
-        bottleneck.shutdown(socket.SHUT_RDWR)
+        bottleneck.drop_out()
         for incoming in waiting:
             assert incoming.readline().startswith(b"error no-chain ")
 

@@ -1,10 +1,9 @@
 #!/usr/bin/env python3
 """Has the built relay report the longest lists of losses that its limits allow."""
-import socket
 import threading
 from concurrent.futures import ThreadPoolExecutor
 
-from harness import connect, convert, expect_done, names, offer, run_against_new_relay
+from harness import Converter, connect, convert, expect_done, names, offer, run_against_new_relay
 
 
 def features_of(numbers):
@@ -39,14 +38,7 @@ def the_longest_list_of_losses_after_three_retries():
     """All 256 converters are replaced between attempts, by ones with features of their own."""
     def join(number, accepts):
         fields = f"accepts={accepts} produces=pdf preserves={','.join(names(number))}"
-        relay, incoming = connect("converter", f"offer {fields}")
-        assert incoming.readline() == b"ready\n"
-        return relay, incoming
-
-    def leave(relay, incoming):
-        relay.shutdown(socket.SHUT_WR)
-        with relay, incoming:
-            incoming.read()
+        return Converter("converter", fields)
 
     working = join(0, "docx")
     others = [join(number, "tiff") for number in range(1, 256)]
@@ -54,15 +46,14 @@ def the_longest_list_of_losses_after_three_retries():
     assert told.readline().startswith(b"chain ")
     for first in [256, 511, 766]:
         for other in others:
-            leave(*other)
+            other.leave()
         others = [join(first + number, "tiff") for number in range(1, 255)]
         working, crashed = join(first, "docx"), working
-        leave(*crashed)
+        crashed.leave()
         assert told.readline().startswith(b"retry ") and told.readline().startswith(b"chain ")
 
-    relay, incoming = working
-    incoming.readline()
-    relay.sendall(incoming.readline())
+    assert working.read_job() == b""
+    working.answer(b"end 0\n")
     line = told.readline().decode()
     assert line == f"done 0 lost={features_of(set(range(1021)) - {766})}\n", line[:100]
 

@@ -1,31 +1,26 @@
 #!/usr/bin/env python3
 """Sends the built relay the largest reports of losses that its limits allow."""
-from harness import connect, names, run_against_new_relay
+from harness import Converter, connect, names, run_against_new_relay
 
 SHARED = ",".join(names("shared"))
 
 
 def start_job(preserves, fields=""):
     """Starts an empty document through a converter for each list. Returns them and the caller."""
-    crew = []
-    for step, features in enumerate(preserves):
-        offer = f"offer accepts={step} produces={step + 1} preserves={features}"
-        relay, incoming = connect("converter", offer)
-        assert incoming.readline() == b"ready\n"
-        crew.append((relay, incoming))
-
+    crew = [
+        Converter("converter", f"accepts={step} produces={step + 1} preserves={features}")
+        for step, features in enumerate(preserves)
+    ]
     _, told = connect("caller", f"convert from=0 to={len(crew)} {fields}\nend 0")
     assert told.readline().startswith(b"chain ")
     return crew, told
 
 
 def answer(converter, reports):
-    relay, incoming = converter
-    job = incoming.readline().split()[0].decode()
-    end = incoming.readline()
+    assert converter.read_job() == b""
     for features in reports:
-        relay.sendall(f"{job} lost {features}\n".encode())
-    relay.sendall(end)
+        converter.answer(f"lost {features}\n".encode())
+    converter.answer(b"end 0\n")
 
 
 def every_converter_of_the_longest_chain_loses_everything():
