@@ -80,8 +80,32 @@ def offer(fields, change=lambda chunk: chunk, quit_after=None, name="converter")
     threading.Thread(target=serve, daemon=True).start()
 
 
+def read_outcome(incoming):
+    """Reads the rest of what a caller is sent. Returns its lines, and a digest of its output."""
+    said, output = "", hashlib.sha256()
+    while line := incoming.readline().decode():
+        if line.startswith("data "):
+            output.update(incoming.read(int(line.split()[1])))
+        else:
+            said += line
+    return said, output.hexdigest()
+
+
+def digest(chunks):
+    output = hashlib.sha256()
+    for chunk in chunks:
+        output.update(chunk)
+    return output.hexdigest()
+
+
+def expect_done(outcome, chunks, lost="", after=""):
+    """The output has to be these chunks, and `after` any lines before the `done`."""
+    done = f"done {sum(map(len, chunks))} lost={lost}\n"
+    assert outcome == (after + done, digest(chunks)), outcome
+
+
 def convert(fields, chunks):
-    """Sends the chunks as one frame. Returns the output's digest and the relay's last line."""
+    """Sends the chunks as one frame. Returns the outcome that follows the `chain` line."""
     relay, incoming = connect("caller", f"convert {fields}")
 
     def upload():
@@ -93,18 +117,9 @@ def convert(fields, chunks):
 
     with relay, incoming, ThreadPoolExecutor(1) as uploader:
         uploader.submit(upload)
-        output = hashlib.sha256()
-        while (line := incoming.readline()).startswith((b"chain ", b"data ")):
-            if line.startswith(b"data "):
-                output.update(incoming.read(int(line.split()[1])))
-    return output.hexdigest(), line.decode()
-
-
-def expect_done(reply, chunks, lost=""):
-    digest = hashlib.sha256()
-    for chunk in chunks:
-        digest.update(chunk)
-    assert reply == (digest.hexdigest(), f"done {sum(map(len, chunks))} lost={lost}\n"), reply
+        line = incoming.readline()
+        assert line.startswith(b"chain "), line
+        return read_outcome(incoming)
 
 
 def relay_catches_up(peer):
@@ -130,14 +145,15 @@ def send_until_held_up(peer, prefix=b""):
 
 @contextlib.contextmanager
 def example_converter(command):
-    """Connects examples/client.py as word."""
+    """Connects examples/client.py as word, in a process group of its own."""
     with subprocess.Popen(
         [CLIENT, f"127.0.0.1:{PORT}", "offer", command, "accepts=docx", "produces=odt"],
         env={**os.environ, "RELAY_TOKEN": TOKENS["word"]}, stdout=subprocess.PIPE,
+        start_new_session=True,
     ) as converter:
         try:
             assert converter.stdout.readline() == b"ready\n"
-            yield
+            yield converter
             converter.terminate()
             assert converter.wait(30) == 0
         finally:

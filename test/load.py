@@ -30,8 +30,8 @@ def a_dropout_in_mid_stream():
     offer("accepts=a produces=b")
     offer("accepts=b produces=c", quit_after=5 << 20)
     offer("accepts=c produces=d")
-    _, line = convert("from=a to=d", [MEGABYTE] * 100)
-    assert line == "error dropped converter left before it had finished\n", line
+    said, _ = convert("from=a to=d", [MEGABYTE] * 100)
+    assert said == "error dropped converter left before it had finished\n", said
 
     offer("accepts=b produces=c")
     expect_done(convert("from=a to=d", [MEGABYTE]), [MEGABYTE])

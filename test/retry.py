@@ -4,11 +4,12 @@ import pathlib
 import random
 import threading
 
-from harness import Converter, connect, example_caller, offer, run_against_new_relay
+from harness import (
+    Converter, connect, digest, example_caller, expect_done, offer, read_outcome,
+    run_against_new_relay)
 
 MIB = 1 << 20
 NOISE = random.Random(1).randbytes(17 * MIB)
-RETRIED = ["retry failed word no", "chain docx twin odt"]
 
 
 def the_example_caller(twin_finishes):
@@ -47,19 +48,13 @@ def begin_job(word, document, frame_size=MIB):
     return incoming
 
 
-def outcome(incoming):
-    """Returns the rest of a caller's lines, and its output."""
-    lines, output = [], bytearray()
-    while line := incoming.readline().decode().strip():
-        if line.startswith("data "):
-            output += incoming.read(int(line.split()[1]))
-        else:
-            lines.append(line)
-    return lines, output
-
-
 def expect_retry(incoming, document):
-    assert outcome(incoming) == ([*RETRIED, f"done {len(document)} lost="], document)
+    retried = "retry failed word no\nchain docx twin odt\n"
+    expect_done(read_outcome(incoming), [document], after=retried)
+
+
+def expect_no_retry(incoming):
+    assert read_outcome(incoming) == ("error failed word no\n", digest([]))
 
 
 def the_largest_copy():
@@ -73,13 +68,13 @@ def the_largest_copy():
 
     incoming = begin_job(word, too_large)
     word.answer(b"fail no\n")
-    assert outcome(incoming) == (["error failed word no"], b"")
+    expect_no_retry(incoming)
 
     incoming = begin_job(word, too_large)
     size = len(too_large)
     frames = [b"data %d\n%b" % (size, too_large), b"end %d\n" % size]
     threading.Thread(target=word.answer, args=frames).start()
-    assert outcome(incoming) == ([f"done {size} lost="], too_large)
+    expect_done(read_outcome(incoming), [too_large])
 
 
 def a_dropout_partway_through_a_document_that_outgrows_its_copy():
@@ -102,7 +97,7 @@ def more_copies_than_fit():
         incoming.peek()
     for incoming, document in zip(callers[:4], documents):
         expect_retry(incoming, document)
-    assert outcome(callers[4]) == (["error failed word no"], b"")
+    expect_no_retry(callers[4])
 
     sixth = begin_job(words[0], documents[4])
     words[0].answer(b"fail no\n")
