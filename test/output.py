@@ -31,7 +31,7 @@ def listing(top="."):
     return {str(path): describe(path) for path in pathlib.Path(top).rglob("*")}
 
 
-def convert(source, target):
+def exit_code_of_caller(source, target):
     caller = example_caller(source, target)
     caller.communicate()
     return caller.returncode
@@ -44,11 +44,11 @@ def a_private_file_a_link_and_a_new_file():
     before, targets = listing(), ["link", "new", "private"]
 
     with example_converter("false"):
-        assert [convert("private", target) for target in targets] == [1, 1, 1]
+        assert [exit_code_of_caller("private", target) for target in targets] == [1, 1, 1]
     assert listing() == before
 
     with example_converter("tr a-z A-Z"):
-        assert [convert("private", target) for target in targets] == [0, 0, 0]
+        assert [exit_code_of_caller("private", target) for target in targets] == [0, 0, 0]
     assert listing() == before | {
         "private": (0o600, b"HELLO"),
         "vault/lease": (0o640, b"HELLO"),
@@ -61,7 +61,7 @@ def a_file_with_a_second_hard_link():
     os.link("linked", "other")
     before = listing()
     with example_converter("tr a-z A-Z"):
-        assert convert("linked", "linked") == 0
+        assert exit_code_of_caller("linked", "linked") == 0
     assert listing() == before | {"linked": (0o644, b"HELLO"), "other": (0o644, b"hello")}
 
 
@@ -129,7 +129,8 @@ def files_whose_mode_is_not_the_whole_story():
     with example_converter("echo new"):
         for target in targets:
             before = access(target)
-            assert convert(target, target) == 0 and pathlib.Path(target).read_bytes() == b"new\n"
+            assert exit_code_of_caller(target, target) == 0
+            assert pathlib.Path(target).read_bytes() == b"new\n"
             assert access(target) == before, target
 
 
@@ -139,7 +140,7 @@ def links_that_lead_to_no_ordinary_file():
         os.symlink(name, "loop")
         before = listing()
         with example_converter("cat"):
-            assert convert(__file__, "loop") == 1 and listing() == before, name
+            assert exit_code_of_caller(__file__, "loop") == 1 and listing() == before, name
         os.remove("loop")
 
 

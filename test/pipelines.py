@@ -7,7 +7,7 @@ import pathlib
 from harness import example_caller, example_converter, offer, run_against_new_relay
 
 
-def convert(document, *fields):
+def result_for(document, *fields):
     """Returns what the example caller prints after its first chain, and its file or None."""
     source, target = pathlib.Path("lease.docx"), pathlib.Path("lease.odt")
     source.write_bytes(document)
@@ -25,14 +25,14 @@ def a_file_that_is_cut_short():
     text = b"".join(b"clause %d\n" % number for number in range(100_000))
     packed = gzip.compress(text)
     with example_converter("gunzip | tr a-z A-Z"):
-        assert convert(packed) == (["done 1288890 lost="], text.upper())
-        assert convert(packed[:len(packed) // 2]) == failure(1)
+        assert result_for(packed) == (["done 1288890 lost="], text.upper())
+        assert result_for(packed[:len(packed) // 2]) == failure(1)
 
 
 def a_retry_after_two_parts_fail():
     with example_converter("(exit 3) | (cat; exit 4) | cat"):
         offer("accepts=docx produces=odt", name="twin")
-        assert convert(b"hello", "retries=1") == (
+        assert result_for(b"hello", "retries=1") == (
             ["retry failed word exit code 4", "chain docx twin odt", "done 5 lost="], b"hello")
 
 
@@ -44,7 +44,7 @@ def other_commands():
         (r"echo -n $FROM'\t'$TO {a,b}", (["done 14 lost="], b"docx\todt {a,b}")),
     ]:
         with example_converter(command):
-            assert convert(b"hello") == outcome, command
+            assert result_for(b"hello") == outcome, command
 
 
 def every_pipeline_of_up_to_three_parts():
@@ -60,7 +60,7 @@ def every_pipeline_of_up_to_three_parts():
             failed = [codes[part] for part in parts if codes[part]]
             outcome = failure(failed[-1]) if failed else (["done 5 lost="], b"hello")
             with example_converter(" | ".join(parts)):
-                assert convert(b"hello") == outcome, parts
+                assert result_for(b"hello") == outcome, parts
 
 
 for check in [
