@@ -24,15 +24,16 @@ type Attempt {
 // `crew` has a free worker for each of the plan's steps. The attempt's chain names their
 // converters, which may be standing in for the ones in the plan.
 fn Relay.start(edit self, edit tx: Tx, id: JobId, crew: [WorkerId]) {
-  proved require @line.get(id) is some(plan)
-    and crew.size == plan.chain.steps.size
-    and @can_serve(crew, plan)
-  proved require are_distinct(crew) and every worker in crew { @is_free(worker) }
+  proved require @could_start(id, crew)
   claim ends_no_job(old self, self)
   claim every worker: WorkerId { @has_retired(worker) == (old self).has_retired(worker) }
   claim every worker: WorkerId { @workers.has(worker) == (old @workers).has(worker) }
   claim every worker: WorkerId {
     crew.has(worker) or @is_free(worker) == (old self).is_free(worker)
+  }
+
+  claim every other: JobId {
+    other == id or identical(@line.get(other), (old @line).get(other))
   }
 
   claim @attempts.get(id) is some(started)
@@ -269,8 +270,10 @@ fn Relay.release(edit self, edit tx: Tx, worker: WorkerId) {
 
 // Ends the jobs whose attempts ran out of time, and dismisses the workers that seem to have hung.
 pub fn Relay.expire(edit self, edit tx: Tx, now: MonotonicTime) {
-  for id in @attempts.keys_where((_, attempt) => now >= attempt.deadline) {
-    @end_job(edit tx, id, :error(:too_slow))
+  for id in @attempts.keys() {
+    if @attempts.get(id) is some(attempt) and now >= attempt.deadline {
+      @end_job(edit tx, id, :error(:too_slow))
+    }
   }
 
   hung = @workers.keys_where(

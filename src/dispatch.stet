@@ -5,7 +5,13 @@ part of relay
 // version when it got this crew.
 data Ready { crew: List<WorkerId>, since: Int }
 
-fn Relay.dispatch(edit self, edit tx: Tx) { @start_or_hold(edit tx, @set_workers_aside()) }
+fn Relay.dispatch(edit self, edit tx: Tx) {
+  claim ends_no_job(old self, self)
+  claim every worker: WorkerId { @has_retired(worker) == (old self).has_retired(worker) }
+  claim every worker: WorkerId { @workers.has(worker) == (old @workers).has(worker) }
+
+  @start_or_hold(edit tx, @set_workers_aside())
+}
 
 // Starts each ready job that's cleared to, and holds the others.
 fn Relay.start_or_hold(
@@ -14,6 +20,7 @@ fn Relay.start_or_hold(
   ready_jobs: Map<JobId, Ready>,
   just_planned: JobId? = none,
 ) {
+  proved require @could_all_start(ready_jobs)
   claim ends_no_job(old self, self)
   claim every worker: WorkerId { @has_retired(worker) == (old self).has_retired(worker) }
   claim every worker: WorkerId { @workers.has(worker) == (old @workers).has(worker) }
@@ -21,6 +28,10 @@ fn Relay.start_or_hold(
   cleared = @cleared_to_start(ready_jobs, just_planned)
   @held = Table()
   for id, ready in ready_jobs {
+    invariant every later, own in ready_jobs {
+      if _rest.has(later) { @could_start(later, own.crew) }
+    }
+
     invariant ends_no_job(old self, self)
     invariant only_advances(old self, self)
     invariant leaves_documents_alone(old self, self)
@@ -36,9 +47,17 @@ fn Relay.start_or_hold(
 // Shares out the free workers, oldest job first, and returns the jobs that get all they need. One
 // that doesn't still sets aside what it can, or a stream of short chains could starve a long one.
 fn Relay.set_workers_aside(self) -> Map<JobId, Ready> {
+  claim @could_all_start(result)
+
   var free = Set.of(@workers.keys().filter(id => @workers.at(id).duty is none))
   var ready_jobs = Map<JobId, Ready>()
   for id in @line.keys().sorted() {
+    invariant @could_all_start(ready_jobs)
+    invariant every worker in free { @is_free(worker) }
+    invariant every _, ready in ready_jobs {
+      every worker in ready.crew { not free.has(worker) }
+    }
+
     plan = @line.at(id)
     crew = plan.set_aside(edit free)
     if crew.size == plan.chain.steps.size {

@@ -81,6 +81,24 @@ spec fn are_distinct(crew: [WorkerId]) -> Bool {
   }
 }
 
+// The job is in line, and `crew` has a different free worker for each step of its plan.
+spec fn Relay.could_start(self, id: JobId, crew: [WorkerId]) -> Bool {
+  @line.get(id) is some(plan)
+    and crew.size == plan.chain.steps.size
+    and @can_serve(crew, plan)
+    and are_distinct(crew)
+    and every worker in crew { @is_free(worker) }
+}
+
+// Each job could start on its crew, and no two share a worker.
+spec fn Relay.could_all_start(self, jobs: Map<JobId, Ready>) -> Bool {
+  every id, ready in jobs {
+    @could_start(id, ready.crew) and every other, rival in jobs {
+      other == id or every worker in ready.crew { not rival.crew.has(worker) }
+    }
+  }
+}
+
 // Each candidate could take its step and isn't barred from the job, unless it has left for good.
 spec fn Relay.has_fit_candidates(self, plan: Plan) -> Bool {
   plan.candidates.size == plan.chain.steps.size and every index, able in plan.candidates {

@@ -26,6 +26,9 @@ pub fn forbids_retry(job: JobId) -> Bool {
 // away. `no-chain` would then tell its caller that the document can't be converted. So whatever
 // kept it from starting, its farewell becomes `stopping`.
 pub fn amend(farewell: Farewell) -> Farewell {
+  claim if result is :error(:no_chain | :busy | :full) { last listener.is_stopping returned false }
+  claim result == farewell or (result is :error(:stopping) and listener.is_stopping returned true)
+
   if farewell is :error(:no_chain | :busy | :full) and listener.is_stopping() {
     return :error(:stopping)
   }

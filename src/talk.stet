@@ -92,9 +92,9 @@ fn serve_caller(edit connection: Connection, name: Str) -> Farewell {
 
   claim before stream.exchange(_, peer) { peer is :caller(job) and Relay.add_caller returned job }
 
-  // In a shutdown, a request isn't turned away for any other reason.
+  // No refusal gets past `amend`, so in a shutdown a request isn't turned away for another reason.
   claim if succeeds and result is :error(:no_chain | :busy | :full) {
-    last listener.is_stopping returned false
+    last shutdown.amend returned result
   }
 
   request = wire.parse_request(read_opening_line(edit connection)) else return :error(:bad_line)
