@@ -1,41 +1,77 @@
 # Chain of document converters
 
-A TCP relay that streams a document through a chain of converters, chosen so that the features its sender can't afford to lose are kept. Converters dial in and declare what they accept, produce and preserve. The result comes back with a list of the optional features that were lost. The relay saves nothing.
+A law firm's contracts move among many formats, and each converter quietly loses something, such as tracked changes or clause numbers. This relay keeps a contract away from any converter that would lose what its sender can't do without.
+
+Converters connect to the relay over TCP, and declare which formats they accept and produce, and which features they preserve. A caller sends a document, with the format that it wants and the features that are essential. The relay finds a chain of converters that keeps those features, and streams the document through it. The result comes back with a list of the optional features that were lost. If no chain is safe, the caller is told so, and no converter sees the document. The relay saves nothing.
 
 ## Run it
 
-Build it with `stet build`, which writes tmp/main. Give each caller and converter a name and a token. Outside a demo, make each token from 16 random bytes, and use a trusted network or a tunnel, since traffic isn't encrypted.
+The example uses examples/client.py, which can play a caller or a converter. It needs Python 3.10 or later, and bash.
+
+Run this from the project's top folder. It builds the relay, starts it with two converters, and converts a one-line lease. Each `read` waits until a program is ready, since a caller that comes before its converters gets `error no-chain`.
 
 ```sh
+stet build
+demo=$(mktemp -d)
+mkfifo "$demo/relay" "$demo/shout" "$demo/quote"
+
 CALLER_TOKENS=ann:demo-token-for-ann \
   CONVERTER_TOKENS=shout:demo-token-for-shout,quote:demo-token-for-quote \
-  tmp/main --listen 127.0.0.1:7070 &
-```
+  tmp/main --listen 127.0.0.1:7070 > "$demo/relay" &
+relay=$!
+read -r line < "$demo/relay"
 
-examples/client.py makes a converter of any shell command:
-
-```sh
 RELAY_TOKEN=demo-token-for-shout examples/client.py 127.0.0.1:7070 offer 'tr a-z A-Z' \
-  accepts=txt produces=caps preserves=clauses &
+  accepts=txt produces=caps preserves=clauses > "$demo/shout" &
+shout=$!
+read -r line < "$demo/shout"
+
 RELAY_TOKEN=demo-token-for-quote examples/client.py 127.0.0.1:7070 offer 'sed "s/^/> /"' \
-  accepts=caps produces=md preserves=clauses,case &
+  accepts=caps produces=md preserves=clauses,case > "$demo/quote" &
+quote=$!
+read -r line < "$demo/quote"
+
+echo '1. The tenant pays.' > "$demo/lease.txt"
+RELAY_TOKEN=demo-token-for-ann examples/client.py 127.0.0.1:7070 \
+  convert "$demo/lease.txt" "$demo/lease.md" from=txt to=md essential=clauses optional=case
+cat "$demo/lease.md"
 ```
 
-It runs the command in bash. If any part of a pipeline fails, it answers `fail exit code N`, with the code of the last part that did. That includes a part that's cut off because a later one stopped reading, as in `yes | head -c 5`. **In `a; b`, only `b` counts,** so write `a && b` if both matter.
+Among the lines of the build and the relay's log, you'll see the chain, the outcome and the converted lease. The clause number was kept, and the case was lost:
 
-It's also a caller. This prints `chain txt shout caps quote md` and `done 22 lost=case`, and writes tmp/lease.md:
+```text
+chain txt shout caps quote md
+done 22 lost=case
+> 1. THE TENANT PAYS.
+```
+
+With `essential=case`, the caller would get `error no-chain` instead, because `shout` doesn't preserve that. When you've finished, stop all three programs:
 
 ```sh
-echo '1. The tenant pays.' > tmp/lease.txt
-RELAY_TOKEN=demo-token-for-ann examples/client.py 127.0.0.1:7070 convert tmp/lease.txt tmp/lease.md \
-  from=txt to=md essential=clauses optional=case
+kill $shout $quote
+wait $shout $quote
+kill $relay
+wait $relay
+rm -r "$demo"
 ```
 
-An existing output file keeps its mode, and the output is never open to more people than that on the way. A new file gets the usual mode. If the output path is a symbolic link, it stays, and the file that it points to gets the output, even if that doesn't exist yet. A job that doesn't finish changes nothing.
+### The example converter
 
-Add `retries=1` to have the relay find another way if a converter fails. The caller then prints each `retry` and `chain` line, and saves only the finished attempt's output.
+`offer` makes a converter of any shell command. The command reads the document on its standard input, and writes the result to its standard output. The variables `FROM` and `TO` hold the two formats of its step.
 
-To take one of those converters down, send it SIGTERM. It retires, finishes any job, and exits with 0. To upgrade it, start the new one first.
+The command runs in bash. If any part of a pipeline fails, the converter answers `fail exit code N`, with the code of the last part that did. That includes a part that's cut off because a later one stopped reading, as in `yes | head -c 5`. **In `a; b`, only `b` counts,** so write `a && b` if both matter.
+
+To take a converter down, send it SIGTERM. It retires, finishes any job, and exits with 0. To upgrade it, start the new one first.
+
+### The example caller
+
+`convert` writes its output file only once the job has finished, so a job that doesn't finish changes nothing. Add `retries=1` to have the relay find another way if a converter fails. The caller then prints each `retry` and `chain` line, and saves only the finished attempt's output.
+
+An existing output file keeps its mode, and the output is never open to more people than that on the way. A new file gets the usual mode. If the output path is a symbolic link, it stays, and the file that it points to gets the output, even if that doesn't exist yet.
+
+### Tokens and room
+
+Each caller and converter needs a name and a token, which you list in `CALLER_TOKENS` or `CONVERTER_TOKENS`. Outside a demo, make each token from 16 random bytes, and use a trusted network or a tunnel, since traffic isn't encrypted.
 
 The relay has room for one connection for each MB of its memory limit, if it may open that many files. It keeps the last 16 for converters, or a quarter of the room, rounded down, if that's fewer. Callers and converters count from when they sign in, and a caller that would take one of those last ones gets `error full` in place of `welcome`. Nobody who's already in is put out. **Connections that haven't signed in, and refused callers who go on sending, can still use up the places that are kept for converters.**
 
@@ -143,76 +179,32 @@ The relay sends `error CODE …` and closes the connection.
 
 ## What's proved and what's tested
 
-The relay takes converters at their word. It never looks inside a document. The proofs assume the claims of Stet's own libraries.
+The relay takes converters at their word, and never looks inside a document. The proofs assume the claims of Stet's own libraries. They start from lines that have been parsed and stop before replies become text, and none promises that a job will ever start or finish.
 
 ### Proved
 
-These rules start from lines that have already been parsed, and stop before replies become text. None promises that a job will ever start or finish.
+- **The chain is safe.** It leads from your format to the one that you want, and each converter in it has declared its step's formats and every essential feature. An attempt ends at once if one of them reports such a feature lost.
+- **The search finds the best chain** among the converters that it's given, and finds none only if none exists. It gives up a feature that you named only to keep an essential or an earlier one, and no chain that keeps as much is shorter. A converter that stands in for a busy one keeps every named feature that the chosen chain kept.
+- **The bytes arrive unchanged.** In each attempt, the first converter is given what you sent, each later one what the one before it wrote, and you what the last wrote. Nobody else can read or write them, and an attempt starts only on connections that have no other job.
+- **`done` means finished.** You get it only after you and every converter in one attempt have sent `end` with the true total, and every byte has been passed on. An error is never replaced by `done`.
+- **The list of losses is exact.** Of the features that you named, or else those that your job has on record as declared, it has just the ones that the finished attempt's converters don't preserve or reported lost in that attempt.
+- **Retries keep to their limits.** If a converter fails or drops out before it has answered, your job is retried, as long as it has a retry left and its copy. That copy holds at most 16 MiB, and goes when the job ends. The job is retried no more often than you allowed, starts again from exactly what you sent, and never uses a converter that has failed it.
+- **A retiring converter gets no new job.** Its `retire` changes no running job, and it's let go at once if it's idle, or else when its answer is accepted.
+- **A caller is refused a place** just when it would take one of those kept for converters, by the relay's own count.
 
-The choice of chain, among the converters that the search was given (src/chain.stet and src/route.stet):
-- A chain leads from your format to the one that you want. Each converter in it has declared its step's formats and every essential feature.
-- The search finds no chain only if none exists. A search that was cut short doesn't count as finding none.
-- An optional feature that you named is given up only if keeping it would cost an essential one, or an earlier one that the chain keeps. No chain that keeps as much is shorter.
-- Another converter may stand in for a chosen one. It does the same step, and keeps every feature that you named and the chosen chain kept. It may lose features that you didn't name.
-
-Who gets the document (src/relay.stet and its parts, with the claims' terms in src/rules.stet):
-- Your job runs only on a chain for your own request, and runs again only after a retry.
-- An attempt starts only on connections that have no other job, with a different one for each step. Each of them made the very offer that its step relies on.
-- Only you and the running attempt's converters can read or write your document, each at its own step.
-- Each converter is given what the one before it wrote in that attempt, with no byte lost, added or reordered. The first is given what you sent, and you're given what the last wrote.
-
-When a job is retried:
-- If a converter is removed, sends `fail` or reports an essential feature lost before it has answered, your job is retried, provided that it has a retry left and still has its copy. Otherwise it ends in an error that names that converter.
-- Your job is retried no more often than you allowed.
-- A new attempt starts from exactly the bytes that you've sent, and your `end` if you've sent it. It holds none of an earlier attempt's output. **That you get the `retry` line, which tells you to discard that output, is only tested.**
-- A `fail` or a report that leads to a retry bars that converter from your job, and a dropout bars nobody. No bar is lifted, and no search or attempt uses a barred converter. That nothing else causes a retry or a bar is only tested.
-- A copy holds at most 16 MiB, and is gone once its job has ended.
-
-When a document is finished:
-- You get `done` only after you and every converter in one attempt have sent `end` with the true total, and every byte has been passed on. Its size is the number of bytes that you were given in that attempt.
-- An error is never replaced by `done`.
-- If you named optional features, `lost` has just those of them that one of that attempt's converters doesn't preserve or has reported lost. That they're in your order is only tested.
-- If you named none, the same goes for the features that your job has on record as declared, once each and in byte order. **That this record is still complete when the job finishes is only tested.**
-
-When the relay acts on a report of a loss:
-- The report came from that converter's own connection. It changes nothing unless it has the number of that converter's running attempt.
-- If it names an essential feature, that attempt ends at once, and is never finished.
-- Otherwise the attempt goes on, with just those features added to its losses. No other job's are changed.
-- Each attempt starts with no reports, and nothing else adds or removes one.
-
-When the relay acts on a `retire`:
-- The line came from that converter's own connection.
-- That connection gets no new job. It's let go with `retired` at once if it's idle, or else when its answer to its job is accepted.
-- No running job is changed, and no other connection's job or messages.
-
-Who's let in, by the relay's count of its room and of those who have signed in (src/room.stet):
-- A caller is refused a place just when it would take one of those that are kept for converters. That rule never refuses a converter.
-
-At each connection (src/stream.stet and src/talk.stet):
-- The bytes of a `data` frame are passed on once, unchanged and in order, as that connection's own and for the frame's job. A document ends only on an `end` line.
-- Each message that's taken from a caller's or a converter's queue is sent on its own connection, in order, and before the last line.
-- A `done` line is written only for the caller whose job has finished. An error's line always begins with `error`.
-- A wait that watches a connection without reading from it has a time limit of under two seconds, and fails if it then finds a reset. That a session always watches while it waits is only tested.
-- A session settles on `no-chain`, `busy` or `full` for a request only after it has seen that the relay isn't shutting down. That you get `stopping` instead, and how soon, is only tested.
+Two narrower facts are proved as well. A wait that watches a connection without reading looks for a reset within two seconds. The code that serves a caller settles on `no-chain`, `busy` or `full` for a request only after it has seen that the relay isn't shutting down.
 
 ### Checked at run time
 
-- The relay refuses a chain that wasn't chosen for its caller's request. The code that serves a connection, called a session, is also proved never to submit one.
-- The relay refuses a document's bytes when it has no room for them, or after their `end`. That a session always waits for room first is only tested.
-- The relay refuses a caller's bytes or `end` between attempts. That a session always waits for the next attempt is only tested.
-
-Each would end just that connection.
+The relay refuses a document's bytes if it has no room for them, if they follow their `end`, or if they come between attempts. That would end just that connection. That it always waits for room, and for the next attempt, is only tested.
 
 ### Only tested
 
-Besides the gaps that are named above:
-- Parsing requests, offers, frames and reports, acting on every `retire` and `lost` line, the reason given for an essential loss, and the text that `wire.encode` and a `done` line's list of losses become. The tests draw requests and offers, and documents that look like the protocol in any framing.
-- That the relay's list of converters has just those that are connected and not retiring, that the search runs again whenever a change could affect its answer, that a job runs on the chain from its latest search or from a later one for the same request, and that no free stand-in is missed. Drawn comings and goings are checked against trying every route.
-- That a job's own converters are in that list as it starts, so that what they report is listed for a caller who named no optional features.
-- That a closed connection is noticed and its peer removed, and that waiting tasks are woken. The tests include random dropouts among concurrent jobs, a dropout or a pause at every byte of an answer, and resets while a peer's bytes are held up or after it has closed its sending side.
-- That copies stay within their share of memory, and that a job that allows retries has one until it would pass a limit. Which error a retried job gets when no chain is left, and the log.
-- That the room is the listener's own, and that each connection counts from its sign-in until it ends.
-- Sign-in, the waiting line's order, time limits and shutdown.
-- That a converter has its job until it answers and no longer, so that a report after its answer is ignored.
-- That the `chain`, `convert` and `cancel` lines are queued and reach their connections.
-- On the built program: a 600 MB document, 1,000 callers at once, a chain of 256 converters, 240 lists of over 16,000 losses at once, and the CPU time of searches and of a long line among 256 converters. A line of 900 is tried while converters come and go, and a shutdown during 300 long searches. Copies are tried at both limits, and a list of losses after three retries. Reports are tried from each of 256 converters, and with more names than fit in memory. The example caller is taken through a retry, and given output paths with various modes, owners and links. The example converter gets SIGTERM at each stage of a job, and pipelines that fail at each part. slow/left_after_end.py, which you have to run yourself, holds up a departed converter's output for two minutes.
+- **The protocol's text.** Parsing each line and acting on every `retire` and `lost` are only tested, and so is the wording of replies. So is the arrival of the `chain`, `convert`, `cancel` and `retry` lines, though `retry` is what tells you to discard output.
+- **What the search is given.** Only tests show that it gets just the connected converters that aren't retiring, that it runs again when a change could matter, that a job runs on its latest chain, and that no free stand-in is missed.
+- **What feeds the list of losses.** Only tests show that the record of declared features is complete and includes the job's own converters, that a converter has its job and may report on it until it answers and no longer, and that named features are listed in your order.
+- **The rest of retries.** Only tests show that nothing else causes a retry or a bar, that a copy is kept until it would pass a limit, that copies stay within their share of memory, and which error you get when no chain is left.
+- **Noticing and waiting.** Only tests show that closes and resets are always noticed, that waiting tasks are woken, and that the count of connections and of the room for them is right.
+- **Everything else.** That includes sign-in, the order of the line, time limits, who gets `stopping` and how soon, the log, and the example client. No test reaches what that client does with an output file whose group it can't keep.
+
+The tests in src/ play callers and converters on a simulated network, and compare the choice of chain with a model that tries every route. The scripts in test/ run the built relay at its limits, with a 600 MB document, 1,000 callers and 256 converters, and also run the example above. `stet prove --thorough` and `stet test --thorough --scripts` check all of this, except for slow/left_after_end.py, which you have to run yourself.
