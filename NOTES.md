@@ -3,7 +3,7 @@
 ## Rules that always hold
 1. My document never goes through a converter that would lose a feature I called essential, in any attempt. If one reports such a loss, that attempt stops, and is never called finished.
 2. If the converters that are connected as my search begins, and aren't barred from my job, can convert my document safely, I'm never told that there's no chain.
-3. My job starts on a chain that's as good as any among those converters, or among the ones connected as it starts. So no optional feature that I named is given up needlessly, going by their offers.
+3. My job starts on a chain that's as good as any among the converters connected then, or as my last search began, apart from barred ones. So no optional feature that I named is given up needlessly, going by their offers.
 4. I'm told of every optional feature that the finished attempt lost, by an offer or by a report about that very attempt, and of no other. If I named none, that goes for every feature that was declared when any of my job's attempts started.
 5. A finished document is the whole output of one attempt, with nobody else's bytes mixed in. Its first converter got exactly what I sent, each later one got exactly what the one before it produced, and I get exactly the last one's. Partial output is never called finished, even if a converter drops out or part of the example converter's pipeline fails.
 6. My job is retried no more often than I allowed, and never goes to a converter that's barred from it.
